@@ -1,0 +1,89 @@
+import ./floor_sum { floor_sum, quotient_sum }
+import ./span { Span }
+import ./whole { Whole }
+
+// A line that crosses column x of the grid at row (slope * x + intercept) / divisor.
+pub data Line { slope: Whole, intercept: Whole, divisor: Whole } where divisor.sign() > 0
+
+pub fn Line.level(row: Whole) -> Line {
+  Line { slope: Whole(0), intercept: row, divisor: Whole(1) }
+}
+
+// Negative if column x and row y meet under the line, zero if on it, and positive if over it.
+pub spec fn Line.side(self, x: Int, y: Int) -> Int {
+  y * @divisor.value() - (@slope.value() * x + @intercept.value())
+}
+
+// The highest row of column x that isn't over the line.
+pub spec fn Line.floor(self, x: Int) -> Int {
+  (@slope.value() * x + @intercept.value()).floor_div(@divisor.value())
+}
+
+fn Line.numerator(self, column: Whole) -> Whole {
+  claim result.value() == @slope.value() * column.value() + @intercept.value()
+
+  @slope.mul(column).add(@intercept)
+}
+
+pub fn Line.floor_at(self, column: Whole) -> Whole {
+  claim result.value() == @floor(column.value())
+
+  @numerator(column).floor_div(@divisor)
+}
+
+pub spec fn Line.is_under(self, other: Line, x: Int) -> Bool {
+  (@slope.value() * x + @intercept.value()) * other.divisor.value() < (other.slope.value() * x + other.intercept.value()) * @divisor.value()
+}
+
+pub fn Line.is_under_at(self, other: Line, column: Whole) -> Bool {
+  claim result == @is_under(other, column.value())
+
+  @numerator(column).mul(other.divisor).is_below(other.numerator(column).mul(@divisor))
+}
+
+// Returns a line whose floor, in each column, is the lowest row over this one.
+pub fn Line.first_over(self) -> Line {
+  claim every x: Whole, y: Whole { (y.value() >= result.floor(x.value())) == (@side(x.value(), y.value()) > 0) }
+
+  Line { ..self, intercept: @intercept.add(@divisor) }
+}
+
+// Returns a line whose floor, in each column, is the lowest row on or over this one.
+pub fn Line.first_not_under(self) -> Line {
+  claim every x: Whole, y: Whole { (y.value() >= result.floor(x.value())) == (@side(x.value(), y.value()) >= 0) }
+
+  Line { ..self, intercept: @intercept.add(@divisor).previous() }
+}
+
+// Counts the points under the line, by adding up its floor in each of the columns.
+pub fn Line.floor_total(self, columns: Span) -> Whole {
+  claim result.value() == range_list(columns.from.value(), columns.to.value()).sum(x => @floor(x))
+
+  proof floors_are_quotients(self, columns.from.value(), columns.to.value())
+  floor_sum(columns.size(), @slope, @numerator(columns.from), @divisor)
+}
+
+proof fn floors_are_quotients(line: Line, from: Int, to: Int) {
+  claim range_list(from, to).sum(x => line.floor(x)) == quotient_sum(max(to - from, 0), line.slope.value(), line.slope.value() * from + line.intercept.value(), line.divisor.value())
+  decreases to - from
+
+  if from < to { floors_are_quotients(line, from, to - 1) }
+}
+
+pub proof fn floor_divides_the_rows(line: Line, x: Int, y: Int) {
+  claim (y <= line.floor(x)) == (line.side(x, y) <= 0)
+}
+
+// Two lines that are in order at both ends are in order all the way between them.
+pub proof fn stays_under(lower: Line, upper: Line, first: Int, last: Int, x: Int) {
+  require first <= x <= last, lower.is_under(upper, first), lower.is_under(upper, last)
+  claim lower.is_under(upper, x)
+
+  spec gain = upper.slope.value() * lower.divisor.value() - lower.slope.value() * upper.divisor.value()
+  prove gain * first <= gain * x or gain * last <= gain * x
+}
+
+pub proof fn under_lower_is_under_upper(lower: Line, upper: Line, x: Int, y: Int) {
+  require lower.is_under(upper, x), lower.side(x, y) <= 0
+  claim upper.side(x, y) < 0
+}

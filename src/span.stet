@@ -1,0 +1,20 @@
+import ./whole { Whole }
+
+// The columns or rows from `from` up to but not including `to`. It's empty unless `from` is less.
+pub data Span { from: Whole, to: Whole }
+
+pub fn Span.only(index: Whole) -> Span { Span { from: index, to: index.next() } }
+
+pub fn Span.is_empty(self) -> Bool { @to.is_at_most(@from) }
+
+pub fn Span.has(self, index: Whole) -> Bool { @from.is_at_most(index) and index.is_below(@to) }
+
+pub fn Span.size(self) -> Whole {
+  claim result.value() == max(@to.value() - @from.value(), 0)
+
+  @to.sub(@from).max(Whole(0))
+}
+
+pub fn Span.overlap(self, other: Span) -> Span {
+  Span { from: @from.max(other.from), to: @to.min(other.to) }
+}
