@@ -1,0 +1,79 @@
+import ./whole { Whole }
+
+fn axis(spacing: Int, offset: Int) -> Axis {
+  Axis { spacing: Whole(spacing), offset: Whole(offset) }
+}
+
+fn ring(line: Int, corners: [(Int, Int)]) -> Ring {
+  Ring { line, corners: corners.map(((x, y)) => Point(x, y)) }
+}
+
+fn refusal(text: Str) -> Text {
+  _ = parse(text) catch e { return "{e}" }
+  "accepted"
+}
+
+test "every part of the format" {
+  shapes = parse("""
+    # A comment
+    spacing 2,3
+    region été  # another
+      polygon 0,0 9,0
+        9,9
+
+        0,9
+      hole 1,1 2,1
+        1,2
+      polygon -5,+5 -6,5 -6,6
+    offset -1,7
+    """)
+  expect shapes.grid == Grid { x: axis(2, -1), y: axis(3, 7) }
+  expect shapes.regions == [
+    Region {
+      name: "été",
+      line: 3,
+      polygons: [
+        Polygon {
+          outline: ring(4, [(0, 0), (9, 0), (9, 9), (0, 9)]),
+          holes: [ring(8, [(1, 1), (2, 1), (1, 2)])],
+        },
+        Polygon { outline: ring(10, [(-5, 5), (-6, 5), (-6, 6)]), holes: [] },
+      ],
+    },
+  ]
+}
+
+test "the grid is every whole point, unless the file says otherwise" {
+  expect parse("region a\npolygon 0,0 1,0 0,1").grid == Grid { x: axis(1, 0), y: axis(1, 0) }
+}
+
+test "a file from Windows" {
+  expect parse("\u{feff}region a\r\npolygon\t0,0 1,0 0,1\r\n")
+    == parse("region a\npolygon 0,0 1,0 0,1")
+}
+
+test "each mistake is reported with its line" {
+  expect refusal("") == "line 1: the file has no regions"
+  expect refusal("\ncircle 1")
+    == "line 2: expected spacing, offset, region, polygon or hole, but found 'circle'"
+  expect refusal("spacing {each("0,1", "1,0", "-1,1")}")
+    == "line 1: the spacing has to be at least 1 in both directions"
+  expect refusal("spacing 1 1")
+    == "line 1: the spacing is one pair of numbers, as in 'spacing 10,10'"
+  expect refusal("offset 1,1\noffset 1,1") == "line 2: the offset was already given"
+  expect refusal("region a b") == "line 1: a region needs a name, of one word"
+  expect refusal("region a\u{1b}") == "line 1: a region's name can't have control characters"
+  expect refusal("region a\nregion a") == "line 2: there's already a region named 'a'"
+  expect refusal("region a\nregion b\npolygon 0,0 1,0 0,1") == "line 1: this region has no polygon"
+  expect refusal("polygon 0,0") == "line 1: a polygon has to come after a region line"
+  expect refusal("region a\npolygon\nregion b\nhole")
+    == "line 4: a hole has to come after its polygon"
+  expect refusal("region a\npolygon\nregion b\n1,1")
+    == "line 4: these corners aren't part of a polygon or a hole"
+}
+
+test "a corner is two whole numbers" {
+  word = each("1", "1,", ",1", "1,2,3", "1.5,2")
+  expect refusal("region a\npolygon {word}")
+    == "line 2: expected two whole numbers, as in 30,-40, but found '{word}'"
+}
