@@ -16,3 +16,13 @@ pub Point is FromText {
 }
 
 pub fn Point.new(x: Int, y: Int) -> Point { Point { x: Whole(x), y: Whole(y) } }
+
+// Points are ordered by x, and then by y.
+pub fn Point.is_before(self, other: Point) -> Bool {
+  if @x == other.x { @y.is_below(other.y) } else { @x.is_below(other.x) }
+}
+
+pub fn Point.sub(self, other: Point) -> Point { Point { x: @x.sub(other.x), y: @y.sub(other.y) } }
+
+// Positive if `other` points to the left of this vector, negative to the right, and otherwise 0.
+pub fn Point.cross(self, other: Point) -> Whole { @x.mul(other.y).sub(@y.mul(other.x)) }

@@ -1,0 +1,60 @@
+import ./point { Point }
+import ./shapes { Ring }
+import ./whole { Whole }
+
+// Identifies a polygon, by the line on which it starts, and gives the position of its region.
+pub data PolygonId { line: Int, region: Size }
+
+// An edge runs from its earlier end to its later one. So a vertical edge runs upward, and is treated
+// as if it leaned a little to the right: what's on its left counts as over it.
+pub type Edge {
+  pub readonly from: Point,
+  pub readonly to: Point,
+  pub readonly direction: Point,
+  pub readonly polygon: PolygonId,
+  pub readonly is_floor: Bool,  // whether its polygon is over it, and not under it
+}
+
+pub fn Edge.is_vertical(self) -> Bool { @from.x == @to.x }
+
+// Returns 1 if the point is over the edge's line, 0 if it's on it, and -1 if it's under it.
+pub fn Edge.side(self, point: Point) -> Int { @direction.cross(point.sub(@from)).sign() }
+
+// Returns 1 if the other edge is steeper than this one, 0 if they're parallel, and otherwise -1.
+pub fn Edge.turn_to(self, other: Edge) -> Int { @direction.cross(other.direction).sign() }
+
+// Whether each edge passes right through the other. Touching or sharing a stretch isn't crossing.
+pub fn Edge.crosses(self, other: Edge) -> Bool { @separates(other) and other.separates(self) }
+
+fn Edge.separates(self, other: Edge) -> Bool { @side(other.from) * @side(other.to) < 0 }
+
+pub Edge is Shown {
+  fn text(self) -> Text { "from {@from} to {@to}" }
+}
+
+// Twice the ring's area, which is negative if its corners go clockwise.
+pub fn double_area(ring: Ring) -> Whole {
+  var total = Whole(0)
+  for i, corner in ring.corners {
+    total = total.add(corner.cross(ring.corners[(i + 1) % ring.corners.size]))
+  }
+
+  total
+}
+
+// Returns a ring's edges. Its corners may go either way around, and may be repeated.
+pub fn ring_edges(ring: Ring, polygon: PolygonId, is_hole: Bool) -> List<Frozen<Edge>> {
+  has_polygon_on_left = (double_area(ring).sign() >= 0) != is_hole
+  var edges = List<Frozen<Edge>>()
+  for i, corner in ring.corners {
+    next = ring.corners[(i + 1) % ring.corners.size]
+    if corner == next { continue }
+
+    is_forward = corner.is_before(next)
+    (from, to) = if is_forward { (corner, next) } else { (next, corner) }
+    is_floor = is_forward == has_polygon_on_left
+    edges.push(Frozen.of(Edge { from, to, direction: to.sub(from), polygon, is_floor }))
+  }
+
+  edges
+}
