@@ -1,0 +1,58 @@
+import ./shapes
+
+const square = "polygon 0,0 9,0 9,9 0,9"
+
+// The lines start at line 2.
+fn verdict(lines: [Str]) -> Text {
+  regions = shapes.parse("region a\n" + lines.join("\n")).regions
+  cut_regions(regions, (_, _) => {}) catch mistake { return "{mistake}" }
+  "accepted"
+}
+
+test "rings may touch, at a point or along an edge" {
+  expect verdict([square, "hole 0,4 3,3 3,5"]) == "accepted"
+  expect verdict([square, "hole 0,0 3,0 0,3", "hole 3,0 3,3 0,3"]) == "accepted"
+  expect verdict([square, "region b", "polygon 9,2 12,2 9,20"]) == "accepted"
+  expect verdict(["polygon 0,0 4,0 2,2 6,2 4,0 8,0 4,9"]) == "accepted"
+}
+
+test "a hole may hold an island" {
+  expect verdict([square, "hole 1,1 8,1 8,8 1,8", "polygon 2,2 7,2 2,7", "hole 3,3 4,3 3,4"])
+    == "accepted"
+}
+
+test "a ring has to enclose something" {
+  expect verdict(["polygon {each("", "1,1", "1,1 2,2", "0,0 1,1 5,5")}"])
+    == "line 2: this polygon encloses no area"
+  expect verdict([square, "hole 1,1 2,2 1,1"]) == "line 3: this hole encloses no area"
+}
+
+test "a ring may not cross itself" {
+  expect verdict(["polygon 0,0 4,4 4,0 0,4"])
+    == "line 2: this polygon crosses itself, where the edge from 0,0 to 4,4 meets the edge from 0,4 to 4,0"
+  expect verdict(["polygon 0,0 2,2 4,4 4,0 2,2 0,4"])
+    == "line 2: this polygon crosses itself, near 2,2"
+  expect verdict(["polygon 0,0 4,0 0,4 0,0 4,0 0,4"])
+    == "line 2: this polygon crosses itself, near 0,0"
+}
+
+test "a twisted hole doesn't add area outside its polygon" {
+  expect verdict([square, "hole 5,2 9,4 10,5 10,3 9,4 5,6"])
+    == "line 3: this hole crosses itself, near 9,4"
+}
+
+test "a hole has to be in its own polygon, and clear of the other holes" {
+  misplaced = "line 2: a hole of this polygon is outside it or overlaps another hole, near"
+  expect verdict([square, "hole 20,0 21,0 20,1"]) == "{misplaced} 20,0"
+  expect verdict([square, "hole 1,1 8,1 1,8", "hole 2,2 3,2 2,3"]) == "{misplaced} 2,2"
+  expect verdict(["polygon 20,0 21,0 20,1", "hole 1,1 2,1 1,2", square]) == "{misplaced} 1,1"
+  expect verdict([square, "hole 5,5 12,5 5,6"])
+    == "line 2: a hole of this polygon crosses its outline or another hole, where the edge from 9,0 to 9,9 meets the edge from 5,5 to 12,5"
+}
+
+test "polygons may not overlap, in one region or in two" {
+  expect verdict([square, each("", "region b"), "polygon 1,1 2,1 1,2"])
+    == "line 4: this polygon overlaps the one on line 2, near 1,1"
+  expect verdict([square, "polygon 5,12 12,5 12,12"])
+    == "line 2: this polygon's edge from 0,9 to 9,9 crosses the edge from 5,12 to 12,5 of the polygon on line 3"
+}
