@@ -1,3 +1,4 @@
+import ./model
 import ./shapes
 
 const square = "polygon 0,0 9,0 9,9 0,9"
@@ -55,4 +56,15 @@ test "polygons may not overlap, in one region or in two" {
     == "line 4: this polygon overlaps the one on line 2, near 1,1"
   expect verdict([square, "polygon 5,12 12,5 12,12"])
     == "line 2: this polygon's edge from 0,9 to 9,9 crosses the edge from 5,12 to 12,5 of the polygon on line 3"
+}
+
+fn is_accepted(file: Str) -> Bool {
+  cut_regions(shapes.parse(file).regions, (_, _) => {}) catch _ { return false }
+  true
+}
+
+test "it refuses exactly what the model does" (seed: Int) {
+  _ = model.random_scene(seed, (scene, is_valid) => {
+    expect (scene.file(), is_accepted(scene.file())) == (scene.file(), is_valid)
+  })
 }
