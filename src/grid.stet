@@ -1,3 +1,7 @@
+// Converts between the coordinates of the shapes and the grid's own columns and rows.
+import ./line { Line }
+import ./point { Point }
+import ./span { Span }
 import ./whole { Whole }
 
 pub type Spacing = Whole where it.sign() > 0
@@ -7,3 +11,47 @@ pub data Axis { spacing: Spacing, offset: Whole }
 
 // An index along x is called a column, and one along y is called a row.
 pub data Grid { x: Axis, y: Axis }
+
+pub spec fn Axis.at(self, index: Int) -> Int { @offset.value() + index * @spacing.value() }
+
+pub fn Axis.coordinate(self, index: Whole) -> Whole {
+  claim result.value() == @at(index.value())
+
+  @offset.add(index.mul(@spacing))
+}
+
+// Returns none if the coordinate is between two of the grid's lines.
+pub fn Axis.index(self, coordinate: Whole) -> Whole? {
+  claim if result is some(found) { @at(found.value()) == coordinate.value() }
+  claim every i: Whole { if @at(i.value()) == coordinate.value() { result is some(found) and found.value() == i.value() } }
+
+  (index, rest) = coordinate.sub(@offset).div_mod(@spacing)
+  if rest.sign() == 0 { index } else { none }
+}
+
+// The first index whose coordinate is greater than this one.
+pub fn Axis.first_after(self, coordinate: Whole) -> Whole {
+  claim @at(result.value() - 1) <= coordinate.value() < @at(result.value())
+
+  coordinate.sub(@offset).floor_div(@spacing).next()
+}
+
+// The first index whose coordinate is at least this one.
+pub fn Axis.first_from(self, coordinate: Whole) -> Whole { @first_after(coordinate.previous()) }
+
+// The indexes whose coordinates are strictly between these two.
+pub fn Axis.between(self, low: Whole, high: Whole) -> Span {
+  Span { from: @first_after(low), to: @first_from(high) }
+}
+
+// Returns the line through a point, in a direction that leads to the right.
+pub fn Grid.line(self, through: Point, direction: Point) -> Line {
+  require direction.x.sign() > 0
+
+  origin = Point { x: @x.offset, y: @y.offset }
+  Line {
+    slope: direction.y.mul(@x.spacing),
+    intercept: direction.cross(through.sub(origin)),
+    divisor: direction.x.mul(@y.spacing),
+  }
+}
