@@ -5,8 +5,8 @@ import ./whole { Whole }
 // Identifies a polygon, by the line on which it starts, and gives the position of its region.
 pub data PolygonId { line: Int, region: Size }
 
-// An edge runs from its earlier end to its later one. So a vertical edge runs upward, and is treated
-// as if it leaned a little to the right: what's on its left counts as over it.
+// An edge runs from its earlier end to its later one. So a vertical edge runs upward, and is
+// treated as if it leaned a little to the right: what's on its left counts as over it.
 pub type Edge {
   pub readonly from: Point,
   pub readonly to: Point,

@@ -23,7 +23,9 @@ pub fn Axis.coordinate(self, index: Whole) -> Whole {
 // Returns none if the coordinate is between two of the grid's lines.
 pub fn Axis.index(self, coordinate: Whole) -> Whole? {
   claim if result is some(found) { @at(found.value()) == coordinate.value() }
-  claim every i: Whole { if @at(i.value()) == coordinate.value() { result is some(found) and found.value() == i.value() } }
+  claim every i: Whole {
+    if @at(i.value()) == coordinate.value() { result is some(found) and found.value() == i.value() }
+  }
 
   (index, rest) = coordinate.sub(@offset).div_mod(@spacing)
   if rest.sign() == 0 { index } else { none }

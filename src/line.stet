@@ -32,7 +32,8 @@ pub fn Line.floor_at(self, column: Whole) -> Whole {
 }
 
 pub spec fn Line.is_under(self, other: Line, x: Int) -> Bool {
-  (@slope.value() * x + @intercept.value()) * other.divisor.value() < (other.slope.value() * x + other.intercept.value()) * @divisor.value()
+  (@slope.value() * x + @intercept.value()) * other.divisor.value()
+    < (other.slope.value() * x + other.intercept.value()) * @divisor.value()
 }
 
 pub fn Line.is_under_at(self, other: Line, column: Whole) -> Bool {
@@ -43,14 +44,18 @@ pub fn Line.is_under_at(self, other: Line, column: Whole) -> Bool {
 
 // Returns a line whose floor, in each column, is the lowest row over this one.
 pub fn Line.first_over(self) -> Line {
-  claim every x: Whole, y: Whole { (y.value() >= result.floor(x.value())) == (@side(x.value(), y.value()) > 0) }
+  claim every x: Whole, y: Whole {
+    (y.value() >= result.floor(x.value())) == (@side(x.value(), y.value()) > 0)
+  }
 
   Line { ..self, intercept: @intercept.add(@divisor) }
 }
 
 // Returns a line whose floor, in each column, is the lowest row on or over this one.
 pub fn Line.first_not_under(self) -> Line {
-  claim every x: Whole, y: Whole { (y.value() >= result.floor(x.value())) == (@side(x.value(), y.value()) >= 0) }
+  claim every x: Whole, y: Whole {
+    (y.value() >= result.floor(x.value())) == (@side(x.value(), y.value()) >= 0)
+  }
 
   Line { ..self, intercept: @intercept.add(@divisor).previous() }
 }
@@ -64,7 +69,12 @@ pub fn Line.floor_total(self, columns: Span) -> Whole {
 }
 
 proof fn floors_are_quotients(line: Line, from: Int, to: Int) {
-  claim range_list(from, to).sum(x => line.floor(x)) == quotient_sum(max(to - from, 0), line.slope.value(), line.slope.value() * from + line.intercept.value(), line.divisor.value())
+  claim range_list(from, to).sum(x => line.floor(x)) == quotient_sum(
+    max(to - from, 0),
+    line.slope.value(),
+    line.slope.value() * from + line.intercept.value(),
+    line.divisor.value(),
+  )
   decreases to - from
 
   if from < to { floors_are_quotients(line, from, to - 1) }
@@ -79,7 +89,8 @@ pub proof fn stays_under(lower: Line, upper: Line, first: Int, last: Int, x: Int
   require first <= x <= last, lower.is_under(upper, first), lower.is_under(upper, last)
   claim lower.is_under(upper, x)
 
-  spec gain = upper.slope.value() * lower.divisor.value() - lower.slope.value() * upper.divisor.value()
+  spec gain =
+    upper.slope.value() * lower.divisor.value() - lower.slope.value() * upper.divisor.value()
   prove gain * first <= gain * x or gain * last <= gain * x
 }
 

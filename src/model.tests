@@ -15,22 +15,31 @@ const reach = 12
 // A probe is a spot very near a whole one, so its coordinates are scaled up by this much.
 const scale = 100_000_000
 
-fn turn(a: Spot, b: Spot, c: Spot) -> Int { ((b.x - a.x) * (c.y - a.y) - (b.y - a.y) * (c.x - a.x)).sign() }
+fn turn(a: Spot, b: Spot, c: Spot) -> Int {
+  ((b.x - a.x) * (c.y - a.y) - (b.y - a.y) * (c.x - a.x)).sign()
+}
 
 fn sides(ring: [Spot]) -> List<(Spot, Spot)> {
   List.filled_by(ring.size, i => (ring[i], ring[(i + 1) % ring.size]))
 }
 
-fn Scene.rings(self) -> List<List<Spot>> { @shapes.flat_map(shape => shape.holes + [shape.outline]) }
+fn Scene.rings(self) -> List<List<Spot>> {
+  @shapes.flat_map(shape => shape.holes + [shape.outline])
+}
 
 // Returns a probe in each of the areas that meet at a spot. No probe is on an edge.
 fn probes(spot: Spot, edges: [(Spot, Spot)]) -> List<Spot> {
   var directions = Set.of([(1, 0)])
   for (a, b) in edges {
-    if a != b and turn(a, b, spot) == 0 { directions.extend([(b.x - a.x, b.y - a.y), (a.x - b.x, a.y - b.y)]) }
+    if a != b and turn(a, b, spot) == 0 {
+      directions.extend([(b.x - a.x, b.y - a.y), (a.x - b.x, a.y - b.y)])
+    }
   }
 
-  directions.map(((x, y)) => Spot { x: spot.x * scale + x * 10_000 - y, y: spot.y * scale + y * 10_000 + x })
+  directions.map(((x, y)) => Spot {
+    x: spot.x * scale + x * 10_000 - y,
+    y: spot.y * scale + y * 10_000 + x,
+  })
 }
 
 // How many times a ring goes counterclockwise around a probe.
@@ -52,7 +61,11 @@ fn Shape.covers(self, probe: Spot) -> Bool {
 pub fn Scene.is_valid(self) -> Bool {
   edges = @rings().flat_map(ring => sides(ring))
   for (a, b) in edges {
-    if edges.any(((c, d)) => turn(a, b, c) * turn(a, b, d) < 0 and turn(c, d, a) * turn(c, d, b) < 0) { return false }
+    if edges.any(
+      ((c, d)) => turn(a, b, c) * turn(a, b, d) < 0 and turn(c, d, a) * turn(c, d, b) < 0
+    ) {
+      return false
+    }
   }
 
   // No edges cross, so every area has a corner.
@@ -78,7 +91,8 @@ pub fn Scene.members(self) -> List<Member> {
       if (x - @offset.x) % @spacing.x != 0 or (y - @offset.y) % @spacing.y != 0 { continue }
 
       spot = Spot { x, y }
-      around = probes(spot, edges).map(probe => @shapes.first_where(shape => shape.covers(probe))?.region)
+      around =
+        probes(spot, edges).map(probe => @shapes.first_where(shape => shape.covers(probe))?.region)
       touches = around.filter_map(region => region)
       owner = touches.min() else continue
       interior_of = if around.all(region => region == some(owner)) { some(owner) } else { none }
@@ -126,7 +140,11 @@ pub fn random_scene(seed: Int, on_try: fn(Scene, Bool)) -> Scene {
     if attempt.shapes.size > 0 and rng.chance(0.5) {
       attempt.shapes[rng.below(scene.shapes.size)].holes.push(ring)
     } else {
-      attempt.shapes.push(Shape { region: rng.below(scene.region_count() + 1), outline: ring, holes: [] })
+      attempt.shapes.push(Shape {
+        region: rng.below(scene.region_count() + 1),
+        outline: ring,
+        holes: [],
+      })
     }
 
     is_valid = attempt.is_valid()

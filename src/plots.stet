@@ -25,17 +25,23 @@ pub fn for_each_plot(shapes: Shapes, visit: fn(Band, Standing)) {
   })
 }
 
-spec fn is_region(fill: Fill, region: Int) -> Bool { fill is some(polygon) and polygon.region == region }
+spec fn is_region(fill: Fill, region: Int) -> Bool {
+  fill is some(polygon) and polygon.region == region
+}
 
 // Judges a point by the areas around it. Returns none if no region fills any of them.
 pub fn standing_among(fills: [Fill]) -> Standing? {
   // A point that any region reaches has an owner, which is one of the regions that reach it.
   claim (result is none) == fills.all(fill => fill is none)
-  claim if result is some(standing) { any fill in fills { is_region(fill, standing.owner) } }
+  claim if result is some(standing) {
+    any fill in fills { is_region(fill, standing.owner) }
+  }
 
   // The region that's listed first wins.
   claim if result is some(standing) {
-    every fill in fills { if fill is some(polygon) { standing.owner <= polygon.region } }
+    every fill in fills {
+      if fill is some(polygon) { standing.owner <= polygon.region }
+    }
   }
 
   var touches = fills.filter_map(fill => fill?.region)
@@ -56,7 +62,9 @@ fn bands(piece: Piece, grid: Grid) -> List<Band> {
       column = grid.x.index(from.x) else return []
       [Band.block(Span.only(column), grid.y.between(from.y, to.y))]
     }
-    :stretch(edge, from, to) => [Band.along(grid.x.between(from.x, to.x), grid.line(edge.from, edge.direction))]
+    :stretch(edge, from, to) => [
+      Band.along(grid.x.between(from.x, to.x), grid.line(edge.from, edge.direction)),
+    ]
     :strip(floor, ceiling, from, to) => strip_bands(floor, ceiling, from, to, grid)
   }
 }
@@ -72,7 +80,11 @@ fn strip_bands(floor: Edge, ceiling: Edge, from: Point, to: Point, grid: Grid) -
   var found: List<Band> = [Band.between(grid.x.between(from.x, to.x), lower, upper)]
   for x in if from.x == to.x { [from.x][..] } else { [from.x, to.x][..] } {
     column = grid.x.index(x) else continue
-    var rows = Span { from: lower.first_over().floor_at(column), to: upper.first_not_under().floor_at(column) }
+    var rows = Span {
+      from: lower.first_over().floor_at(column),
+      to: upper.first_not_under().floor_at(column),
+    }
+
     if x == from.x { rows.from = rows.from.max(grid.y.first_after(from.y)) }
     if x == to.x { rows.to = rows.to.min(grid.y.first_from(to.y)) }
     found.push(Band.block(Span.only(column), rows))

@@ -26,10 +26,11 @@ type Reader {
   is_in_ring: Bool = false,  // whether a line of corners would continue a polygon or a hole
 }
 
-pub fn parse(text: Str) -> Shapes {
+pub fn parse(file: [u8]) -> Shapes {
   var reader = Reader {}
-  for line in text.trim_prefix("\u{feff}").lines() {
+  for bytes in (file.strip_prefix("\u{feff}") else file).trim_end().split('\n') {
     reader.line += 1
+    line = bytes.utf8() else fail reader.mistake("this line isn't UTF-8")
     reader.read_line(line.cut('#').0.words().list())
   }
 
@@ -118,7 +119,7 @@ fn Reader.last_polygon(self) -> edit Polygon? { (try @regions.last()).polygons.l
 
 fn Reader.finish(take self) -> Shapes {
   if @regions.is_empty() {
-    fail Mistake { line: max(@line, 1), message: "the file has no regions" }
+    fail Mistake { line: @line, message: "the file has no regions" }
   }
 
   if @regions.first_where(region => region.polygons.is_empty()) is some(region) {

@@ -8,7 +8,7 @@ fn ring(line: Int, corners: [(Int, Int)]) -> Ring {
   Ring { line, corners: corners.map(((x, y)) => Point(x, y)) }
 }
 
-fn refusal(text: Str) -> Text {
+fn refusal(text: [u8]) -> Text {
   _ = parse(text) catch e { return "{e}" }
   "accepted"
 }
@@ -61,6 +61,7 @@ test "each mistake is reported with its line" {
   expect refusal("spacing 1 1")
     == "line 1: the spacing is one pair of numbers, as in 'spacing 10,10'"
   expect refusal("offset 1,1\noffset 1,1") == "line 2: the offset was already given"
+  expect refusal(['\n', 0xff]) == "line 2: this line isn't UTF-8"
   expect refusal("region a b") == "line 1: a region needs a name, of one word"
   expect refusal("region a\u{1b}") == "line 1: a region's name can't have control characters"
   expect refusal("region a\nregion a") == "line 2: there's already a region named 'a'"
