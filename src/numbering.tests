@@ -1,0 +1,50 @@
+import big
+import random
+import ./model
+import ./shapes { parse }
+
+test "positions follow the model's list of points, and no other point has one" (
+  seed: Int,
+  choice: u8?,
+) {
+  scene = model.random_scene(seed, (_, _) => {})
+  region: Size? = choice.map(n => Size(Int(n) % scene.region_count()))
+  numbering = Numbering(parse(scene.file()), region)
+  members = scene.members().filter(member => region is none or region == some(member.owner))
+
+  expect numbering.total == Whole(members.size)
+  expect numbering.point_at(Whole(0)) is none
+  expect numbering.point_at(Whole(members.size + 1)) is none
+  for at, member in members {
+    expect numbering.point_at(Whole(at + 1)) == Point(member.spot.x, member.spot.y)
+  }
+
+  for x in -14..=14 {
+    for y in -14..=14 {
+      found = members.find_where(member => member.spot == model.Spot { x, y })
+      expect numbering.position_of(Point(x, y)) == found.map(at => Whole(at + 1))
+      expect numbering.owner_of(Point(x, y)).map(owner => Int(owner))
+        == found.map(at => members[at].owner)
+    }
+  }
+}
+
+test "a region that the grid misses has no positions" {
+  numbering = Numbering(parse("spacing 10,10\nregion a\npolygon 1,1 9,1 1,9"), none)
+  expect numbering.total == Whole(0)
+  expect numbering.point_at(Whole(1)) is none
+  expect numbering.position_of(Point(0, 0)) is none
+}
+
+// Column x of this triangle has the rows 0 to x, so x * (x + 1) / 2 points come before it.
+test "the positions in a huge triangle follow its formula" (seed: Int) {
+  var rng = random.new(seed)
+  side = big.Integer.from_int(10).pow(50)
+  numbering = Numbering(parse("region a\npolygon 0,0 {side},0 {side},{side}"), none)
+  x = Whole.from_big(big.Nat.from_bytes(rng.bytes(rng.between(0, 20))).to_integer())
+  y = [Whole(0), x.floor_div(Whole(3)), x][rng.below(3)]
+  position = x.mul(x.next()).floor_div(Whole(2)).add(y).next()
+
+  expect numbering.position_of(Point { x, y }) == position
+  expect numbering.point_at(position) == Point { x, y }
+}
