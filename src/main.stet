@@ -2,15 +2,31 @@
 import cli
 import io
 import system
+import ./catalog { Catalog, Refusal }
 import ./census
+import ./point { Point }
 import ./shapes { Mistake, Shapes }
 import ./whole { Whole }
 
-// Counts the grid points in polygons. FILE lists the shapes, and may be - for standard input.
+// Counts and numbers the grid points in polygons. FILE lists the shapes, and may be - for standard
+// input.
 type Command =
-  | count(file: cli.FileOrDash)  // print each region's interior, boundary and assigned counts
+  // print each region's interior, boundary and assigned counts
+  | count(file: cli.FileOrDash)
+  // print the point at each position, counting from 1 by x and then by y
+  | point(file: cli.FileOrDash, position: Positions, Scope)
+  // print the position of each point, which is written as X,Y
+  | position(file: cli.FileOrDash, point: Points, Scope)
+
+type Positions = List<Whole> where it.size > 0
+type Points = List<Point> where it.size > 0
+
+data Scope {
+  region: Text?,  // number only this region's points
+}
 
 Command is cli.Cli
+Scope is cli.Cli { region as "-r --region NAME" }
 
 fn read_shapes(file: cli.FileOrDash) -> Shapes {
   shapes.parse(io.reader_or_stdin(file.path()).read_all())
@@ -31,6 +47,14 @@ fn print_counts(all_shapes: Shapes) {
 fn run(command: Command) {
   match command {
     :count(file) => print_counts(read_shapes(file))
+    :point(file, positions, scope) => {
+      catalog = Catalog(read_shapes(file), scope.region)
+      Console.print(positions.map(position => catalog.line_at(position)).join("\n"))
+    }
+    :position(file, points, scope) => {
+      catalog = Catalog(read_shapes(file), scope.region)
+      Console.print(points.map(point => catalog.line_of(point)).join("\n"))
+    }
   }
 }
 
@@ -43,6 +67,7 @@ fn main() -> u8 {
   run(command) catch e {
     return match e {
       Mistake(mistake) => report(1, "{mistake}")
+      Refusal(refusal) => report(1, refusal.message)
       io.Error(failure) => report(2, "{failure}")
     }
   }

@@ -35,6 +35,40 @@ test "count" with scenarios {
   })
 }
 
+test "point" with scenarios {
+  with_tool(() => {
+    expect run_command("point farm 1 31 21")
+      == printed(["1\t0,0\twest", "31\t80,0\teast", "21\t40,40\twest"])
+    expect run_command("point farm 1 --region east") == printed(["1\t50,0\teast"])
+    expect run_command("point farm 1 32")
+      == refused("there's no position 32: they start at 1, and the file has 31 points")
+    expect run_command("point farm -1 -r east")
+      == refused("there's no position -1: they start at 1, and region 'east' has 10 points")
+    expect run_command("point farm 1 -r north") == refused("there's no region named 'north'")
+  })
+}
+
+test "position" with scenarios {
+  with_tool(() => {
+    expect run_command("position farm 40,40 50,0") == printed(["21\t40,40\twest", "22\t50,0\teast"])
+    expect run_command("position farm 50,0 -r east") == printed(["1\t50,0\teast"])
+    expect run_command("position farm 40,40 -r east")
+      == refused("40,40 isn't a grid point that's assigned to region 'east'")
+    for point in ["10,10", "1,1", "-10,0"] {
+      expect run_command("position farm {point}")
+        == refused("{point} isn't a grid point that's assigned to any region")
+    }
+  })
+}
+
+test "a wrong command line ends with 2" with scenarios {
+  arguments =
+    each("", "count", "point farm", "point farm 1.5", "position farm", "position farm 1 2")
+  with_tool(() => {
+    expect run_command(arguments) is CommandResult { exit_code: 2, stdout: "", .. }
+  })
+}
+
 test "a file that can't be used" with scenarios {
   with_tool(() => {
     expect run_command("count x") == refused("\"x\": no such file or folder", exit_code: 2)
