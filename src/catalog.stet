@@ -2,6 +2,7 @@
 import ./numbering { Numbering }
 import ./point { Point }
 import ./shapes { Shapes }
+import ./urn { Urn }
 import ./whole { Whole }
 
 // Why a question has no answer.
@@ -35,6 +36,16 @@ pub fn Catalog.line_of(self, point: Point) -> Text {
   }
 
   @line(position, point)
+}
+
+// Passes on each line as it's drawn, so a smaller sample is the start of a larger one.
+pub fn Catalog.sample(self, size: Whole, seed: u64, emit: fn(Str)) {
+  if @numbering.total.is_below(size) {
+    fail Refusal { message: "can't draw {size} without repeats: {@size_phrase()}" }
+  }
+
+  var urn = Urn(@numbering.total, seed)
+  while Whole(urn.drawn.size).is_below(size) { emit(@line_at(urn.draw())) }
 }
 
 fn Catalog.line(self, position: Whole, point: Point) -> Text {

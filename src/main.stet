@@ -8,8 +8,7 @@ import ./point { Point }
 import ./shapes { Mistake, Shapes }
 import ./whole { Whole }
 
-// Counts and numbers the grid points in polygons. FILE lists the shapes, and may be - for standard
-// input.
+// Counts, numbers and samples the grid points in polygons. A FILE of - is standard input.
 type Command =
   // print each region's interior, boundary and assigned counts
   | count(file: cli.FileOrDash)
@@ -17,15 +16,24 @@ type Command =
   | point(file: cli.FileOrDash, position: Positions, Scope)
   // print the position of each point, which is written as X,Y
   | position(file: cli.FileOrDash, point: Points, Scope)
+  // print different points, chosen at random
+  | sample(file: cli.FileOrDash, size: SampleSize, Sampling)
 
 type Positions = List<Whole> where it.size > 0
 type Points = List<Point> where it.size > 0
+type SampleSize = Whole where it.sign() >= 0, "can't be negative"
 
 data Scope {
   region: Text?,  // number only this region's points
 }
 
+data Sampling {
+  region: Text?,  // number and draw only this region's points
+  seed: u64?,     // draw the same sample as other runs with this seed
+}
+
 Command is cli.Cli
+Sampling is cli.Cli { region as "-r --region NAME", seed as "-s --seed N" }
 Scope is cli.Cli { region as "-r --region NAME" }
 
 fn read_shapes(file: cli.FileOrDash) -> Shapes {
@@ -44,6 +52,13 @@ fn print_counts(all_shapes: Shapes) {
   Console.print("{table_text}all regions\t-\t-\t{total}")
 }
 
+// Reports the seed, so that the sample can be drawn again.
+fn fresh_seed() -> u64 {
+  seed = Random.bytes(8).load_le64(0)
+  Log.line("gridpoints: using --seed {seed}")
+  seed
+}
+
 fn run(command: Command) {
   match command {
     :count(file) => print_counts(read_shapes(file))
@@ -54,6 +69,10 @@ fn run(command: Command) {
     :position(file, points, scope) => {
       catalog = Catalog(read_shapes(file), scope.region)
       Console.print(points.map(point => catalog.line_of(point)).join("\n"))
+    }
+    :sample(file, size, sampling) => {
+      catalog = Catalog(read_shapes(file), sampling.region)
+      catalog.sample(size, sampling.seed else fresh_seed(), line => Console.print(line))
     }
   }
 }

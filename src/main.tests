@@ -61,6 +61,36 @@ test "position" with scenarios {
   })
 }
 
+test "a sample of every point is a shuffle of them all" (seed: u64, is_east: Bool) with scenarios {
+  (option, total) = if is_east { ("-r east", 10) } else { ("", 31) }
+  positions = List.filled_by(total, i => "{i + 1}").join(" ")
+  with_tool(() => {
+    sample = run_command("sample farm {total} --seed {seed} {option}").stdout
+    expect sample.lines().sorted()
+      == run_command("point farm {positions} {option}").stdout.lines().sorted()
+    expect run_command("sample farm 3 --seed {seed} {option}") == printed(sample.lines()[..3])
+  })
+}
+
+test "a sample can be drawn again from the seed that it reports" with scenarios {
+  with_tool(() => {
+    first = run_command("sample farm 20")
+    option = first.stderr.trim().trim_prefix("gridpoints: using ")
+    expect run_command("sample farm 20 {option}") == CommandResult { stdout: first.stdout }
+    expect run_command("sample farm 20").stdout != first.stdout
+  })
+}
+
+test "the smallest and largest samples" with scenarios {
+  with_tool(() => {
+    expect run_command("sample farm 0 -s 1") == CommandResult {}
+    expect run_command("sample farm 32 -s 1")
+      == refused("can't draw 32 without repeats: the file has 31 points")
+    expect run_command("sample farm -1")
+      == refused("SIZE: can't be negative (see --help)", exit_code: 2)
+  })
+}
+
 test "a wrong command line ends with 2" with scenarios {
   arguments =
     each("", "count", "point farm", "point farm 1.5", "position farm", "position farm 1 2")

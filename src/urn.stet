@@ -1,0 +1,37 @@
+// Draws positions at random, without putting them back.
+import big
+import random
+import ./whole { Whole }
+
+pub type Urn { pub readonly total: Whole, pub readonly drawn: Set<Whole> = Set(), rng: random.Rng }
+
+// The urn starts with the positions from 1 to `total`.
+pub fn Urn.new(total: Whole, seed: u64) -> Urn { Urn { total, rng: random.new(seed) } }
+
+// Every position that's left is equally likely. A repeat is just drawn again, which costs only
+// about ln(total) tries for each position even if the urn is emptied.
+pub fn Urn.draw(edit self) -> Whole {
+  require Whole(@drawn.size).is_below(@total)
+  claim 1 <= result.value() <= @total.value() and @total == old @total
+  claim not (old @drawn).has(result)
+  claim every position: Whole {
+    @drawn.has(position) == (position == result or (old @drawn).has(position))
+  }
+
+  bits = @total.previous().to_big().magnitude.bit_length()
+  loop {
+    position = random_bits(edit @rng, bits).next()
+    if position.is_at_most(@total) and not @drawn.has(position) {
+      @drawn.add(position)
+      return position
+    }
+  }
+}
+
+fn random_bits(edit rng: random.Rng, bits: Size) -> Whole {
+  claim result.value() >= 0
+
+  var limbs = List<u64>()
+  for _ in 0..bits.ceil_div(64) { limbs.push(rng.next()) }
+  Whole.from_big(big.Nat.from_limbs(limbs).low_bits(bits).to_integer())
+}
