@@ -1,6 +1,7 @@
 // Numbers the points in a range of columns. A point's rank is how many of them come before it.
 import ./band { Band }
 import ./column
+import ./estimate { Mark }
 import ./span { Span }
 import ./whole { Whole }
 
@@ -46,22 +47,47 @@ pub fn Section.rank_of(self, cell: Cell) -> Whole? {
 pub fn Section.cell_at(self, rank: Whole) -> Cell {
   require rank.sign() >= 0, rank.is_below(@count)
 
-  (x, to_the_left) = @find_column(rank)
-  Cell { column: x, row: column.row_at(@runs_at(x), rank.sub(to_the_left)) }
+  found = @find_column(rank)
+  Cell { column: found.column, row: column.row_at(@runs_at(found.column), rank.sub(found.before)) }
 }
 
-// Returns the column of the point with this rank, and how many points are to its left.
-fn Section.find_column(self, rank: Whole) -> (Whole, Whole) {
-  var low = @columns.from, high = @columns.to, before_low = Whole(0)
-  while low.next().is_below(high) {
-    middle = low.add(high).floor_div(Whole(2))
-    before_middle = before_low.add(count_in(@plots, Span { from: low, to: middle }))
-    if before_middle.is_at_most(rank) {
-      (low, before_low) = (middle, before_middle)
+// A search nearly always ends within this many probes. After that, every other probe halves the
+// range, in case the guesses are no good.
+const trusted_probes = 12
+
+// Narrows a range of columns until it has only that of the point with this rank.
+fn Section.find_column(self, rank: Whole) -> Mark {
+  var low = Mark { column: @columns.from, before: Whole(0) }
+  var high = Mark { column: @columns.to, before: @count }
+  var dropped: Mark? = none, probes = 0
+  while low.column.next().is_below(high.column) {
+    may_guess = probes < trusted_probes or probes % 2 == 1
+    probe = @mark_at(next_probe(rank, low, high, if may_guess { dropped } else { none }), low, high)
+    if probe.before.is_at_most(rank) {
+      dropped = replace(edit low, probe)
     } else {
-      high = middle
+      dropped = replace(edit high, probe)
     }
+
+    probes += 1
   }
 
-  (low, before_low)
+  low
+}
+
+// Chooses a column that's strictly between two marks.
+fn next_probe(rank: Whole, low: Mark, high: Mark, third: Mark?) -> Whole {
+  guess = if third is some(mark) { estimate.column_of(rank, low, high, mark) } else { none }
+  x = guess else low.column.add(high.column).floor_div(Whole(2))
+  x.max(low.column.next()).min(high.column.previous())
+}
+
+// Counts from whichever mark is nearer, since a short sum takes fewer steps.
+fn Section.mark_at(self, x: Whole, low: Mark, high: Mark) -> Mark {
+  (left, right) = (Span { from: low.column, to: x }, Span { from: x, to: high.column })
+  if left.size().is_at_most(right.size()) {
+    Mark { column: x, before: low.before.add(count_in(@plots, left)) }
+  } else {
+    Mark { column: x, before: high.before.sub(count_in(@plots, right)) }
+  }
 }
