@@ -26,6 +26,9 @@ pub spec fn Band.holds(self, x: Int, y: Int) -> Bool {
   @first_row(x) <= y < @first_row(x) + @height(x)
 }
 
+// How many of the band's points are in column x and under row y.
+pub spec fn Band.under(self, x: Int, y: Int) -> Int { max(min(y - @first_row(x), @height(x)), 0) }
+
 // How many of the band's points are in these columns, counted one column at a time.
 pub spec fn Band.points_in(self, from: Int, to: Int) -> Int {
   range_list(from, to).sum(x => @height(x))

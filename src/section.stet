@@ -5,6 +5,8 @@ import ./estimate { Mark }
 import ./span { Span }
 import ./whole { Whole }
 
+part proofs/section
+
 // A band, and the region that its points are assigned to.
 pub data Plot { band: Band, owner: Size }
 
@@ -16,18 +18,54 @@ pub type Section {
   pub readonly count: Whole,
   plots: List<Frozen<Plot>>,
 }
+  claim @count.value() == points_in(@plots, @columns.from.value(), @columns.to.value())
+  claim @count.value() >= 0
+
+pub spec fn Section.holds(self, x: Int, y: Int) -> Bool {
+  @columns.holds(x) and any plot in @plots { plot.band.holds(x, y) }
+}
+
+// The points in earlier columns, and those further down the same column.
+pub spec fn Section.rank(self, x: Int, y: Int) -> Int {
+  points_in(@plots, @columns.from.value(), x) + @plots.sum(plot => plot.band.under(x, y))
+}
+
+spec fn points_in(plots: [Frozen<Plot>], from: Int, to: Int) -> Int {
+  plots.sum(plot => plot.band.points_in(from, to))
+}
+
+spec fn Section.has_mark(self, mark: Mark) -> Bool {
+  @columns.from.value() <= mark.column.value() <= @columns.to.value()
+    and mark.before.value() == points_in(@plots, @columns.from.value(), mark.column.value())
+}
 
 pub fn Section.new(columns: Span, take plots: List<Frozen<Plot>>) -> Section {
+  claim result.columns == columns
+
   Section { columns, count: count_in(plots, columns), plots }
 }
 
 fn count_in(plots: [Frozen<Plot>], columns: Span) -> Whole {
+  claim result.value() == points_in(plots, columns.from.value(), columns.to.value())
+
   var total = Whole(0)
   for plot in plots { total = total.add(plot.band.count_in(columns)) }
   total
 }
 
-fn Section.runs_at(self, x: Whole) -> List<Span> { @plots.map(plot => plot.band.rows_at(x)) }
+fn Section.runs_at(self, x: Whole) -> List<Span> {
+  claim every y: Whole {
+    result.sum(run => run.under(y.value()))
+      == @plots.sum(plot => plot.band.under(x.value(), y.value()))
+  }
+
+  claim every y: Whole {
+    (any run in result { run.holds(y.value()) })
+      == (any plot in @plots { plot.band.holds(x.value(), y.value()) })
+  }
+
+  @plots.map(plot => plot.band.rows_at(x))
+}
 
 // Returns none if the cell isn't one of the section's.
 pub fn Section.owner_of(self, cell: Cell) -> Size? {
@@ -37,6 +75,9 @@ pub fn Section.owner_of(self, cell: Cell) -> Size? {
 
 // Returns none if the cell isn't one of the section's.
 pub fn Section.rank_of(self, cell: Cell) -> Whole? {
+  claim (result is not none) == @holds(cell.column.value(), cell.row.value())
+  claim if result is some(rank) { rank.value() == @rank(cell.column.value(), cell.row.value()) }
+
   runs = @runs_at(cell.column)
   if not @columns.has(cell.column) or not runs.any(run => run.has(cell.row)) { return none }
 
@@ -46,6 +87,8 @@ pub fn Section.rank_of(self, cell: Cell) -> Whole? {
 
 pub fn Section.cell_at(self, rank: Whole) -> Cell {
   require rank.sign() >= 0, rank.is_below(@count)
+  claim @holds(result.column.value(), result.row.value())
+  claim @rank(result.column.value(), result.row.value()) == rank.value()
 
   found = @find_column(rank)
   Cell { column: found.column, row: column.row_at(@runs_at(found.column), rank.sub(found.before)) }
@@ -57,10 +100,19 @@ const trusted_probes = 12
 
 // Narrows a range of columns until it has only that of the point with this rank.
 fn Section.find_column(self, rank: Whole) -> Mark {
+  proved require 0 <= rank.value() < @count.value()
+  claim @has_mark(result) and @columns.holds(result.column.value())
+  claim result.before.value()
+    <= rank.value()
+    < points_in(@plots, @columns.from.value(), result.column.value() + 1)
+
   var low = Mark { column: @columns.from, before: Whole(0) }
   var high = Mark { column: @columns.to, before: @count }
   var dropped: Mark? = none, probes = 0
   while low.column.next().is_below(high.column) {
+    invariant @has_mark(low) and @has_mark(high) and low.column.value() < high.column.value()
+    invariant low.before.value() <= rank.value() < high.before.value()
+
     may_guess = probes < trusted_probes or probes % 2 == 1
     probe = @mark_at(next_probe(rank, low, high, if may_guess { dropped } else { none }), low, high)
     if probe.before.is_at_most(rank) {
@@ -77,6 +129,10 @@ fn Section.find_column(self, rank: Whole) -> Mark {
 
 // Chooses a column that's strictly between two marks.
 fn next_probe(rank: Whole, low: Mark, high: Mark, third: Mark?) -> Whole {
+  claim if low.column.value() + 1 < high.column.value() {
+    low.column.value() < result.value() < high.column.value()
+  }
+
   guess = if third is some(mark) { estimate.column_of(rank, low, high, mark) } else { none }
   x = guess else low.column.add(high.column).floor_div(Whole(2))
   x.max(low.column.next()).min(high.column.previous())
@@ -84,6 +140,13 @@ fn next_probe(rank: Whole, low: Mark, high: Mark, third: Mark?) -> Whole {
 
 // Counts from whichever mark is nearer, since a short sum takes fewer steps.
 fn Section.mark_at(self, x: Whole, low: Mark, high: Mark) -> Mark {
+  proved require @has_mark(low),
+    @has_mark(high),
+    low.column.value() <= x.value() <= high.column.value()
+  claim @has_mark(result) and result.column.value() == x.value()
+
+  proof counts_add_up(@plots, @columns.from.value(), low.column.value(), x.value())
+  proof counts_add_up(@plots, @columns.from.value(), x.value(), high.column.value())
   (left, right) = (Span { from: low.column, to: x }, Span { from: x, to: high.column })
   if left.size().is_at_most(right.size()) {
     Mark { column: x, before: low.before.add(count_in(@plots, left)) }

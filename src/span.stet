@@ -3,6 +3,11 @@ import ./whole { Whole }
 // The columns or rows from `from` up to but not including `to`. It's empty unless `from` is less.
 pub data Span { from: Whole, to: Whole }
 
+pub spec fn Span.holds(self, index: Int) -> Bool { @from.value() <= index < @to.value() }
+
+// How many of the span's indexes are less than this one.
+pub spec fn Span.under(self, index: Int) -> Int { max(min(@to.value(), index) - @from.value(), 0) }
+
 pub fn Span.only(index: Whole) -> Span { Span { from: index, to: index.next() } }
 
 pub fn Span.is_empty(self) -> Bool { @to.is_at_most(@from) }
