@@ -14,18 +14,21 @@ pub data Grid { x: Axis, y: Axis }
 
 pub spec fn Axis.at(self, index: Int) -> Int { @offset.value() + index * @spacing.value() }
 
+// The last index whose coordinate is at most this one.
+pub spec fn Axis.floor(self, coordinate: Int) -> Int {
+  (coordinate - @offset.value()).floor_div(@spacing.value())
+}
+
 pub fn Axis.coordinate(self, index: Whole) -> Whole {
-  claim result.value() == @at(index.value())
+  claim result.value() == @at(index.value()) and @floor(result.value()) == index.value()
 
   @offset.add(index.mul(@spacing))
 }
 
 // Returns none if the coordinate is between two of the grid's lines.
 pub fn Axis.index(self, coordinate: Whole) -> Whole? {
-  claim if result is some(found) { @at(found.value()) == coordinate.value() }
-  claim every i: Whole {
-    if @at(i.value()) == coordinate.value() { result is some(found) and found.value() == i.value() }
-  }
+  claim (result is not none) == (@at(@floor(coordinate.value())) == coordinate.value())
+  claim if result is some(found) { found.value() == @floor(coordinate.value()) }
 
   (index, rest) = coordinate.sub(@offset).div_mod(@spacing)
   if rest.sign() == 0 { index } else { none }

@@ -4,3 +4,43 @@ proof fn counts_add_up(plots: [Frozen<Plot>], from: Int, middle: Int, to: Int) {
   require from <= middle <= to
   claim points_in(plots, from, middle) + points_in(plots, middle, to) == points_in(plots, from, to)
 }
+
+proof fn counts_are_not_negative(plots: [Frozen<Plot>], from: Int, to: Int) {
+  claim points_in(plots, from, to) >= 0
+}
+
+// A point that's held is counted by the next column, but not yet by its own rank.
+proof fn rank_is_within_its_column(section: Section, x: Int, y: Int) {
+  require section.holds(x, y)
+  claim points_in(section.plots, section.columns.from.value(), x)
+    <= section.rank(x, y)
+    < points_in(section.plots, section.columns.from.value(), x + 1)
+
+  counts_add_up(section.plots, section.columns.from.value(), x, x + 1)
+  sum_same(section.plots, plot => plot.band.points_in(x, x + 1), plot => plot.band.height(x))
+  prove section.plots.sum(plot => plot.band.under(x, y))
+    < section.plots.sum(plot => plot.band.height(x))
+}
+
+pub proof fn rank_is_in_range(section: Section, x: Int, y: Int) {
+  require section.holds(x, y)
+  claim 0 <= section.rank(x, y) < section.count.value()
+
+  rank_is_within_its_column(section, x, y)
+  counts_are_not_negative(section.plots, section.columns.from.value(), x)
+  counts_are_not_negative(section.plots, x + 1, section.columns.to.value())
+  counts_add_up(section.plots, section.columns.from.value(), x + 1, section.columns.to.value())
+}
+
+pub proof fn rank_follows_the_order(section: Section, x1: Int, y1: Int, x2: Int, y2: Int) {
+  claim if section.holds(x1, y1) and section.holds(x2, y2) and (x1 < x2 or (x1 == x2 and y1 < y2)) {
+    section.rank(x1, y1) < section.rank(x2, y2)
+  }
+
+  if section.holds(x1, y1) and section.holds(x2, y2) and x1 < x2 {
+    rank_is_within_its_column(section, x1, y1)
+    rank_is_within_its_column(section, x2, y2)
+    counts_are_not_negative(section.plots, x1 + 1, x2)
+    counts_add_up(section.plots, section.columns.from.value(), x1 + 1, x2)
+  }
+}
