@@ -105,21 +105,24 @@ pub fn Scene.members(self) -> List<Member> {
 
 pub fn Scene.region_count(self) -> Int { (@shapes.map(shape => shape.region).max() else -1) + 1 }
 
-// The scene as a shapes file, in which the regions are named r0, r1 and so on.
-pub fn Scene.file(self) -> Text {
+// The scene as a shapes file, in which the regions are named r0, r1 and so on. `zeros` is
+// put after each corner's coordinates, to enlarge the shapes but not the grid.
+pub fn Scene.file(self, zeros: Str = "") -> Text {
   var file = "spacing {@spacing.x},{@spacing.y}\noffset {@offset.x},{@offset.y}\n"
   for region in 0..@region_count() {
     file += "region r{region}\n"
     for shape in @shapes.filter(each_shape => each_shape.region == region) {
-      file += "polygon {corner_words(shape.outline)}\n"
-      for hole in shape.holes { file += "hole {corner_words(hole)}\n" }
+      file += "polygon {corner_words(shape.outline, zeros)}\n"
+      for hole in shape.holes { file += "hole {corner_words(hole, zeros)}\n" }
     }
   }
 
   file
 }
 
-fn corner_words(ring: [Spot]) -> Text { ring.map(spot => "{spot.x},{spot.y}").join(" ") }
+fn corner_words(ring: [Spot], zeros: Str) -> Text {
+  ring.map(spot => "{spot.x}{zeros},{spot.y}{zeros}").join(" ")
+}
 
 // Builds a valid scene by trying to add one random ring after another, and shows `on_try` each
 // attempt. Corners come from few places, so rings often touch and share edges.

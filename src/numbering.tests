@@ -48,3 +48,24 @@ test "the positions in a huge triangle follow its formula" (seed: Int) {
   expect numbering.position_of(Point { x, y }) == position
   expect numbering.point_at(position) == Point { x, y }
 }
+
+// Enlarging the shapes adds countless points, but each old one keeps its owner and its place in the
+// order.
+test "a huge scene agrees with the small one that it was enlarged from" (seed: Int, digits: u8) {
+  every_point = model.Spot { x: 1, y: 1 }
+  scene = model.Scene { ..model.random_scene(seed, (_, _) => {}), spacing: every_point }
+  zeros = "0".repeat(Int(digits) % 50)
+  numbering = Numbering(parse(scene.file(zeros)), none)
+
+  var previous = Whole(0)
+  for at, member in scene.members() {
+    point = Point.read("{member.spot.x}{zeros},{member.spot.y}{zeros}") else panic("not a point")
+    expect numbering.owner_of(point) == some(Size(member.owner))
+    if at % 16 != 0 { continue }
+
+    position = numbering.position_of(point) else panic("{point} has no position")
+    expect previous.is_below(position)
+    expect numbering.point_at(position) == point
+    previous = position
+  }
+}
