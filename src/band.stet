@@ -54,7 +54,6 @@ pub fn Band.between(columns: Span, lower: Line, upper: Line) -> Band {
   (bottom, top) = (lower.first_over(), upper.first_not_under())
   prove every x in columns.from.value()..columns.to.value() { bottom.floor(x) <= top.floor(x) } by {
     stays_under(lower, upper, columns.from.value(), columns.to.value() - 1, x)
-    floor_divides_the_rows(bottom, x, bottom.floor(x))
     under_lower_is_under_upper(lower, upper, x, bottom.floor(x) - 1)
     floor_divides_the_rows(top, x, bottom.floor(x))
   }
@@ -109,6 +108,4 @@ pub fn Band.rows_at(self, column: Whole) -> Span {
 // A band's count is the number of points that it holds.
 pub proof fn count_is_exact(band: Band) {
   claim band.count.value() == band.points_in(band.columns.from.value(), band.columns.to.value())
-
-  only_own_columns_count(band, band.columns.from.value(), band.columns.to.value())
 }

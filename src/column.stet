@@ -43,7 +43,6 @@ fn climb(rising: [Span], rank: Whole) -> Whole {
 
   var left = rank
   for at, run in rising {
-    invariant left.value() >= 0
     invariant left.value() + rising[..at].sum(lower => lower.to.value() - lower.from.value())
       == rank.value()
 

@@ -25,7 +25,6 @@ pub fn floor_sum(terms: Whole, step: Whole, start: Whole, divisor: Whole) -> Who
 
   var n = terms, a = step, b = start, m = divisor, total = Whole(0)
   loop {
-    invariant n.value() >= 0 and m.value() > 0
     invariant total.value() + quotient_sum(n.value(), a.value(), b.value(), m.value())
       == quotient_sum(terms.value(), step.value(), start.value(), divisor.value())
     decreases m.value()

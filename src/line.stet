@@ -89,6 +89,7 @@ pub proof fn stays_under(lower: Line, upper: Line, first: Int, last: Int, x: Int
   require first <= x <= last, lower.is_under(upper, first), lower.is_under(upper, last)
   claim lower.is_under(upper, x)
 
+  // The gap changes by the same amount in each column, so it's narrowest at one of the ends.
   spec gain =
     upper.slope.value() * lower.divisor.value() - lower.slope.value() * upper.divisor.value()
   prove gain * first <= gain * x or gain * last <= gain * x

@@ -39,14 +39,7 @@ proof fn by_rows(n: Int, a: Int, b: Int, m: Int) {
   if a > 0 {
     columns_are_rows(n, a, b, m)
     rows_are_quotients((a * n + b).floor_div(m), (a * n + b).floor_mod(m), a, m)
-  } else {
-    level_line(n, b, m)
   }
-}
-
-proof fn level_line(n: Int, b: Int, m: Int) {
-  require 0 <= b < m
-  claim quotient_sum(n, 0, b, m) == 0
 }
 
 proof fn columns_are_rows(n: Int, a: Int, b: Int, m: Int) {
@@ -65,11 +58,7 @@ proof fn one_more_column(end: Int, a: Int, m: Int) {
   claim row_sum(end + a, a, m) == row_sum(end, a, m) + end.floor_div(m)
   decreases end
 
-  if end >= m {
-    one_more_column(end - m, a, m)
-    add_multiple(end - m, 1, m)
-    add_multiple(end - m, 1, a)
-  }
+  if end >= m { one_more_column(end - m, a, m) }
 }
 
 proof fn rows_are_quotients(rows: Int, rest: Int, a: Int, m: Int) {

@@ -27,7 +27,6 @@ pub proof fn rank_is_in_range(section: Section, x: Int, y: Int) {
   claim 0 <= section.rank(x, y) < section.count.value()
 
   rank_is_within_its_column(section, x, y)
-  counts_are_not_negative(section.plots, section.columns.from.value(), x)
   counts_are_not_negative(section.plots, x + 1, section.columns.to.value())
   counts_add_up(section.plots, section.columns.from.value(), x + 1, section.columns.to.value())
 }
