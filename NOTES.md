@@ -17,3 +17,17 @@
 5. A sample never repeats a point, and every point is as likely as any other.
 6. Shapes that make no sense are refused, and never given a count.
 7. I don't wait for the points to be visited one by one.
+
+## Other rules
+- A region's boundary is where it meets anything else. So the edge of a hole is boundary, and a seam
+  between two of its own polygons is interior.
+- A spike with no width holds no points, and nor does a stretch of outline that a hole runs along.
+- A polygon or a hole that encloses no area is refused, and so is a file or a region with no polygon.
+- Holes of one polygon may touch each other and its outline, but may not overlap.
+- A corner may be repeated, so a ring may end with its first corner or leave it out.
+- `spacing` and `offset` may each be given once, anywhere in the file. Spacing is at least 1.
+- Region names are case-sensitive and unique, and have no `#` or control characters.
+- `--region` doesn't change who gets a border point, and the whole file still has to be valid.
+- If any position or point in a command has no answer, nothing is printed.
+- A sample that's larger than the number of points is refused.
+- A seed is from 0 to 2^64 - 1. With the same seed, a smaller sample is the start of a larger one.
