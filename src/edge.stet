@@ -1,6 +1,6 @@
-import ./point { Point }
+import ./point { Point, Spot, same_spot }
 import ./shapes { Ring }
-import ./whole { Whole }
+import ./whole { Whole, equal_by_value }
 
 // Identifies a polygon, by the line on which it starts, and gives the position of its region.
 pub data PolygonId { line: Int, region: Size }
@@ -14,11 +14,26 @@ pub type Edge {
   pub readonly polygon: PolygonId,
   pub readonly is_floor: Bool,  // whether its polygon is over it, and not under it
 }
+  claim @from.value().is_before(@to.value())
+  claim @direction.x.value() == @to.x.value() - @from.x.value()
+  claim @direction.y.value() == @to.y.value() - @from.y.value()
 
-pub fn Edge.is_vertical(self) -> Bool { @from.x == @to.x }
+// Positive if a spot is over the edge's line, zero if it's on it, and negative if it's under it.
+pub spec fn Edge.height(self, spot: Spot) -> Int { spot.left_of(@from.value(), @to.value()) }
+
+pub fn Edge.is_vertical(self) -> Bool {
+  claim result == (@from.x.value() == @to.x.value())
+
+  proof equal_by_value(@from.x, @to.x)
+  @from.x == @to.x
+}
 
 // Returns 1 if the point is over the edge's line, 0 if it's on it, and -1 if it's under it.
-pub fn Edge.side(self, point: Point) -> Int { @direction.cross(point.sub(@from)).sign() }
+pub fn Edge.side(self, point: Point) -> Int {
+  claim result == @height(point.value()).sign()
+
+  @direction.cross(point.sub(@from)).sign()
+}
 
 // Returns 1 if the other edge is steeper than this one, 0 if they're parallel, and otherwise -1.
 pub fn Edge.turn_to(self, other: Edge) -> Int { @direction.cross(other.direction).sign() }
@@ -50,6 +65,7 @@ pub fn ring_edges(ring: Ring, polygon: PolygonId, is_hole: Bool) -> List<Frozen<
     next = ring.corners[(i + 1) % ring.corners.size]
     if corner == next { continue }
 
+    proof same_spot(corner, next)
     is_forward = corner.is_before(next)
     (from, to) = if is_forward { (corner, next) } else { (next, corner) }
     is_floor = is_forward == has_polygon_on_left

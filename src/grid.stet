@@ -1,6 +1,7 @@
 // Converts between the coordinates of the shapes and the grid's own columns and rows.
+import ./edge { Edge }
 import ./line { Line }
-import ./point { Point }
+import ./point { Point, Spot }
 import ./span { Span }
 import ./whole { Whole }
 
@@ -13,6 +14,10 @@ pub data Axis { spacing: Spacing, offset: Whole }
 pub data Grid { x: Axis, y: Axis }
 
 pub spec fn Axis.at(self, index: Int) -> Int { @offset.value() + index * @spacing.value() }
+
+pub spec fn Grid.at(self, column: Int, row: Int) -> Spot {
+  Spot { x: @x.at(column), y: @y.at(row) }
+}
 
 // The last index whose coordinate is at most this one.
 pub spec fn Axis.floor(self, coordinate: Int) -> Int {
@@ -29,6 +34,9 @@ pub fn Axis.coordinate(self, index: Whole) -> Whole {
 pub fn Axis.index(self, coordinate: Whole) -> Whole? {
   claim (result is not none) == (@at(@floor(coordinate.value())) == coordinate.value())
   claim if result is some(found) { found.value() == @floor(coordinate.value()) }
+  claim every i: Whole {
+    (@at(i.value()) == coordinate.value()) == (result is some(found) and found.value() == i.value())
+  }
 
   (index, rest) = coordinate.sub(@offset).div_mod(@spacing)
   if rest.sign() == 0 { index } else { none }
@@ -37,26 +45,44 @@ pub fn Axis.index(self, coordinate: Whole) -> Whole? {
 // The first index whose coordinate is greater than this one.
 pub fn Axis.first_after(self, coordinate: Whole) -> Whole {
   claim @at(result.value() - 1) <= coordinate.value() < @at(result.value())
+  claim every i: Whole {
+    (i.value() >= result.value()) == (@at(i.value()) > coordinate.value())
+  }
 
   coordinate.sub(@offset).floor_div(@spacing).next()
 }
 
 // The first index whose coordinate is at least this one.
-pub fn Axis.first_from(self, coordinate: Whole) -> Whole { @first_after(coordinate.previous()) }
+pub fn Axis.first_from(self, coordinate: Whole) -> Whole {
+  claim every i: Whole {
+    (i.value() >= result.value()) == (@at(i.value()) >= coordinate.value())
+  }
+
+  @first_after(coordinate.previous())
+}
 
 // The indexes whose coordinates are strictly between these two.
 pub fn Axis.between(self, low: Whole, high: Whole) -> Span {
+  claim every i: Whole {
+    result.holds(i.value()) == (low.value() < @at(i.value()) < high.value())
+  }
+
   Span { from: @first_after(low), to: @first_from(high) }
 }
 
-// Returns the line through a point, in a direction that leads to the right.
-pub fn Grid.line(self, through: Point, direction: Point) -> Line {
-  require direction.x.sign() > 0
+// Returns an edge's line, in columns and rows.
+pub fn Grid.line(self, edge: Edge) -> Line {
+  require not edge.is_vertical()
+
+  // Every grid point is on the same side of the line as it is of the real edge.
+  claim every column: Whole, row: Whole {
+    result.side(column.value(), row.value()) == edge.height(@at(column.value(), row.value()))
+  }
 
   origin = Point { x: @x.offset, y: @y.offset }
   Line {
-    slope: direction.y.mul(@x.spacing),
-    intercept: direction.cross(through.sub(origin)),
-    divisor: direction.x.mul(@y.spacing),
+    slope: edge.direction.y.mul(@x.spacing),
+    intercept: edge.direction.cross(edge.from.sub(origin)),
+    divisor: edge.direction.x.mul(@y.spacing),
   }
 }

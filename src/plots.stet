@@ -62,9 +62,7 @@ fn bands(piece: Piece, grid: Grid) -> List<Band> {
       column = grid.x.index(from.x) else return []
       [Band.block(Span.only(column), grid.y.between(from.y, to.y))]
     }
-    :stretch(edge, from, to) => [
-      Band.along(grid.x.between(from.x, to.x), grid.line(edge.from, edge.direction)),
-    ]
+    :stretch(edge, from, to) => [Band.along(grid.x.between(from.x, to.x), grid.line(edge))]
     :strip(floor, ceiling, from, to) => strip_bands(floor, ceiling, from, to, grid)
   }
 }
@@ -75,8 +73,8 @@ fn strip_bands(floor: Edge, ceiling: Edge, from: Point, to: Point, grid: Grid) -
   // While the sweep is on a vertical edge, every point that it passes is on that edge.
   if floor.is_vertical() or ceiling.is_vertical() { return [] }
 
-  lower = grid.line(floor.from, floor.direction)
-  upper = grid.line(ceiling.from, ceiling.direction)
+  lower = grid.line(floor)
+  upper = grid.line(ceiling)
   var found: List<Band> = [Band.between(grid.x.between(from.x, to.x), lower, upper)]
   for x in if from.x == to.x { [from.x][..] } else { [from.x, to.x][..] } {
     column = grid.x.index(x) else continue

@@ -1,6 +1,21 @@
-import ./whole { Whole }
+import ./whole { Whole, equal_by_value }
 
 pub data Point { x: Whole, y: Whole }
+
+// A point or a vector, as claims see it.
+pub spec data Spot { x: Int, y: Int }
+
+pub spec fn Point.value(self) -> Spot { Spot { x: @x.value(), y: @y.value() } }
+
+pub spec fn Spot.is_before(self, other: Spot) -> Bool {
+  @x < other.x or (@x == other.x and @y < other.y)
+}
+
+// Positive if this spot is to the left of the line from one spot to another, and zero if it's on
+// it.
+pub spec fn Spot.left_of(self, from: Spot, to: Spot) -> Int {
+  (to.x - from.x) * (@y - from.y) - (to.y - from.y) * (@x - from.x)
+}
 
 pub Point is Shown {
   fn text(self) -> Text { "{@x},{@y}" }
@@ -19,6 +34,9 @@ pub fn Point.new(x: Int, y: Int) -> Point { Point { x: Whole(x), y: Whole(y) } }
 
 // Points are ordered by x, and then by y.
 pub fn Point.is_before(self, other: Point) -> Bool {
+  claim result == @value().is_before(other.value())
+
+  proof equal_by_value(@x, other.x)
   if @x == other.x { @y.is_below(other.y) } else { @x.is_below(other.x) }
 }
 
@@ -26,3 +44,10 @@ pub fn Point.sub(self, other: Point) -> Point { Point { x: @x.sub(other.x), y: @
 
 // Positive if `other` points to the left of this vector, negative to the right, and otherwise 0.
 pub fn Point.cross(self, other: Point) -> Whole { @x.mul(other.y).sub(@y.mul(other.x)) }
+
+pub proof fn same_spot(a: Point, b: Point) {
+  claim (a == b) == (a.value() == b.value())
+
+  equal_by_value(a.x, b.x)
+  equal_by_value(a.y, b.y)
+}
