@@ -1,7 +1,8 @@
 // Cuts up the shapes of a file, and explains what's wrong with those that make no sense.
 import ./edge { Edge, PolygonId, double_area, ring_edges }
+import ./piece { Fill, Piece }
 import ./shapes { Mistake, Region, Ring }
-import ./sweep { Fill, Flaw, Piece }
+import ./sweep { Flaw }
 
 // Passes each piece to `visit`, with the fill of each area that it's in or next to.
 pub fn cut_regions(regions: [Region], visit: fn(Piece, [Fill])) {

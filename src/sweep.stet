@@ -4,16 +4,8 @@
 // in order from bottom to top. A corner only ends the strips that it touches, so n corners make a
 // few times n pieces.
 import ./edge { Edge, PolygonId }
+import ./piece { Fill, Piece }
 import ./point { Point }
-
-// A stretch or a strip has the points that come after `from` and before `to`, in the sweep's order.
-pub type Piece =
-  | corner(Point)
-  | stretch(edge: Frozen<Edge>, from: Point, to: Point)
-  | strip(floor: Frozen<Edge>, ceiling: Frozen<Edge>, from: Point, to: Point)
-
-// The polygon that fills some area, if any does.
-pub type Fill = PolygonId?
 
 pub type Flaw =
   | crossing(Frozen<Edge>, Frozen<Edge>)
