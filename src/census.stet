@@ -1,4 +1,4 @@
-import ./plots
+import ./plots { Patch, Survey }
 import ./shapes { Shapes }
 import ./whole { Whole }
 
@@ -9,18 +9,23 @@ pub data Counts { interior: Whole, boundary: Whole, assigned: Whole }
 pub fn count_regions(shapes: Shapes) -> List<Counts> {
   var counts =
     shapes.regions.map(_ => Counts { interior: Whole(0), boundary: Whole(0), assigned: Whole(0) })
-  plots.for_each_plot(shapes, (band, standing) => {
-    for region in standing.touches {
-      edit own = counts[region]
-      if standing.is_interior {
-        own.interior = own.interior.add(band.count)
-      } else {
-        own.boundary = own.boundary.add(band.count)
-      }
-
-      if region == standing.owner { own.assigned = own.assigned.add(band.count) }
-    }
-  })
+  var survey = Survey(shapes)
+  while not survey.is_done() {
+    for patch in survey.advance() { add_patch(edit counts, patch) }
+  }
 
   counts
+}
+
+fn add_patch(edit counts: List<Counts>, patch: Patch) {
+  for region in patch.standing.touches {
+    edit own = counts[region]
+    if patch.standing.is_interior {
+      own.interior = own.interior.add(patch.band.count)
+    } else {
+      own.boundary = own.boundary.add(patch.band.count)
+    }
+
+    if region == patch.standing.owner { own.assigned = own.assigned.add(patch.band.count) }
+  }
 }

@@ -1,11 +1,11 @@
-// Cuts up the shapes of a file, and explains what's wrong with those that make no sense.
+// Finds the edges of a file's shapes, and explains what's wrong with those that make no sense.
 import ./edge { Edge, PolygonId, double_area, ring_edges }
-import ./piece { Fill, Piece }
 import ./shapes { Mistake, Region, Ring }
-import ./sweep { Flaw }
+import ./sweep { Sweep }
+import ./wall { Flaw }
 
-// Passes each piece to `visit`, with the fill of each area that it's in or next to.
-pub fn cut_regions(regions: [Region], visit: fn(Piece, [Fill])) {
+// Fails if a ring is wrong in itself. A flaw in how they lie together is found by their sweep.
+pub fn edges_of(regions: [Region]) -> List<Frozen<Edge>> {
   var edges = List<Frozen<Edge>>()
   for position, region in regions {
     for polygon in region.polygons {
@@ -15,14 +15,14 @@ pub fn cut_regions(regions: [Region], visit: fn(Piece, [Fill])) {
     }
   }
 
-  sweep.cut(edges, visit) catch flaw { fail explain(flaw) }
+  edges
 }
 
 // Each ring is first swept alone. Otherwise a twist in a hole could make up for one in its polygon,
 // or add area outside it.
 fn checked_edges(ring: Ring, id: PolygonId, is_hole: Bool) -> List<Frozen<Edge>> {
   name = if is_hole { "hole" } else { "polygon" }
-  sweep.cut(ring_edges(ring, id, is_hole: false), (_, _) => {}) catch flaw {
+  check_alone(ring_edges(ring, id, is_hole: false)) catch flaw {
     place = match flaw {
       :crossing(a, b) => "where the edge {a} meets the edge {b}"
       :overlap(_, _, near) | :uncovered(_, near) => "near {near}"
@@ -38,7 +38,12 @@ fn checked_edges(ring: Ring, id: PolygonId, is_hole: Bool) -> List<Frozen<Edge>>
   ring_edges(ring, id, is_hole)
 }
 
-fn explain(flaw: Flaw) -> Mistake {
+fn check_alone(take edges: List<Frozen<Edge>>) {
+  var sweep = Sweep(edges)
+  while not sweep.is_done() { _ = sweep.advance() }
+}
+
+pub fn explain(flaw: Flaw) -> Mistake {
   match flaw {
     :crossing(a, b) if a.polygon == b.polygon => Mistake {
       line: a.polygon.line,

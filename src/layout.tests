@@ -1,3 +1,4 @@
+import ./census
 import ./model
 import ./shapes
 
@@ -5,8 +6,8 @@ const square = "polygon 0,0 9,0 9,9 0,9"
 
 // The lines start at line 2.
 fn verdict(lines: [Str]) -> Text {
-  regions = shapes.parse("region a\n" + lines.join("\n")).regions
-  cut_regions(regions, (_, _) => {}) catch mistake { return "{mistake}" }
+  parsed = shapes.parse("region a\n" + lines.join("\n"))
+  _ = census.count_regions(parsed) catch mistake { return "{mistake}" }
   "accepted"
 }
 
@@ -59,7 +60,7 @@ test "polygons may not overlap, in one region or in two" {
 }
 
 fn is_accepted(file: Str) -> Bool {
-  cut_regions(shapes.parse(file).regions, (_, _) => {}) catch _ { return false }
+  _ = census.count_regions(shapes.parse(file)) catch _ { return false }
   true
 }
 

@@ -1,6 +1,6 @@
 // Gives grid points the positions 1, 2, 3 and so on, by x and then by y.
 import ./grid { Grid }
-import ./plots
+import ./plots { Survey }
 import ./point { Point }
 import ./section { Cell, Plot, Section, rank_follows_the_order, rank_is_in_range }
 import ./shapes { Shapes }
@@ -54,12 +54,15 @@ spec fn Numbering.numbers(self, point: Point, position: Int) -> Bool {
 
 // Numbers the points that are assigned to one region, or to any if none is given.
 pub fn Numbering.new(shapes: Shapes, region: Size?) -> Numbering {
-  var found = List<Frozen<Plot>>()
-  plots.for_each_plot(shapes, (band, standing) => {
-    if region is none or region == some(standing.owner) {
-      found.push(Frozen.of(Plot { band, owner: standing.owner }))
+  var found = List<Frozen<Plot>>(), survey = Survey(shapes)
+  while not survey.is_done() {
+    for patch in survey.advance() {
+      owner = patch.standing.owner
+      if region is none or region == some(owner) {
+        found.push(Frozen.of(Plot { band: patch.band, owner }))
+      }
     }
-  })
+  }
 
   from_plots(shapes.grid, found)
 }

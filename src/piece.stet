@@ -18,6 +18,9 @@ pub type Piece =
 // The polygon that fills some area, if any does.
 pub type Fill = PolygonId?
 
+// A piece, and the fill of each area that it's in or next to.
+pub data Cut { piece: Piece, fills: List<Fill> }
+
 pub spec fn Piece.holds(self, spot: Spot) -> Bool {
   match self {
     :corner(at) => spot == at.value()

@@ -1,8 +1,10 @@
 // Finds the grid points of each piece of the shapes, and decides which region they belong to.
 import ./band { Band }
+import ./grid { Grid }
 import ./layout
-import ./piece { Fill }
+import ./piece { Cut, Fill }
 import ./shapes { Shapes }
+import ./sweep { Sweep }
 
 // What some points are to the regions, which are named by their positions in the file.
 pub data Standing {
@@ -11,14 +13,35 @@ pub data Standing {
   is_interior: Bool,    // whether the owner is all around them
 }
 
-// Passes on every grid point that's in or on a region, in bands that have no point in common.
-pub fn for_each_plot(shapes: Shapes, visit: fn(Band, Standing)) {
-  layout.cut_regions(shapes.regions, (piece, fills) => {
-    standing = standing_among(fills) else return
-    for band in piece.bands(shapes.grid) {
-      if band.count.sign() > 0 { visit(band, standing) }
+pub data Patch { band: Band, standing: Standing }
+
+// Gives out every grid point that's in or on a region, in bands that have no point in common.
+pub type Survey { sweep: Sweep, grid: Grid }
+
+pub fn Survey.new(shapes: Shapes) -> Survey {
+  Survey { sweep: Sweep(layout.edges_of(shapes.regions)), grid: shapes.grid }
+}
+
+pub fn Survey.is_done(self) -> Bool { @sweep.is_done() }
+
+// Returns the patches that end at the next corner.
+pub fn Survey.advance(edit self) -> List<Patch> {
+  require not @is_done()
+
+  cuts = @sweep.advance() catch flaw { fail layout.explain(flaw) }
+  patches_of(cuts, @grid)
+}
+
+fn patches_of(cuts: [Cut], grid: Grid) -> List<Patch> {
+  var patches = List<Patch>()
+  for cut in cuts {
+    standing = standing_among(cut.fills) else continue
+    for band in cut.piece.bands(grid) {
+      if band.count.sign() > 0 { patches.push(Patch { band, standing }) }
     }
-  })
+  }
+
+  patches
 }
 
 spec fn is_region(fill: Fill, region: Int) -> Bool {

@@ -1,4 +1,4 @@
-import ./edge { ring_edges }
+import ./edge { PolygonId, ring_edges }
 import ./shapes { Ring }
 
 // Each ring is a polygon of its own, in a region of its own.
@@ -11,15 +11,18 @@ fn pieces(rings: [Str]) -> List<Text> {
     )
   }
 
-  cut(edges, (piece, fills) => {
+  var sweep = Sweep(edges), cuts = List<Cut>()
+  while not sweep.is_done() { cuts.append(sweep.advance()) }
+
+  for cut in cuts {
     beside =
-      fills.map(fill => if fill is some(polygon) { "{polygon.region}" } else { "-" }).join("")
-    lines.push(match piece {
+      cut.fills.map(fill => if fill is some(polygon) { "{polygon.region}" } else { "-" }).join("")
+    lines.push(match cut.piece {
       :corner(at) => "corner {at} {beside}"
       :stretch(_, from, to) => "stretch {from} {to} {beside}"
       :strip(_, _, from, to) => "strip {from} {to} {beside}"
     })
-  })
+  }
 
   lines
 }
