@@ -2,6 +2,8 @@ import ./point { Point, Spot, same_spot }
 import ./shapes { Ring }
 import ./whole { Whole, equal_by_value }
 
+part proofs/edge
+
 // Identifies a polygon, by the line on which it starts, and gives the position of its region.
 pub data PolygonId { line: Int, region: Size }
 
@@ -19,7 +21,41 @@ pub type Edge {
   claim @direction.y.value() == @to.y.value() - @from.y.value()
 
 // Positive if a spot is over the edge's line, zero if it's on it, and negative if it's under it.
-pub spec fn Edge.height(self, spot: Spot) -> Int { spot.left_of(@from.value(), @to.value()) }
+pub spec fn Edge.height(self, spot: Spot) -> Int {
+  opaque
+
+  spot.left_of(@from.value(), @to.value())
+}
+
+// Positive if the other edge is steeper than this one, and zero if they're parallel.
+pub spec fn Edge.turn(self, other: Edge) -> Int {
+  opaque
+
+  @direction.x.value() * other.direction.y.value()
+    - @direction.y.value() * other.direction.x.value()
+}
+
+// Whether the edge has started at this spot or before it, and hasn't ended yet.
+pub spec fn Edge.spans(self, spot: Spot) -> Bool {
+  not spot.is_before(@from.value()) and spot.is_before(@to.value())
+}
+
+pub spec fn Edge.leaves(self, spot: Spot) -> Bool { @spans(spot) and @height(spot) == 0 }
+
+// Whether the other edge has an end on each side of this one's line.
+pub spec fn Edge.splits(self, other: Edge) -> Bool {
+  (first, last) = (@height(other.from.value()), @height(other.to.value()))
+  first < 0 < last or last < 0 < first
+}
+
+// Whether two edges don't cross, and go on from a spot between them with this one underneath.
+pub spec fn Edge.is_under(self, upper: Edge, spot: Spot) -> Bool {
+  @spans(spot)
+    and upper.spans(spot)
+    and @height(spot) >= 0 >= upper.height(spot)
+    and (@height(spot) > 0 or upper.height(spot) < 0 or @turn(upper) > 0)
+    and not (@splits(upper) and upper.splits(self))
+}
 
 pub fn Edge.is_vertical(self) -> Bool {
   claim result == (@from.x.value() == @to.x.value())
@@ -36,10 +72,18 @@ pub fn Edge.side(self, point: Point) -> Int {
 }
 
 // Returns 1 if the other edge is steeper than this one, 0 if they're parallel, and otherwise -1.
-pub fn Edge.turn_to(self, other: Edge) -> Int { @direction.cross(other.direction).sign() }
+pub fn Edge.turn_to(self, other: Edge) -> Int {
+  claim result == @turn(other).sign()
+
+  @direction.cross(other.direction).sign()
+}
 
 // Whether each edge passes right through the other. Touching or sharing a stretch isn't crossing.
-pub fn Edge.crosses(self, other: Edge) -> Bool { @separates(other) and other.separates(self) }
+pub fn Edge.crosses(self, other: Edge) -> Bool {
+  claim result == (@splits(other) and other.splits(self))
+
+  @separates(other) and other.separates(self)
+}
 
 fn Edge.separates(self, other: Edge) -> Bool { @side(other.from) * @side(other.to) < 0 }
 
