@@ -42,19 +42,26 @@ pub spec fn Edge.spans(self, spot: Spot) -> Bool {
 
 pub spec fn Edge.leaves(self, spot: Spot) -> Bool { @spans(spot) and @height(spot) == 0 }
 
+pub spec fn is_end(edges: [Frozen<Edge>], spot: Spot) -> Bool {
+  any edge in edges { edge.to.value() == spot }
+}
+
 // Whether the other edge has an end on each side of this one's line.
 pub spec fn Edge.splits(self, other: Edge) -> Bool {
+  opaque
+
   (first, last) = (@height(other.from.value()), @height(other.to.value()))
   first < 0 < last or last < 0 < first
 }
 
-// Whether two edges don't cross, and go on from a spot between them with this one underneath.
+// Whether two edges go on from a spot between them, with this one underneath, and don't cross
+// later.
 pub spec fn Edge.is_under(self, upper: Edge, spot: Spot) -> Bool {
   @spans(spot)
     and upper.spans(spot)
     and @height(spot) >= 0 >= upper.height(spot)
-    and (@height(spot) > 0 or upper.height(spot) < 0 or @turn(upper) > 0)
-    and not (@splits(upper) and upper.splits(self))
+    and (@turn(upper) > 0
+      or (@height(spot) != upper.height(spot) and not (@splits(upper) and upper.splits(self))))
 }
 
 pub fn Edge.is_vertical(self) -> Bool {

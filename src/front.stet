@@ -1,36 +1,103 @@
 // The walls that the sweep is in the middle of, from bottom to top.
-import ./edge { Edge }
+import ./edge { Edge, has_its_ends, is_end, stays_under }
 import ./piece { Cut, Fill }
-import ./point { Point }
-import ./wall { Flaw, Wall, walls_from }
+import ./point { Point, Spot, same_spot }
+import ./wall { Flaw, Wall, fan_out, is_straight, walls_from }
+
+part proofs/front
 
 // A wall, and where the strip over it starts.
 type Level { wall: Wall, strip_start: Point }
 
-pub type Front { levels: List<Box<Level>> = [] }
+pub type Front {
+  levels: List<Box<Level>> = [],
+  pub readonly edges: ProofOnly<List<Frozen<Edge>>>,  // all that are being swept
+  pub readonly now: ProofOnly<Spot>,                  // the last corner that it passed
+}
+  claim every level in @levels { level.is_open(@edges, @now) }
+  claim every at in 1..@levels.size { @levels[at - 1].supports(@levels[at]) }
 
-pub fn Front.new() -> Front { Front {} }
+pub fn Front.new(edges: ProofOnly<List<Frozen<Edge>>>, now: ProofOnly<Spot>) -> Front {
+  claim identical(result.edges, edges) and result.now == now
+
+  Front { edges, now }
+}
+
+// Whether the front can go on to this spot without skipping a corner.
+pub spec fn Front.can_reach(self, spot: Spot) -> Bool {
+  @now.is_before(spot) and every edge in @edges {
+    not edge.from.value().is_between(@now, spot) and not edge.to.value().is_between(@now, spot)
+  }
+}
 
 // Replaces the walls that reach a corner with those that leave it, and returns the pieces that end
 // there.
 pub fn Front.pass(edit self, corner: Point, starting: [Frozen<Edge>]) -> List<Cut> {
+  proved require @can_reach(corner.value())
+  proved require every edge in starting {
+    edge.from.value() == corner.value() and is_end(@edges, edge.to.value())
+  }
+
+  claim identical(@edges, old @edges)
+  claim if succeeds { @now == corner.value() } else { identical(self, old self) }
+
   (low, high) = @reaching(corner)
-  leaving =
-    walls_from(corner, passing_edges(@levels[low..high], corner) + starting, @fill_under(low))
+  leaving = @leaving(low, high, corner, starting)
   @check_neighbors(low, high, leaving)
 
   var cuts = @ending(low, high, corner)
   cuts.push(Cut { piece: :corner(corner), fills: @fills_around(low, high, leaving) })
+
+  spec walls = leaving
   replace_levels(edit @levels, low, high, leaving, corner)
+  proof stays_in_order(old self, @levels, low, high, walls, corner.value())
+  @now = proof_only(corner.value())
   cuts
 }
 
 // Returns the range of the walls that a corner is on.
 fn Front.reaching(self, corner: Point) -> (Int, Int) {
+  proved require @can_reach(corner.value())
+  claim @meets(result.0, result.1, corner.value())
+
+  proof heights_fall(self, corner.value())
   low = @levels.partition_point(level => level.wall.edge().side(corner) > 0)
   var high = low
-  while high < @levels.size and @edge(high).side(corner) == 0 { high += 1 }
+  while high < @levels.size and @edge(high).side(corner) == 0 {
+    invariant every at in low..high { @line(at).height(corner.value()) == 0 }
+
+    high += 1
+  }
+
   (low, high)
+}
+
+fn Front.leaving(self, low: Int, high: Int, corner: Point, starting: [Frozen<Edge>]) -> List<Wall> {
+  proved require @can_reach(corner.value()), @meets(low, high, corner.value())
+  proved require every edge in starting {
+    edge.from.value() == corner.value() and is_end(@edges, edge.to.value())
+  }
+
+  claim if succeeds { fan_out(result, @edges, corner.value()) }
+
+  prove every level in @levels[low..high] {
+    every edge in level.wall.edges {
+      if edge.to != corner {
+        edge.leaves(corner.value()) and is_end(@edges, edge.to.value())
+      }
+    }
+  } by {
+    is_straight(level.wall, corner.value())
+    same_spot(edge.to, corner)
+  }
+
+  prove every edge in starting { edge.leaves(corner.value()) } by { has_its_ends(edge) }
+  passing = passing_edges(@levels[low..high], corner)
+  prove every edge in passing {
+    edge.leaves(corner.value()) and is_end(@edges, edge.to.value())
+  }
+
+  walls_from(corner, passing + starting, @fill_under(low))
 }
 
 fn Front.edge(self, at: Int) -> read Frozen<Edge> { @levels[at].wall.edge() }
@@ -70,6 +137,8 @@ fn Front.fills_around(self, low: Int, high: Int, leaving: [Wall]) -> List<Fill> 
 // Two walls become neighbors before they cross, unless they cross at a corner. So this finds a
 // crossing while the walls are still in order.
 fn Front.check_neighbors(self, low: Int, high: Int, leaving: [Wall]) {
+  claim if succeeds { @admits(low, high, leaving) }
+
   (has_under, has_over) = (low > 0, high < @levels.size)
   if leaving.is_empty() {
     if has_under and has_over { check_pair(@edge(low - 1), @edge(high)) }
@@ -92,10 +161,25 @@ fn replace_levels(
   take walls: List<Wall>,
   corner: Point,
 ) {
+  proved require 0 <= low <= high <= levels.size
+  claim is_replaced(old levels, levels, low, high, old walls, corner.value())
+
   if low > 0 { levels[low - 1].strip_start = corner }
 
+  spec before = levels
   var at = low
-  for wall in take walls {
+  for done, wall in take walls {
+    invariant at == low + done and levels.size == before.size + max(at - high, 0)
+    invariant every i in 0..low { identical(levels[i], before[i]) }
+    invariant every i in low..at {
+      identical(levels[i].wall, (old walls)[i - low])
+        and levels[i].strip_start.value() == corner.value()
+    }
+
+    invariant every i in max(at, high)..levels.size {
+      identical(levels[i], before[i - max(at - high, 0)])
+    }
+
     level = Box.of(Level { wall, strip_start: corner })
     if at < high { levels[at] = level } else { levels.insert(at, level) }
     at += 1

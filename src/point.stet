@@ -11,6 +11,10 @@ pub spec fn Spot.is_before(self, other: Spot) -> Bool {
   @x < other.x or (@x == other.x and @y < other.y)
 }
 
+pub spec fn Spot.is_between(self, from: Spot, to: Spot) -> Bool {
+  from.is_before(self) and @is_before(to)
+}
+
 // Positive if this spot is to the left of the line from one spot to another, and zero if it's on
 // it.
 pub spec fn Spot.left_of(self, from: Spot, to: Spot) -> Int {
@@ -35,6 +39,8 @@ pub fn Point.new(x: Int, y: Int) -> Point { Point { x: Whole(x), y: Whole(y) } }
 // Points are ordered by x, and then by y.
 pub fn Point.is_before(self, other: Point) -> Bool {
   claim result == @value().is_before(other.value())
+  claim never panics
+  claim terminates
 
   proof equal_by_value(@x, other.x)
   if @x == other.x { @y.is_below(other.y) } else { @x.is_below(other.x) }

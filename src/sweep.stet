@@ -6,7 +6,9 @@
 import ./edge { Edge }
 import ./front { Front }
 import ./piece { Cut }
-import ./point { Point }
+import ./point { Point, Spot, same_spot }
+
+part proofs/sweep
 
 pub type Sweep {
   edges: List<Frozen<Edge>>,
@@ -15,16 +17,49 @@ pub type Sweep {
   passed: Size = 0,   // how many of the corners it has visited
   front: Front,
 }
+  claim identical(@front.edges, @edges) and are_corners(@corners, @edges)
+  claim @passed <= @corners.size and @started <= @edges.size
+  claim every i, corner in @corners { (i >= @passed) == @front.now.is_before(corner.value()) }
 
 pub fn Sweep.new(take edges: List<Frozen<Edge>>) -> Sweep {
   edges.sort_with((a, b) => a.from.is_before(b.from))
   corners = corners_of(edges)
-  Sweep { edges, corners, front: Front() }
+  front = Front(proof_only(edges), proof_only(spot_before(corners)))
+  Sweep { edges, corners, front }
 }
 
 fn corners_of(edges: [Frozen<Edge>]) -> List<Point> {
+  claim are_corners(result, edges)
+
   var corners = edges.flat_map(edge => [edge.from, edge.to])
+  prove every edge in edges {
+    has_spot(corners, edge.from.value()) and has_spot(corners, edge.to.value())
+  }
+
+  prove every a in corners {
+    every b in corners {
+      a.is_before(b) returns _ and a.is_before(b) == a.value().is_before(b.value())
+    }
+  }
+
+  prove is_strict_weak_order(corners, (a, b) => a.is_before(b))
   corners.sort_with((a, b) => a.is_before(b))
+  prove corners.sorted((a, b) => a.is_before(b))
+  prove every a in corners {
+    every b in corners {
+      a.is_before(b) returns _ and a.is_before(b) == a.value().is_before(b.value())
+    }
+  }
+
+  prove every edge in edges {
+    has_spot(corners, edge.from.value()) and has_spot(corners, edge.to.value())
+  }
+
+  prove every j in 0..corners.size {
+    every i in 0..j { not corners[j].value().is_before(corners[i].value()) }
+  }
+
+  proof without_repeats(corners)
   corners.dedup()
   corners
 }
@@ -38,7 +73,12 @@ pub fn Sweep.advance(edit self) -> List<Cut> {
 
   corner = @corners[@passed]
   var end = @started
-  while end < @edges.size and @edges[end].from == corner { end += 1 }
+  while end < @edges.size and @edges[end].from == corner {
+    invariant every i in @started..end { @edges[i].from.value() == corner.value() }
+
+    proof same_spot(@edges[end].from, corner)
+    end += 1
+  }
 
   cuts = @front.pass(corner, @edges[@started..end])
   @started = end

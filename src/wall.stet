@@ -1,7 +1,7 @@
 // A wall is one or more edges that lie along each other, from a corner onward.
-import ./edge { Edge, PolygonId }
+import ./edge { Edge, PolygonId, is_end, same_line, turns_back }
 import ./piece { Fill }
-import ./point { Point }
+import ./point { Point, Spot }
 
 pub type Flaw =
   | crossing(Frozen<Edge>, Frozen<Edge>)
@@ -14,15 +14,48 @@ pub type Wall {
   pub readonly start: Point,
   pub readonly fill: Fill,
 }
+  claim @edges.size > 0
+  claim every edge in @edges { edge.leaves(@start.value()) and @edges[0].turn(edge) == 0 }
+
+pub spec fn Wall.line(self) -> Edge { @edges[0] }
 
 pub fn Wall.edge(self) -> read Frozen<Edge> { @edges[0] }
 
+// The walls leave a corner from the bottom up, and end where some of these edges do.
+pub spec fn fan_out(walls: [Wall], edges: [Frozen<Edge>], corner: Spot) -> Bool {
+  (every wall in walls { wall.start.value() == corner })
+    and (every wall in walls {
+      every edge in wall.edges { is_end(edges, edge.to.value()) }
+    })
+    and (every i in 1..walls.size { walls[i - 1].line().turn(walls[i].line()) > 0 })
+}
+
 // Groups the edges that leave a corner into walls, from the bottom up.
 pub fn walls_from(corner: Point, take edges: List<Frozen<Edge>>, under: Fill) -> List<Wall> {
+  proved require every edge in edges { edge.leaves(corner.value()) }
+  claim if succeeds { fan_out(result, old edges, corner.value()) }
+
   edges.sort_with((a, b) => a.turn_to(b) > 0)
+  prove every edge in edges {
+    edge.leaves(corner.value()) and is_end(old edges, edge.to.value())
+  }
+
+  prove every edge in edges { edge.turn(edge) == 0 } by { turns_back(edge, edge) }
   var walls = List<Wall>(), fill = under, first = 0
-  for end in 1..=edges.size {
-    if end < edges.size and edges[first].turn_to(edges[end]) == 0 { continue }
+  for end in 1..edges.size + 1 {
+    invariant 0 <= first < end
+    invariant every i in first..min(end, edges.size) { edges[first].turn(edges[i]) == 0 }
+    invariant every wall in walls { wall.start.value() == corner.value() }
+    invariant every wall in walls {
+      every edge in wall.edges { is_end(old edges, edge.to.value()) }
+    }
+
+    invariant every i in 1..walls.size { walls[i - 1].line().turn(walls[i].line()) > 0 }
+    invariant if walls.size > 0 and first < edges.size {
+      walls[walls.size - 1].line().turn(edges[first]) > 0
+    }
+
+    if end < edges.size and are_parallel(edges[first], edges[end]) { continue }
 
     fill = fill_over(edges[first..end], fill, corner)
     walls.push(Wall { edges: edges[first..end], start: corner, fill })
@@ -30,6 +63,24 @@ pub fn walls_from(corner: Point, take edges: List<Frozen<Edge>>, under: Fill) ->
   }
 
   walls
+}
+
+// The order of a sort is only proved if its comparison always returns, and a product of numbers of
+// any size may not. So it's checked here, where that costs nothing.
+fn are_parallel(earlier: Edge, later: Edge) -> Bool {
+  claim earlier.turn(later) >= 0 and result == (earlier.turn(later) == 0)
+
+  turn = earlier.turn_to(later)
+  if turn < 0 { panic("the edges were sorted by steepness") }
+  turn == 0
+}
+
+pub proof fn is_straight(wall: Wall, spot: Spot) {
+  claim every edge in wall.edges {
+    edge.height(spot).sign() == wall.line().height(spot).sign()
+  } by {
+    same_line(wall.line(), edge, wall.start.value(), spot)
+  }
 }
 
 // Going up through a wall enters each polygon that it's a floor of, and leaves the others.
