@@ -1,10 +1,10 @@
 // The walls that the sweep is in the middle of, from bottom to top.
 import ./edge { Edge, has_its_ends, is_end, stays_under }
-import ./piece { Cut, Fill }
+import ./piece { Cut, Fill, one_more_cut, times_cut }
 import ./point { Point, Spot, same_spot }
 import ./wall { Flaw, Wall, fan_out, is_straight, walls_from }
 
-part proofs/front
+part proofs/front, proofs/front_once
 
 // A wall, and where the strip over it starts.
 type Level { wall: Wall, strip_start: Point }
@@ -16,6 +16,7 @@ pub type Front {
 }
   claim every level in @levels { level.is_open(@edges, @now) }
   claim every at in 1..@levels.size { @levels[at - 1].supports(@levels[at]) }
+  claim have_stayed_apart(@levels, @now)
 
 pub fn Front.new(edges: ProofOnly<List<Frozen<Edge>>>, now: ProofOnly<Spot>) -> Front {
   claim identical(result.edges, edges) and result.now == now
@@ -30,6 +31,14 @@ pub spec fn Front.can_reach(self, spot: Spot) -> Bool {
   }
 }
 
+// Whether a spot is yet to be given out: it's after the last corner, or in a piece that hasn't
+// ended.
+pub spec fn Front.is_ahead(self, spot: Spot) -> Bool {
+  opaque
+
+  @now.is_before(spot) or is_in_open_piece(@levels, spot)
+}
+
 // Replaces the walls that reach a corner with those that leave it, and returns the pieces that end
 // there.
 pub fn Front.pass(edit self, corner: Point, starting: [Frozen<Edge>]) -> List<Cut> {
@@ -40,18 +49,35 @@ pub fn Front.pass(edit self, corner: Point, starting: [Frozen<Edge>]) -> List<Cu
 
   claim identical(@edges, old @edges)
   claim if succeeds { @now == corner.value() } else { identical(self, old self) }
+  claim if succeeds {
+    every cut in result { cut.piece.is_well_formed() }
+  }
+
+  // A spot is only given out once, and is then left behind for good.
+  claim if succeeds {
+    every spot: Spot {
+      times_cut(result, spot) + Int(@is_ahead(spot)) <= Int((old self).is_ahead(spot))
+    }
+  }
 
   (low, high) = @reaching(corner)
   leaving = @leaving(low, high, corner, starting)
   @check_neighbors(low, high, leaving)
 
   var cuts = @ending(low, high, corner)
-  cuts.push(Cut { piece: :corner(corner), fills: @fills_around(low, high, leaving) })
+  add(edit cuts, Cut { piece: :corner(corner), fills: @fills_around(low, high, leaving) })
 
   spec walls = leaving
   replace_levels(edit @levels, low, high, leaving, corner)
   proof stays_in_order(old self, @levels, low, high, walls, corner.value())
+  proof stay_apart(old self, @levels, low, high, walls, corner.value())
   @now = proof_only(corner.value())
+  prove every spot: Spot {
+    times_cut(cuts, spot) + Int(@is_ahead(spot)) <= Int((old self).is_ahead(spot))
+  } by {
+    is_left_behind(old self, self, low, high, walls, spot)
+  }
+
   cuts
 }
 
@@ -108,26 +134,55 @@ fn Front.fill_under(self, at: Int) -> Fill {
 
 // Returns the filled strips and the stretches that end at a corner.
 fn Front.ending(self, low: Int, high: Int, corner: Point) -> List<Cut> {
+  proved require @can_reach(corner.value()), @meets(low, high, corner.value())
+  claim every cut in result { cut.piece.is_well_formed() }
+  claim every spot: Spot {
+    times_cut(result, spot) <= Int(@ends(low, high + 1, high, corner.value(), spot))
+  }
+
+  proof walls_last_until(self, corner.value())
   var cuts = List<Cut>()
   for at in low..high + 1 {
-    if @fill_under(at) is not none {
-      from = @levels[at - 1].strip_start
-      cuts.push(Cut {
-        piece: :strip(@edge(at - 1), @edge(at), from, corner),
-        fills: [@fill_under(at)],
-      })
+    invariant every cut in cuts { cut.piece.is_well_formed() }
+    invariant every spot: Spot {
+      times_cut(cuts, spot) <= Int(@ends(low, at, low, corner.value(), spot))
     }
+
+    proof one_more_strip(self, low, at, corner.value())
+    if @fill_under(at) is not none { add(edit cuts, @strip_under(at, corner)) }
   }
 
   for at in low..high {
-    wall = @levels[at].wall
-    cuts.push(Cut {
-      piece: :stretch(wall.edge(), wall.start, corner),
-      fills: [@fill_under(at), wall.fill],
-    })
+    invariant every cut in cuts { cut.piece.is_well_formed() }
+    invariant every spot: Spot {
+      times_cut(cuts, spot) <= Int(@ends(low, high + 1, at, corner.value(), spot))
+    }
+
+    proof one_more_stretch(self, low, high + 1, at, corner.value())
+    add(edit cuts, @stretch(at, corner))
   }
 
   cuts
+}
+
+fn add(edit cuts: List<Cut>, take cut: Cut) {
+  claim identical(cuts, old cuts + [old cut])
+  claim every spot: Spot {
+    times_cut(cuts, spot) == times_cut(old cuts, spot) + Int((old cut).piece.holds(spot))
+  }
+
+  proof one_more_cut(cuts, cut)
+  cuts.push(cut)
+}
+
+fn Front.strip_under(self, at: Int, corner: Point) -> Cut {
+  from = @levels[at - 1].strip_start
+  Cut { piece: :strip(@edge(at - 1), @edge(at), from, corner), fills: [@fill_under(at)] }
+}
+
+fn Front.stretch(self, at: Int, corner: Point) -> Cut {
+  wall = @levels[at].wall
+  Cut { piece: :stretch(wall.edge(), wall.start, corner), fills: [@fill_under(at), wall.fill] }
 }
 
 fn Front.fills_around(self, low: Int, high: Int, leaving: [Wall]) -> List<Fill> {

@@ -30,6 +30,8 @@ pub spec fn Piece.holds(self, spot: Spot) -> Bool {
   }
 }
 
+pub spec fn times_cut(cuts: [Cut], spot: Spot) -> Int { cuts.count(cut => cut.piece.holds(spot)) }
+
 spec fn is_between(spot: Spot, from: Point, to: Point) -> Bool {
   from.value().is_before(spot) and spot.is_before(to.value())
 }

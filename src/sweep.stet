@@ -5,7 +5,7 @@
 // few times n pieces.
 import ./edge { Edge }
 import ./front { Front }
-import ./piece { Cut }
+import ./piece { Cut, times_cut }
 import ./point { Point, Spot, same_spot }
 
 part proofs/sweep
@@ -66,10 +66,25 @@ fn corners_of(edges: [Frozen<Edge>]) -> List<Point> {
 
 pub fn Sweep.is_done(self) -> Bool { @passed == @corners.size }
 
+// Whether a spot may still be given out.
+pub spec fn Sweep.is_ahead(self, spot: Spot) -> Bool { @front.is_ahead(spot) }
+
 // Visits the next corner, and returns the pieces that end there. Some call fails with a Flaw unless
 // the edges enclose every spot once or not at all.
 pub fn Sweep.advance(edit self) -> List<Cut> {
   require not @is_done()
+  claim if succeeds {
+    every cut in result { cut.piece.is_well_formed() }
+  } else {
+    identical(self, old self)
+  }
+
+  // No spot is in two pieces, whether of one call or of two.
+  claim if succeeds {
+    every spot: Spot {
+      times_cut(result, spot) + Int(@is_ahead(spot)) <= Int((old self).is_ahead(spot))
+    }
+  }
 
   corner = @corners[@passed]
   var end = @started

@@ -1,0 +1,145 @@
+// Why no two pieces have a spot in common.
+part of front
+
+// Whether a spot is on a wall, after its start.
+spec fn is_on(levels: [Box<Level>], at: Int, spot: Spot) -> Bool {
+  0 <= at < levels.size
+    and levels[at].wall.start.value().is_before(spot)
+    and levels[at].wall.line().height(spot) == 0
+}
+
+// Whether a spot is between a wall and the one under it, after the start of their strip.
+spec fn is_just_under(levels: [Box<Level>], at: Int, spot: Spot) -> Bool {
+  0 < at < levels.size
+    and levels[at - 1].strip_start.value().is_before(spot)
+    and levels[at - 1].wall.line().height(spot) > 0 > levels[at].wall.line().height(spot)
+}
+
+spec fn is_in_open_piece(levels: [Box<Level>], spot: Spot) -> Bool {
+  any at in 0..levels.size { is_on(levels, at, spot) or is_just_under(levels, at, spot) }
+}
+
+// Whether a spot is before the corner, in a strip or a stretch from `low` up to these limits.
+spec fn Front.ends(self, low: Int, strips: Int, stretches: Int, corner: Spot, spot: Spot) -> Bool {
+  opaque
+
+  spot.is_before(corner)
+    and ((any at in low..strips { is_just_under(@levels, at, spot) })
+      or (any at in low..stretches { is_on(@levels, at, spot) }))
+}
+
+// If both walls started before the spot, it's over the lower one or under the upper one.
+spec fn are_apart_at(lower: Wall, upper: Wall, spot: Spot) -> Bool {
+  if lower.start.value().is_before(spot) and upper.start.value().is_before(spot) {
+    lower.line().height(spot) > 0 or upper.line().height(spot) < 0
+  }
+}
+
+spec fn are_all_apart_at(levels: [Box<Level>], spot: Spot) -> Bool {
+  opaque
+
+  every j in 0..levels.size {
+    every i in 0..j { are_apart_at(levels[i].wall, levels[j].wall, spot) }
+  }
+}
+
+spec fn have_stayed_apart(levels: [Box<Level>], now: Spot) -> Bool {
+  opaque
+
+  every spot: Spot { now.is_before(spot) or are_all_apart_at(levels, spot) }
+}
+
+proof fn are_apart_until(front: Front, corner: Spot, spot: Spot) {
+  require front.can_reach(corner), spot.is_before(corner)
+  claim are_all_apart_at(front.levels, spot)
+
+  unfold have_stayed_apart(front.levels, front.now)
+  if front.now.is_before(spot) {
+    heights_fall(front, spot)
+    walls_last_until(front, corner)
+    prove every j in 0..front.levels.size {
+      every i in 0..j {
+        are_apart_at(front.levels[i].wall, front.levels[j].wall, spot)
+      }
+    } by {
+      stays_under(front.line(j - 1), front.line(j), front.levels[j - 1].strip_start.value(), spot)
+    }
+  }
+}
+
+proof fn one_more_strip(front: Front, low: Int, at: Int, corner: Spot) {
+  require front.can_reach(corner), low <= at
+  claim every spot: Spot {
+    Int(front.ends(low, at + 1, low, corner, spot))
+      == Int(front.ends(low, at, low, corner, spot))
+        + Int(spot.is_before(corner) and is_just_under(front.levels, at, spot))
+  } by {
+    if spot.is_before(corner) { are_apart_until(front, corner, spot) }
+    unfold are_all_apart_at(front.levels, spot)
+    unfold front.ends(low, at + 1, low, corner, spot)
+    unfold front.ends(low, at, low, corner, spot)
+  }
+}
+
+proof fn one_more_stretch(front: Front, low: Int, strips: Int, at: Int, corner: Spot) {
+  require front.can_reach(corner), low <= at
+  claim every spot: Spot {
+    Int(front.ends(low, strips, at + 1, corner, spot))
+      == Int(front.ends(low, strips, at, corner, spot))
+        + Int(spot.is_before(corner) and is_on(front.levels, at, spot))
+  } by {
+    if spot.is_before(corner) { are_apart_until(front, corner, spot) }
+    unfold are_all_apart_at(front.levels, spot)
+    unfold front.ends(low, strips, at + 1, corner, spot)
+    unfold front.ends(low, strips, at, corner, spot)
+  }
+}
+
+proof fn stay_apart(
+  front: Front,
+  after: [Box<Level>],
+  low: Int,
+  high: Int,
+  walls: [Wall],
+  corner: Spot,
+) {
+  require front.can_reach(corner), front.meets(low, high, corner)
+  require fan_out(walls, front.edges, corner),
+    is_replaced(front.levels, after, low, high, walls, corner)
+  claim have_stayed_apart(after, corner)
+
+  prove every spot: Spot { corner.is_before(spot) or are_all_apart_at(after, spot) } by {
+    if spot.is_before(corner) { are_apart_until(front, corner, spot) }
+    unfold are_all_apart_at(front.levels, spot)
+    unfold are_all_apart_at(after, spot)
+  }
+}
+
+proof fn is_left_behind(front: Front, next: Front, low: Int, high: Int, walls: [Wall], spot: Spot) {
+  require front.can_reach(next.now), front.meets(low, high, next.now)
+  require fan_out(walls, front.edges, next.now),
+    is_replaced(front.levels, next.levels, low, high, walls, next.now)
+  claim Int(front.ends(low, high + 1, high, next.now, spot))
+      + Int(spot == next.now)
+      + Int(next.is_ahead(spot))
+    <= Int(front.is_ahead(spot))
+
+  unfold front.ends(low, high + 1, high, next.now, spot)
+  unfold front.is_ahead(spot)
+  unfold next.is_ahead(spot)
+  if not next.now.is_before(spot) {
+    if spot.is_before(next.now) { are_apart_until(front, next.now, spot) }
+    unfold are_all_apart_at(front.levels, spot)
+
+    // The new pieces start at the corner, so any that has this spot was open before.
+    prove every at in 0..next.levels.size {
+      was = if at < low { at } else { at + high - low - walls.size }
+      (if is_on(next.levels, at, spot) {
+        is_on(front.levels, was, spot) and (was < low or was >= high)
+      })
+        and (if is_just_under(next.levels, at, spot) {
+          is_just_under(front.levels, was, spot) and (was < low or was > high)
+        })
+    }
+  }
+}
