@@ -29,10 +29,7 @@ pub spec fn Edge.height(self, spot: Spot) -> Int {
 
 // Positive if the other edge is steeper than this one, and zero if they're parallel.
 pub spec fn Edge.turn(self, other: Edge) -> Int {
-  opaque
-
-  @direction.x.value() * other.direction.y.value()
-    - @direction.y.value() * other.direction.x.value()
+  @direction.value().cross(other.direction.value())
 }
 
 // Whether the edge has started at this spot or before it, and hasn't ended yet.

@@ -15,6 +15,15 @@ pub spec fn Spot.is_between(self, from: Spot, to: Spot) -> Bool {
   from.is_before(self) and @is_before(to)
 }
 
+// Whether this vector leads to a later spot.
+pub spec fn Spot.is_forward(self) -> Bool { @x > 0 or (@x == 0 and @y > 0) }
+
+pub spec fn Spot.cross(self, other: Spot) -> Int {
+  opaque
+
+  @x * other.y - @y * other.x
+}
+
 // Positive if this spot is to the left of the line from one spot to another, and zero if it's on
 // it.
 pub spec fn Spot.left_of(self, from: Spot, to: Spot) -> Int {

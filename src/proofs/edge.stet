@@ -46,7 +46,7 @@ proof fn gap_is_linear(a: Edge, b: Edge, p: Spot, q: Spot, lean: Int) {
   unfold a.height(q)
   unfold b.height(p)
   unfold b.height(q)
-  unfold a.turn(b)
+  unfold a.direction.value().cross(b.direction.value())
 }
 
 proof fn gap_follows_the_turn(a: Edge, b: Edge, p: Spot, q: Spot, lean: Int) {
@@ -116,18 +116,24 @@ pub proof fn same_line(a: Edge, b: Edge, common: Spot, spot: Spot) {
   gap_orders_the_heights(a, b, spot, lean)
 }
 
-// Steepness is an order that edges can be sorted by.
-pub proof fn turns_add_up(a: Edge, b: Edge, c: Edge) {
-  claim if a.turn(b) >= 0 and b.turn(c) >= 0 { a.turn(c).sign() == (a.turn(b) + b.turn(c)).sign() }
+// Two turns the same way, from one heading to another, add up to a turn that way.
+pub proof fn turns_add_up(a: Spot, b: Spot, c: Spot) {
+  require a.is_forward(), b.is_forward(), c.is_forward()
 
-  spec lean = lean_for(a, b, c.from.value(), c.to.value())
-  shear_keeps_order(a.from.value(), a.to.value(), lean)
-  shear_keeps_order(b.from.value(), b.to.value(), lean)
-  shear_keeps_order(c.from.value(), c.to.value(), lean)
-  prove a.turn(c) * b.width(lean) == a.turn(b) * c.width(lean) + b.turn(c) * a.width(lean) by {
-    unfold a.turn(b)
-    unfold b.turn(c)
-    unfold a.turn(c)
+  spec (first, second) = (a.cross(b), b.cross(c))
+  claim if not (first < 0 < second or second < 0 < first) {
+    a.cross(c).sign() == (first + second).sign()
+  }
+
+  spec lean = 2 * (a.y.abs() + b.y.abs() + c.y.abs()) + 1
+  spec origin = Spot { x: 0, y: 0 }
+  shear_keeps_order(origin, a, lean)
+  shear_keeps_order(origin, b, lean)
+  shear_keeps_order(origin, c, lean)
+  prove a.cross(c) * sheared(b, lean) == first * sheared(c, lean) + second * sheared(a, lean) by {
+    unfold a.cross(b)
+    unfold b.cross(c)
+    unfold a.cross(c)
   }
 }
 

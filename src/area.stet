@@ -1,0 +1,54 @@
+// What it means for a polygon to fill the area next to a spot. The sweep is proved against this
+// definition, which looks at every edge and knows nothing of walls or strips.
+import ./edge { Edge, PolygonId }
+import ./piece { Fill }
+import ./point { Spot }
+
+// A place that's as near to a spot as can be, and on no edge. To get there, go a tiny way from the
+// spot along a heading, forward or back, and then a far tinier way to one side.
+pub spec data Probe { spot: Spot, heading: Spot, is_after: Bool, is_over: Bool }
+
+pub spec fn Probe.is_at(self, spot: Spot) -> Bool { @spot == spot and @heading.is_forward() }
+
+// Whether the probe comes between an edge's ends, by x and then by y.
+pub spec fn Probe.is_level_with(self, edge: Edge) -> Bool {
+  (from, to) = (edge.from.value(), edge.to.value())
+  @spot.is_between(from, to) or @spot == if @is_after { from } else { to }
+}
+
+// Whether the probe is over an edge's line.
+pub spec fn Probe.clears(self, edge: Edge) -> Bool {
+  turn = edge.direction.value().cross(@heading)
+  if edge.height(@spot) != 0 {
+    edge.height(@spot) > 0
+  } else if turn != 0 {
+    (turn > 0) == @is_after
+  } else {
+    @is_over
+  }
+}
+
+// 1 if going up through the edge enters the polygon, -1 if it leaves it, and otherwise 0.
+pub spec fn step(edge: Edge, polygon: PolygonId) -> Int {
+  if edge.polygon != polygon { 0 } else if edge.is_floor { 1 } else { -1 }
+}
+
+pub spec fn step_under(edge: Edge, polygon: PolygonId, probe: Probe) -> Int {
+  opaque
+
+  if probe.clears(edge) { step(edge, polygon) } else { 0 }
+}
+
+// How many times a polygon covers a probe, found by going up to it from far below.
+pub spec fn depth(edges: [Frozen<Edge>], polygon: PolygonId, probe: Probe) -> Int {
+  opaque
+
+  edges.sum(edge => if probe.is_level_with(edge) { step_under(edge, polygon, probe) } else { 0 })
+}
+
+// The polygon in `fill`, if there is one, covers the probe once, and no other covers it at all.
+pub spec fn has_fill(edges: [Frozen<Edge>], probe: Probe, fill: Fill) -> Bool {
+  opaque
+
+  every polygon: PolygonId { depth(edges, polygon, probe) == Int(fill == some(polygon)) }
+}
