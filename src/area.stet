@@ -43,7 +43,7 @@ pub spec fn step_under(edge: Edge, polygon: PolygonId, probe: Probe) -> Int {
 pub spec fn depth(edges: [Frozen<Edge>], polygon: PolygonId, probe: Probe) -> Int {
   opaque
 
-  edges.sum(edge => if probe.is_level_with(edge) { step_under(edge, polygon, probe) } else { 0 })
+  edges.filter(edge => probe.is_level_with(edge)).sum(edge => step_under(edge, polygon, probe))
 }
 
 // The polygon in `fill`, if there is one, covers the probe once, and no other covers it at all.
@@ -51,4 +51,10 @@ pub spec fn has_fill(edges: [Frozen<Edge>], probe: Probe, fill: Fill) -> Bool {
   opaque
 
   every polygon: PolygonId { depth(edges, polygon, probe) == Int(fill == some(polygon)) }
+}
+
+pub spec fn is_near(edges: [Frozen<Edge>], spot: Spot, fill: Fill) -> Bool {
+  opaque
+
+  any probe: Probe { probe.is_at(spot) and has_fill(edges, probe, fill) }
 }

@@ -1,10 +1,13 @@
 // The walls that the sweep is in the middle of, from bottom to top.
-import ./edge { Edge, has_its_ends, is_end, stays_under }
+import ./area { Probe, depth, has_fill, is_near, step_under }
+import ./edge { Edge, PolygonId, has_its_ends, is_end, stays_under, turns_add_up, turns_back }
 import ./piece { Cut, Fill, one_more_cut, times_cut }
 import ./point { Point, Spot, same_spot }
-import ./wall { Flaw, Wall, fan_out, is_straight, walls_from }
+import ./wall {
+  Flaw, Wall, are_filled, counts_as_one, fan_out, fill_before, is_straight, leads, walls_from,
+}
 
-part proofs/front, proofs/front_once
+part proofs/front, proofs/front_fills, proofs/front_once
 
 // A wall, and where the strip over it starts.
 type Level { wall: Wall, strip_start: Point }
@@ -17,10 +20,13 @@ pub type Front {
   claim every level in @levels { level.is_open(@edges, @now) }
   claim every at in 1..@levels.size { @levels[at - 1].supports(@levels[at]) }
   claim have_stayed_apart(@levels, @now)
+  claim fills_follow(@levels) and has_every_edge(@levels, @edges, @now)
 
 pub fn Front.new(edges: ProofOnly<List<Frozen<Edge>>>, now: ProofOnly<Spot>) -> Front {
+  proved require every edge in edges { now.is_before(edge.from.value()) }
   claim identical(result.edges, edges) and result.now == now
 
+  proof filter_none(edges, edge => edge.spans(now))
   Front { edges, now }
 }
 
@@ -29,6 +35,10 @@ pub spec fn Front.can_reach(self, spot: Spot) -> Bool {
   @now.is_before(spot) and every edge in @edges {
     not edge.from.value().is_between(@now, spot) and not edge.to.value().is_between(@now, spot)
   }
+}
+
+pub spec fn starting_at(edges: [Frozen<Edge>], spot: Spot) -> List<Frozen<Edge>> {
+  edges.filter(edge => edge.from.value() == spot)
 }
 
 // Whether a spot is yet to be given out: it's after the last corner, or in a piece that hasn't
@@ -43,10 +53,7 @@ pub spec fn Front.is_ahead(self, spot: Spot) -> Bool {
 // there.
 pub fn Front.pass(edit self, corner: Point, starting: [Frozen<Edge>]) -> List<Cut> {
   proved require @can_reach(corner.value())
-  proved require every edge in starting {
-    edge.from.value() == corner.value() and is_end(@edges, edge.to.value())
-  }
-
+  proved require identical(starting, starting_at(@edges, corner.value()))
   claim identical(@edges, old @edges)
   claim if succeeds { @now == corner.value() } else { identical(self, old self) }
   claim if succeeds {
@@ -70,6 +77,8 @@ pub fn Front.pass(edit self, corner: Point, starting: [Frozen<Edge>]) -> List<Cu
   spec walls = leaving
   replace_levels(edit @levels, low, high, leaving, corner)
   proof stays_in_order(old self, @levels, low, high, walls, corner.value())
+  proof fills_still_follow(old self, @levels, low, high, walls, corner.value())
+  proof keeps_every_edge(old self, @levels, low, high, walls, corner.value())
   proof stay_apart(old self, @levels, low, high, walls, corner.value())
   @now = proof_only(corner.value())
   prove every spot: Spot {
@@ -100,11 +109,9 @@ fn Front.reaching(self, corner: Point) -> (Int, Int) {
 
 fn Front.leaving(self, low: Int, high: Int, corner: Point, starting: [Frozen<Edge>]) -> List<Wall> {
   proved require @can_reach(corner.value()), @meets(low, high, corner.value())
-  proved require every edge in starting {
-    edge.from.value() == corner.value() and is_end(@edges, edge.to.value())
-  }
-
+  proved require identical(starting, starting_at(@edges, corner.value()))
   claim if succeeds { fan_out(result, @edges, corner.value()) }
+  claim if succeeds { @is_continued_by(result, low, high, corner.value()) }
 
   prove every level in @levels[low..high] {
     every edge in level.wall.edges {
@@ -123,7 +130,11 @@ fn Front.leaving(self, low: Int, high: Int, corner: Point, starting: [Frozen<Edg
     edge.leaves(corner.value()) and is_end(@edges, edge.to.value())
   }
 
-  walls_from(corner, passing + starting, @fill_under(low))
+  walls = walls_from(corner, passing + starting, @fill_under(low))
+
+  top = if walls.last() is some(wall) { wall.fill } else { @fill_under(low) }
+  if top != @fill_under(high) { panic("a ring leaves each corner as often as it reaches it") }
+  walls
 }
 
 fn Front.edge(self, at: Int) -> read Frozen<Edge> { @levels[at].wall.edge() }
@@ -245,7 +256,15 @@ fn replace_levels(
 
 // Returns the edges that go on past a corner that these walls reach.
 fn passing_edges(levels: [Box<Level>], corner: Point) -> List<Frozen<Edge>> {
-  passing = levels.flat_map(level => level.wall.edges.filter(edge => edge.to != corner))
+  claim if succeeds { identical(result, going_past(levels, corner.value())) }
+
+  var passing = levels.flat_map(level => level.wall.edges)
+  prove every edge in passing { (edge.to != corner) == (edge.to.value() != corner.value()) } by {
+    same_spot(edge.to, corner)
+  }
+
+  proof filter_same(passing, edge => edge.to != corner, edge => edge.to.value() != corner.value())
+  passing.retain(edge => edge.to != corner)
   if passing.first_where(edge => edge.turn_to(passing[0]) != 0) is some(edge) {
     fail Flaw.crossing(passing[0], edge)
   }

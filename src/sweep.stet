@@ -4,7 +4,7 @@
 // in order from bottom to top. A corner only ends the strips that it touches, so n corners make a
 // few times n pieces.
 import ./edge { Edge }
-import ./front { Front }
+import ./front { Front, starting_at }
 import ./piece { Cut, times_cut }
 import ./point { Point, Spot, same_spot }
 
@@ -20,12 +20,24 @@ pub type Sweep {
   claim identical(@front.edges, @edges) and are_corners(@corners, @edges)
   claim @passed <= @corners.size and @started <= @edges.size
   claim every i, corner in @corners { (i >= @passed) == @front.now.is_before(corner.value()) }
+  claim every i, edge in @edges { (i >= @started) == @front.now.is_before(edge.from.value()) }
+  claim start_in_order(@edges)
 
 pub fn Sweep.new(take edges: List<Frozen<Edge>>) -> Sweep {
-  edges.sort_with((a, b) => a.from.is_before(b.from))
+  sort_by_start(edit edges)
   corners = corners_of(edges)
   front = Front(proof_only(edges), proof_only(spot_before(corners)))
   Sweep { edges, corners, front }
+}
+
+fn sort_by_start(edit edges: List<Frozen<Edge>>) {
+  claim is_permutation(edges, old edges) and start_in_order(edges)
+
+  proof starts_compare(edges)
+  prove is_strict_weak_order(edges, (a, b) => a.from.is_before(b.from))
+  edges.sort_with((a, b) => a.from.is_before(b.from))
+  prove edges.sorted((a, b) => a.from.is_before(b.from))
+  proof starts_compare(edges)
 }
 
 fn corners_of(edges: [Frozen<Edge>]) -> List<Point> {
@@ -95,6 +107,10 @@ pub fn Sweep.advance(edit self) -> List<Cut> {
     end += 1
   }
 
+  proof if end < @edges.size { same_spot(@edges[end].from, corner) }
+  prove @front.can_reach(corner.value())
+  prove every i, edge in @edges { (i >= end) == corner.value().is_before(edge.from.value()) }
+  proof filter_is_a_run(@edges, edge => edge.from.value() == corner.value(), @started, end)
   cuts = @front.pass(corner, @edges[@started..end])
   @started = end
   @passed += 1

@@ -109,8 +109,13 @@ proof fn stays_in_order(
     }
   }
 
-  // An edge that ends at the corner goes through it, so its wall is replaced.
-  prove every level in front.levels {
+  other_walls_go_on(front, corner)
+}
+
+// An edge that ends at the corner goes through it, and so does its wall.
+proof fn other_walls_go_on(front: Front, corner: Spot) {
+  require front.can_reach(corner)
+  claim every level in front.levels {
     every edge in level.wall.edges {
       if level.wall.line().height(corner) != 0 { corner.is_before(edge.to.value()) }
     }

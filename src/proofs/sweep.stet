@@ -44,3 +44,30 @@ proof fn without_repeats(points: [Point]) {
     same_spot(kept[i], kept[i - 1])
   }
 }
+
+spec fn start_in_order(edges: [Frozen<Edge>]) -> Bool {
+  every j in 0..edges.size {
+    every i in 0..j { not edges[j].from.value().is_before(edges[i].from.value()) }
+  }
+}
+
+proof fn starts_compare(edges: [Frozen<Edge>]) {
+  claim every a in edges {
+    every b in edges {
+      a.from.is_before(b.from) returns _
+        and a.from.is_before(b.from) == a.from.value().is_before(b.from.value())
+    }
+  }
+}
+
+proof fn filter_is_a_run<T: Exact>(items: [T], keep: fn(T) -> Bool, from: Int, to: Int) {
+  require 0 <= from <= to <= items.size, every i, item in items { keep(item) == (from <= i < to) }
+  claim identical(items.filter(keep), items[from..to])
+
+  filter_none(items[..from], keep)
+  filter_all(items[from..to], keep)
+  filter_none(items[to..], keep)
+  prove identical(items, items[..from] + items[from..to] + items[to..])
+  filter_join(items[..from], items[from..to], keep)
+  filter_join(items[..from] + items[from..to], items[to..], keep)
+}
