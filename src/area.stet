@@ -1,7 +1,7 @@
 // What it means for a polygon to fill the area next to a spot. The sweep is proved against this
 // definition, which looks at every edge and knows nothing of walls or strips.
 import ./edge { Edge, PolygonId }
-import ./piece { Fill }
+import ./piece { Cut, Fill }
 import ./point { Spot }
 
 // A place that's as near to a spot as can be, and on no edge. To get there, go a tiny way from the
@@ -57,4 +57,33 @@ pub spec fn is_near(edges: [Frozen<Edge>], spot: Spot, fill: Fill) -> Bool {
   opaque
 
   any probe: Probe { probe.is_at(spot) and has_fill(edges, probe, fill) }
+}
+
+// Whether these are the fills of all the areas around a spot, and of no others.
+pub spec fn are_around(edges: [Frozen<Edge>], spot: Spot, fills: [Fill]) -> Bool {
+  opaque
+
+  (every fill in fills { is_near(edges, spot, fill) }) and every probe: Probe {
+    if probe.is_at(spot) {
+      any fill in fills { has_fill(edges, probe, fill) }
+    }
+  }
+}
+
+pub spec fn is_outside(edges: [Frozen<Edge>], spot: Spot) -> Bool {
+  are_around(edges, spot, [none])
+}
+
+// Whether a piece has the right fills for every one of its spots.
+pub spec fn is_right(edges: [Frozen<Edge>], cut: Cut) -> Bool {
+  opaque
+
+  cut.piece.is_well_formed() and every spot: Spot {
+    if cut.piece.holds(spot) { are_around(edges, spot, cut.fills) }
+  }
+}
+
+// Whether a spot that had one place has just one still. Only one that's outside may be dropped.
+pub spec fn is_kept(edges: [Frozen<Edge>], spot: Spot, places: Int, had_one: Bool) -> Bool {
+  places == Int(had_one) or (places == 0 and is_outside(edges, spot))
 }

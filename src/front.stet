@@ -1,5 +1,7 @@
 // The walls that the sweep is in the middle of, from bottom to top.
-import ./area { Probe, depth, has_fill, is_near, step_under }
+import ./area {
+  Probe, are_around, depth, has_fill, is_kept, is_near, is_outside, is_right, step_under,
+}
 import ./edge { Edge, PolygonId, has_its_ends, is_end, stays_under, turns_add_up, turns_back }
 import ./piece { Cut, Fill, one_more_cut, times_cut }
 import ./point { Point, Spot, same_spot }
@@ -7,7 +9,7 @@ import ./wall {
   Flaw, Wall, are_filled, counts_as_one, fan_out, fill_before, is_straight, leads, walls_from,
 }
 
-part proofs/front, proofs/front_fills, proofs/front_once
+part proofs/front, proofs/front_around, proofs/front_fills, proofs/front_once
 
 // A wall, and where the strip over it starts.
 type Level { wall: Wall, strip_start: Point }
@@ -21,10 +23,16 @@ pub type Front {
   claim every at in 1..@levels.size { @levels[at - 1].supports(@levels[at]) }
   claim have_stayed_apart(@levels, @now)
   claim fills_follow(@levels) and has_every_edge(@levels, @edges, @now)
+  claim have_been_right(@levels, @edges, @now)
 
 pub fn Front.new(edges: ProofOnly<List<Frozen<Edge>>>, now: ProofOnly<Spot>) -> Front {
   proved require every edge in edges { now.is_before(edge.from.value()) }
   claim identical(result.edges, edges) and result.now == now
+  claim every spot: Spot { result.is_ahead(spot) or is_outside(edges, spot) }
+
+  prove every spot: Spot { now.is_before(spot) or is_outside(edges, spot) } by {
+    no_edge_reaches(edges, spot)
+  }
 
   proof filter_none(edges, edge => edge.spans(now))
   Front { edges, now }
@@ -57,13 +65,18 @@ pub fn Front.pass(edit self, corner: Point, starting: [Frozen<Edge>]) -> List<Cu
   claim identical(@edges, old @edges)
   claim if succeeds { @now == corner.value() } else { identical(self, old self) }
   claim if succeeds {
-    every cut in result { cut.piece.is_well_formed() }
+    every cut in result { is_right(@edges, cut) }
   }
 
   // A spot is only given out once, and is then left behind for good.
   claim if succeeds {
     every spot: Spot {
-      times_cut(result, spot) + Int(@is_ahead(spot)) <= Int((old self).is_ahead(spot))
+      is_kept(
+        @edges,
+        spot,
+        times_cut(result, spot) + Int(@is_ahead(spot)),
+        (old self).is_ahead(spot),
+      )
     }
   }
 
@@ -72,7 +85,7 @@ pub fn Front.pass(edit self, corner: Point, starting: [Frozen<Edge>]) -> List<Cu
   @check_neighbors(low, high, leaving)
 
   var cuts = @ending(low, high, corner)
-  add(edit cuts, Cut { piece: :corner(corner), fills: @fills_around(low, high, leaving) })
+  fills = @fills_around(low, high, leaving)
 
   spec walls = leaving
   replace_levels(edit @levels, low, high, leaving, corner)
@@ -80,9 +93,13 @@ pub fn Front.pass(edit self, corner: Point, starting: [Frozen<Edge>]) -> List<Cu
   proof fills_still_follow(old self, @levels, low, high, walls, corner.value())
   proof keeps_every_edge(old self, @levels, low, high, walls, corner.value())
   proof stay_apart(old self, @levels, low, high, walls, corner.value())
+  proof stay_right(old self, @levels, low, high, walls, corner.value())
   @now = proof_only(corner.value())
+
+  proof corner_is_right(old self, self, low, high, walls, fills)
+  add(edit cuts, Cut { piece: :corner(corner), fills })
   prove every spot: Spot {
-    times_cut(cuts, spot) + Int(@is_ahead(spot)) <= Int((old self).is_ahead(spot))
+    is_kept(@edges, spot, times_cut(cuts, spot) + Int(@is_ahead(spot)), (old self).is_ahead(spot))
   } by {
     is_left_behind(old self, self, low, high, walls, spot)
   }
@@ -146,27 +163,28 @@ fn Front.fill_under(self, at: Int) -> Fill {
 // Returns the filled strips and the stretches that end at a corner.
 fn Front.ending(self, low: Int, high: Int, corner: Point) -> List<Cut> {
   proved require @can_reach(corner.value()), @meets(low, high, corner.value())
-  claim every cut in result { cut.piece.is_well_formed() }
+  claim every cut in result { is_right(@edges, cut) }
   claim every spot: Spot {
-    times_cut(result, spot) <= Int(@ends(low, high + 1, high, corner.value(), spot))
+    is_kept(@edges, spot, times_cut(result, spot), @ends(low, high + 1, high, corner.value(), spot))
   }
 
   proof walls_last_until(self, corner.value())
   var cuts = List<Cut>()
   for at in low..high + 1 {
-    invariant every cut in cuts { cut.piece.is_well_formed() }
+    invariant every cut in cuts { is_right(@edges, cut) }
     invariant every spot: Spot {
-      times_cut(cuts, spot) <= Int(@ends(low, at, low, corner.value(), spot))
+      is_kept(@edges, spot, times_cut(cuts, spot), @ends(low, at, low, corner.value(), spot))
     }
 
     proof one_more_strip(self, low, at, corner.value())
+    proof pieces_are_right(self, at, corner.value())
     if @fill_under(at) is not none { add(edit cuts, @strip_under(at, corner)) }
   }
 
   for at in low..high {
-    invariant every cut in cuts { cut.piece.is_well_formed() }
+    invariant every cut in cuts { is_right(@edges, cut) }
     invariant every spot: Spot {
-      times_cut(cuts, spot) <= Int(@ends(low, high + 1, at, corner.value(), spot))
+      is_kept(@edges, spot, times_cut(cuts, spot), @ends(low, high + 1, at, corner.value(), spot))
     }
 
     proof one_more_stretch(self, low, high + 1, at, corner.value())
@@ -187,16 +205,37 @@ fn add(edit cuts: List<Cut>, take cut: Cut) {
 }
 
 fn Front.strip_under(self, at: Int, corner: Point) -> Cut {
+  proved require @can_reach(corner.value())
+  claim is_right(@edges, result)
+  claim every spot: Spot {
+    result.piece.holds(spot)
+      == (spot.is_before(corner.value()) and is_just_under(@levels, at, spot))
+  }
+
+  proof walls_last_until(self, corner.value())
+  proof pieces_are_right(self, at, corner.value())
   from = @levels[at - 1].strip_start
   Cut { piece: :strip(@edge(at - 1), @edge(at), from, corner), fills: [@fill_under(at)] }
 }
 
 fn Front.stretch(self, at: Int, corner: Point) -> Cut {
+  proved require @can_reach(corner.value()),
+    0 <= at < @levels.size,
+    @line(at).height(corner.value()) == 0
+  claim is_right(@edges, result)
+  claim every spot: Spot {
+    result.piece.holds(spot) == (spot.is_before(corner.value()) and is_on(@levels, at, spot))
+  }
+
+  proof pieces_are_right(self, at, corner.value())
   wall = @levels[at].wall
   Cut { piece: :stretch(wall.edge(), wall.start, corner), fills: [@fill_under(at), wall.fill] }
 }
 
 fn Front.fills_around(self, low: Int, high: Int, leaving: [Wall]) -> List<Fill> {
+  proved require 0 <= low <= high <= @levels.size
+  claim @lists(result, low, high, leaving)
+
   List.filled_by(high + 1 - low, i => @fill_under(low + i)) + leaving.map(wall => wall.fill)
 }
 

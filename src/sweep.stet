@@ -3,15 +3,16 @@
 // The sweep visits the corners by x and then by y, and keeps the edges that it's in the middle of
 // in order from bottom to top. A corner only ends the strips that it touches, so n corners make a
 // few times n pieces.
+import ./area { is_kept, is_outside, is_right }
 import ./edge { Edge }
-import ./front { Front, starting_at }
+import ./front { Front, nothing_is_left, starting_at }
 import ./piece { Cut, times_cut }
 import ./point { Point, Spot, same_spot }
 
 part proofs/sweep
 
 pub type Sweep {
-  edges: List<Frozen<Edge>>,
+  pub readonly edges: List<Frozen<Edge>>,
   corners: List<Point>,
   started: Size = 0,  // how many of the edges it has reached
   passed: Size = 0,   // how many of the corners it has visited
@@ -24,6 +25,9 @@ pub type Sweep {
   claim start_in_order(@edges)
 
 pub fn Sweep.new(take edges: List<Frozen<Edge>>) -> Sweep {
+  claim is_permutation(result.edges, old edges)
+  claim every spot: Spot { result.is_ahead(spot) or is_outside(result.edges, spot) }
+
   sort_by_start(edit edges)
   corners = corners_of(edges)
   front = Front(proof_only(edges), proof_only(spot_before(corners)))
@@ -76,7 +80,21 @@ fn corners_of(edges: [Frozen<Edge>]) -> List<Point> {
   corners
 }
 
-pub fn Sweep.is_done(self) -> Bool { @passed == @corners.size }
+pub fn Sweep.is_done(self) -> Bool {
+  claim if result {
+    every spot: Spot {
+      if @is_ahead(spot) { is_outside(@edges, spot) }
+    }
+  }
+
+  prove every spot: Spot {
+    if @passed == @corners.size and @is_ahead(spot) { is_outside(@edges, spot) }
+  } by {
+    nothing_is_left(@front, spot)
+  }
+
+  @passed == @corners.size
+}
 
 // Whether a spot may still be given out.
 pub spec fn Sweep.is_ahead(self, spot: Spot) -> Bool { @front.is_ahead(spot) }
@@ -85,16 +103,22 @@ pub spec fn Sweep.is_ahead(self, spot: Spot) -> Bool { @front.is_ahead(spot) }
 // the edges enclose every spot once or not at all.
 pub fn Sweep.advance(edit self) -> List<Cut> {
   require not @is_done()
+  claim identical(@edges, old @edges)
   claim if succeeds {
-    every cut in result { cut.piece.is_well_formed() }
+    every cut in result { is_right(@edges, cut) }
   } else {
     identical(self, old self)
   }
 
-  // No spot is in two pieces, whether of one call or of two.
+  // No spot is in two pieces, whether of one call or of two, and none is lost unless it's outside.
   claim if succeeds {
     every spot: Spot {
-      times_cut(result, spot) + Int(@is_ahead(spot)) <= Int((old self).is_ahead(spot))
+      is_kept(
+        @edges,
+        spot,
+        times_cut(result, spot) + Int(@is_ahead(spot)),
+        (old self).is_ahead(spot),
+      )
     }
   }
 

@@ -8,7 +8,7 @@ spec fn fill_below(levels: [Box<Level>], at: Int) -> Fill {
 spec fn fills_follow(levels: [Box<Level>]) -> Bool {
   opaque
 
-  every at, level in levels {
+  fill_below(levels, levels.size) is none and every at, level in levels {
     leads(level.wall.edges, fill_below(levels, at), level.wall.fill)
   }
 }
@@ -229,16 +229,24 @@ proof fn clears_lower_walls(front: Front, low: Int, high: Int, probe: Probe) {
   }
 }
 
+// How many walls there are before the first that a probe isn't over.
+spec fn Front.cleared_by(self, probe: Probe) -> Int {
+  opaque
+
+  @levels.find_where(level => not probe.clears(level.wall.line())) else @levels.size
+}
+
 // Each probe on that side is in one of the fan's areas.
 proof fn probe_is_in_the_fan(front: Front, low: Int, high: Int, probe: Probe) {
   require front.fans(low, high, probe.spot, probe.is_after), probe.heading.is_forward()
-  claim any at in low..high + 1 { has_fill(front.edges, probe, fill_below(front.levels, at)) }
+
+  spec at = front.cleared_by(probe)
+  claim low <= at <= high and has_fill(front.edges, probe, fill_below(front.levels, at))
 
   clears_lower_walls(front, low, high, probe)
-  spec first =
-    front.levels.find_where(level => not probe.clears(level.wall.line())) else front.levels.size
-  prove low <= first <= high
-  fill_is_right(front, first, probe)
+  unfold front.cleared_by(probe)
+  prove low <= at <= high
+  fill_is_right(front, at, probe)
 }
 
 // Each of the fan's areas has a probe in it, which lies along one of its walls.

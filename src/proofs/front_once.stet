@@ -119,27 +119,72 @@ proof fn is_left_behind(front: Front, next: Front, low: Int, high: Int, walls: [
   require front.can_reach(next.now), front.meets(low, high, next.now)
   require fan_out(walls, front.edges, next.now),
     is_replaced(front.levels, next.levels, low, high, walls, next.now)
-  claim Int(front.ends(low, high + 1, high, next.now, spot))
-      + Int(spot == next.now)
-      + Int(next.is_ahead(spot))
-    <= Int(front.is_ahead(spot))
 
-  unfold front.ends(low, high + 1, high, next.now, spot)
+  spec places = Int(front.ends(low, high + 1, high, next.now, spot))
+    + Int(spot == next.now)
+    + Int(next.is_ahead(spot))
+  claim places <= Int(front.is_ahead(spot))
+  claim if front.is_ahead(spot) { places > 0 or is_outside(front.edges, spot) }
+
   unfold front.is_ahead(spot)
   unfold next.is_ahead(spot)
+  if spot.is_between(front.now, next.now) { between_corners(front, next.now, spot) }
   if not next.now.is_before(spot) {
-    if spot.is_before(next.now) { are_apart_until(front, next.now, spot) }
-    unfold are_all_apart_at(front.levels, spot)
+    ends_or_goes_on(front, low, high, next.now, spot)
+    stays_open(front, next, low, high, walls, spot)
+  }
+}
 
-    // The new pieces start at the corner, so any that has this spot was open before.
-    prove every at in 0..next.levels.size {
-      was = if at < low { at } else { at + high - low - walls.size }
-      (if is_on(next.levels, at, spot) {
-        is_on(front.levels, was, spot) and (was < low or was >= high)
-      })
-        and (if is_just_under(next.levels, at, spot) {
-          is_just_under(front.levels, was, spot) and (was < low or was > high)
-        })
+// Whether a spot is in a piece that a corner on the walls from `low` up to `high` doesn't touch.
+spec fn Front.goes_on(self, low: Int, high: Int, spot: Spot) -> Bool {
+  opaque
+
+  any at in 0..@levels.size {
+    (is_on(@levels, at, spot) and not (low <= at < high))
+      or (is_just_under(@levels, at, spot) and not (low <= at <= high))
+  }
+}
+
+proof fn ends_or_goes_on(front: Front, low: Int, high: Int, corner: Spot, spot: Spot) {
+  require front.can_reach(corner), front.meets(low, high, corner), not corner.is_before(spot)
+
+  spec places =
+    Int(front.ends(low, high + 1, high, corner, spot)) + Int(front.goes_on(low, high, spot))
+  claim places == Int(spot != corner and is_in_open_piece(front.levels, spot))
+
+  if spot.is_before(corner) { are_apart_until(front, corner, spot) }
+  unfold are_all_apart_at(front.levels, spot)
+  unfold front.ends(low, high + 1, high, corner, spot)
+  unfold front.goes_on(low, high, spot)
+}
+
+// The new pieces start at the corner, so any that has an earlier spot was open before.
+proof fn stays_open(front: Front, next: Front, low: Int, high: Int, walls: [Wall], spot: Spot) {
+  require fan_out(walls, front.edges, next.now), not next.now.is_before(spot)
+  require is_replaced(front.levels, next.levels, low, high, walls, next.now)
+  claim is_in_open_piece(next.levels, spot) == front.goes_on(low, high, spot)
+
+  spec growth = low + walls.size - high
+  prove every was in 0..front.levels.size {
+    at = if was < low { was } else { was + growth }
+    (low <= was < high or is_on(front.levels, was, spot) == is_on(next.levels, at, spot))
+      and (low <= was <= high
+        or is_just_under(front.levels, was, spot) == is_just_under(next.levels, at, spot))
+  }
+
+  prove every at in 0..next.levels.size {
+    if is_on(next.levels, at, spot) or is_just_under(next.levels, at, spot) {
+      front.goes_on(low, high, spot)
+    }
+  } by {
+    unfold front.goes_on(low, high, spot)
+    spec was = if at < low { at } else { at - growth }
+    prove if is_on(next.levels, at, spot) {
+      is_on(front.levels, was, spot) and not (low <= was < high)
+    }
+
+    prove if is_just_under(next.levels, at, spot) {
+      is_just_under(front.levels, was, spot) and not (low <= was <= high)
     }
   }
 }
