@@ -2,7 +2,7 @@
 // Every shape is cut into bands, and all counting is done on them.
 import ./line { Line, floor_divides_the_rows, stays_under, under_lower_is_under_upper }
 import ./span { Span }
-import ./whole { Whole }
+import ./whole { Index, Whole }
 
 part proofs/band
 
@@ -44,11 +44,11 @@ fn Band.new(columns: Span, bottom: Line, top: Line) -> Band {
 pub fn Band.between(columns: Span, lower: Line, upper: Line) -> Band {
   require columns.is_empty()
     or (lower.is_under_at(upper, columns.from) and lower.is_under_at(upper, columns.to.previous()))
-  claim every x: Whole, y: Whole {
-    result.holds(x.value(), y.value())
-      == (columns.has(x)
-        and lower.side(x.value(), y.value()) > 0
-        and upper.side(x.value(), y.value()) < 0)
+  claim every x: Index, y: Index {
+    result.holds(x.value, y.value)
+      == (columns.holds(x.value)
+        and lower.side(x.value, y.value) > 0
+        and upper.side(x.value, y.value) < 0)
   }
 
   (bottom, top) = (lower.first_over(), upper.first_not_under())
@@ -63,8 +63,8 @@ pub fn Band.between(columns: Span, lower: Line, upper: Line) -> Band {
 
 // The points in these columns that are on a line.
 pub fn Band.along(columns: Span, line: Line) -> Band {
-  claim every x: Whole, y: Whole {
-    result.holds(x.value(), y.value()) == (columns.has(x) and line.side(x.value(), y.value()) == 0)
+  claim every x: Index, y: Index {
+    result.holds(x.value, y.value) == (columns.holds(x.value) and line.side(x.value, y.value) == 0)
   }
 
   Band.new(columns, line.first_not_under(), line.first_over())
@@ -72,8 +72,8 @@ pub fn Band.along(columns: Span, line: Line) -> Band {
 
 // The points that are in both these columns and these rows.
 pub fn Band.block(columns: Span, rows: Span) -> Band {
-  claim every x: Whole, y: Whole {
-    result.holds(x.value(), y.value()) == (columns.has(x) and rows.has(y))
+  claim every x: Index, y: Index {
+    result.holds(x.value, y.value) == (columns.holds(x.value) and rows.holds(y.value))
   }
 
   Band.new(columns, Line.level(rows.from), Line.level(rows.to.max(rows.from)))

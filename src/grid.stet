@@ -3,7 +3,7 @@ import ./edge { Edge }
 import ./line { Line }
 import ./point { Point, Spot }
 import ./span { Span }
-import ./whole { Whole }
+import ./whole { Index, Whole }
 
 pub type Spacing = Whole where it.sign() > 0
 
@@ -34,8 +34,8 @@ pub fn Axis.coordinate(self, index: Whole) -> Whole {
 pub fn Axis.index(self, coordinate: Whole) -> Whole? {
   claim (result is not none) == (@at(@floor(coordinate.value())) == coordinate.value())
   claim if result is some(found) { found.value() == @floor(coordinate.value()) }
-  claim every i: Whole {
-    (@at(i.value()) == coordinate.value()) == (result is some(found) and found.value() == i.value())
+  claim every i: Index {
+    (@at(i.value) == coordinate.value()) == (result is some(found) and found.value() == i.value)
   }
 
   (index, rest) = coordinate.sub(@offset).div_mod(@spacing)
@@ -45,8 +45,8 @@ pub fn Axis.index(self, coordinate: Whole) -> Whole? {
 // The first index whose coordinate is greater than this one.
 pub fn Axis.first_after(self, coordinate: Whole) -> Whole {
   claim @at(result.value() - 1) <= coordinate.value() < @at(result.value())
-  claim every i: Whole {
-    (i.value() >= result.value()) == (@at(i.value()) > coordinate.value())
+  claim every i: Index {
+    (i.value >= result.value()) == (@at(i.value) > coordinate.value())
   }
 
   coordinate.sub(@offset).floor_div(@spacing).next()
@@ -54,8 +54,8 @@ pub fn Axis.first_after(self, coordinate: Whole) -> Whole {
 
 // The first index whose coordinate is at least this one.
 pub fn Axis.first_from(self, coordinate: Whole) -> Whole {
-  claim every i: Whole {
-    (i.value() >= result.value()) == (@at(i.value()) >= coordinate.value())
+  claim every i: Index {
+    (i.value >= result.value()) == (@at(i.value) >= coordinate.value())
   }
 
   @first_after(coordinate.previous())
@@ -63,8 +63,8 @@ pub fn Axis.first_from(self, coordinate: Whole) -> Whole {
 
 // The indexes whose coordinates are strictly between these two.
 pub fn Axis.between(self, low: Whole, high: Whole) -> Span {
-  claim every i: Whole {
-    result.holds(i.value()) == (low.value() < @at(i.value()) < high.value())
+  claim every i: Index {
+    result.holds(i.value) == (low.value() < @at(i.value) < high.value())
   }
 
   Span { from: @first_after(low), to: @first_from(high) }
@@ -75,8 +75,8 @@ pub fn Grid.line(self, edge: Edge) -> Line {
   require not edge.is_vertical()
 
   // Every grid point is on the same side of the line as it is of the real edge.
-  claim every column: Whole, row: Whole {
-    result.side(column.value(), row.value()) == edge.height(@at(column.value(), row.value()))
+  claim every column: Index, row: Index {
+    result.side(column.value, row.value) == edge.height(@at(column.value, row.value))
   }
 
   origin = Point { x: @x.offset, y: @y.offset }

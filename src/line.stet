@@ -1,6 +1,6 @@
 import ./floor_sum { floor_sum, quotient_sum }
 import ./span { Span }
-import ./whole { Whole }
+import ./whole { Index, Whole }
 
 // A line that crosses column x of the grid at row (slope * x + intercept) / divisor.
 pub data Line { slope: Whole, intercept: Whole, divisor: Whole } where divisor.sign() > 0
@@ -44,8 +44,8 @@ pub fn Line.is_under_at(self, other: Line, column: Whole) -> Bool {
 
 // Returns a line whose floor, in each column, is the lowest row over this one.
 pub fn Line.first_over(self) -> Line {
-  claim every x: Whole, y: Whole {
-    (y.value() >= result.floor(x.value())) == (@side(x.value(), y.value()) > 0)
+  claim every x: Index, y: Index {
+    (y.value >= result.floor(x.value)) == (@side(x.value, y.value) > 0)
   }
 
   Line { ..self, intercept: @intercept.add(@divisor) }
@@ -53,8 +53,8 @@ pub fn Line.first_over(self) -> Line {
 
 // Returns a line whose floor, in each column, is the lowest row on or over this one.
 pub fn Line.first_not_under(self) -> Line {
-  claim every x: Whole, y: Whole {
-    (y.value() >= result.floor(x.value())) == (@side(x.value(), y.value()) >= 0)
+  claim every x: Index, y: Index {
+    (y.value >= result.floor(x.value)) == (@side(x.value, y.value) >= 0)
   }
 
   Line { ..self, intercept: @intercept.add(@divisor).previous() }

@@ -5,7 +5,7 @@ import ./grid { Grid }
 import ./line { Line }
 import ./point { Point, Spot }
 import ./span { Span }
-import ./whole { Whole }
+import ./whole { Index, Whole }
 
 part proofs/piece
 
@@ -59,9 +59,8 @@ pub spec fn times_held(bands: [Band], column: Int, row: Int) -> Int {
 pub fn Piece.bands(self, grid: Grid) -> List<Band> {
   // Each grid point of the piece is in exactly one band, and no other point is in any.
   claim if @is_well_formed() {
-    every column: Whole, row: Whole {
-      times_held(result, column.value(), row.value())
-        == Int(@holds(grid.at(column.value(), row.value())))
+    every column: Index, row: Index {
+      times_held(result, column.value, row.value) == Int(@holds(grid.at(column.value, row.value)))
     }
   }
 
@@ -73,9 +72,9 @@ pub fn Piece.bands(self, grid: Grid) -> List<Band> {
 }
 
 fn corner_bands(at: Point, grid: Grid) -> List<Band> {
-  claim every column: Whole, row: Whole {
-    times_held(result, column.value(), row.value())
-      == Int(grid.at(column.value(), row.value()) == at.value())
+  claim every column: Index, row: Index {
+    times_held(result, column.value, row.value)
+      == Int(grid.at(column.value, row.value) == at.value())
   }
 
   column = grid.x.index(at.x) else return []
@@ -85,9 +84,9 @@ fn corner_bands(at: Point, grid: Grid) -> List<Band> {
 
 fn stretch_bands(edge: Edge, from: Point, to: Point, grid: Grid) -> List<Band> {
   claim if edge.height(from.value()) == 0 and edge.height(to.value()) == 0 {
-    every column: Whole, row: Whole {
-      spot = grid.at(column.value(), row.value())
-      times_held(result, column.value(), row.value())
+    every column: Index, row: Index {
+      spot = grid.at(column.value, row.value)
+      times_held(result, column.value, row.value)
         == Int(is_between(spot, from, to) and edge.height(spot) == 0)
     }
   }
@@ -98,14 +97,14 @@ fn stretch_bands(edge: Edge, from: Point, to: Point, grid: Grid) -> List<Band> {
     return [Band.block(Span.only(column), grid.y.between(from.y, to.y))]
   }
 
-  prove every column: Whole, row: Whole {
-    spot = grid.at(column.value(), row.value())
+  prove every column: Index, row: Index {
+    spot = grid.at(column.value, row.value)
     if edge.height(spot) == 0 and edge.height(from.value()) == 0 and edge.height(to.value()) == 0 {
       is_between(spot, from, to) == (from.x.value() < spot.x < to.x.value())
     }
   } by {
-    meets_a_column_once(edge, grid.at(column.value(), row.value()), from.value())
-    meets_a_column_once(edge, grid.at(column.value(), row.value()), to.value())
+    meets_a_column_once(edge, grid.at(column.value, row.value), from.value())
+    meets_a_column_once(edge, grid.at(column.value, row.value), to.value())
   }
 
   [Band.along(grid.x.between(from.x, to.x), grid.line(edge))]
@@ -115,9 +114,9 @@ fn stretch_bands(edge: Edge, from: Point, to: Point, grid: Grid) -> List<Band> {
 // the part of its last column that's under `to`.
 fn strip_bands(floor: Edge, ceiling: Edge, from: Point, to: Point, grid: Grid) -> List<Band> {
   claim if spans(floor, from, to) and spans(ceiling, from, to) {
-    every column: Whole, row: Whole {
-      spot = grid.at(column.value(), row.value())
-      times_held(result, column.value(), row.value())
+    every column: Index, row: Index {
+      spot = grid.at(column.value, row.value)
+      times_held(result, column.value, row.value)
         == Int(is_between(spot, from, to) and floor.height(spot) > 0 and ceiling.height(spot) < 0)
     }
   }
@@ -128,17 +127,17 @@ fn strip_bands(floor: Edge, ceiling: Edge, from: Point, to: Point, grid: Grid) -
   lower = grid.line(floor)
   upper = grid.line(ceiling)
   var found: List<Band> = [Band.between(grid.x.between(from.x, to.x), lower, upper)]
-  prove every column: Whole, row: Whole {
-    spot = grid.at(column.value(), row.value())
-    found[0].holds(column.value(), row.value())
+  prove every column: Index, row: Index {
+    spot = grid.at(column.value, row.value)
+    found[0].holds(column.value, row.value)
       == (from.x.value() < spot.x < to.x.value()
         and floor.height(spot) > 0
         and ceiling.height(spot) < 0)
   }
 
-  prove every column: Whole, row: Whole {
-    spot = grid.at(column.value(), row.value())
-    times_held(found, column.value(), row.value()) == Int(
+  prove every column: Index, row: Index {
+    spot = grid.at(column.value, row.value)
+    times_held(found, column.value, row.value) == Int(
       from.x.value() < spot.x < to.x.value() and floor.height(spot) > 0 and ceiling.height(spot) < 0
     )
   }
@@ -159,8 +158,8 @@ fn add_end(
   grid: Grid,
 ) {
   claim if from.x.value() <= x.value() <= to.x.value() {
-    every column: Whole, row: Whole {
-      (i, j) = (column.value(), row.value())
+    every column: Index, row: Index {
+      (i, j) = (column.value, row.value)
       is_added = grid.x.at(i) == x.value()
         and is_between(grid.at(i, j), from, to)
         and lower.side(i, j) > 0
@@ -178,8 +177,8 @@ fn add_end(
   if x.is_at_most(from.x) { rows.from = rows.from.max(grid.y.first_after(from.y)) }
   if to.x.is_at_most(x) { rows.to = rows.to.min(grid.y.first_from(to.y)) }
   band = Band.block(Span.only(column), rows)
-  prove every c: Whole, row: Whole {
-    (i, j) = (c.value(), row.value())
+  prove every c: Index, row: Index {
+    (i, j) = (c.value, row.value)
     if from.x.value() <= x.value() <= to.x.value() {
       band.holds(i, j)
         == (grid.x.at(i) == x.value()

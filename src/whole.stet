@@ -15,6 +15,10 @@ pub spec fn Whole.value(self) -> Int {
   }
 }
 
+// Any column or row at all, for claims to range over. A Whole would leave out those that no memory
+// could hold.
+pub spec data Index { value: Int }
+
 pub fn Whole.new(n: i128) -> Whole {
   claim result.value() == n
 

@@ -5,8 +5,8 @@ proof fn meets_a_column_once(edge: Edge, a: Spot, b: Spot) {
 }
 
 proof fn one_more_band(bands: [Band], band: Band) {
-  claim every c: Whole, row: Whole {
-    (i, j) = (c.value(), row.value())
+  claim every c: Index, row: Index {
+    (i, j) = (c.value, row.value)
     times_held(bands + [band], i, j) == times_held(bands, i, j) + Int(band.holds(i, j))
   }
 }
