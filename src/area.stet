@@ -87,3 +87,22 @@ pub spec fn is_right(edges: [Frozen<Edge>], cut: Cut) -> Bool {
 pub spec fn is_kept(edges: [Frozen<Edge>], spot: Spot, places: Int, had_one: Bool) -> Bool {
   places == Int(had_one) or (places == 0 and is_outside(edges, spot))
 }
+
+pub proof fn near_fills_are_listed(edges: [Frozen<Edge>], spot: Spot, fills: [Fill]) {
+  require are_around(edges, spot, fills)
+  claim every fill in fills { is_near(edges, spot, fill) }
+  claim every fill: Fill {
+    if is_near(edges, spot, fill) { fills.has(fill) }
+  } by {
+    unfold is_near(edges, spot, fill)
+  }
+
+  unfold are_around(edges, spot, fills)
+  prove every probe: Probe, a: Fill, b: Fill {
+    if has_fill(edges, probe, a) and has_fill(edges, probe, b) { a == b }
+  } by {
+    unfold has_fill(edges, probe, a)
+    unfold has_fill(edges, probe, b)
+    if (a else b) is some(polygon) { prove depth(edges, polygon, probe) == 1 }
+  }
+}

@@ -109,3 +109,13 @@ pub fn Band.rows_at(self, column: Whole) -> Span {
 pub proof fn count_is_exact(band: Band) {
   claim band.count.value() == band.points_in(band.columns.from.value(), band.columns.to.value())
 }
+
+pub proof fn holds_nothing(band: Band, x: Int, y: Int) {
+  claim if band.count.value() <= 0 { not band.holds(x, y) }
+
+  count_is_exact(band)
+  if band.holds(x, y) {
+    points_add_up(band, band.columns.from.value(), x, band.columns.to.value())
+    points_add_up(band, x, x + 1, band.columns.to.value())
+  }
+}

@@ -1,5 +1,6 @@
 // Answers questions about positions in the words that the user sees.
 import ./numbering { Numbering }
+import ./plan { Plan }
 import ./point { Point }
 import ./shapes { Shapes }
 import ./urn { Urn }
@@ -18,7 +19,7 @@ pub fn Catalog.new(shapes: Shapes, region_name: Text?) -> Catalog {
     region = names.find(name) else fail Refusal { message: "there's no region named '{name}'" }
   }
 
-  Catalog { numbering: Numbering(shapes, region), names, region }
+  Catalog { numbering: Numbering(Plan(shapes), region), names, region }
 }
 
 pub fn Catalog.line_at(self, position: Whole) -> Text {

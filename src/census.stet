@@ -1,15 +1,19 @@
+import ./plan { Plan }
 import ./plots { Patch, Survey }
-import ./shapes { Shapes }
 import ./whole { Whole }
 
 // A region's grid points. `assigned` leaves out the boundary points that went to other regions.
 pub data Counts { interior: Whole, boundary: Whole, assigned: Whole }
 
 // Returns the counts of each region, in the file's order.
-pub fn count_regions(shapes: Shapes) -> List<Counts> {
-  var counts =
-    shapes.regions.map(_ => Counts { interior: Whole(0), boundary: Whole(0), assigned: Whole(0) })
-  var survey = Survey(shapes)
+pub fn count_regions(plan: Plan) -> List<Counts> {
+  var counts = List.filled(plan.region_count, Counts {
+    interior: Whole(0),
+    boundary: Whole(0),
+    assigned: Whole(0),
+  })
+
+  var survey = Survey(plan)
   while not survey.is_done() {
     for patch in survey.advance() { add_patch(edit counts, patch) }
   }

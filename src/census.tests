@@ -7,25 +7,26 @@ fn counts(interior: Int, boundary: Int, assigned: Int) -> Counts {
   Counts { interior: Whole(interior), boundary: Whole(boundary), assigned: Whole(assigned) }
 }
 
+fn count_file(file: Str) -> List<Counts> { count_regions(Plan(parse(file))) }
+
 test "a square with a hole" {
-  expect count_regions(parse("region a\npolygon 0,0 4,0 4,4 0,4\nhole 1,1 3,1 3,3 1,3"))
+  expect count_file("region a\npolygon 0,0 4,0 4,4 0,4\nhole 1,1 3,1 3,3 1,3")
     == [counts(0, 24, 24)]
 }
 
 test "a shared border goes to the first region, right to its ends" {
   (left, right) = ("polygon 0,0 2,0 2,2 0,2", "polygon 2,0 4,0 4,2 2,2")
   (first, second) = each((left, right), (right, left))
-  expect count_regions(parse("region a\n{first}\nregion b\n{second}"))
-    == [counts(1, 8, 9), counts(1, 8, 6)]
+  expect count_file("region a\n{first}\nregion b\n{second}") == [counts(1, 8, 9), counts(1, 8, 6)]
 }
 
 test "a seam between two polygons of one region is interior" {
-  expect count_regions(parse("region a\npolygon 0,0 2,0 2,2 0,2\npolygon 2,0 4,0 4,2 2,2"))
+  expect count_file("region a\npolygon 0,0 2,0 2,2 0,2\npolygon 2,0 4,0 4,2 2,2")
     == [counts(3, 12, 15)]
 }
 
 test "a spike with no width holds no points" {
-  expect count_regions(parse("region a\npolygon 0,0 2,0 9,0 2,0 2,2 0,2")) == [counts(1, 8, 9)]
+  expect count_file("region a\npolygon 0,0 2,0 9,0 2,0 2,2 0,2") == [counts(1, 8, 9)]
 }
 
 test "the counts are those of visiting every point" (seed: Int) {
@@ -39,7 +40,7 @@ test "the counts are those of visiting every point" (seed: Int) {
       members.count(member => member.owner == region),
     ),
   )
-  expect (scene.file(), count_regions(parse(scene.file()))) == (scene.file(), expected)
+  expect (scene.file(), count_file(scene.file())) == (scene.file(), expected)
 }
 
 // Pick's theorem: twice the area is 2 * interior + boundary - 2. The triangle is stretched and
@@ -56,7 +57,7 @@ test "huge triangles obey Pick's theorem" (seed: Int) {
     [0, 2].map(i => "{n[i].mul(step_x).add(n[6])},{n[i + 1].mul(step_y).add(n[7])}").join(" ")
   file =
     "spacing {step_x},{step_y}\noffset {n[6]},{n[7]}\nregion a\npolygon {n[6]},{n[7]} {corners}"
-  [found] = count_regions(parse(file)) else panic("one region")
+  [found] = count_file(file) else panic("one region")
   boundary = n[0].magnitude.gcd(n[1].magnitude)
     .add(n[2].magnitude.gcd(n[3].magnitude))
     .add(n[0].sub(n[2]).magnitude.gcd(n[1].sub(n[3]).magnitude))
@@ -68,8 +69,6 @@ test "huge triangles obey Pick's theorem" (seed: Int) {
 // Counting starts before the whole file has been checked.
 test "a flawed scene is refused, wherever its flaw is" (seed: Int) {
   _ = model.random_scene(seed, (scene, is_valid) => {
-    if not is_valid {
-      expect count_regions(parse(scene.file())) fails Mistake { .. }
-    }
+    if not is_valid { expect count_file(scene.file()) fails Mistake { .. } }
   })
 }

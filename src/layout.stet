@@ -1,7 +1,7 @@
 // Finds the edges of a file's shapes, and explains what's wrong with those that make no sense.
 import ./edge { Edge, PolygonId, double_area, ring_edges }
 import ./shapes { Mistake, Region, Ring }
-import ./sweep { Sweep }
+import ./sweep { Sweep, sort_by_start }
 import ./wall { Flaw }
 
 // Fails if a ring is wrong in itself. A flaw in how they lie together is found by their sweep.
@@ -39,6 +39,7 @@ fn checked_edges(ring: Ring, id: PolygonId, is_hole: Bool) -> List<Frozen<Edge>>
 }
 
 fn check_alone(take edges: List<Frozen<Edge>>) {
+  sort_by_start(edit edges)
   var sweep = Sweep(edges)
   while not sweep.is_done() { _ = sweep.advance() }
 }

@@ -1,5 +1,6 @@
 import ./census
 import ./model
+import ./plan { Plan }
 import ./shapes
 
 const square = "polygon 0,0 9,0 9,9 0,9"
@@ -7,7 +8,7 @@ const square = "polygon 0,0 9,0 9,9 0,9"
 // The lines start at line 2.
 fn verdict(lines: [Str]) -> Text {
   parsed = shapes.parse("region a\n" + lines.join("\n"))
-  _ = census.count_regions(parsed) catch mistake { return "{mistake}" }
+  _ = census.count_regions(Plan(parsed)) catch mistake { return "{mistake}" }
   "accepted"
 }
 
@@ -60,7 +61,7 @@ test "polygons may not overlap, in one region or in two" {
 }
 
 fn is_accepted(file: Str) -> Bool {
-  _ = census.count_regions(shapes.parse(file)) catch _ { return false }
+  _ = census.count_regions(Plan(shapes.parse(file))) catch _ { return false }
   true
 }
 

@@ -4,6 +4,7 @@ import io
 import system
 import ./catalog { Catalog, Refusal }
 import ./census
+import ./plan { Plan }
 import ./point { Point }
 import ./shapes { Mistake, Shapes }
 import ./whole { Whole }
@@ -42,7 +43,7 @@ fn read_shapes(file: cli.FileOrDash) -> Shapes {
 
 fn print_counts(all_shapes: Shapes) {
   var table_text = "region\tinterior\tboundary\tassigned\n", total = Whole(0)
-  for at, counts in census.count_regions(all_shapes) {
+  for at, counts in census.count_regions(Plan(all_shapes)) {
     name = all_shapes.regions[at].name
     table_text += "{name}\t{counts.interior}\t{counts.boundary}\t{counts.assigned}\n"
     total = total.add(counts.assigned)

@@ -113,7 +113,7 @@ test "a damaged file is counted or refused" (position: u16, new_byte: u8?) {
   var input = copy farm.bytes
   index = Int(position) % input.size
   if new_byte is some(byte) { input[index] = byte } else { input.truncate(index) }
-  _ = census.count_regions(shapes.parse(input)) catch Mistake { .. } { return }
+  _ = census.count_regions(Plan(shapes.parse(input))) catch Mistake { .. } { return }
 }
 
 test "a reader that goes away ends the tool with 141" with scenarios {

@@ -1,9 +1,9 @@
 // Gives grid points the positions 1, 2, 3 and so on, by x and then by y.
 import ./grid { Grid }
+import ./plan { Plan }
 import ./plots { Survey }
 import ./point { Point }
 import ./section { Cell, Plot, Section, rank_follows_the_order, rank_is_in_range }
-import ./shapes { Shapes }
 import ./span { Span }
 import ./whole { Whole }
 
@@ -53,8 +53,8 @@ spec fn Numbering.numbers(self, point: Point, position: Int) -> Bool {
 }
 
 // Numbers the points that are assigned to one region, or to any if none is given.
-pub fn Numbering.new(shapes: Shapes, region: Size?) -> Numbering {
-  var found = List<Frozen<Plot>>(), survey = Survey(shapes)
+pub fn Numbering.new(plan: Plan, region: Size?) -> Numbering {
+  var found = List<Frozen<Plot>>(), survey = Survey(plan)
   while not survey.is_done() {
     for patch in survey.advance() {
       owner = patch.standing.owner
@@ -64,7 +64,7 @@ pub fn Numbering.new(shapes: Shapes, region: Size?) -> Numbering {
     }
   }
 
-  from_plots(shapes.grid, found)
+  from_plots(plan.grid, found)
 }
 
 const least_new_plots = 8

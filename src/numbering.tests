@@ -9,7 +9,7 @@ test "positions follow the model's list of points, and no other point has one" (
 ) {
   scene = model.random_scene(seed, (_, _) => {})
   region: Size? = choice.map(n => Size(Int(n) % scene.region_count()))
-  numbering = Numbering(parse(scene.file()), region)
+  numbering = Numbering(Plan(parse(scene.file())), region)
   members = scene.members().filter(member => region is none or region == some(member.owner))
 
   expect numbering.total == Whole(members.size)
@@ -30,7 +30,7 @@ test "positions follow the model's list of points, and no other point has one" (
 }
 
 test "a region that the grid misses has no positions" {
-  numbering = Numbering(parse("spacing 10,10\nregion a\npolygon 1,1 9,1 1,9"), none)
+  numbering = Numbering(Plan(parse("spacing 10,10\nregion a\npolygon 1,1 9,1 1,9")), none)
   expect numbering.total == Whole(0)
   expect numbering.point_at(Whole(1)) is none
   expect numbering.position_of(Point(0, 0)) is none
@@ -40,7 +40,7 @@ test "a region that the grid misses has no positions" {
 test "the positions in a huge triangle follow its formula" (seed: Int) {
   var rng = random.new(seed)
   side = big.Integer.from_int(10).pow(50)
-  numbering = Numbering(parse("region a\npolygon 0,0 {side},0 {side},{side}"), none)
+  numbering = Numbering(Plan(parse("region a\npolygon 0,0 {side},0 {side},{side}")), none)
   x = Whole.from_big(big.Nat.from_bytes(rng.bytes(rng.between(0, 20))).to_integer())
   y = [Whole(0), x.floor_div(Whole(3)), x][rng.below(3)]
   position = x.mul(x.next()).floor_div(Whole(2)).add(y).next()
@@ -55,7 +55,7 @@ test "a huge scene agrees with the small one that it was enlarged from" (seed: I
   every_point = model.Spot { x: 1, y: 1 }
   scene = model.Scene { ..model.random_scene(seed, (_, _) => {}), spacing: every_point }
   zeros = "0".repeat(Int(digits) % 50)
-  numbering = Numbering(parse(scene.file(zeros)), none)
+  numbering = Numbering(Plan(parse(scene.file(zeros))), none)
 
   var previous = Whole(0)
   for at, member in scene.members() {

@@ -25,16 +25,22 @@ pub type Sweep {
   claim start_in_order(@edges)
 
 pub fn Sweep.new(take edges: List<Frozen<Edge>>) -> Sweep {
-  claim is_permutation(result.edges, old edges)
+  proved require start_in_order(edges)
+  claim identical(result.edges, old edges)
   claim every spot: Spot { result.is_ahead(spot) or is_outside(result.edges, spot) }
 
-  sort_by_start(edit edges)
   corners = corners_of(edges)
   front = Front(proof_only(edges), proof_only(spot_before(corners)))
   Sweep { edges, corners, front }
 }
 
-fn sort_by_start(edit edges: List<Frozen<Edge>>) {
+pub spec fn start_in_order(edges: [Frozen<Edge>]) -> Bool {
+  every j in 0..edges.size {
+    every i in 0..j { not edges[j].from.value().is_before(edges[i].from.value()) }
+  }
+}
+
+pub fn sort_by_start(edit edges: List<Frozen<Edge>>) {
   claim is_permutation(edges, old edges) and start_in_order(edges)
 
   proof starts_compare(edges)

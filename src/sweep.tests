@@ -11,6 +11,7 @@ fn pieces(rings: [Str]) -> List<Text> {
     )
   }
 
+  sort_by_start(edit edges)
   var sweep = Sweep(edges), cuts = List<Cut>()
   while not sweep.is_done() { cuts.append(sweep.advance()) }
 

@@ -19,3 +19,9 @@ proof fn only_own_columns_count(band: Band, from: Int, to: Int) {
 
   if from < to { only_own_columns_count(band, from, to - 1) }
 }
+
+proof fn points_add_up(band: Band, from: Int, middle: Int, to: Int) {
+  require from <= middle <= to
+  claim band.points_in(from, middle) + band.points_in(middle, to) == band.points_in(from, to)
+  claim band.points_in(from, middle) >= 0 and band.points_in(middle, to) >= 0
+}

@@ -45,12 +45,6 @@ proof fn without_repeats(points: [Point]) {
   }
 }
 
-spec fn start_in_order(edges: [Frozen<Edge>]) -> Bool {
-  every j in 0..edges.size {
-    every i in 0..j { not edges[j].from.value().is_before(edges[i].from.value()) }
-  }
-}
-
 proof fn starts_compare(edges: [Frozen<Edge>]) {
   claim every a in edges {
     every b in edges {

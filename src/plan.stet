@@ -1,0 +1,59 @@
+// A file's edges and grid, and what its counts mean. Every answer is proved against these
+// definitions.
+import ./area { is_near }
+import ./edge { Edge }
+import ./grid { Grid }
+import ./layout
+import ./piece { Fill }
+import ./point { Spot }
+import ./shapes { Shapes }
+import ./sweep { sort_by_start, start_in_order }
+
+pub type Plan {
+  pub readonly edges: List<Frozen<Edge>>,
+  pub readonly grid: Grid,
+  pub readonly region_count: Size,
+}
+  claim start_in_order(@edges)
+
+pub fn Plan.new(shapes: Shapes) -> Plan {
+  var edges = layout.edges_of(shapes.regions)
+  sort_by_start(edit edges)
+  Plan { edges, grid: shapes.grid, region_count: shapes.regions.size }
+}
+
+// What a point can be to the regions, which are named by their positions in the file.
+pub spec type Role = interior(Int) | boundary(Int) | assigned(Int) | in_some_region
+
+pub spec fn is_region(fill: Fill, region: Int) -> Bool {
+  fill is some(polygon) and polygon.region == region
+}
+
+// Whether a grid point has a role, going by the areas around it.
+pub spec fn Plan.has(self, role: Role, column: Int, row: Int) -> Bool {
+  opaque
+
+  spot = @grid.at(column, row)
+  match role {
+    :interior(region) => @touches(spot, region) and @surrounds(spot, region)
+    :boundary(region) => @touches(spot, region) and not @surrounds(spot, region)
+    :assigned(region) => @touches(spot, region) and @comes_first(spot, region)
+    :in_some_region => any fill: Fill { is_near(@edges, spot, fill) and fill is not none }
+  }
+}
+
+pub spec fn Plan.touches(self, spot: Spot, region: Int) -> Bool {
+  any fill: Fill { is_near(@edges, spot, fill) and is_region(fill, region) }
+}
+
+spec fn Plan.surrounds(self, spot: Spot, region: Int) -> Bool {
+  every fill: Fill {
+    if is_near(@edges, spot, fill) { is_region(fill, region) }
+  }
+}
+
+spec fn Plan.comes_first(self, spot: Spot, region: Int) -> Bool {
+  every fill: Fill {
+    if is_near(@edges, spot, fill) and fill is some(polygon) { region <= polygon.region }
+  }
+}
