@@ -34,6 +34,10 @@ pub spec fn Band.points_in(self, from: Int, to: Int) -> Int {
   range_list(from, to).sum(x => @height(x))
 }
 
+pub spec fn is_in_square(x: Int, y: Int, reach: Int) -> Bool {
+  -reach <= x < reach and -reach <= y < reach
+}
+
 fn Band.new(columns: Span, bottom: Line, top: Line) -> Band {
   proved require are_ordered(columns, bottom, top)
 

@@ -42,15 +42,15 @@ fn read_shapes(file: cli.FileOrDash) -> Shapes {
 }
 
 fn print_counts(all_shapes: Shapes) {
-  var table_text = "region\tinterior\tboundary\tassigned\n", total = Whole(0)
-  for at, counts in census.count_regions(Plan(all_shapes)) {
+  regions = census.count_regions(Plan(all_shapes))
+  var table_text = "region\tinterior\tboundary\tassigned\n"
+  for at, counts in regions {
     name = all_shapes.regions[at].name
     table_text += "{name}\t{counts.interior}\t{counts.boundary}\t{counts.assigned}\n"
-    total = total.add(counts.assigned)
   }
 
   // No region's name has a space, so this row can't be taken for one.
-  Console.print("{table_text}all regions\t-\t-\t{total}")
+  Console.print("{table_text}all regions\t-\t-\t{census.total_assigned(regions)}")
 }
 
 // Reports the seed, so that the sample can be drawn again.

@@ -1,6 +1,7 @@
 // A file's edges and grid, and what its counts mean. Every answer is proved against these
 // definitions.
 import ./area { is_near }
+import ./band { is_in_square }
 import ./edge { Edge }
 import ./grid { Grid }
 import ./layout
@@ -8,6 +9,7 @@ import ./piece { Fill }
 import ./point { Spot }
 import ./shapes { Shapes }
 import ./sweep { sort_by_start, start_in_order }
+import ./whole { Index }
 
 pub type Plan {
   pub readonly edges: List<Frozen<Edge>>,
@@ -55,5 +57,34 @@ spec fn Plan.surrounds(self, spot: Spot, region: Int) -> Bool {
 spec fn Plan.comes_first(self, spot: Spot, region: Int) -> Bool {
   every fill: Fill {
     if is_near(@edges, spot, fill) and fill is some(polygon) { region <= polygon.region }
+  }
+}
+
+// Whether every point of every region is in the square with this reach.
+pub spec fn Plan.fits(self, reach: Int) -> Bool {
+  opaque
+
+  every x: Index, y: Index {
+    if @has(:in_some_region, x.value, y.value) { is_in_square(x.value, y.value, reach) }
+  }
+}
+
+// Counts the points of that square that have a role, by visiting them one by one.
+pub spec fn Plan.tally(self, role: Role, reach: Int) -> Int {
+  opaque
+
+  range_list(-reach, reach).sum(x => @tally_column(role, x, reach))
+}
+
+pub spec fn Plan.tally_column(self, role: Role, x: Int, reach: Int) -> Int {
+  range_list(-reach, reach).sum(y => Int(@has(role, x, y)))
+}
+
+// Whether exactly this many points have a role: it's the tally of any square that's large enough.
+pub spec fn Plan.has_count(self, role: Role, count: Int) -> Bool {
+  opaque
+
+  (any reach: Index { @fits(reach.value) }) and every reach: Index {
+    if @fits(reach.value) { @tally(role, reach.value) == count }
   }
 }

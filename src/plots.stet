@@ -1,6 +1,9 @@
 // Finds the grid points of each piece of the shapes, and decides which region they belong to.
 import ./area { are_around, is_kept, is_outside, is_right, near_fills_are_listed }
-import ./band { Band, holds_nothing }
+import ./band {
+  Band, counts_its_points, holds_nothing, is_in_square, is_within_its_reach, rows_make_its_height,
+  term_is_in_sum,
+}
 import ./grid { Grid }
 import ./layout
 import ./piece { Cut, Fill, times_cut, times_held }
@@ -9,7 +12,7 @@ import ./point { Spot }
 import ./sweep { Sweep }
 import ./whole { Index }
 
-part proofs/plots
+part proofs/plots, proofs/totals
 
 // What some points are to the regions, which are named by their positions in the file.
 pub type Standing {
@@ -33,11 +36,15 @@ pub spec fn Standing.has(self, role: Role) -> Bool {
 
 pub data Patch { band: Band, standing: Standing }
 
+pub spec fn Patch.gives(self, role: Role, column: Int, row: Int) -> Bool {
+  @standing.has(role) and @band.holds(column, row)
+}
+
 // How many of the patches give a grid point this role.
 pub spec fn times_given(patches: [Patch], role: Role, column: Int, row: Int) -> Int {
   opaque
 
-  patches.count(patch => patch.standing.has(role) and patch.band.holds(column, row))
+  patches.count(patch => patch.gives(role, column, row))
 }
 
 // Each grid point is given each of its roles once, and no other.
@@ -45,6 +52,16 @@ pub spec fn cover(patches: [Patch], plan: Plan) -> Bool {
   every role: Role, x: Index, y: Index {
     times_given(patches, role, x.value, y.value) == Int(plan.has(role, x.value, y.value))
   }
+}
+
+pub spec fn total_of(patches: [Patch], role: Role) -> Int {
+  opaque
+
+  patches.sum(patch => patch.share(role))
+}
+
+pub spec fn Patch.share(self, role: Role) -> Int {
+  if @standing.has(role) { @band.count.value() } else { 0 }
 }
 
 // Gives out every grid point that's in or on a region, in bands that have no point in common.
