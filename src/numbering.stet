@@ -1,16 +1,27 @@
 // Gives grid points the positions 1, 2, 3 and so on, by x and then by y.
+import ./band { splits_at }
 import ./grid { Grid }
-import ./plan { Plan }
-import ./plots { Survey }
+import ./plan { Plan, Role }
+import ./plots {
+  Patch, Survey, one_more_given, one_more_patch, times_given, total_is_exact, total_of,
+}
 import ./point { Point }
-import ./section { Cell, Plot, Section, rank_follows_the_order, rank_is_in_range }
+import ./section {
+  Cell, Plot, Section, is_in_scope, points_in, rank_follows_the_order, rank_is_in_range, times_in,
+}
 import ./span { Span }
-import ./whole { Whole }
+import ./whole { Index, Whole }
+
+part proofs/numbering
 
 // A section, and how many points the earlier ones have.
 type Stage { section: Section, before: Whole }
 
-pub type Numbering { grid: Grid, stages: List<Stage> = [], pub readonly total: Whole = Whole(0) }
+pub type Numbering {
+  pub readonly grid: Grid,
+  stages: List<Stage> = [],
+  pub readonly total: Whole = Whole(0),
+}
   claim are_in_order(@stages, @total.value())
 
 spec fn Stage.end(self) -> Int { @before.value() + @section.count.value() }
@@ -52,19 +63,70 @@ spec fn Numbering.numbers(self, point: Point, position: Int) -> Bool {
     and any stage in @stages { stage.numbers(column, row, position) }
 }
 
+// How many times a grid point is numbered as belonging to a region in the scope.
+pub spec fn Numbering.times(self, scope: Size?, x: Int, y: Int) -> Int {
+  opaque
+
+  claim result >= 0
+
+  @stages.sum(stage => stage.section.times(scope, x, y))
+}
+
+pub spec fn role_in(scope: Size?) -> Role {
+  if scope is some(region) { :assigned(region) } else { :in_some_region }
+}
+
+// Each point of the scope is numbered once, with its own region, and no other point is numbered.
+pub spec fn Numbering.is_of(self, plan: Plan, scope: Size?) -> Bool {
+  identical(@grid, plan.grid)
+    and plan.has_count(role_in(scope), @total.value())
+    and (every x: Index, y: Index {
+      @times(none, x.value, y.value) == Int(plan.has(role_in(scope), x.value, y.value))
+    })
+    and every owner: Size, x: Index, y: Index {
+      @times(owner, x.value, y.value) <= Int(plan.has(:assigned(owner), x.value, y.value))
+    }
+}
+
 // Numbers the points that are assigned to one region, or to any if none is given.
-pub fn Numbering.new(plan: Plan, region: Size?) -> Numbering {
+pub fn Numbering.new(plan: Plan, scope: Size?) -> Numbering {
+  claim if succeeds { result.is_of(plan, scope) }
+
   var found = List<Frozen<Plot>>(), survey = Survey(plan)
   while not survey.is_done() {
-    for patch in survey.advance() {
-      owner = patch.standing.owner
-      if region is none or region == some(owner) {
-        found.push(Frozen.of(Plot { band: patch.band, owner }))
-      }
+    invariant identical(survey.plan, plan) and are_chosen(found, survey.given, scope)
+
+    spec earlier = survey.given
+    patches = survey.advance()
+    for at, patch in patches {
+      invariant are_chosen(found, earlier + patches[..at], scope)
+
+      choose(edit found, patch, scope, proof_only(earlier + patches[..at]))
     }
   }
 
+  proof total_is_exact(survey.given, plan, role_in(scope))
   from_plots(plan.grid, found)
+}
+
+// Keeps a patch if its owner is in the scope.
+fn choose(
+  edit found: List<Frozen<Plot>>,
+  patch: Patch,
+  scope: Size?,
+  earlier: ProofOnly<List<Patch>>,
+) {
+  proved require are_chosen(found, earlier, scope)
+  claim are_chosen(found, earlier + [patch], scope)
+
+  owner = patch.standing.owner
+  proof one_more_patch(earlier, patch)
+  proof one_more_given(earlier, patch)
+  if scope is none or scope == some(owner) {
+    plot = Frozen.of(Plot { band: patch.band, owner })
+    proof one_more_plot(found, plot)
+    found.push(plot)
+  }
 }
 
 const least_new_plots = 8
@@ -73,36 +135,112 @@ const least_new_plots = 8
 // each section that it reaches. Ending a section once it has more new plots than inherited ones
 // keeps the lists, in all, within three times the number of plots.
 fn from_plots(grid: Grid, take all_plots: List<Frozen<Plot>>) -> Numbering {
+  // Every point is kept, with its region, and none is added.
+  claim identical(result.grid, grid) and result.total.value() == count_of(old all_plots)
+  claim every scope: Size?, x: Index, y: Index {
+    result.times(scope, x.value, y.value) == times_in(old all_plots, scope, x.value, y.value)
+  }
+
   var numbering = Numbering { grid }
   if all_plots.is_empty() { return numbering }
 
-  all_plots.sort_with((a, b) => a.band.columns.from.is_below(b.band.columns.from))
-  var columns = copy all_plots[0].band.columns, current = List<Frozen<Plot>>(), inherited = 0
-  for plot in take all_plots {
+  sort_by_first_column(edit all_plots)
+  spec sorted = all_plots
+  proof order_is_ignored(sorted, old all_plots)
+  first = all_plots[0].band.columns.from
+  var columns = Span { from: first, to: first }, current = List<Frozen<Plot>>(), inherited = 0
+  for at, plot in take all_plots {
     invariant every stage in numbering.stages { stage.precedes(columns.from.value()) }
+    invariant identical(numbering.grid, grid)
+      and are_split(sorted[..at], numbering, current, columns)
+    invariant every later in sorted[at..] {
+      columns.from.value() <= later.band.columns.from.value()
+    }
 
     start = plot.band.columns.from
     if current.size >= 2 * inherited + least_new_plots and columns.from.is_below(start) {
-      numbering.add(Section(Span { from: columns.from, to: start }, current))
-      current.retain(earlier => start.is_below(earlier.band.columns.to))
+      numbering.end_section(edit current, edit columns, start, proof_only(sorted[..at]))
       inherited = current.size
-      columns.from = start
     }
 
+    spec before = columns
     columns.to = columns.to.max(plot.band.columns.to)
+    proof plot_joins(sorted[..at], numbering, current, before, columns, plot)
     current.push(plot)
   }
 
-  numbering.add(Section(columns, current))
+  end = columns.to
+  numbering.end_section(edit current, edit columns, end, proof_only(sorted))
   numbering
+}
+
+fn sort_by_first_column(edit all_plots: List<Frozen<Plot>>) {
+  claim is_permutation(all_plots, old all_plots)
+  claim every j in 0..all_plots.size {
+    every i in 0..j {
+      all_plots[i].band.columns.from.value() <= all_plots[j].band.columns.from.value()
+    }
+  }
+
+  proof plots_compare(all_plots)
+  prove is_strict_weak_order(all_plots, (a, b) => starts_before(a, b))
+  all_plots.sort_with((a, b) => starts_before(a, b))
+  prove all_plots.sorted((a, b) => starts_before(a, b))
+  proof plots_compare(all_plots)
+}
+
+fn starts_before(a: Plot, b: Plot) -> Bool {
+  claim result == (a.band.columns.from.value() < b.band.columns.from.value())
+  claim never panics
+  claim terminates
+
+  a.band.columns.from.is_below(b.band.columns.from)
+}
+
+// Makes a section of the columns before `end`, and keeps the plots that go on past it.
+fn Numbering.end_section(
+  edit self,
+  edit current: List<Frozen<Plot>>,
+  edit columns: Span,
+  end: Whole,
+  done: ProofOnly<List<Frozen<Plot>>>,
+) {
+  proved require are_split(done, self, current, columns), columns.from.value() <= end.value()
+  proved require every stage in @stages { stage.precedes(columns.from.value()) }
+  claim identical(@grid, old @grid)
+    and are_split(done, self, current, columns)
+    and columns.from.value() == end.value()
+  claim if (old columns).from.value() < end.value() {
+    every stage in @stages { stage.precedes(end.value()) }
+  }
+
+  claim if (old columns).to.value() <= end.value() { current.size == 0 }
+
+  @add(Section(Span { from: columns.from, to: end }, current))
+  proof rest_goes_on(current, columns.from.value(), end.value())
+  current.retain(plot => end.is_below(plot.band.columns.to))
+  proof filter_same(
+    old current,
+    plot => end.is_below(plot.band.columns.to),
+    plot => end.value() < plot.band.columns.to.value(),
+  )
+  columns = Span { from: end, to: columns.to.max(end) }
 }
 
 fn Numbering.add(edit self, take section: Section) {
   proved require every stage in @stages { stage.precedes(section.columns.from.value()) }
+  claim identical(@grid, old @grid)
+    and @total.value() == (old @total).value() + (old section).count.value()
+  claim identical(@stages, old @stages + [Stage { section: old section, before: old @total }])
+  claim every scope: Size?, x: Index, y: Index {
+    @times(scope, x.value, y.value)
+      == (old self).times(scope, x.value, y.value) + (old section).times(scope, x.value, y.value)
+  }
 
   before = @total
   @total = before.add(section.count)
   @stages.push(Stage { section, before })
+  proof one_more_stage(old self, self, @stages[@stages.size - 1])
 }
 
 // Returns none unless the position is from 1 to the total.

@@ -3,12 +3,24 @@ import ./band { Band }
 import ./column
 import ./estimate { Mark }
 import ./span { Span }
-import ./whole { Whole }
+import ./whole { Index, Whole }
 
 part proofs/section
 
 // A band, and the region that its points are assigned to.
 pub data Plot { band: Band, owner: Size }
+
+// A scope is one region, or all of them if it's none.
+pub spec fn is_in_scope(owner: Size, scope: Size?) -> Bool { scope is none or scope == some(owner) }
+
+// How many of the plots assign a grid point to a region in the scope.
+pub spec fn times_in(plots: [Frozen<Plot>], scope: Size?, x: Int, y: Int) -> Int {
+  opaque
+
+  claim result >= 0
+
+  plots.count(plot => is_in_scope(plot.owner, scope) and plot.band.holds(x, y))
+}
 
 pub data Cell { column: Whole, row: Whole }
 
@@ -16,7 +28,7 @@ pub data Cell { column: Whole, row: Whole }
 pub type Section {
   pub readonly columns: Span,
   pub readonly count: Whole,
-  plots: List<Frozen<Plot>>,
+  pub readonly plots: List<Frozen<Plot>>,
 }
   claim @count.value() == points_in(@plots, @columns.from.value(), @columns.to.value())
   claim @count.value() >= 0
@@ -25,12 +37,16 @@ pub spec fn Section.holds(self, x: Int, y: Int) -> Bool {
   @columns.holds(x) and any plot in @plots { plot.band.holds(x, y) }
 }
 
+pub spec fn Section.times(self, scope: Size?, x: Int, y: Int) -> Int {
+  if @columns.holds(x) { times_in(@plots, scope, x, y) } else { 0 }
+}
+
 // The points in earlier columns, and those further down the same column.
 pub spec fn Section.rank(self, x: Int, y: Int) -> Int {
   points_in(@plots, @columns.from.value(), x) + @plots.sum(plot => plot.band.under(x, y))
 }
 
-spec fn points_in(plots: [Frozen<Plot>], from: Int, to: Int) -> Int {
+pub spec fn points_in(plots: [Frozen<Plot>], from: Int, to: Int) -> Int {
   plots.sum(plot => plot.band.points_in(from, to))
 }
 
@@ -40,7 +56,7 @@ spec fn Section.has_mark(self, mark: Mark) -> Bool {
 }
 
 pub fn Section.new(columns: Span, take plots: List<Frozen<Plot>>) -> Section {
-  claim result.columns == columns
+  claim identical(result.columns, columns) and identical(result.plots, old plots)
 
   Section { columns, count: count_in(plots, columns), plots }
 }
@@ -69,7 +85,11 @@ fn Section.runs_at(self, x: Whole) -> List<Span> {
 
 // Returns none if the cell isn't one of the section's.
 pub fn Section.owner_of(self, cell: Cell) -> Size? {
+  claim (result is not none) == @holds(cell.column.value(), cell.row.value())
+  claim if result is not none { @times(result, cell.column.value(), cell.row.value()) > 0 }
+
   if not @columns.has(cell.column) { return none }
+  proof plots_are_counted(@plots, cell.column.value(), cell.row.value())
   @plots.first_where(plot => plot.band.rows_at(cell.column).has(cell.row))?.owner
 }
 

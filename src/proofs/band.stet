@@ -114,3 +114,26 @@ pub proof fn counts_its_points(band: Band, reach: Int) {
   only_own_columns_count(band, -reach, reach)
   only_own_columns_count(band, max(from, -reach), min(to, reach))
 }
+
+// How many of the band's points are in this column or a later one.
+pub spec fn Band.points_from(self, column: Int) -> Int {
+  opaque
+
+  @points_in(column, @columns.to.value())
+}
+
+pub proof fn splits_at(band: Band, from: Int, to: Int) {
+  claim if from <= to {
+    band.points_from(from) == band.points_in(from, to) + band.points_from(to)
+  }
+
+  claim if from <= band.columns.from.value() { band.points_from(from) == band.count.value() }
+  claim if to >= band.columns.to.value() { band.points_from(to) == 0 }
+
+  spec end = band.columns.to.value()
+  unfold band.points_from(from)
+  unfold band.points_from(to)
+  only_own_columns_count(band, from, end)
+  only_own_columns_count(band, from, to)
+  if from <= to <= end { points_add_up(band, from, to, end) }
+}

@@ -81,6 +81,13 @@ proof fn nothing_is_given_yet(plan: Plan, sweep: Sweep) {
 
 proof fn no_cuts(plan: Plan, cuts: [Cut]) { claim cover_cuts([], cuts[..0], plan) }
 
+pub proof fn one_more_given(patches: [Patch], patch: Patch) {
+  claim every role: Role, x: Index, y: Index {
+    times_given(patches + [patch], role, x.value, y.value)
+      == times_given(patches, role, x.value, y.value) + Int(patch.gives(role, x.value, y.value))
+  }
+}
+
 proof fn given_adds_up(a: [Patch], b: [Patch]) {
   claim every role: Role, x: Index, y: Index {
     times_given(a + b, role, x.value, y.value)
@@ -149,9 +156,5 @@ proof fn one_more_band(
     holds_nothing(bands[at], x.value, y.value)
   }
 
-  prove every role: Role, x: Index, y: Index {
-    times_given(after + [patch], role, x.value, y.value)
-      == times_given(after, role, x.value, y.value)
-        + Int(standing.has(role) and bands[at].holds(x.value, y.value))
-  }
+  one_more_given(after, patch)
 }

@@ -43,3 +43,13 @@ pub proof fn rank_follows_the_order(section: Section, x1: Int, y1: Int, x2: Int,
     counts_add_up(section.plots, section.columns.from.value(), x1 + 1, x2)
   }
 }
+
+pub proof fn holds_what_it_counts(section: Section, x: Int, y: Int) {
+  claim section.holds(x, y) == (section.times(none, x, y) > 0)
+}
+
+proof fn plots_are_counted(plots: [Frozen<Plot>], x: Int, y: Int) {
+  claim every plot in plots {
+    if plot.band.holds(x, y) { times_in(plots, plot.owner, x, y) > 0 }
+  }
+}

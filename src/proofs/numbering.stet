@@ -1,0 +1,114 @@
+// Why choosing the plots and grouping them into sections keeps every point.
+part of numbering
+
+spec fn count_of(plots: [Frozen<Plot>]) -> Int { plots.sum(plot => plot.band.count.value()) }
+
+spec fn count_from(plots: [Frozen<Plot>], column: Int) -> Int {
+  plots.sum(plot => plot.band.points_from(column))
+}
+
+// The plots are those patches whose owners are in the scope.
+spec fn are_chosen(plots: [Frozen<Plot>], patches: [Patch], scope: Size?) -> Bool {
+  count_of(plots) == total_of(patches, role_in(scope))
+    and (every x: Index, y: Index {
+      times_in(plots, none, x.value, y.value)
+        == times_given(patches, role_in(scope), x.value, y.value)
+    })
+    and every owner: Size, x: Index, y: Index {
+      times_in(plots, owner, x.value, y.value)
+        <= times_given(patches, :assigned(owner), x.value, y.value)
+    }
+}
+
+// Each point of the plots that are done is numbered already, or is in these columns of a current
+// one.
+spec fn are_split(
+  done: [Frozen<Plot>],
+  numbering: Numbering,
+  current: [Frozen<Plot>],
+  columns: Span,
+) -> Bool {
+  (from, to) = (columns.from.value(), columns.to.value())
+  from <= to
+    and (every plot in current { plot.band.columns.to.value() <= to })
+    and count_of(done) == numbering.total.value() + count_from(current, from)
+    and every scope: Size?, x: Index, y: Index {
+      times_in(done, scope, x.value, y.value)
+        == numbering.times(scope, x.value, y.value)
+          + if x.value >= from { times_in(current, scope, x.value, y.value) } else { 0 }
+    }
+}
+
+proof fn one_more_plot(plots: [Frozen<Plot>], plot: Frozen<Plot>) {
+  claim count_of(plots + [plot]) == count_of(plots) + plot.band.count.value()
+  claim every scope: Size?, x: Index, y: Index {
+    times_in(plots + [plot], scope, x.value, y.value)
+      == times_in(plots, scope, x.value, y.value)
+        + Int(is_in_scope(plot.owner, scope) and plot.band.holds(x.value, y.value))
+  }
+}
+
+proof fn one_more_stage(before: Numbering, after: Numbering, stage: Stage) {
+  require identical(after.stages, before.stages + [stage])
+  claim every scope: Size?, x: Index, y: Index {
+    after.times(scope, x.value, y.value)
+      == before.times(scope, x.value, y.value) + stage.section.times(scope, x.value, y.value)
+  }
+}
+
+proof fn plots_compare(plots: [Frozen<Plot>]) {
+  claim every a in plots {
+    every b in plots {
+      starts_before(a, b) returns _
+        and starts_before(a, b) == (a.band.columns.from.value() < b.band.columns.from.value())
+    }
+  }
+}
+
+proof fn order_is_ignored(a: [Frozen<Plot>], b: [Frozen<Plot>]) {
+  require is_permutation(a, b)
+  claim count_of(a) == count_of(b)
+  claim every scope: Size?, x: Index, y: Index {
+    times_in(a, scope, x.value, y.value) == times_in(b, scope, x.value, y.value)
+  }
+}
+
+proof fn plot_joins(
+  done: [Frozen<Plot>],
+  numbering: Numbering,
+  current: [Frozen<Plot>],
+  before: Span,
+  after: Span,
+  plot: Frozen<Plot>,
+) {
+  require are_split(done, numbering, current, before)
+  require before.from.value() == after.from.value() <= plot.band.columns.from.value()
+  require after.to.value() == max(before.to.value(), plot.band.columns.to.value())
+  claim are_split(done + [plot], numbering, current + [plot], after)
+
+  one_more_plot(done, plot)
+  one_more_plot(current, plot)
+  splits_at(plot.band, before.from.value(), before.from.value())
+}
+
+proof fn rest_goes_on(plots: [Frozen<Plot>], from: Int, end: Int) {
+  require from <= end
+
+  spec rest = plots.filter(plot => end < plot.band.columns.to.value())
+  claim count_from(plots, from) == points_in(plots, from, end) + count_from(rest, end)
+  claim every scope: Size?, x: Index, y: Index {
+    if x.value >= end {
+      times_in(rest, scope, x.value, y.value) == times_in(plots, scope, x.value, y.value)
+    }
+  }
+
+  prove every plot in plots {
+    plot.band.points_from(from)
+      == plot.band.points_in(from, end)
+        + if end < plot.band.columns.to.value() { plot.band.points_from(end) } else { 0 }
+  } by {
+    splits_at(plot.band, from, end)
+  }
+
+  filter_sum(plots, plot => end < plot.band.columns.to.value(), plot => plot.band.points_from(end))
+}
