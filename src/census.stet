@@ -1,3 +1,4 @@
+import ./numbering { Numbering }
 import ./plan { Plan }
 import ./plots { Patch, Survey, one_more_patch, total_is_exact, total_of }
 import ./whole { Whole }
@@ -91,4 +92,15 @@ fn add_patch(edit counts: List<Counts>, patch: Patch, earlier: ProofOnly<List<Pa
   edit owner = counts[standing.owner]
   owner.assigned = owner.assigned.add(count)
   proof one_more_patch(earlier, patch)
+}
+
+// The last position is the `assigned` count, of one region or of them all.
+pub proof fn last_position_is_the_count(plan: Plan, scope: Size?) {
+  require (scope else 0) < plan.region_count
+  claim if count_regions(plan) returns counts {
+    if Numbering(plan, scope) returns numbering {
+      numbering.total.value()
+        == if scope is some(region) { counts[region].assigned.value() } else { assigned_in(counts) }
+    }
+  }
 }

@@ -24,6 +24,14 @@ pub spec fn Axis.floor(self, coordinate: Int) -> Int {
   (coordinate - @offset.value()).floor_div(@spacing.value())
 }
 
+pub spec fn Grid.column(self, point: Point) -> Int { @x.floor(point.x.value()) }
+
+pub spec fn Grid.row(self, point: Point) -> Int { @y.floor(point.y.value()) }
+
+pub spec fn Grid.has(self, point: Point) -> Bool {
+  @at(@column(point), @row(point)) == point.value()
+}
+
 pub fn Axis.coordinate(self, index: Whole) -> Whole {
   claim result.value() == @at(index.value()) and @floor(result.value()) == index.value()
 
@@ -85,4 +93,8 @@ pub fn Grid.line(self, edge: Edge) -> Line {
     intercept: edge.direction.cross(edge.from.sub(origin)),
     divisor: edge.direction.x.mul(@y.spacing),
   }
+}
+
+pub proof fn keeps_the_order(axis: Axis, a: Int, b: Int) {
+  claim (axis.at(a) - axis.at(b)).sign() == (a - b).sign()
 }

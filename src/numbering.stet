@@ -1,13 +1,14 @@
 // Gives grid points the positions 1, 2, 3 and so on, by x and then by y.
 import ./band { splits_at }
-import ./grid { Grid }
+import ./grid { Grid, keeps_the_order }
 import ./plan { Plan, Role }
 import ./plots {
   Patch, Survey, one_more_given, one_more_patch, times_given, total_is_exact, total_of,
 }
 import ./point { Point }
 import ./section {
-  Cell, Plot, Section, is_in_scope, points_in, rank_follows_the_order, rank_is_in_range, times_in,
+  Cell, Plot, Section, holds_what_it_counts, is_in_scope, points_in, rank_follows_the_order,
+  rank_is_in_range, times_in,
 }
 import ./span { Span }
 import ./whole { Index, Whole }
@@ -56,11 +57,15 @@ spec fn Stage.numbers(self, column: Int, row: Int, position: Int) -> Bool {
   @section.holds(column, row) and position == @before.value() + @section.rank(column, row) + 1
 }
 
-spec fn Numbering.numbers(self, point: Point, position: Int) -> Bool {
-  (column, row) = (@grid.x.floor(point.x.value()), @grid.y.floor(point.y.value()))
-  @grid.x.at(column) == point.x.value()
-    and @grid.y.at(row) == point.y.value()
-    and any stage in @stages { stage.numbers(column, row, position) }
+pub spec fn Numbering.numbers(self, point: Point, position: Int) -> Bool {
+  @grid.has(point) and any stage in @stages {
+    stage.numbers(@grid.column(point), @grid.row(point), position)
+  }
+}
+
+// Whether a point is numbered as belonging to a region in the scope.
+pub spec fn Numbering.has(self, scope: Size?, point: Point) -> Bool {
+  @grid.has(point) and @times(scope, @grid.column(point), @grid.row(point)) > 0
 }
 
 // How many times a grid point is numbered as belonging to a region in the scope.
@@ -257,6 +262,7 @@ pub fn Numbering.point_at(self, position: Whole) -> Point? {
 
 // Returns none unless the point is one of those that are numbered.
 pub fn Numbering.position_of(self, point: Point) -> Whole? {
+  claim (result is not none) == @has(none, point)
   claim if result is some(position) { @numbers(point, position.value()) }
   claim every position: Whole {
     if @numbers(point, position.value()) {
@@ -264,6 +270,7 @@ pub fn Numbering.position_of(self, point: Point) -> Whole? {
     }
   }
 
+  proof some_stage_has_it(self, @grid.column(point), @grid.row(point))
   cell = try @cell_of(point)
   stage = try @stage_at(cell.column)
   stage.before.add(try stage.section.rank_of(cell)).next()
@@ -272,6 +279,10 @@ pub fn Numbering.position_of(self, point: Point) -> Whole? {
 // Returns the region that a point is assigned to, or none unless it's one of those that are
 // numbered.
 pub fn Numbering.owner_of(self, point: Point) -> Size? {
+  claim (result is not none) == @has(none, point)
+  claim if result is not none { @has(result, point) }
+
+  proof some_stage_has_it(self, @grid.column(point), @grid.row(point))
   cell = try @cell_of(point)
   (try @stage_at(cell.column)).section.owner_of(cell)
 }
@@ -315,11 +326,30 @@ pub proof fn positions_follow_the_order(
     at_a < at_b
   }
 
-  spec (x1, y1) = (numbering.grid.x.floor(a.x.value()), numbering.grid.y.floor(a.y.value()))
-  spec (x2, y2) = (numbering.grid.x.floor(b.x.value()), numbering.grid.y.floor(b.y.value()))
+  spec (x1, y1) = (numbering.grid.column(a), numbering.grid.row(a))
+  spec (x2, y2) = (numbering.grid.column(b), numbering.grid.row(b))
+  keeps_the_order(numbering.grid.x, x1, x2)
+  keeps_the_order(numbering.grid.y, y1, y2)
   spec i = numbering.stages.find_where(stage => stage.numbers(x1, y1, at_a)) else 0
   spec j = numbering.stages.find_where(stage => stage.numbers(x2, y2, at_b)) else 0
   rank_is_in_range(numbering.stages[i].section, x1, y1)
   rank_is_in_range(numbering.stages[j].section, x2, y2)
   rank_follows_the_order(numbering.stages[i].section, x1, y1, x2, y2)
+}
+
+// Just the points that are assigned to the scope have positions, each with its own region.
+pub proof fn follows_the_plan(numbering: Numbering, plan: Plan, scope: Size?, point: Point) {
+  require numbering.is_of(plan, scope)
+  claim numbering.has(none, point) == plan.has_point(role_in(scope), point)
+  claim every owner: Size {
+    if numbering.has(owner, point) { plan.has_point(:assigned(owner), point) }
+  }
+
+  cell_follows_the_plan(
+    numbering,
+    plan,
+    scope,
+    Index { value: plan.grid.column(point) },
+    Index { value: plan.grid.row(point) },
+  )
 }

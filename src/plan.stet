@@ -6,7 +6,7 @@ import ./edge { Edge }
 import ./grid { Grid }
 import ./layout
 import ./piece { Fill }
-import ./point { Spot }
+import ./point { Point, Spot }
 import ./shapes { Shapes }
 import ./sweep { sort_by_start, start_in_order }
 import ./whole { Index }
@@ -42,6 +42,10 @@ pub spec fn Plan.has(self, role: Role, column: Int, row: Int) -> Bool {
     :assigned(region) => @touches(spot, region) and @comes_first(spot, region)
     :in_some_region => any fill: Fill { is_near(@edges, spot, fill) and fill is not none }
   }
+}
+
+pub spec fn Plan.has_point(self, role: Role, point: Point) -> Bool {
+  @grid.has(point) and @has(role, @grid.column(point), @grid.row(point))
 }
 
 pub spec fn Plan.touches(self, spot: Spot, region: Int) -> Bool {
@@ -87,4 +91,41 @@ pub spec fn Plan.has_count(self, role: Role, count: Int) -> Bool {
   (any reach: Index { @fits(reach.value) }) and every reach: Index {
     if @fits(reach.value) { @tally(role, reach.value) == count }
   }
+}
+
+// A point that's in or on any region is assigned to exactly one, which it's in or on.
+pub proof fn has_exactly_one_region(plan: Plan, x: Int, y: Int, a: Size, b: Size) {
+  spec is_touched = plan.has(:interior(a), x, y) or plan.has(:boundary(a), x, y)
+  claim if plan.has(:assigned(a), x, y) {
+    is_touched and (a == b or not plan.has(:assigned(b), x, y))
+  }
+
+  claim if is_touched {
+    any owner: Size { plan.has(:assigned(owner), x, y) }
+  }
+
+  some_region_is_first(plan, x, y, a)
+}
+
+proof fn some_region_is_first(plan: Plan, x: Int, y: Int, region: Size) {
+  spec has_owner = any owner: Size { plan.has(:assigned(owner), x, y) }
+  claim if plan.touches(plan.grid.at(x, y), region) { has_owner }
+
+  decreases region
+
+  unfold plan.has(:assigned(region), x, y)
+  prove every fill: Fill {
+    if is_near(plan.edges, plan.grid.at(x, y), fill)
+        and fill is some(polygon)
+        and polygon.region < region {
+      has_owner
+    }
+  } by {
+    if fill is some(earlier) { some_region_is_first(plan, x, y, earlier.region) }
+  }
+}
+
+pub proof fn has_one_count(plan: Plan, role: Role, a: Int, b: Int) {
+  about plan.has_count(role, a), plan.has_count(role, b)
+  claim if plan.has_count(role, a) and plan.has_count(role, b) { a == b }
 }

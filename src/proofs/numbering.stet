@@ -112,3 +112,33 @@ proof fn rest_goes_on(plots: [Frozen<Plot>], from: Int, end: Int) {
 
   filter_sum(plots, plot => end < plot.band.columns.to.value(), plot => plot.band.points_from(end))
 }
+
+proof fn some_stage_has_it(numbering: Numbering, x: Int, y: Int) {
+  claim (numbering.times(none, x, y) > 0)
+    == any stage in numbering.stages { stage.section.holds(x, y) }
+  claim every scope: Size? {
+    every stage in numbering.stages {
+      stage.section.times(scope, x, y) <= numbering.times(scope, x, y)
+    }
+  }
+
+  prove every stage in numbering.stages {
+    stage.section.holds(x, y) == (stage.section.times(none, x, y) > 0)
+  } by {
+    holds_what_it_counts(stage.section, x, y)
+  }
+}
+
+pub proof fn has_what_it_numbers(numbering: Numbering, point: Point, position: Int) {
+  claim if numbering.numbers(point, position) { numbering.has(none, point) }
+
+  some_stage_has_it(numbering, numbering.grid.column(point), numbering.grid.row(point))
+}
+
+proof fn cell_follows_the_plan(numbering: Numbering, plan: Plan, scope: Size?, x: Index, y: Index) {
+  require numbering.is_of(plan, scope)
+  claim numbering.times(none, x.value, y.value) == Int(plan.has(role_in(scope), x.value, y.value))
+  claim every owner: Size {
+    if numbering.times(owner, x.value, y.value) > 0 { plan.has(:assigned(owner), x.value, y.value) }
+  }
+}
