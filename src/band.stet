@@ -1,5 +1,7 @@
 // A band is a set of grid points that has one run of rows in each of some neighboring columns.
 // Every shape is cut into bands, and all counting is done on them.
+must only panic explicitly
+
 import ./line { Line, floor_divides_the_rows, stays_under, under_lower_is_under_upper }
 import ./span { Span }
 import ./whole { Index, Whole }

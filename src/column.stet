@@ -1,7 +1,9 @@
 // Numbers the points in one column of the grid, from the bottom up. They're given as runs of rows,
 // in any order.
+must only panic explicitly
+
 import ./span { Span }
-import ./whole { Whole }
+import ./whole { Index, Whole }
 
 part proofs/column
 
@@ -17,15 +19,26 @@ pub fn count_under(runs: [Span], row: Whole) -> Whole {
   total
 }
 
+pub spec fn size_of(runs: [Span]) -> Int {
+  runs.sum(run => max(run.to.value() - run.from.value(), 0))
+}
+
+pub spec fn times_in_runs(runs: [Span], row: Int) -> Int {
+  opaque
+
+  runs.count(run => run.holds(row))
+}
+
 // Returns the row of the point that has `rank` points under it.
 pub fn row_at(runs: [Span], rank: Whole) -> Whole {
-  proved require rank.value() >= 0
+  proved require 0 <= rank.value() < size_of(runs)
+  proved require every row: Index { times_in_runs(runs, row.value) <= 1 }
   claim any run in runs { run.holds(result.value()) }
   claim runs.sum(run => run.under(result.value())) == rank.value()
 
   var rising = runs.filter(run => not run.is_empty())
-  rising.sort_with((a, b) => a.from.is_below(b.from))
-  if not are_apart(rising) { panic("a point is in two bands") }
+  sort_upward(edit rising)
+  proof sorted_runs_stack(runs, rising)
 
   row = climb(rising, rank)
   proof permutation_sum(
@@ -36,35 +49,31 @@ pub fn row_at(runs: [Span], rank: Whole) -> Whole {
   row
 }
 
+fn sort_upward(edit runs: List<Span>) {
+  claim is_permutation(runs, old runs) and start_in_order(runs)
+
+  proof runs_compare(runs)
+  prove is_strict_weak_order(runs, (a, b) => a.starts_before(b))
+  runs.sort_with((a, b) => a.starts_before(b))
+  prove runs.sorted((a, b) => a.starts_before(b))
+  proof runs_compare(runs)
+}
+
 fn climb(rising: [Span], rank: Whole) -> Whole {
-  proved require rank.value() >= 0, is_stack(rising)
+  proved require 0 <= rank.value() < size_of(rising), is_stack(rising)
   claim any run in rising { run.holds(result.value()) }
   claim rising.sum(run => run.under(result.value())) == rank.value()
 
-  var left = rank
-  for at, run in rising {
-    invariant left.value() + rising[..at].sum(lower => lower.to.value() - lower.from.value())
-      == rank.value()
+  var at = 0, left = rank
+  while rising[at].size().is_at_most(left) {
+    invariant 0 <= at < rising.size and left.value() >= 0
+    invariant left.value() + size_of(rising[..at]) == rank.value()
+    decreases rising.size - at
 
-    if left.is_below(run.size()) {
-      proof under_a_row_of(rising, at, run.from.value() + left.value())
-      return run.from.add(left)
-    }
-
-    left = left.sub(run.size())
+    left = left.sub(rising[at].size())
+    at += 1
   }
 
-  panic("the column has fewer points than were counted")
-}
-
-fn are_apart(rising: [Span]) -> Bool {
-  claim if result {
-    every at in 1..rising.size { rising[at - 1].to.value() <= rising[at].from.value() }
-  }
-
-  for at in 1..rising.size {
-    if rising[at].from.is_below(rising[at - 1].to) { return false }
-  }
-
-  true
+  proof under_a_row_of(rising, at, rising[at].from.value() + left.value())
+  rising[at].from.add(left)
 }

@@ -1,4 +1,6 @@
 // Adds up a long run of rounded-down quotients, in as many steps as Euclid's algorithm takes.
+must only panic explicitly
+
 import ./whole { Whole }
 
 part proofs/floor_sum

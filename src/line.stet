@@ -1,3 +1,5 @@
+must only panic explicitly
+
 import ./floor_sum { floor_sum, quotient_sum }
 import ./span { Span }
 import ./whole { Index, Whole }

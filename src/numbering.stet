@@ -1,4 +1,6 @@
 // Gives grid points the positions 1, 2, 3 and so on, by x and then by y.
+must only panic explicitly
+
 import ./band { splits_at }
 import ./grid { Grid, keeps_the_order }
 import ./plan { Plan, Role }
@@ -7,8 +9,8 @@ import ./plots {
 }
 import ./point { Point }
 import ./section {
-  Cell, Plot, Section, holds_what_it_counts, is_in_scope, points_in, rank_follows_the_order,
-  rank_is_in_range, times_in,
+  Cell, Plot, Section, are_apart, holds_what_it_counts, is_in_scope, points_in,
+  rank_follows_the_order, rank_is_in_range, times_in,
 }
 import ./span { Span }
 import ./whole { Index, Whole }
@@ -140,6 +142,8 @@ const least_new_plots = 8
 // each section that it reaches. Ending a section once it has more new plots than inherited ones
 // keeps the lists, in all, within three times the number of plots.
 fn from_plots(grid: Grid, take all_plots: List<Frozen<Plot>>) -> Numbering {
+  proved require are_apart(all_plots)
+
   // Every point is kept, with its region, and none is added.
   claim identical(result.grid, grid) and result.total.value() == count_of(old all_plots)
   claim every scope: Size?, x: Index, y: Index {
@@ -164,6 +168,7 @@ fn from_plots(grid: Grid, take all_plots: List<Frozen<Plot>>) -> Numbering {
 
     start = plot.band.columns.from
     if current.size >= 2 * inherited + least_new_plots and columns.from.is_below(start) {
+      proof prefix_is_apart(sorted, at)
       numbering.end_section(edit current, edit columns, start, proof_only(sorted[..at]))
       inherited = current.size
     }
@@ -194,13 +199,7 @@ fn sort_by_first_column(edit all_plots: List<Frozen<Plot>>) {
   proof plots_compare(all_plots)
 }
 
-fn starts_before(a: Plot, b: Plot) -> Bool {
-  claim result == (a.band.columns.from.value() < b.band.columns.from.value())
-  claim never panics
-  claim terminates
-
-  a.band.columns.from.is_below(b.band.columns.from)
-}
+fn starts_before(a: Plot, b: Plot) -> Bool { a.band.columns.starts_before(b.band.columns) }
 
 // Makes a section of the columns before `end`, and keeps the plots that go on past it.
 fn Numbering.end_section(
@@ -210,6 +209,7 @@ fn Numbering.end_section(
   end: Whole,
   done: ProofOnly<List<Frozen<Plot>>>,
 ) {
+  proved require are_apart(done)
   proved require are_split(done, self, current, columns), columns.from.value() <= end.value()
   proved require every stage in @stages { stage.precedes(columns.from.value()) }
   claim identical(@grid, old @grid)
@@ -252,6 +252,7 @@ fn Numbering.add(edit self, take section: Section) {
 pub fn Numbering.point_at(self, position: Whole) -> Point? {
   claim (result is not none) == (1 <= position.value() <= @total.value())
   claim if result is some(point) { @numbers(point, position.value()) }
+  claim terminates
 
   if position.sign() <= 0 or @total.is_below(position) { return none }
 
@@ -263,6 +264,7 @@ pub fn Numbering.point_at(self, position: Whole) -> Point? {
 // Returns none unless the point is one of those that are numbered.
 pub fn Numbering.position_of(self, point: Point) -> Whole? {
   claim (result is not none) == @has(none, point)
+  claim terminates
   claim if result is some(position) { @numbers(point, position.value()) }
   claim every position: Whole {
     if @numbers(point, position.value()) {

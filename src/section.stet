@@ -1,4 +1,6 @@
 // Numbers the points in a range of columns. A point's rank is how many of them come before it.
+must only panic explicitly
+
 import ./band { Band }
 import ./column
 import ./estimate { Mark }
@@ -22,6 +24,10 @@ pub spec fn times_in(plots: [Frozen<Plot>], scope: Size?, x: Int, y: Int) -> Int
   plots.count(plot => is_in_scope(plot.owner, scope) and plot.band.holds(x, y))
 }
 
+pub spec fn are_apart(plots: [Frozen<Plot>]) -> Bool {
+  every x: Index, y: Index { times_in(plots, none, x.value, y.value) <= 1 }
+}
+
 pub data Cell { column: Whole, row: Whole }
 
 // The plots may reach outside the section's columns, but only what's inside is numbered.
@@ -32,6 +38,7 @@ pub type Section {
 }
   claim @count.value() == points_in(@plots, @columns.from.value(), @columns.to.value())
   claim @count.value() >= 0
+  claim are_apart(@plots)
 
 pub spec fn Section.holds(self, x: Int, y: Int) -> Bool {
   @columns.holds(x) and any plot in @plots { plot.band.holds(x, y) }
@@ -56,6 +63,7 @@ spec fn Section.has_mark(self, mark: Mark) -> Bool {
 }
 
 pub fn Section.new(columns: Span, take plots: List<Frozen<Plot>>) -> Section {
+  proved require are_apart(plots)
   claim identical(result.columns, columns) and identical(result.plots, old plots)
 
   Section { columns, count: count_in(plots, columns), plots }
@@ -80,7 +88,12 @@ fn Section.runs_at(self, x: Whole) -> List<Span> {
       == (any plot in @plots { plot.band.holds(x.value(), y.value()) })
   }
 
-  @plots.map(plot => plot.band.rows_at(x))
+  claim every y: Index { column.times_in_runs(result, y.value) <= 1 }
+  claim column.size_of(result) == points_in(@plots, x.value(), x.value() + 1)
+
+  runs = @plots.map(plot => plot.band.rows_at(x))
+  proof runs_make_the_column(@plots, runs, Index { value: x.value() })
+  runs
 }
 
 // Returns none if the cell isn't one of the section's.
@@ -111,6 +124,7 @@ pub fn Section.cell_at(self, rank: Whole) -> Cell {
   claim @rank(result.column.value(), result.row.value()) == rank.value()
 
   found = @find_column(rank)
+  proof counts_add_up(@plots, @columns.from.value(), found.column.value(), found.column.value() + 1)
   Cell { column: found.column, row: column.row_at(@runs_at(found.column), rank.sub(found.before)) }
 }
 
@@ -132,6 +146,7 @@ fn Section.find_column(self, rank: Whole) -> Mark {
   while low.column.next().is_below(high.column) {
     invariant @has_mark(low) and @has_mark(high) and low.column.value() < high.column.value()
     invariant low.before.value() <= rank.value() < high.before.value()
+    decreases high.column.value() - low.column.value()
 
     may_guess = probes < trusted_probes or probes % 2 == 1
     probe = @mark_at(next_probe(rank, low, high, if may_guess { dropped } else { none }), low, high)

@@ -1,3 +1,5 @@
+must only panic explicitly
+
 import ./whole { Whole }
 
 // The columns or rows from `from` up to but not including `to`. It's empty unless `from` is less.
@@ -13,6 +15,15 @@ pub fn Span.only(index: Whole) -> Span { Span { from: index, to: index.next() } 
 pub fn Span.is_empty(self) -> Bool { @to.is_at_most(@from) }
 
 pub fn Span.has(self, index: Whole) -> Bool { @from.is_at_most(index) and index.is_below(@to) }
+
+// A sort's order is only proved if its comparison always returns.
+pub fn Span.starts_before(self, other: Span) -> Bool {
+  claim result == (@from.value() < other.from.value())
+  claim never panics
+  claim terminates
+
+  @from.is_below(other.from)
+}
 
 pub fn Span.size(self) -> Whole {
   claim result.value() == max(@to.value() - @from.value(), 0)

@@ -20,6 +20,12 @@ spec fn are_chosen(plots: [Frozen<Plot>], patches: [Patch], scope: Size?) -> Boo
     }
 }
 
+spec fn is_part_of(fewer: [Frozen<Plot>], more: [Frozen<Plot>]) -> Bool {
+  every x: Index, y: Index {
+    times_in(fewer, none, x.value, y.value) <= times_in(more, none, x.value, y.value)
+  }
+}
+
 // Each point of the plots that are done is numbered already, or is in these columns of a current
 // one.
 spec fn are_split(
@@ -31,6 +37,7 @@ spec fn are_split(
   (from, to) = (columns.from.value(), columns.to.value())
   from <= to
     and (every plot in current { plot.band.columns.to.value() <= to })
+    and is_part_of(current, done)
     and count_of(done) == numbering.total.value() + count_from(current, from)
     and every scope: Size?, x: Index, y: Index {
       times_in(done, scope, x.value, y.value)
@@ -73,6 +80,13 @@ proof fn order_is_ignored(a: [Frozen<Plot>], b: [Frozen<Plot>]) {
   }
 }
 
+proof fn prefix_is_apart(plots: [Frozen<Plot>], size: Int) {
+  require 0 <= size <= plots.size, are_apart(plots)
+  claim are_apart(plots[..size])
+
+  prove is_part_of(plots[..size], plots)
+}
+
 proof fn plot_joins(
   done: [Frozen<Plot>],
   numbering: Numbering,
@@ -95,6 +109,7 @@ proof fn rest_goes_on(plots: [Frozen<Plot>], from: Int, end: Int) {
   require from <= end
 
   spec rest = plots.filter(plot => end < plot.band.columns.to.value())
+  claim is_part_of(rest, plots)
   claim count_from(plots, from) == points_in(plots, from, end) + count_from(rest, end)
   claim every scope: Size?, x: Index, y: Index {
     if x.value >= end {
