@@ -1,5 +1,5 @@
 // Answers questions about positions in the words that the user sees.
-import ./numbering { Numbering }
+import ./numbering { Numbering, follows_the_plan, has_one_position, has_what_it_numbers, role_in }
 import ./plan { Plan }
 import ./point { Point }
 import ./shapes { Shapes }
@@ -10,48 +10,131 @@ import ./whole { Whole }
 pub data Refusal { message: Text }
 
 // The points of one region, or of the whole file if `region` is none.
-pub type Catalog { numbering: Numbering, names: List<Text>, region: Size? }
+pub type Catalog { numbering: Numbering, names: List<Text>, region: Size?, plan: ProofOnly<Plan> }
+  claim @numbering.is_of(@plan, @region)
+  claim if @region is some(at) { at < @names.size }
+
+// What one line of output says.
+data Entry { position: Whole, point: Point, owner: Size }
+
+// The point is one of the catalog's, has this position, and is assigned to this region.
+spec fn Catalog.lists(self, entry: Entry) -> Bool {
+  @plan.has_point(role_in(@region), entry.point)
+    and @numbering.numbers(entry.point, entry.position.value())
+    and @plan.has_point(:assigned(entry.owner), entry.point)
+}
 
 pub fn Catalog.new(shapes: Shapes, region_name: Text?) -> Catalog {
+  // It's of these shapes, and of the region with that name.
+  claim if succeeds {
+    if Plan(shapes) returns plan { identical(result.plan, plan) }
+  }
+
+  claim if succeeds { result.names == shapes.regions.map(region => region.name) }
+  claim if succeeds {
+    if result.region is some(at) {
+      region_name == some(result.names[at])
+    } else {
+      region_name is none
+    }
+  }
+
   names = shapes.regions.map(region => region.name)
   var region: Size? = none
   if region_name is some(name) {
     region = names.find(name) else fail Refusal { message: "there's no region named '{name}'" }
   }
 
-  Catalog { numbering: Numbering(Plan(shapes), region), names, region }
+  plan = Plan(shapes)
+  Catalog { numbering: Numbering(plan, region), names, region, plan: proof_only(plan) }
 }
 
 pub fn Catalog.line_at(self, position: Whole) -> Text {
+  claim succeeds == (1 <= position.value() <= @numbering.total.value())
+  claim if succeeds {
+    any Catalog.line(_, entry) returned line {
+      entry.position.value() == position.value() and line == result
+    }
+  }
+
   point = @numbering.point_at(position) else fail Refusal {
     message: "there's no position {position}: they start at 1, and {@size_phrase()}",
   }
 
-  @line(position, point)
+  @line(@entry(position, point))
 }
 
 pub fn Catalog.line_of(self, point: Point) -> Text {
+  claim succeeds == @plan.has_point(role_in(@region), point)
+  claim if succeeds {
+    any Catalog.line(_, entry) returned line {
+      entry.point.value() == point.value() and line == result
+    }
+  }
+
+  proof follows_the_plan(@numbering, @plan, @region, point)
   position = @numbering.position_of(point) else {
     scope = if @region is some(at) { "region '{@names[at]}'" } else { "any region" }
     fail Refusal { message: "{point} isn't a grid point that's assigned to {scope}" }
   }
 
-  @line(position, point)
+  @line(@entry(position, point))
 }
 
 // Passes on each line as it's drawn, so a smaller sample is the start of a larger one.
 pub fn Catalog.sample(self, size: Whole, seed: u64, emit: fn(Str)) {
+  require size.sign() >= 0
+
+  // It gives exactly as many points as were asked for, or none if there aren't that many.
+  claim succeeds == (size.value() <= @numbering.total.value())
+  claim Catalog.give.calls.size == if succeeds { size.value() } else { 0 }
+
+  // No point is given twice.
+  claim before Catalog.give(_, entry, _) {
+    every Catalog.give(_, earlier, _) returned _ { earlier.point.value() != entry.point.value() }
+  }
+
   if @numbering.total.is_below(size) {
     fail Refusal { message: "can't draw {size} without repeats: {@size_phrase()}" }
   }
 
   var urn = Urn(@numbering.total, seed)
-  while Whole(urn.drawn.size).is_below(size) { emit(@line_at(urn.draw())) }
+  while Whole(urn.drawn.size).is_below(size) {
+    invariant urn.total.value() == @numbering.total.value()
+    invariant Catalog.give.calls.size == urn.drawn.size <= size.value()
+    invariant every Catalog.give(_, earlier, _) returned _ {
+      urn.drawn.has(earlier.position)
+        and @numbering.numbers(earlier.point, earlier.position.value())
+    }
+
+    position = urn.draw()
+    point = @numbering.point_at(position) else never
+    proof has_one_position(@numbering, point, position)
+    @give(@entry(position, point), emit)
+  }
 }
 
-fn Catalog.line(self, position: Whole, point: Point) -> Text {
-  owner = @numbering.owner_of(point) else panic("a point with a position has an owner")
-  "{position}\t{point}\t{@names[owner]}"
+// The claims on `sample` count these calls, so it mustn't call `emit` in any other way.
+fn Catalog.give(self, entry: Entry, emit: fn(Str)) {
+  proved require @lists(entry)
+
+  emit(@line(entry))
+}
+
+fn Catalog.entry(self, position: Whole, point: Point) -> Entry {
+  proved require @numbering.numbers(point, position.value())
+  claim @lists(result) and identical(result.position, position) and identical(result.point, point)
+
+  proof has_what_it_numbers(@numbering, point, position.value())
+  proof follows_the_plan(@numbering, @plan, @region, point)
+  Entry { position, point, owner: @numbering.owner_of(point) else never }
+}
+
+fn Catalog.line(self, entry: Entry) -> Text {
+  // Whatever the command, a line is only made of an entry that's true.
+  proved require @lists(entry)
+
+  "{entry.position}\t{entry.point}\t{@names[entry.owner]}"
 }
 
 fn Catalog.size_phrase(self) -> Text {

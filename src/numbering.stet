@@ -13,7 +13,7 @@ import ./section {
   rank_follows_the_order, rank_is_in_range, times_in,
 }
 import ./span { Span }
-import ./whole { Index, Whole }
+import ./whole { Index, Whole, equal_by_value }
 
 part proofs/numbering
 

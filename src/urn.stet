@@ -12,8 +12,8 @@ pub fn Urn.new(total: Whole, seed: u64) -> Urn { Urn { total, rng: random.new(se
 // about ln(total) tries for each position even if the urn is emptied.
 pub fn Urn.draw(edit self) -> Whole {
   require Whole(@drawn.size).is_below(@total)
-  claim 1 <= result.value() <= @total.value() and @total == old @total
-  claim not (old @drawn).has(result)
+  claim 1 <= result.value() <= @total.value() and identical(@total, old @total)
+  claim not (old @drawn).has(result) and @drawn.size == old @drawn.size + 1
   claim every position: Whole {
     @drawn.has(position) == (position == result or (old @drawn).has(position))
   }

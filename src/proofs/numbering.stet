@@ -157,3 +157,14 @@ proof fn cell_follows_the_plan(numbering: Numbering, plan: Plan, scope: Size?, x
     if numbering.times(owner, x.value, y.value) > 0 { plan.has(:assigned(owner), x.value, y.value) }
   }
 }
+
+pub proof fn has_one_position(numbering: Numbering, point: Point, position: Whole) {
+  require numbering.numbers(point, position.value())
+  claim every same: Point, other: Whole {
+    if same.value() == point.value() and numbering.numbers(same, other.value()) {
+      other == position
+    }
+  } by {
+    equal_by_value(other, position)
+  }
+}
