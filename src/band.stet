@@ -1,8 +1,6 @@
 // A band is a set of grid points that has one run of rows in each of some neighboring columns.
 // Every shape is cut into bands, and all counting is done on them.
-must only panic explicitly
-
-import ./line { Line, floor_divides_the_rows, stays_under, under_lower_is_under_upper }
+import ./line { Line }
 import ./span { Span }
 import ./whole { Index, Whole }
 
@@ -48,8 +46,12 @@ fn Band.new(columns: Span, bottom: Line, top: Line) -> Band {
 
 // The points in these columns that are strictly between two lines.
 pub fn Band.between(columns: Span, lower: Line, upper: Line) -> Band {
-  require columns.is_empty()
-    or (lower.is_under_at(upper, columns.from) and lower.is_under_at(upper, columns.to.previous()))
+  proved require every x: Index, y: Index {
+    if columns.holds(x.value) {
+      lower.side(x.value, y.value) > 0 or upper.side(x.value, y.value) < 0
+    }
+  }
+
   claim every x: Index, y: Index {
     result.holds(x.value, y.value)
       == (columns.holds(x.value)
@@ -59,9 +61,8 @@ pub fn Band.between(columns: Span, lower: Line, upper: Line) -> Band {
 
   (bottom, top) = (lower.first_over(), upper.first_not_under())
   prove every x in columns.from.value()..columns.to.value() { bottom.floor(x) <= top.floor(x) } by {
-    stays_under(lower, upper, columns.from.value(), columns.to.value() - 1, x)
-    under_lower_is_under_upper(lower, upper, x, bottom.floor(x) - 1)
-    floor_divides_the_rows(top, x, bottom.floor(x))
+    spec (column, row) = (Index { value: x }, Index { value: top.floor(x) })
+    prove lower.side(column.value, row.value) > 0
   }
 
   Band.new(columns, bottom, top)

@@ -26,7 +26,8 @@ fn expect_points(band: Band, is_held: fn(Int, Int) -> Bool) {
 }
 
 test "the points between two lines" (a: Slant, b: Slant) {
-  apart = List.filled_by(25, i => i - 12).filter(x => a.line().is_under_at(b.line(), Whole(x)))
+  apart =
+    List.filled_by(25, i => i - 12).filter(x => a.side(x, 0) * b.divisor > b.side(x, 0) * a.divisor)
   (from, to) = if apart.is_empty() { (0, 0) } else { (apart[0], apart[0] + apart.size) }
   expect_points(
     Band.between(span(from, to), a.line(), b.line()),

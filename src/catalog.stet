@@ -134,7 +134,8 @@ fn Catalog.line(self, entry: Entry) -> Text {
   // Whatever the command, a line is only made of an entry that's true.
   proved require @lists(entry)
 
-  "{entry.position}\t{entry.point}\t{@names[entry.owner]}"
+  name = @names.get(entry.owner) else panic("an edge's region is one of the file's")
+  "{entry.position}\t{entry.point}\t{name}"
 }
 
 fn Catalog.size_phrase(self) -> Text {

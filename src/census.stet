@@ -81,7 +81,7 @@ fn add_patch(edit counts: List<Counts>, patch: Patch, earlier: ProofOnly<List<Pa
           == was.boundary.value() + (if standing.is_interior { 0 } else { added })
     }
 
-    edit own = counts[region]
+    edit own = counts.get(region) else panic("an edge's region is one of the file's")
     if standing.is_interior {
       own.interior = own.interior.add(count)
     } else {

@@ -1,7 +1,5 @@
 // Numbers the points in one column of the grid, from the bottom up. They're given as runs of rows,
 // in any order.
-must only panic explicitly
-
 import ./span { Span }
 import ./whole { Index, Whole }
 

@@ -1,6 +1,4 @@
 // Guesses which column a point is in. A bad guess costs time, but can't change an answer.
-must only panic explicitly
-
 import ./whole { Whole }
 
 // A column, and how many points are to its left.

@@ -1,6 +1,4 @@
 // Adds up a long run of rounded-down quotients, in as many steps as Euclid's algorithm takes.
-must only panic explicitly
-
 import ./whole { Whole }
 
 part proofs/floor_sum

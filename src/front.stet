@@ -154,9 +154,15 @@ fn Front.leaving(self, low: Int, high: Int, corner: Point, starting: [Frozen<Edg
   walls
 }
 
-fn Front.edge(self, at: Int) -> read Frozen<Edge> { @levels[at].wall.edge() }
+fn Front.edge(self, at: Int) -> read Frozen<Edge> {
+  require 0 <= at < @levels.size
+
+  @levels[at].wall.edge()
+}
 
 fn Front.fill_under(self, at: Int) -> Fill {
+  require 0 <= at <= @levels.size
+
   if at == 0 { none } else { @levels[at - 1].wall.fill }
 }
 
@@ -205,7 +211,7 @@ fn add(edit cuts: List<Cut>, take cut: Cut) {
 }
 
 fn Front.strip_under(self, at: Int, corner: Point) -> Cut {
-  proved require @can_reach(corner.value())
+  proved require @can_reach(corner.value()), 0 < at < @levels.size
   claim is_right(@edges, result)
   claim every spot: Spot {
     result.piece.holds(spot)
@@ -242,6 +248,7 @@ fn Front.fills_around(self, low: Int, high: Int, leaving: [Wall]) -> List<Fill> 
 // Two walls become neighbors before they cross, unless they cross at a corner. So this finds a
 // crossing while the walls are still in order.
 fn Front.check_neighbors(self, low: Int, high: Int, leaving: [Wall]) {
+  proved require 0 <= low <= high <= @levels.size
   claim if succeeds { @admits(low, high, leaving) }
 
   (has_under, has_over) = (low > 0, high < @levels.size)

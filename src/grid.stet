@@ -1,6 +1,4 @@
 // Converts between the coordinates of the shapes and the grid's own columns and rows.
-must only panic explicitly
-
 import ./edge { Edge }
 import ./line { Line }
 import ./point { Point, Spot }

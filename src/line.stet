@@ -1,5 +1,3 @@
-must only panic explicitly
-
 import ./floor_sum { floor_sum, quotient_sum }
 import ./span { Span }
 import ./whole { Index, Whole }
@@ -31,17 +29,6 @@ pub fn Line.floor_at(self, column: Whole) -> Whole {
   claim result.value() == @floor(column.value())
 
   @numerator(column).floor_div(@divisor)
-}
-
-pub spec fn Line.is_under(self, other: Line, x: Int) -> Bool {
-  (@slope.value() * x + @intercept.value()) * other.divisor.value()
-    < (other.slope.value() * x + other.intercept.value()) * @divisor.value()
-}
-
-pub fn Line.is_under_at(self, other: Line, column: Whole) -> Bool {
-  claim result == @is_under(other, column.value())
-
-  @numerator(column).mul(other.divisor).is_below(other.numerator(column).mul(@divisor))
 }
 
 // Returns a line whose floor, in each column, is the lowest row over this one.
@@ -80,24 +67,4 @@ proof fn floors_are_quotients(line: Line, from: Int, to: Int) {
   decreases to - from
 
   if from < to { floors_are_quotients(line, from, to - 1) }
-}
-
-pub proof fn floor_divides_the_rows(line: Line, x: Int, y: Int) {
-  claim (y <= line.floor(x)) == (line.side(x, y) <= 0)
-}
-
-// Two lines that are in order at both ends are in order all the way between them.
-pub proof fn stays_under(lower: Line, upper: Line, first: Int, last: Int, x: Int) {
-  require first <= x <= last, lower.is_under(upper, first), lower.is_under(upper, last)
-  claim lower.is_under(upper, x)
-
-  // The gap changes by the same amount in each column, so it's narrowest at one of the ends.
-  spec gain =
-    upper.slope.value() * lower.divisor.value() - lower.slope.value() * upper.divisor.value()
-  prove gain * first <= gain * x or gain * last <= gain * x
-}
-
-pub proof fn under_lower_is_under_upper(lower: Line, upper: Line, x: Int, y: Int) {
-  require lower.is_under(upper, x), lower.side(x, y) <= 0
-  claim upper.side(x, y) < 0
 }

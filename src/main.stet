@@ -1,4 +1,6 @@
 // Reads the command line and the shapes file, and prints the answers.
+must only panic explicitly
+
 import cli
 import io
 import system

@@ -1,6 +1,4 @@
 // Gives grid points the positions 1, 2, 3 and so on, by x and then by y.
-must only panic explicitly
-
 import ./band { splits_at }
 import ./grid { Grid, keeps_the_order }
 import ./plan { Plan, Role }

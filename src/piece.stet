@@ -1,6 +1,6 @@
 // The pieces that shapes are cut into, and the grid points of each.
 import ./band { Band }
-import ./edge { Edge, PolygonId }
+import ./edge { Edge, PolygonId, stays_under }
 import ./grid { Grid }
 import ./line { Line }
 import ./point { Point, Spot }
@@ -36,19 +36,20 @@ spec fn is_between(spot: Spot, from: Point, to: Point) -> Bool {
   from.value().is_before(spot) and spot.is_before(to.value())
 }
 
-// A stretch ends on its edge, and a strip doesn't go past the ends of its floor or its ceiling.
+// A stretch ends on its edge, and a strip has its floor under its ceiling all the way.
 pub spec fn Piece.is_well_formed(self) -> Bool {
   match self {
     :corner(_) => true
     :stretch(edge, from, to) => edge.height(from.value()) == 0 and edge.height(to.value()) == 0
-    :strip(floor, ceiling, from, to) => spans(floor, from, to) and spans(ceiling, from, to)
+    :strip(floor, ceiling, from, to) => is_strip(floor, ceiling, from, to)
   }
 }
 
-spec fn spans(edge: Edge, from: Point, to: Point) -> Bool {
-  from.value().is_before(to.value())
-    and not from.value().is_before(edge.from.value())
-    and not edge.to.value().is_before(to.value())
+spec fn is_strip(floor: Edge, ceiling: Edge, from: Point, to: Point) -> Bool {
+  floor.is_under(ceiling, from.value())
+    and from.value().is_before(to.value())
+    and not floor.to.value().is_before(to.value())
+    and not ceiling.to.value().is_before(to.value())
 }
 
 pub spec fn times_held(bands: [Band], column: Int, row: Int) -> Int {
@@ -57,11 +58,11 @@ pub spec fn times_held(bands: [Band], column: Int, row: Int) -> Int {
 
 // Returns the piece's grid points.
 pub fn Piece.bands(self, grid: Grid) -> List<Band> {
+  proved require @is_well_formed()
+
   // Each grid point of the piece is in exactly one band, and no other point is in any.
-  claim if @is_well_formed() {
-    every column: Index, row: Index {
-      times_held(result, column.value, row.value) == Int(@holds(grid.at(column.value, row.value)))
-    }
+  claim every column: Index, row: Index {
+    times_held(result, column.value, row.value) == Int(@holds(grid.at(column.value, row.value)))
   }
 
   match self {
@@ -83,12 +84,11 @@ fn corner_bands(at: Point, grid: Grid) -> List<Band> {
 }
 
 fn stretch_bands(edge: Edge, from: Point, to: Point, grid: Grid) -> List<Band> {
-  claim if edge.height(from.value()) == 0 and edge.height(to.value()) == 0 {
-    every column: Index, row: Index {
-      spot = grid.at(column.value, row.value)
-      times_held(result, column.value, row.value)
-        == Int(is_between(spot, from, to) and edge.height(spot) == 0)
-    }
+  proved require edge.height(from.value()) == 0 and edge.height(to.value()) == 0
+  claim every column: Index, row: Index {
+    spot = grid.at(column.value, row.value)
+    times_held(result, column.value, row.value)
+      == Int(is_between(spot, from, to) and edge.height(spot) == 0)
   }
 
   if edge.is_vertical() {
@@ -113,12 +113,11 @@ fn stretch_bands(edge: Edge, from: Point, to: Point, grid: Grid) -> List<Band> {
 // A strip has the part of its first column that's over `from`, all of the columns in between, and
 // the part of its last column that's under `to`.
 fn strip_bands(floor: Edge, ceiling: Edge, from: Point, to: Point, grid: Grid) -> List<Band> {
-  claim if spans(floor, from, to) and spans(ceiling, from, to) {
-    every column: Index, row: Index {
-      spot = grid.at(column.value, row.value)
-      times_held(result, column.value, row.value)
-        == Int(is_between(spot, from, to) and floor.height(spot) > 0 and ceiling.height(spot) < 0)
-    }
+  proved require is_strip(floor, ceiling, from, to)
+  claim every column: Index, row: Index {
+    spot = grid.at(column.value, row.value)
+    times_held(result, column.value, row.value)
+      == Int(is_between(spot, from, to) and floor.height(spot) > 0 and ceiling.height(spot) < 0)
   }
 
   // While the sweep is on a vertical edge, every point that it passes is on that edge.
@@ -126,6 +125,13 @@ fn strip_bands(floor: Edge, ceiling: Edge, from: Point, to: Point, grid: Grid) -
 
   lower = grid.line(floor)
   upper = grid.line(ceiling)
+  prove every column: Index, row: Index {
+    spot = grid.at(column.value, row.value)
+    if is_between(spot, from, to) { floor.height(spot) > 0 or ceiling.height(spot) < 0 }
+  } by {
+    stays_under(floor, ceiling, from.value(), grid.at(column.value, row.value))
+  }
+
   var found: List<Band> = [Band.between(grid.x.between(from.x, to.x), lower, upper)]
   prove every column: Index, row: Index {
     spot = grid.at(column.value, row.value)
@@ -157,15 +163,14 @@ fn add_end(
   to: Point,
   grid: Grid,
 ) {
-  claim if from.x.value() <= x.value() <= to.x.value() {
-    every column: Index, row: Index {
-      (i, j) = (column.value, row.value)
-      is_added = grid.x.at(i) == x.value()
-        and is_between(grid.at(i, j), from, to)
-        and lower.side(i, j) > 0
-        and upper.side(i, j) < 0
-      times_held(found, i, j) == times_held(old found, i, j) + Int(is_added)
-    }
+  proved require from.x.value() <= x.value() <= to.x.value()
+  claim every column: Index, row: Index {
+    (i, j) = (column.value, row.value)
+    is_added = grid.x.at(i) == x.value()
+      and is_between(grid.at(i, j), from, to)
+      and lower.side(i, j) > 0
+      and upper.side(i, j) < 0
+    times_held(found, i, j) == times_held(old found, i, j) + Int(is_added)
   }
 
   column = grid.x.index(x) else return

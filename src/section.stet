@@ -1,6 +1,4 @@
 // Numbers the points in a range of columns. A point's rank is how many of them come before it.
-must only panic explicitly
-
 import ./band { Band }
 import ./column
 import ./estimate { Mark }

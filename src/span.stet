@@ -1,5 +1,3 @@
-must only panic explicitly
-
 import ./whole { Whole }
 
 // The columns or rows from `from` up to but not including `to`. It's empty unless `from` is less.

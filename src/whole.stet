@@ -1,6 +1,4 @@
 // Whole numbers of any size. Those that fit in 128 bits, as nearly all do, need no allocation.
-must only panic explicitly
-
 import big
 import system
 
