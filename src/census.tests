@@ -66,6 +66,32 @@ test "huge triangles obey Pick's theorem" (seed: Int) {
   expect found.interior.to_big().mul_int(2) == double_area.sub(boundary).add_int(2)
 }
 
+// Ehrhart's theorem: if the corners are grid points, each count is a quadratic in the factor that
+// the shapes are enlarged by. So three small scenes give the counts of a huge one.
+test "a huge scene's counts follow from those of small ones" (seed: Int, digits: u8) {
+  scene = model.Scene {
+    ..model.random_scene(seed, (_, _) => {}),
+    spacing: model.Spot { x: 1, y: 1 },
+  }
+
+  power = Size(Int(digits) % 50 + 3)
+  found = [0, 1, 2, power].map(zeros => count_file(scene.file("0".repeat(zeros)))
+    .flat_map(own => [own.interior.to_big(), own.boundary.to_big(), own.assigned.to_big()]))
+
+  // Lagrange's formula for the factors 1, 10 and 100, multiplied by 8,910.
+  factor = big.Integer.from_int(10).pow(power)
+  (a, b, c) = (factor.add_int(-1), factor.add_int(-10), factor.add_int(-100))
+  for at, huge in found[3] {
+    expect huge.mul_int(8910)
+      == found[0][at]
+        .mul(b)
+        .mul(c)
+        .mul_int(10)
+        .sub(found[1][at].mul(a).mul(c).mul_int(11))
+        .add(found[2][at].mul(a).mul(b))
+  }
+}
+
 // Counting starts before the whole file has been checked.
 test "a flawed scene is refused, wherever its flaw is" (seed: Int) {
   _ = model.random_scene(seed, (scene, is_valid) => {

@@ -70,3 +70,49 @@ test "it refuses exactly what the model does" (seed: Int) {
     expect (scene.file(), is_accepted(scene.file())) == (scene.file(), is_valid)
   })
 }
+
+// With so few places for corners, nearly every ring has a spike, a repeat or a shared edge.
+fn small_ring(corners: [Int]) -> List<model.Spot> {
+  corners.map(n => model.Spot { x: n / 3, y: n % 3 })
+}
+
+fn expect_model_verdict(all_shapes: [model.Shape]) {
+  unit = model.Spot { x: 1, y: 1 }
+  scene = model.Scene { spacing: unit, offset: unit, shapes: all_shapes }
+  expect (scene.file(), is_accepted(scene.file())) == (scene.file(), scene.is_valid())
+}
+
+test "every ring of four corners on nine points gets the model's verdict" {
+  for n in 0..9 * 9 * 9 * 9 {
+    outline = small_ring([n % 9, n / 9 % 9, n / 81 % 9, n / 729])
+    expect_model_verdict([model.Shape { region: 0, outline, holes: [] }])
+  }
+}
+
+test "every two triangles on nine points get the model's verdict" {
+  var triangles = List<List<model.Spot>>()
+  for c in 0..9 {
+    for b in 0..c {
+      for a in 0..b { triangles.push(small_ring([a, b, c])) }
+    }
+  }
+
+  is_hole = each(false, true)
+  for first in triangles {
+    for second in triangles {
+      shape = model.Shape { region: 0, outline: first, holes: [] }
+      if is_hole {
+        expect_model_verdict([model.Shape { ..shape, holes: [second] }])
+      } else {
+        expect_model_verdict([shape, model.Shape { region: 1, outline: second, holes: [] }])
+      }
+    }
+  }
+}
+
+test "enlarging a scene doesn't change its verdict" (seed: Int, digits: u8) {
+  _ = model.random_scene(seed, (scene, is_valid) => {
+    file = scene.file("0".repeat(Int(digits) % 50))
+    expect (file, is_accepted(file)) == (file, is_valid)
+  })
+}

@@ -1,5 +1,6 @@
 // These tests run the real main on a simulated machine.
 import server/scenarios { CommandResult, run_command, start_command }
+import ./model
 
 const farm = """
   spacing 10,10
@@ -69,6 +70,57 @@ test "a sample of every point is a shuffle of them all" (seed: u64, is_east: Boo
     expect sample.lines().sorted()
       == run_command("point farm {positions} {option}").stdout.lines().sorted()
     expect run_command("sample farm 3 --seed {seed} {option}") == printed(sample.lines()[..3])
+  })
+}
+
+fn expected_table(scene: model.Scene, members: [model.Member]) -> CommandResult {
+  var lines: List<Text> = ["region\tinterior\tboundary\tassigned"]
+  for region in 0..scene.region_count() {
+    interior = members.count(member => member.interior_of == some(region))
+    touched = members.count(member => member.touches.has(region))
+    assigned = members.count(member => member.owner == region)
+    lines.push("r{region}\t{interior}\t{touched - interior}\t{assigned}")
+  }
+
+  lines.push("all regions\t-\t-\t{members.size}")
+  printed(lines)
+}
+
+// The proofs start at a file's edges and stop at numbers. This goes from text to text.
+test "every command prints what the model says" (seed: Int, choice: u8?) with scenarios {
+  scene = model.random_scene(seed, (_, _) => {})
+  region = choice.map(n => Int(n) % scene.region_count())
+  option = if region is some(at) { "-r r{at}" } else { "" }
+  all_members = scene.members()
+  members = all_members.filter(member => region is none or region == some(member.owner))
+  positions = List.filled_by(members.size, i => "{i + 1}")
+  points = members.map(member => "{member.spot.x},{member.spot.y}")
+  lines = List.filled_by(members.size, i => "{positions[i]}\t{points[i]}\tr{members[i].owner}")
+
+  scenarios.run(main, autostart: false, files: [("scene", scene.file())], () => {
+    expect run_command("count scene") == expected_table(scene, all_members)
+    expect run_command("sample scene {members.size} -s 1 {option}").stdout
+        .lines()
+        .sorted()
+        .join("\n")
+      == lines.sorted().join("\n")
+    for command in ["point", "sample -s 1"] {
+      expect run_command("{command} scene {members.size + 1} {option}")
+        is CommandResult { exit_code: 1, stdout: "", .. }
+    }
+
+    if members.is_empty() { return }
+    expect run_command("point scene {positions.join(" ")} {option}") == printed(lines)
+    expect run_command("position scene {points.join(" ")} {option}") == printed(lines)
+  })
+}
+
+test "no command answers for a flawed file, even about a region that's sound" with scenarios {
+  arguments =
+    each("count -", "point - 1 -r west", "position - 0,0 -r west", "sample - 1 -s 1 -r west")
+  with_tool(() => {
+    expect run_command(arguments, input: "{farm}\npolygon 71,1 72,1 71,2")
+      == refused("line 9: this polygon overlaps the one on line 8, near 71,1")
   })
 }
 

@@ -69,3 +69,22 @@ test "a huge scene agrees with the small one that it was enlarged from" (seed: I
     previous = position
   }
 }
+
+// A slip here would give the right answers, but slowly or with far more memory.
+test "sections are short, and don't list long plots over and over" {
+  long_count = each(0, 100)
+  var file = "region a\n"
+  for i in 0..long_count {
+    file += "polygon 0,{9 * i + 9} 5000,{9 * i + 9} 0,{9 * i + 15}\n"
+  }
+
+  for i in 0..500 { file += "polygon {9 * i},0 {9 * i + 5},0 {9 * i},5\n" }
+  plan = Plan(parse(file))
+
+  var survey = Survey(plan), plot_count = 0
+  while not survey.is_done() { plot_count += survey.advance().size }
+
+  sizes = Numbering(plan, none).stages.map(stage => stage.section.plots.size)
+  expect sizes.sum() <= 3 * plot_count
+  expect sizes.all(size => size <= 16 + 6 * long_count)
+}

@@ -47,3 +47,12 @@ awk 'BEGIN {
 expect_equal "the points of both regions" $((50000001 * 1000001)) \
   "$("$PROGRAM" count border | tail -n 1 | cut -f 4)"
 check_sample border 3000
+
+# A triangle that's cut into a fan of 20,000 regions, which all have a corner at 0,0.
+awk 'BEGIN {
+  for (i = 0; i < 20000; i++) printf "region r%d\npolygon 0,0 20000000,%d 20000000,%d\n", i, i * 1000, (i + 1) * 1000
+}' > fan
+total=$((20000001 * 20000002 / 2))
+expect_equal "the fan's points" $total "$("$PROGRAM" count fan | tail -n 1 | cut -f 4)"
+expect_equal "the fan's first and last points" "0,0 r0 20000000,20000000 r19999 " \
+  "$("$PROGRAM" point fan 1 $total | cut -f 2,3 | tr '\t\n' '  ')"
