@@ -24,6 +24,9 @@ pub fn count_regions(plan: Plan) -> List<Counts> {
   // Between them, the regions are assigned as many points as they touch.
   claim if succeeds { plan.has_count(:in_some_region, assigned_in(result)) }
 
+  // Shapes that overlap are never given a count.
+  claim if succeeds { plan.is_sound() }
+
   zeros = Counts { interior: Whole(0), boundary: Whole(0), assigned: Whole(0) }
   var counts = List.filled(plan.region_count, zeros), survey = Survey(plan)
   while not survey.is_done() {

@@ -95,7 +95,7 @@ pub spec fn Numbering.is_of(self, plan: Plan, scope: Size?) -> Bool {
 
 // Numbers the points that are assigned to one region, or to any if none is given.
 pub fn Numbering.new(plan: Plan, scope: Size?) -> Numbering {
-  claim if succeeds { result.is_of(plan, scope) }
+  claim if succeeds { result.is_of(plan, scope) and plan.is_sound() }
 
   var found = List<Frozen<Plot>>(), survey = Survey(plan)
   while not survey.is_done() {

@@ -1,6 +1,6 @@
 // A file's edges and grid, and what its counts mean. Every answer is proved against these
 // definitions.
-import ./area { is_near }
+import ./area { is_near, is_sound }
 import ./band { is_in_square }
 import ./edge { Edge }
 import ./grid { Grid }
@@ -19,9 +19,22 @@ pub type Plan {
   claim start_in_order(@edges)
 
 pub fn Plan.new(shapes: Shapes) -> Plan {
+  claim if succeeds {
+    identical(result.grid, shapes.grid) and result.region_count == shapes.regions.size
+  }
+
+  claim if succeeds {
+    if layout.edges_of(shapes.regions) returns found { is_permutation(result.edges, found) }
+  }
+
   var edges = layout.edges_of(shapes.regions)
   sort_by_start(edit edges)
   Plan { edges, grid: shapes.grid, region_count: shapes.regions.size }
+}
+
+// No polygons overlap anywhere, and no hole is outside its polygon or overlaps another.
+pub spec fn Plan.is_sound(self) -> Bool {
+  every spot: Spot { is_sound(@edges, spot) }
 }
 
 // What a point can be to the regions, which are named by their positions in the file.

@@ -1,5 +1,7 @@
 // Finds the grid points of each piece of the shapes, and decides which region they belong to.
-import ./area { are_around, is_kept, is_outside, is_right, near_fills_are_listed }
+import ./area {
+  are_around, is_kept, is_outside, is_right, is_sound, near_fills_are_listed, passed_spot_is_sound,
+}
 import ./band {
   Band, counts_its_points, holds_nothing, is_in_square, is_within_its_reach, rows_make_its_height,
   term_is_in_sum,
@@ -73,18 +75,21 @@ pub type Survey {
 }
   claim identical(@sweep.edges, @plan.edges) and identical(@grid, @plan.grid)
   claim cover_so_far(@given, @plan, @sweep)
+  claim every spot: Spot { @sweep.is_ahead(spot) or is_sound(@plan.edges, spot) }
 
 pub fn Survey.new(plan: Plan) -> Survey {
   claim identical(result.plan, plan) and result.given.size == 0
 
   sweep = Sweep(plan.edges)
   proof nothing_is_given_yet(plan, sweep)
+  proof passed_spots_are_sound(plan, [])
   Survey { sweep, grid: plan.grid, plan: proof_only(plan) }
 }
 
 pub fn Survey.is_done(self) -> Bool {
-  claim if result { cover(@given, @plan) }
+  claim if result { cover(@given, @plan) and @plan.is_sound() }
 
+  proof passed_spots_are_sound(@plan, [])
   proof outside_has_no_role(@plan)
   @sweep.is_done()
 }
@@ -99,6 +104,7 @@ pub fn Survey.advance(edit self) -> List<Patch> {
   cuts = @sweep.advance() catch flaw { fail layout.explain(flaw) }
   patches = patches_of(cuts, @grid, @plan)
   proof still_cover(@given, patches, cuts, @plan, before, @sweep)
+  proof passed_spots_are_sound(@plan, cuts)
   @given = proof_only(@given + patches)
   patches
 }

@@ -79,6 +79,15 @@ proof fn nothing_is_given_yet(plan: Plan, sweep: Sweep) {
   outside_has_no_role(plan)
 }
 
+proof fn passed_spots_are_sound(plan: Plan, cuts: [Cut]) {
+  require every cut in cuts { is_right(plan.edges, cut) }
+  claim every spot: Spot {
+    if is_outside(plan.edges, spot) or times_cut(cuts, spot) > 0 { is_sound(plan.edges, spot) }
+  } by {
+    passed_spot_is_sound(plan.edges, cuts, spot)
+  }
+}
+
 proof fn no_cuts(plan: Plan, cuts: [Cut]) { claim cover_cuts([], cuts[..0], plan) }
 
 pub proof fn one_more_given(patches: [Patch], patch: Patch) {
