@@ -1,7 +1,7 @@
 // What it means for a polygon to fill the area next to a spot. The sweep is proved against this
 // definition, which looks at every edge and knows nothing of walls or strips.
 import ./edge { Edge, PolygonId }
-import ./piece { Cut, Fill, times_cut }
+import ./piece { Cut, Fill }
 import ./point { Spot }
 
 // A place that's as near to a spot as can be, and on no edge. To get there, go a tiny way from the
@@ -104,28 +104,9 @@ pub proof fn near_fills_are_listed(edges: [Frozen<Edge>], spot: Spot, fills: [Fi
   claim every fill in fills { is_near(edges, spot, fill) }
   claim every fill: Fill {
     if is_near(edges, spot, fill) { fills.has(fill) }
-  } by {
-    unfold is_near(edges, spot, fill)
   }
 
-  unfold are_around(edges, spot, fills)
   prove every probe: Probe, a: Fill, b: Fill {
     if has_fill(edges, probe, a) and has_fill(edges, probe, b) { a == b }
-  } by {
-    unfold has_fill(edges, probe, a)
-    unfold has_fill(edges, probe, b)
-    if (a else b) is some(polygon) { prove depth(edges, polygon, probe) == 1 }
-  }
-}
-
-pub proof fn passed_spot_is_sound(edges: [Frozen<Edge>], cuts: [Cut], spot: Spot) {
-  require every cut in cuts { is_right(edges, cut) }
-  claim if is_outside(edges, spot) or times_cut(cuts, spot) > 0 { is_sound(edges, spot) }
-
-  unfold are_around(edges, spot, [none])
-  count_range(cuts, cut => cut.piece.holds(spot))
-  if cuts.first_where(cut => cut.piece.holds(spot)) is some(cut) {
-    unfold is_right(edges, cut)
-    unfold are_around(edges, spot, cut.fills)
   }
 }

@@ -1,5 +1,5 @@
 // Answers questions about positions in the words that the user sees.
-import ./numbering { Numbering, follows_the_plan, has_one_position, has_what_it_numbers, role_in }
+import ./numbering { Numbering, has_one_position, role_in }
 import ./plan { Plan }
 import ./point { Point }
 import ./shapes { Shapes }
@@ -72,7 +72,6 @@ pub fn Catalog.line_of(self, point: Point) -> Text {
     }
   }
 
-  proof follows_the_plan(@numbering, @plan, @region, point)
   position = @numbering.position_of(point) else {
     scope = if @region is some(at) { "region '{@names[at]}'" } else { "any region" }
     fail Refusal { message: "{point} isn't a grid point that's assigned to {scope}" }
@@ -100,7 +99,6 @@ pub fn Catalog.sample(self, size: Whole, seed: u64, emit: fn(Str)) {
 
   var urn = Urn(@numbering.total, seed)
   while Whole(urn.drawn.size).is_below(size) {
-    invariant urn.total.value() == @numbering.total.value()
     invariant Catalog.give.calls.size == urn.drawn.size <= size.value()
     invariant every Catalog.give(_, earlier, _) returned _ {
       urn.drawn.has(earlier.position)
@@ -125,8 +123,6 @@ fn Catalog.entry(self, position: Whole, point: Point) -> Entry {
   proved require @numbering.numbers(point, position.value())
   claim @lists(result) and identical(result.position, position) and identical(result.point, point)
 
-  proof has_what_it_numbers(@numbering, point, position.value())
-  proof follows_the_plan(@numbering, @plan, @region, point)
   Entry { position, point, owner: @numbering.owner_of(point) else never }
 }
 

@@ -73,7 +73,6 @@ fn add_patch(edit counts: List<Counts>, patch: Patch, earlier: ProofOnly<List<Pa
 
   (standing, count) = (patch.standing, patch.band.count)
   for at, region in standing.touches {
-    invariant counts.size == old counts.size and assigned_in(counts) == assigned_in(old counts)
     invariant every i, own in counts {
       added = if any j in 0..at { standing.touches[j] == i } { count.value() } else { 0 }
       was = (old counts)[i]

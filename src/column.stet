@@ -50,11 +50,7 @@ pub fn row_at(runs: [Span], rank: Whole) -> Whole {
 fn sort_upward(edit runs: List<Span>) {
   claim is_permutation(runs, old runs) and start_in_order(runs)
 
-  proof runs_compare(runs)
-  prove is_strict_weak_order(runs, (a, b) => a.starts_before(b))
   runs.sort_with((a, b) => a.starts_before(b))
-  prove runs.sorted((a, b) => a.starts_before(b))
-  proof runs_compare(runs)
 }
 
 fn climb(rising: [Span], rank: Whole) -> Whole {
@@ -64,7 +60,6 @@ fn climb(rising: [Span], rank: Whole) -> Whole {
 
   var at = 0, left = rank
   while rising[at].size().is_at_most(left) {
-    invariant 0 <= at < rising.size and left.value() >= 0
     invariant left.value() + size_of(rising[..at]) == rank.value()
     decreases rising.size - at
 

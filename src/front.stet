@@ -3,7 +3,7 @@ import ./area {
   Probe, are_around, depth, has_fill, is_kept, is_near, is_outside, is_right, step_under,
 }
 import ./edge { Edge, PolygonId, has_its_ends, is_end, stays_under, turns_add_up, turns_back }
-import ./piece { Cut, Fill, one_more_cut, times_cut }
+import ./piece { Cut, Fill, times_cut }
 import ./point { Point, Spot, same_spot }
 import ./wall {
   Flaw, Wall, are_filled, counts_as_one, fan_out, fill_before, is_straight, leads, walls_from,
@@ -34,7 +34,6 @@ pub fn Front.new(edges: ProofOnly<List<Frozen<Edge>>>, now: ProofOnly<Spot>) -> 
     no_edge_reaches(edges, spot)
   }
 
-  proof filter_none(edges, edge => edge.spans(now))
   Front { edges, now }
 }
 
@@ -174,10 +173,8 @@ fn Front.ending(self, low: Int, high: Int, corner: Point) -> List<Cut> {
     is_kept(@edges, spot, times_cut(result, spot), @ends(low, high + 1, high, corner.value(), spot))
   }
 
-  proof walls_last_until(self, corner.value())
   var cuts = List<Cut>()
   for at in low..high + 1 {
-    invariant every cut in cuts { is_right(@edges, cut) }
     invariant every spot: Spot {
       is_kept(@edges, spot, times_cut(cuts, spot), @ends(low, at, low, corner.value(), spot))
     }
@@ -188,7 +185,6 @@ fn Front.ending(self, low: Int, high: Int, corner: Point) -> List<Cut> {
   }
 
   for at in low..high {
-    invariant every cut in cuts { is_right(@edges, cut) }
     invariant every spot: Spot {
       is_kept(@edges, spot, times_cut(cuts, spot), @ends(low, high + 1, at, corner.value(), spot))
     }
@@ -206,7 +202,6 @@ fn add(edit cuts: List<Cut>, take cut: Cut) {
     times_cut(cuts, spot) == times_cut(old cuts, spot) + Int((old cut).piece.holds(spot))
   }
 
-  proof one_more_cut(cuts, cut)
   cuts.push(cut)
 }
 
@@ -218,7 +213,6 @@ fn Front.strip_under(self, at: Int, corner: Point) -> Cut {
       == (spot.is_before(corner.value()) and is_just_under(@levels, at, spot))
   }
 
-  proof walls_last_until(self, corner.value())
   proof pieces_are_right(self, at, corner.value())
   from = @levels[at - 1].strip_start
   Cut { piece: :strip(@edge(at - 1), @edge(at), from, corner), fills: [@fill_under(at)] }
@@ -309,7 +303,6 @@ fn passing_edges(levels: [Box<Level>], corner: Point) -> List<Frozen<Edge>> {
     same_spot(edge.to, corner)
   }
 
-  proof filter_same(passing, edge => edge.to != corner, edge => edge.to.value() != corner.value())
   passing.retain(edge => edge.to != corner)
   if passing.first_where(edge => edge.turn_to(passing[0]) != 0) is some(edge) {
     fail Flaw.crossing(passing[0], edge)

@@ -158,11 +158,9 @@ fn from_plots(grid: Grid, take all_plots: List<Frozen<Plot>>) -> Numbering {
   var columns = Span { from: first, to: first }, current = List<Frozen<Plot>>(), inherited = 0
   for at, plot in take all_plots {
     invariant every stage in numbering.stages { stage.precedes(columns.from.value()) }
-    invariant identical(numbering.grid, grid)
-      and are_split(sorted[..at], numbering, current, columns)
-    invariant every later in sorted[at..] {
-      columns.from.value() <= later.band.columns.from.value()
-    }
+
+    // Each point so far is in a finished section, or in the one that's being gathered.
+    invariant are_split(sorted[..at], numbering, current, columns)
 
     start = plot.band.columns.from
     if current.size >= 2 * inherited + least_new_plots and columns.from.is_below(start) {
@@ -190,11 +188,7 @@ fn sort_by_first_column(edit all_plots: List<Frozen<Plot>>) {
     }
   }
 
-  proof plots_compare(all_plots)
-  prove is_strict_weak_order(all_plots, (a, b) => starts_before(a, b))
   all_plots.sort_with((a, b) => starts_before(a, b))
-  prove all_plots.sorted((a, b) => starts_before(a, b))
-  proof plots_compare(all_plots)
 }
 
 fn starts_before(a: Plot, b: Plot) -> Bool { a.band.columns.starts_before(b.band.columns) }
@@ -243,7 +237,6 @@ fn Numbering.add(edit self, take section: Section) {
   before = @total
   @total = before.add(section.count)
   @stages.push(Stage { section, before })
-  proof one_more_stage(old self, self, @stages[@stages.size - 1])
 }
 
 // Returns none unless the position is from 1 to the total.
@@ -344,12 +337,4 @@ pub proof fn follows_the_plan(numbering: Numbering, plan: Plan, scope: Size?, po
   claim every owner: Size {
     if numbering.has(owner, point) { plan.has_point(:assigned(owner), point) }
   }
-
-  cell_follows_the_plan(
-    numbering,
-    plan,
-    scope,
-    Index { value: plan.grid.column(point) },
-    Index { value: plan.grid.row(point) },
-  )
 }

@@ -182,16 +182,6 @@ fn add_end(
   if x.is_at_most(from.x) { rows.from = rows.from.max(grid.y.first_after(from.y)) }
   if to.x.is_at_most(x) { rows.to = rows.to.min(grid.y.first_from(to.y)) }
   band = Band.block(Span.only(column), rows)
-  prove every c: Index, row: Index {
-    (i, j) = (c.value, row.value)
-    if from.x.value() <= x.value() <= to.x.value() {
-      band.holds(i, j)
-        == (grid.x.at(i) == x.value()
-          and is_between(grid.at(i, j), from, to)
-          and lower.side(i, j) > 0
-          and upper.side(i, j) < 0)
-    }
-  }
 
   proof one_more_band(found, band)
   found.push(band)

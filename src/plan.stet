@@ -126,7 +126,6 @@ proof fn some_region_is_first(plan: Plan, x: Int, y: Int, region: Size) {
 
   decreases region
 
-  unfold plan.has(:assigned(region), x, y)
   prove every fill: Fill {
     if is_near(plan.edges, plan.grid.at(x, y), fill)
         and fill is some(polygon)

@@ -1,7 +1,5 @@
 // Finds the grid points of each piece of the shapes, and decides which region they belong to.
-import ./area {
-  are_around, is_kept, is_outside, is_right, is_sound, near_fills_are_listed, passed_spot_is_sound,
-}
+import ./area { are_around, is_kept, is_outside, is_right, is_sound, near_fills_are_listed }
 import ./band {
   Band, counts_its_points, holds_nothing, is_in_square, is_within_its_reach, rows_make_its_height,
   term_is_in_sum,
@@ -82,14 +80,12 @@ pub fn Survey.new(plan: Plan) -> Survey {
 
   sweep = Sweep(plan.edges)
   proof nothing_is_given_yet(plan, sweep)
-  proof passed_spots_are_sound(plan, [])
   Survey { sweep, grid: plan.grid, plan: proof_only(plan) }
 }
 
 pub fn Survey.is_done(self) -> Bool {
   claim if result { cover(@given, @plan) and @plan.is_sound() }
 
-  proof passed_spots_are_sound(@plan, [])
   proof outside_has_no_role(@plan)
   @sweep.is_done()
 }
@@ -114,8 +110,8 @@ fn patches_of(cuts: [Cut], grid: Grid, plan: ProofOnly<Plan>) -> List<Patch> {
   claim cover_cuts(result, cuts, plan)
 
   var patches = List<Patch>()
-  proof no_cuts(plan, cuts)
   for at, cut in cuts {
+    // The patches have the grid points of the pieces so far, each with its true roles.
     invariant cover_cuts(patches, cuts[..at], plan)
 
     spec before = patches
@@ -133,8 +129,6 @@ fn add_patches(edit patches: List<Patch>, cut: Cut, grid: Grid) {
   standing = standing_among(cut.fills) else return
   bands = cut.piece.bands(grid)
   for at, band in bands {
-    invariant add_bands(old patches, patches, bands[..at], standing)
-
     proof one_more_band(old patches, patches, bands, at, standing)
     if band.count.sign() > 0 { patches.push(Patch { band, standing }) }
   }

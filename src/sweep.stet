@@ -5,7 +5,7 @@
 // few times n pieces.
 import ./area { is_kept, is_outside, is_right }
 import ./edge { Edge }
-import ./front { Front, nothing_is_left, starting_at }
+import ./front { Front, nothing_is_left }
 import ./piece { Cut, times_cut }
 import ./point { Point, Spot, same_spot }
 
@@ -44,10 +44,7 @@ pub fn sort_by_start(edit edges: List<Frozen<Edge>>) {
   claim is_permutation(edges, old edges) and start_in_order(edges)
 
   proof starts_compare(edges)
-  prove is_strict_weak_order(edges, (a, b) => a.from.is_before(b.from))
   edges.sort_with((a, b) => a.from.is_before(b.from))
-  prove edges.sorted((a, b) => a.from.is_before(b.from))
-  proof starts_compare(edges)
 }
 
 fn corners_of(edges: [Frozen<Edge>]) -> List<Point> {
@@ -66,20 +63,6 @@ fn corners_of(edges: [Frozen<Edge>]) -> List<Point> {
 
   prove is_strict_weak_order(corners, (a, b) => a.is_before(b))
   corners.sort_with((a, b) => a.is_before(b))
-  prove corners.sorted((a, b) => a.is_before(b))
-  prove every a in corners {
-    every b in corners {
-      a.is_before(b) returns _ and a.is_before(b) == a.value().is_before(b.value())
-    }
-  }
-
-  prove every edge in edges {
-    has_spot(corners, edge.from.value()) and has_spot(corners, edge.to.value())
-  }
-
-  prove every j in 0..corners.size {
-    every i in 0..j { not corners[j].value().is_before(corners[i].value()) }
-  }
 
   proof without_repeats(corners)
   corners.dedup()

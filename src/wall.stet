@@ -77,12 +77,7 @@ pub fn walls_from(corner: Point, take edges: List<Frozen<Edge>>, under: Fill) ->
     invariant identical(walls.flat_map(wall => wall.edges), edges[..first])
     invariant are_filled(walls, under) and fill == fill_before(walls, walls.size, under)
     invariant every i in first..min(end, edges.size) { edges[first].turn(edges[i]) == 0 }
-    invariant every wall in walls { wall.start.value() == corner.value() }
-    invariant every wall in walls {
-      every edge in wall.edges { is_end(old edges, edge.to.value()) }
-    }
 
-    invariant every i in 1..walls.size { walls[i - 1].line().turn(walls[i].line()) > 0 }
     invariant if walls.size > 0 and first < edges.size {
       walls[walls.size - 1].line().turn(edges[first]) > 0
     }

@@ -45,7 +45,6 @@ pub spec fn Band.reach(self) -> Int {
 
 pub proof fn is_within_its_reach(band: Band, x: Int, y: Int) {
   claim if band.holds(x, y) { is_in_square(x, y, band.reach()) } by {
-    unfold band.reach()
     term_is_in_sum(
       range_list(band.columns.from.value(), band.columns.to.value()),
       i => band.reach_at(i),
@@ -67,14 +66,6 @@ proof fn column_fits(band: Band, reach: Int, x: Int) {
   claim if band.height(x) > 0 {
     is_in_square(x, bottom, reach) and is_in_square(x, top, reach)
   }
-
-  point_fits(band, reach, Index { value: x }, Index { value: bottom })
-  point_fits(band, reach, Index { value: x }, Index { value: top })
-}
-
-proof fn point_fits(band: Band, reach: Int, x: Index, y: Index) {
-  require band.fits(reach)
-  claim if band.holds(x.value, y.value) { is_in_square(x.value, y.value, reach) }
 }
 
 proof fn rows_under(band: Band, x: Int, from: Int, to: Int) {
@@ -112,7 +103,6 @@ pub proof fn counts_its_points(band: Band, reach: Int) {
   count_is_exact(band)
   only_near_columns_count(band, reach, from, to)
   only_own_columns_count(band, -reach, reach)
-  only_own_columns_count(band, max(from, -reach), min(to, reach))
 }
 
 // How many of the band's points are in this column or a later one.
@@ -131,9 +121,5 @@ pub proof fn splits_at(band: Band, from: Int, to: Int) {
   claim if to >= band.columns.to.value() { band.points_from(to) == 0 }
 
   spec end = band.columns.to.value()
-  unfold band.points_from(from)
-  unfold band.points_from(to)
   only_own_columns_count(band, from, end)
-  only_own_columns_count(band, from, to)
-  if from <= to <= end { points_add_up(band, from, to, end) }
 }

@@ -17,21 +17,12 @@ spec fn start_in_order(runs: [Span]) -> Bool {
   every at in 1..runs.size { runs[at - 1].from.value() <= runs[at].from.value() }
 }
 
-proof fn runs_compare(runs: [Span]) {
-  claim every a in runs {
-    every b in runs {
-      a.starts_before(b) returns _ and a.starts_before(b) == (a.from.value() < b.from.value())
-    }
-  }
-}
-
 proof fn sorted_runs_stack(runs: [Span], rising: [Span]) {
   require every row: Index { times_in_runs(runs, row.value) <= 1 }
   require is_permutation(rising, runs.filter(run => run.from.value() < run.to.value())),
     start_in_order(rising)
   claim is_stack(rising) and size_of(rising) == size_of(runs)
 
-  prove every run in rising { run.from.value() < run.to.value() }
   prove every at in 1..rising.size { rising[at - 1].to.value() <= rising[at].from.value() } by {
     is_in_one_run(runs, rising, at, Index { value: rising[at].from.value() })
   }
@@ -42,8 +33,6 @@ proof fn is_in_one_run(runs: [Span], rising: [Span], at: Int, row: Index) {
   require is_permutation(rising, runs.filter(run => run.from.value() < run.to.value()))
   claim not (rising[at - 1].holds(row.value) and rising[at].holds(row.value))
 
-  unfold times_in_runs(runs, row.value)
-  prove rising.count(run => run.holds(row.value)) <= 1
   prove rising[..at].count(run => run.holds(row.value))
       + rising[at..].count(run => run.holds(row.value))
     <= 1

@@ -42,11 +42,6 @@ proof fn gap_is_linear(a: Edge, b: Edge, p: Spot, q: Spot, lean: Int) {
 
   unfold gap(a, b, p, lean)
   unfold gap(a, b, q, lean)
-  unfold a.height(p)
-  unfold a.height(q)
-  unfold b.height(p)
-  unfold b.height(q)
-  unfold a.direction.value().cross(b.direction.value())
 }
 
 proof fn gap_follows_the_turn(a: Edge, b: Edge, p: Spot, q: Spot, lean: Int) {
@@ -55,7 +50,6 @@ proof fn gap_follows_the_turn(a: Edge, b: Edge, p: Spot, q: Spot, lean: Int) {
     == if p == q { 0 } else { a.turn(b).sign() }
 
   gap_is_linear(a, b, p, q, lean)
-  if p != q { shear_keeps_order(p, q, lean) }
 }
 
 proof fn gap_orders_the_heights(a: Edge, b: Edge, spot: Spot, lean: Int) {
@@ -66,7 +60,6 @@ proof fn gap_orders_the_heights(a: Edge, b: Edge, spot: Spot, lean: Int) {
 
   shear_keeps_order(a.from.value(), a.to.value(), lean)
   shear_keeps_order(b.from.value(), b.to.value(), lean)
-  unfold gap(a, b, spot, lean)
 }
 
 pub proof fn has_its_ends(edge: Edge) {
@@ -129,12 +122,7 @@ pub proof fn turns_add_up(a: Spot, b: Spot, c: Spot) {
   spec origin = Spot { x: 0, y: 0 }
   shear_keeps_order(origin, a, lean)
   shear_keeps_order(origin, b, lean)
-  shear_keeps_order(origin, c, lean)
-  prove a.cross(c) * sheared(b, lean) == first * sheared(c, lean) + second * sheared(a, lean) by {
-    unfold a.cross(b)
-    unfold b.cross(c)
-    unfold a.cross(c)
-  }
+  prove a.cross(c) * sheared(b, lean) == first * sheared(c, lean) + second * sheared(a, lean)
 }
 
 pub proof fn turns_back(a: Edge, b: Edge) { claim a.turn(b) == -b.turn(a) }

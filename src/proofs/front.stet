@@ -76,7 +76,6 @@ proof fn heights_fall(front: Front, spot: Spot) {
     }
   }
 
-  walls_last_until(front, spot)
   prove every at in 1..front.levels.size {
     front.line(at - 1).height(spot).sign() >= front.line(at).height(spot).sign()
   } by {

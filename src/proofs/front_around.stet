@@ -44,9 +44,6 @@ proof fn between_corners(front: Front, corner: Spot, spot: Spot) {
     ])
   } else {
     around_a_plain_spot(front, corner, spot, low, low, [fill_below(front.levels, low)])
-    prove is_just_under(front.levels, low, spot) or fill_below(front.levels, low) is none by {
-      unfold fills_follow(front.levels)
-    }
   }
 
   unfold are_all_right_at(front.levels, front.edges, spot)
@@ -77,7 +74,6 @@ proof fn around_a_plain_spot(
     }
   } by {
     probe_is_in_the_fan(front, low, high, probe)
-    prove has_fill(front.edges, probe, fills[front.cleared_by(probe) - low])
   }
 }
 
@@ -85,10 +81,7 @@ proof fn are_right_until(front: Front, corner: Spot, spot: Spot, at: Int) {
   require front.can_reach(corner)
   claim if spot.is_before(corner) { is_right_at(front.levels, front.edges, at, spot) }
 
-  unfold have_been_right(front.levels, front.edges, front.now)
   if spot.is_between(front.now, corner) { between_corners(front, corner, spot) }
-  prove if spot.is_before(corner) { are_all_right_at(front.levels, front.edges, spot) }
-  unfold are_all_right_at(front.levels, front.edges, spot)
 }
 
 proof fn pieces_are_right(front: Front, at: Int, corner: Spot) {
@@ -211,11 +204,8 @@ proof fn two_fans(
   } by {
     if probe.is_after {
       probe_is_in_the_fan(next, low, top, probe)
-      spec at = next.cleared_by(probe)
-      prove has_fill(front.edges, probe, fills[if at == low { 0 } else { at + high - 2 * low }])
     } else {
       probe_is_in_the_fan(front, low, high, probe)
-      prove has_fill(front.edges, probe, fills[front.cleared_by(probe) - low])
     }
   }
 }
@@ -244,10 +234,6 @@ pub proof fn no_edge_reaches(edges: [Frozen<Edge>], spot: Spot) {
 pub proof fn nothing_is_left(front: Front, spot: Spot) {
   require every edge in front.edges { not front.now.is_before(edge.to.value()) }
   claim if front.is_ahead(spot) { is_outside(front.edges, spot) }
-
-  prove front.levels.size == 0 by {
-    if front.levels.size > 0 { prove is_end(front.edges, front.line(0).to.value()) }
-  }
 
   if front.now.is_before(spot) { no_edge_reaches(front.edges, spot) }
 }

@@ -54,8 +54,6 @@ proof fn fills_still_follow(
   unfold fills_follow(front.levels)
   prove every at, level in after {
     leads(level.wall.edges, fill_below(after, at), level.wall.fill)
-  } by {
-    cases at < low, at == low, at < low + walls.size, at == low + walls.size
   }
 }
 
@@ -76,26 +74,26 @@ proof fn keeps_every_edge(
   edges_are_replaced(front.levels, after, low, high, walls, corner)
   other_walls_go_on(front, corner)
   spec (under, over) = (edges_in(front.levels[..low]), edges_in(front.levels[high..]))
-  spec reaching = edges_in(front.levels[low..high])
-  filter_all(under, edge => edge.to.value() != corner)
-  filter_all(over, edge => edge.to.value() != corner)
+
+  // Only the walls that reach the corner have an edge that ends there.
+  prove every at, level in front.levels {
+    every edge in level.wall.edges { low <= at < high or edge.to.value() != corner }
+  }
+
+  none_ends(front.levels[..low], corner)
+  none_ends(front.levels[high..], corner)
   spec (passing, starting) =
     (going_past(front.levels[low..high], corner), starting_at(front.edges, corner))
-  filter_join(under, reaching, edge => edge.to.value() != corner)
-  filter_join(under + reaching, over, edge => edge.to.value() != corner)
   prove identical(going_past(front.levels, corner), under + passing + over)
   edges_at_the_corner(front, corner)
-  regroup(under, passing, over, starting, walls.flat_map(wall => wall.edges))
-  permutation_transitive(
-    edges_in(after),
-    under + passing + over + starting,
-    front.edges.filter(edge => edge.spans(corner)),
-  )
 }
 
-proof fn regroup<T: Exact>(a: [T], b: [T], c: [T], d: [T], middle: [T]) {
-  require is_permutation(middle, b + d)
-  claim is_permutation(a + middle + c, a + b + c + d)
+proof fn none_ends(levels: [Box<Level>], corner: Spot) {
+  require every level in levels {
+    every edge in level.wall.edges { edge.to.value() != corner }
+  }
+
+  claim identical(going_past(levels, corner), edges_in(levels))
 }
 
 proof fn edges_at_the_corner(front: Front, corner: Spot) {
@@ -140,11 +138,9 @@ proof fn edges_are_replaced(
   claim identical(edges_in(after), under + walls.flat_map(wall => wall.edges) + over)
 
   spec top = low + walls.size
-  edges_in_three(before, low, high)
   edges_in_three(after, low, top)
   flat_map_same(after[..low], level => level.wall.edges, before[..low], level => level.wall.edges)
   flat_map_same(after[low..top], level => level.wall.edges, walls, wall => wall.edges)
-  flat_map_same(after[top..], level => level.wall.edges, before[high..], level => level.wall.edges)
 }
 
 proof fn edges_in_three(levels: [Box<Level>], low: Int, high: Int) {
@@ -165,11 +161,8 @@ proof fn steps_add_up(levels: [Box<Level>], count: Int, at: Int, polygon: Polygo
 
   if count > 0 {
     spec wall = levels[count - 1].wall
-    unfold fills_follow(levels)
     steps_add_up(levels, count - 1, at, polygon, probe)
     counts_as_one(wall, fill_below(levels, count - 1), polygon, probe)
-    prove identical(edges_in(levels[..count]), edges_in(levels[..count - 1]) + wall.edges)
-    sum_join(edges_in(levels[..count - 1]), wall.edges, edge => step_under(edge, polygon, probe))
   }
 }
 
@@ -188,18 +181,15 @@ proof fn fill_is_right(front: Front, at: Int, probe: Probe) {
   require every i, level in front.levels { probe.clears(level.wall.line()) == (i < at) }
   claim has_fill(front.edges, probe, fill_below(front.levels, at))
 
-  unfold has_every_edge(front.levels, front.edges, front.now)
   prove every polygon: PolygonId {
     depth(front.edges, polygon, probe) == Int(fill_below(front.levels, at) == some(polygon))
   } by {
-    unfold depth(front.edges, polygon, probe)
     steps_add_up(front.levels, front.levels.size, at, polygon, probe)
     permutation_sum(
       edges_in(front.levels),
       front.edges.filter(edge => edge.spans(front.now)),
       edge => step_under(edge, polygon, probe),
     )
-    filter_same(front.edges, edge => edge.spans(front.now), edge => probe.is_level_with(edge))
   }
 }
 

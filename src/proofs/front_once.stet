@@ -53,7 +53,6 @@ proof fn are_apart_until(front: Front, corner: Spot, spot: Spot) {
   require front.can_reach(corner), spot.is_before(corner)
   claim are_all_apart_at(front.levels, spot)
 
-  unfold have_stayed_apart(front.levels, front.now)
   if front.now.is_before(spot) {
     heights_fall(front, spot)
     walls_last_until(front, corner)
@@ -76,7 +75,6 @@ proof fn one_more_strip(front: Front, low: Int, at: Int, corner: Spot) {
   } by {
     if spot.is_before(corner) { are_apart_until(front, corner, spot) }
     unfold are_all_apart_at(front.levels, spot)
-    unfold front.ends(low, at + 1, low, corner, spot)
     unfold front.ends(low, at, low, corner, spot)
   }
 }
@@ -89,9 +87,7 @@ proof fn one_more_stretch(front: Front, low: Int, strips: Int, at: Int, corner: 
         + Int(spot.is_before(corner) and is_on(front.levels, at, spot))
   } by {
     if spot.is_before(corner) { are_apart_until(front, corner, spot) }
-    unfold are_all_apart_at(front.levels, spot)
     unfold front.ends(low, strips, at + 1, corner, spot)
-    unfold front.ends(low, strips, at, corner, spot)
   }
 }
 
@@ -110,8 +106,6 @@ proof fn stay_apart(
 
   prove every spot: Spot { corner.is_before(spot) or are_all_apart_at(after, spot) } by {
     if spot.is_before(corner) { are_apart_until(front, corner, spot) }
-    unfold are_all_apart_at(front.levels, spot)
-    unfold are_all_apart_at(after, spot)
   }
 }
 
@@ -126,13 +120,9 @@ proof fn is_left_behind(front: Front, next: Front, low: Int, high: Int, walls: [
   claim places <= Int(front.is_ahead(spot))
   claim if front.is_ahead(spot) { places > 0 or is_outside(front.edges, spot) }
 
-  unfold front.is_ahead(spot)
   unfold next.is_ahead(spot)
   if spot.is_between(front.now, next.now) { between_corners(front, next.now, spot) }
-  if not next.now.is_before(spot) {
-    ends_or_goes_on(front, low, high, next.now, spot)
-    stays_open(front, next, low, high, walls, spot)
-  }
+  if not next.now.is_before(spot) { ends_or_goes_on(front, low, high, next.now, spot) }
 }
 
 // Whether a spot is in a piece that a corner on the walls from `low` up to `high` doesn't touch.
@@ -155,36 +145,4 @@ proof fn ends_or_goes_on(front: Front, low: Int, high: Int, corner: Spot, spot: 
   if spot.is_before(corner) { are_apart_until(front, corner, spot) }
   unfold are_all_apart_at(front.levels, spot)
   unfold front.ends(low, high + 1, high, corner, spot)
-  unfold front.goes_on(low, high, spot)
-}
-
-// The new pieces start at the corner, so any that has an earlier spot was open before.
-proof fn stays_open(front: Front, next: Front, low: Int, high: Int, walls: [Wall], spot: Spot) {
-  require fan_out(walls, front.edges, next.now), not next.now.is_before(spot)
-  require is_replaced(front.levels, next.levels, low, high, walls, next.now)
-  claim is_in_open_piece(next.levels, spot) == front.goes_on(low, high, spot)
-
-  spec growth = low + walls.size - high
-  prove every was in 0..front.levels.size {
-    at = if was < low { was } else { was + growth }
-    (low <= was < high or is_on(front.levels, was, spot) == is_on(next.levels, at, spot))
-      and (low <= was <= high
-        or is_just_under(front.levels, was, spot) == is_just_under(next.levels, at, spot))
-  }
-
-  prove every at in 0..next.levels.size {
-    if is_on(next.levels, at, spot) or is_just_under(next.levels, at, spot) {
-      front.goes_on(low, high, spot)
-    }
-  } by {
-    unfold front.goes_on(low, high, spot)
-    spec was = if at < low { at } else { at - growth }
-    prove if is_on(next.levels, at, spot) {
-      is_on(front.levels, was, spot) and not (low <= was < high)
-    }
-
-    prove if is_just_under(next.levels, at, spot) {
-      is_just_under(front.levels, was, spot) and not (low <= was <= high)
-    }
-  }
 }

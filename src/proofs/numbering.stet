@@ -55,23 +55,6 @@ proof fn one_more_plot(plots: [Frozen<Plot>], plot: Frozen<Plot>) {
   }
 }
 
-proof fn one_more_stage(before: Numbering, after: Numbering, stage: Stage) {
-  require identical(after.stages, before.stages + [stage])
-  claim every scope: Size?, x: Index, y: Index {
-    after.times(scope, x.value, y.value)
-      == before.times(scope, x.value, y.value) + stage.section.times(scope, x.value, y.value)
-  }
-}
-
-proof fn plots_compare(plots: [Frozen<Plot>]) {
-  claim every a in plots {
-    every b in plots {
-      starts_before(a, b) returns _
-        and starts_before(a, b) == (a.band.columns.from.value() < b.band.columns.from.value())
-    }
-  }
-}
-
 proof fn order_is_ignored(a: [Frozen<Plot>], b: [Frozen<Plot>]) {
   require is_permutation(a, b)
   claim count_of(a) == count_of(b)
@@ -141,20 +124,6 @@ proof fn some_stage_has_it(numbering: Numbering, x: Int, y: Int) {
     stage.section.holds(x, y) == (stage.section.times(none, x, y) > 0)
   } by {
     holds_what_it_counts(stage.section, x, y)
-  }
-}
-
-pub proof fn has_what_it_numbers(numbering: Numbering, point: Point, position: Int) {
-  claim if numbering.numbers(point, position) { numbering.has(none, point) }
-
-  some_stage_has_it(numbering, numbering.grid.column(point), numbering.grid.row(point))
-}
-
-proof fn cell_follows_the_plan(numbering: Numbering, plan: Plan, scope: Size?, x: Index, y: Index) {
-  require numbering.is_of(plan, scope)
-  claim numbering.times(none, x.value, y.value) == Int(plan.has(role_in(scope), x.value, y.value))
-  claim every owner: Size {
-    if numbering.times(owner, x.value, y.value) > 0 { plan.has(:assigned(owner), x.value, y.value) }
   }
 }
 

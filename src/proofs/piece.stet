@@ -10,9 +10,3 @@ proof fn one_more_band(bands: [Band], band: Band) {
     times_held(bands + [band], i, j) == times_held(bands, i, j) + Int(band.holds(i, j))
   }
 }
-
-pub proof fn one_more_cut(cuts: [Cut], cut: Cut) {
-  claim every spot: Spot {
-    times_cut(cuts + [cut], spot) == times_cut(cuts, spot) + Int(cut.piece.holds(spot))
-  }
-}

@@ -57,8 +57,6 @@ proof fn fills_decide(plan: Plan, fills: [Fill], role: Role, x: Int, y: Int) {
     plan.has(role, x, y) == gives(fills, role)
   } by {
     near_fills_are_listed(plan.edges, plan.grid.at(x, y), fills)
-    unfold plan.has(role, x, y)
-    unfold gives(fills, role)
   }
 }
 
@@ -67,8 +65,6 @@ proof fn outside_has_no_role(plan: Plan) {
     if plan.has(role, x.value, y.value) {
       not is_outside(plan.edges, plan.grid.at(x.value, y.value))
     }
-  } by {
-    fills_decide(plan, [none], role, x.value, y.value)
   }
 }
 
@@ -83,12 +79,8 @@ proof fn passed_spots_are_sound(plan: Plan, cuts: [Cut]) {
   require every cut in cuts { is_right(plan.edges, cut) }
   claim every spot: Spot {
     if is_outside(plan.edges, spot) or times_cut(cuts, spot) > 0 { is_sound(plan.edges, spot) }
-  } by {
-    passed_spot_is_sound(plan.edges, cuts, spot)
   }
 }
-
-proof fn no_cuts(plan: Plan, cuts: [Cut]) { claim cover_cuts([], cuts[..0], plan) }
 
 pub proof fn one_more_given(patches: [Patch], patch: Patch) {
   claim every role: Role, x: Index, y: Index {
@@ -133,7 +125,6 @@ proof fn one_more_cut(before: [Patch], after: [Patch], cuts: [Cut], at: Int, pla
   require cover_cuts(before, cuts[..at], plan), add_cut(before, after, cuts[at], plan.grid)
   claim cover_cuts(after, cuts[..at + 1], plan)
 
-  unfold is_right(plan.edges, cuts[at])
   prove every role: Role, x: Index, y: Index {
     times_given(after, role, x.value, y.value)
       == times_given(before, role, x.value, y.value) + Int(

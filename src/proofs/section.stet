@@ -66,10 +66,4 @@ proof fn runs_make_the_column(plots: [Frozen<Plot>], runs: [Span], x: Index) {
   claim every y: Index { column.times_in_runs(runs, y.value) <= 1 } by {
     prove column.times_in_runs(runs, y.value) == times_in(plots, none, x.value, y.value)
   }
-
-  sum_same(
-    plots,
-    plot => plot.band.points_in(x.value, x.value + 1),
-    plot => plot.band.height(x.value),
-  )
 }

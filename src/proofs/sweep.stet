@@ -36,13 +36,9 @@ proof fn without_repeats(points: [Point]) {
     }
   } by {
     same_spot(a, b)
-    same_spot(b, a)
-    same_spot(a, a)
   }
 
-  prove every i in 1..kept.size { kept[i - 1].value().is_before(kept[i].value()) } by {
-    same_spot(kept[i], kept[i - 1])
-  }
+  prove every i in 1..kept.size { kept[i - 1].value().is_before(kept[i].value()) }
 }
 
 proof fn starts_compare(edges: [Frozen<Edge>]) {
@@ -60,8 +56,4 @@ proof fn filter_is_a_run<T: Exact>(items: [T], keep: fn(T) -> Bool, from: Int, t
 
   filter_none(items[..from], keep)
   filter_all(items[from..to], keep)
-  filter_none(items[to..], keep)
-  prove identical(items, items[..from] + items[from..to] + items[to..])
-  filter_join(items[..from], items[from..to], keep)
-  filter_join(items[..from] + items[from..to], items[to..], keep)
 }

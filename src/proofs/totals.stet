@@ -9,8 +9,6 @@ pub proof fn point_is_covered(patches: [Patch], plan: Plan, role: Role, x: Index
   claim has_role == any patch in patches { patch.gives(role, x.value, y.value) }
 
   prove times_given(patches, role, x.value, y.value) == Int(has_role)
-  unfold times_given(patches, role, x.value, y.value)
-  count_range(patches, patch => patch.gives(role, x.value, y.value))
 }
 
 spec fn Patch.height(self, role: Role, x: Int) -> Int {
@@ -27,11 +25,7 @@ proof fn patch_adds_up(patch: Patch, role: Role, x: Int, reach: Int) {
   rows_make_its_height(patch.band, reach, x)
   counts_its_points(patch.band, reach)
   if patch.standing.has(role) {
-    sum_same(indexes, y => Int(patch.gives(role, x, y)), y => Int(patch.band.holds(x, y)))
     sum_same(indexes, column => patch.height(role, column), column => patch.band.height(column))
-  } else {
-    sum_bounds(indexes, y => Int(patch.gives(role, x, y)), 0, 0)
-    sum_bounds(indexes, column => patch.height(role, column), 0, 0)
   }
 }
 
@@ -44,12 +38,6 @@ proof fn column_adds_up(patches: [Patch], plan: Plan, role: Role, x: Int, reach:
     patch.height(role, x) == rows.sum(y => Int(patch.gives(role, x, y)))
   } by {
     patch_adds_up(patch, role, x, reach)
-  }
-
-  prove every y in rows {
-    Int(plan.has(role, x, y)) == patches.sum(patch => Int(patch.gives(role, x, y)))
-  } by {
-    point_is_covered(patches, plan, role, Index { value: x }, Index { value: y })
   }
 
   sum_by_rows_or_columns(
@@ -65,7 +53,6 @@ proof fn square_adds_up(patches: [Patch], plan: Plan, role: Role, reach: Int) {
   require cover(patches, plan), plan.fits(reach)
   claim plan.tally(role, reach) == total_of(patches, role)
 
-  unfold plan.fits(reach)
   prove every patch in patches {
     every x: Index, y: Index {
       if patch.band.holds(x.value, y.value) { is_in_square(x.value, y.value, reach) }
@@ -92,7 +79,6 @@ proof fn square_adds_up(patches: [Patch], plan: Plan, role: Role, reach: Int) {
     patch => patch.share(role),
     x => plan.tally_column(role, x, reach),
   )
-  unfold plan.tally(role, reach)
 }
 
 proof fn some_square_fits(patches: [Patch], plan: Plan, reach: Index) {
@@ -111,8 +97,6 @@ proof fn some_square_fits(patches: [Patch], plan: Plan, reach: Index) {
       is_within_its_reach(patch.band, x.value, y.value)
     }
   }
-
-  prove plan.fits(reach.value)
 }
 
 pub proof fn total_is_exact(patches: [Patch], plan: Plan, role: Role) {

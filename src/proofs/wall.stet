@@ -18,7 +18,6 @@ pub proof fn counts_as_one(wall: Wall, under: Fill, polygon: PolygonId, probe: P
       0
     }
 
-  unfold leads(wall.edges, under, wall.fill)
   is_straight(wall, probe.spot)
   prove every edge in wall.edges { probe.clears(edge) == probe.clears(wall.line()) } by {
     turns_add_up(wall.line().direction.value(), edge.direction.value(), probe.heading)
@@ -26,8 +25,6 @@ pub proof fn counts_as_one(wall: Wall, under: Fill, polygon: PolygonId, probe: P
 
   if probe.clears(wall.line()) {
     sum_same(wall.edges, edge => step_under(edge, polygon, probe), edge => step(edge, polygon))
-  } else {
-    sum_bounds(wall.edges, edge => step_under(edge, polygon, probe), 0, 0)
   }
 }
 
