@@ -63,21 +63,38 @@ edges its column crosses: about 15 µs in a triangle, 2 ms among 40,000 holes, a
 100,000 teeth.
 
 ## How sure it is
-**Proved,** for numbers of any size:
-- The fast sum of rounded-down quotients equals the sum taken one term at a time. So the count of
-  the points between two lines, or on one, is exact.
-- Turning a position into a point and back gives the same position. Exactly the positions from 1 to
-  the total have points, and they go by x and then by y. This relies on one check at run time: that
-  no point in the column has been counted twice. If one had, the program would stop.
-- A sample's draws are all different positions, from 1 to the total.
-- Given the areas around a point, it's assigned to the first-listed region among them, and is left
-  out only if there's none.
+The proofs start from a file's grid and its list of edges, and stop at the numbers that get printed.
+They judge the program by a slow definition, in src/area.stet and src/plan.stet, which finds the
+areas around a point by counting the edges under them, and counts points by visiting each one.
 
-**Only tested:**
-- Cutting the shapes into strips, finding the areas around each point, and adding up and grouping the
-  pieces. So the final counts, which points get positions, and that a border point has exactly one
-  region are tested, against a model that visits every point. Huge shapes are tested against Pick's
-  theorem and other formulas.
-- Which files are refused, against the same model.
+**Proved,** for numbers of any size, whenever the shapes are accepted:
+- Each region's interior, boundary and assigned counts are exact, and so is the total.
+- A point that's in or on any region is assigned to exactly one: the first-listed that it touches.
+- Just the assigned points have positions, or with `--region` just that region's. They go by x and
+  then by y, from 1 to the `assigned` count, with no gaps.
+- Turning a position into a point and back gives the same position. Both lookups come to an end.
+- The region beside a point is the one that it's assigned to.
+- A sample has exactly as many points as were asked for, all different, and all from the chosen
+  region or the whole file. It's refused, before any is drawn, just when there aren't that many.
+- No polygons overlap, no holes overlap, and no hole is outside its polygon.
+
+**Checked at run time.** If one of these were false, the program would stop with exit code 101, and
+not give a wrong answer. The proofs rely on the first three.
+- The edges that leave a corner were sorted by steepness.
+- The area over a corner belongs to the same polygon after the corner as before it.
+- An edge's region is one of the file's.
+- A line of corners has a ring to continue, and dividing by a positive number gives a result.
+
+Every other index, sum and precondition in this program is proved safe. Stet's libraries are trusted
+to keep their own claims. It isn't proved that their big-number arithmetic never panics, and any
+command can run out of memory.
+
+**Only tested,** mostly against a separate model that visits every point:
+- Reading the file and the command line, and printing.
+- Turning rings of corners into edges, which includes each edge's region and which side is inside.
+- That valid shapes are always accepted, and that a ring which crosses itself or has no area is
+  refused.
+- That the slow definition means what this page says. Huge shapes are also tested against Pick's
+  and Ehrhart's theorems.
 - That every point is equally likely in a sample. The generator isn't meant for secrets.
-- Reading the file and the command line, printing, and speed.
+- Speed and memory, and that cutting up the shapes and drawing a sample come to an end.
