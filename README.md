@@ -76,7 +76,7 @@ areas around a point by counting the edges under them, and counts points by visi
 - The region beside a point is the one that it's assigned to.
 - A sample has exactly as many points as were asked for, all different, and all from the chosen
   region or the whole file. It's refused, before any is drawn, just when there aren't that many.
-- No polygons overlap, no holes overlap, and no hole is outside its polygon.
+- No polygons overlap, and no hole is outside its polygon or overlaps another of its holes.
 
 **Checked at run time.** If one of these were false, the program would stop with exit code 101, and
 not give a wrong answer. The proofs rely on the first three.
@@ -92,8 +92,8 @@ command can run out of memory.
 **Only tested,** mostly against a separate model that visits every point:
 - Reading the file and the command line, and printing.
 - Turning rings of corners into edges, which includes each edge's region and which side is inside.
-- That valid shapes are always accepted, and that a ring which crosses itself or has no area is
-  refused.
+- That valid shapes are always accepted, and that crossing edges, twisted rings and rings with no
+  area are refused.
 - That the slow definition means what this page says. Huge shapes are also tested against Pick's
   and Ehrhart's theorems.
 - That every point is equally likely in a sample. The generator isn't meant for secrets.
