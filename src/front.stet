@@ -174,6 +174,7 @@ fn Front.ending(self, low: Int, high: Int, corner: Point) -> List<Cut> {
   }
 
   var cuts = List<Cut>()
+  cuts.reserve(2 * (high + 1 - low))  // This leaves room for the corner.
   for at in low..high + 1 {
     invariant every spot: Spot {
       is_kept(@edges, spot, times_cut(cuts, spot), @ends(low, at, low, corner.value(), spot))
@@ -236,7 +237,12 @@ fn Front.fills_around(self, low: Int, high: Int, leaving: [Wall]) -> List<Fill> 
   proved require 0 <= low <= high <= @levels.size
   claim @lists(result, low, high, leaving)
 
-  List.filled_by(high + 1 - low, i => @fill_under(low + i)) + leaving.map(wall => wall.fill)
+  count = high + 1 - low
+  List.filled_by(count + leaving.size, i => if i < count {
+    @fill_under(low + i)
+  } else {
+    leaving[i - count].fill
+  })
 }
 
 // Two walls become neighbors before they cross, unless they cross at a corner. So this finds a

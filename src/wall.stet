@@ -106,6 +106,12 @@ fn are_parallel(earlier: Edge, later: Edge) -> Bool {
 fn fill_over(edges: [Frozen<Edge>], under: Fill, corner: Point) -> Fill {
   claim if succeeds { leads(edges, under, result) }
 
+  // Most walls are a single edge, and need no map.
+  if edges is [edge] {
+    if edge.is_floor and under is none { return edge.polygon }
+    if not edge.is_floor and under == some(edge.polygon) { return none }
+  }
+
   layers = layers_over(edges, under)
   var fill: Fill = none
   for polygon, count in layers {
