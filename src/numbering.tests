@@ -88,3 +88,19 @@ test "sections are short, and don't list long plots over and over" {
   expect sizes.sum() <= 3 * plot_count
   expect sizes.all(size => size <= 16 + 6 * long_count)
 }
+
+// A rectangle from one x to another. Those in different lanes don't touch.
+fn lot(lane: Int, from: Int, to: Int) -> Text {
+  (bottom, top) = (9 * lane, 9 * lane + 5)
+  "polygon {from},{bottom} {to},{bottom} {to},{top} {from},{top}\n"
+}
+
+fn Numbering.plots_read_at(self, column: Int) -> Int {
+  (@stage_at(Whole(column)) else panic("no section has this column")).section.plots.size
+}
+
+test "a lookup doesn't read the small lots that ended far to its left" {
+  var file = "region a\n" + lot(0, 0, 1_000_000)
+  for lane in 1..=300 { file += lot(lane, 0, 10) }
+  expect Numbering(Plan(parse(file)), none).plots_read_at(500_000) <= 22
+}
