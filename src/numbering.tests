@@ -104,3 +104,25 @@ test "a lookup doesn't read the small lots that ended far to its left" {
   for lane in 1..=300 { file += lot(lane, 0, 10) }
   expect Numbering(Plan(parse(file)), none).plots_read_at(500_000) <= 22
 }
+
+// A rectangle has at most three plots in a column. Their ends come from few places, so that many
+// start or end at once.
+test "a lookup reads about as many plots as its own column has" (seed: Int) {
+  var rng = random.new(seed)
+  places = List.filled_by(rng.between(1, 30), _ => rng.below(200))
+  spans = List.filled_by(rng.between(1, 100), _ => {
+    (a, b) = (places[rng.below(places.size)], places[rng.below(places.size)])
+    (min(a, b), max(a, b) + 1)
+  })
+
+  var file = "region a\n" + lot(-1, 0, 200)
+  for lane, (from, to) in spans { file += lot(lane, from, to) }
+  numbering = Numbering(Plan(parse(file)), none)
+  for column in 0..=200 {
+    rectangles = 1 + spans.count(((from, to)) => from <= column <= to)
+    expect numbering.plots_read_at(column) <= 2 * 3 * rectangles + 8
+  }
+
+  // That isn't bought by listing each of a rectangle's nine plots over and over.
+  expect numbering.stages.sum(stage => stage.section.plots.size) <= 4 * 9 * (spans.size + 1)
+}
