@@ -1,5 +1,6 @@
 // Gives grid points the positions 1, 2, 3 and so on, by x and then by y.
 import ./band { splits_at }
+import ./breaks { Breaks }
 import ./grid { Grid, keeps_the_order }
 import ./plan { Plan, Role }
 import ./plots {
@@ -134,11 +135,7 @@ fn choose(
   }
 }
 
-const least_new_plots = 8
-
-// A lookup only reads one section's plots, so sections should be short. But a plot is listed in
-// each section that it reaches. Ending a section once it has more new plots than inherited ones
-// keeps the lists, in all, within three times the number of plots.
+// Groups the plots into sections, so that a lookup only has to read one section's.
 fn from_plots(grid: Grid, take all_plots: List<Frozen<Plot>>) -> Numbering {
   proved require are_apart(all_plots)
 
@@ -154,8 +151,9 @@ fn from_plots(grid: Grid, take all_plots: List<Frozen<Plot>>) -> Numbering {
   sort_by_first_column(edit all_plots)
   spec sorted = all_plots
   proof order_is_ignored(sorted, old all_plots)
+  section_breaks = Breaks(all_plots)
   first = all_plots[0].band.columns.from
-  var columns = Span { from: first, to: first }, current = List<Frozen<Plot>>(), inherited = 0
+  var columns = Span { from: first, to: first }, current = List<Frozen<Plot>>()
   for at, plot in take all_plots {
     invariant every stage in numbering.stages { stage.precedes(columns.from.value()) }
 
@@ -163,11 +161,14 @@ fn from_plots(grid: Grid, take all_plots: List<Frozen<Plot>>) -> Numbering {
     invariant are_split(sorted[..at], numbering, current, columns)
 
     start = plot.band.columns.from
-    if current.size >= 2 * inherited + least_new_plots and columns.from.is_below(start) {
-      proof prefix_is_apart(sorted, at)
-      numbering.end_section(edit current, edit columns, start, proof_only(sorted[..at]))
-      inherited = current.size
-    }
+    proof prefix_is_apart(sorted, at)
+    numbering.pass_breaks(
+      edit current,
+      edit columns,
+      section_breaks,
+      start,
+      proof_only(sorted[..at]),
+    )
 
     spec before = columns
     columns.to = columns.to.max(plot.band.columns.to)
@@ -175,8 +176,8 @@ fn from_plots(grid: Grid, take all_plots: List<Frozen<Plot>>) -> Numbering {
     current.push(plot)
   }
 
-  end = columns.to
-  numbering.end_section(edit current, edit columns, end, proof_only(sorted))
+  numbering.pass_breaks(edit current, edit columns, section_breaks, columns.to, proof_only(sorted))
+  numbering.end_section(edit current, edit columns, columns.to, proof_only(sorted))
   numbering
 }
 
@@ -192,6 +193,31 @@ fn sort_by_first_column(edit all_plots: List<Frozen<Plot>>) {
 }
 
 fn starts_before(a: Plot, b: Plot) -> Bool { a.band.columns.starts_before(b.band.columns) }
+
+// Ends a section at each break, up to and including the column `last`.
+fn Numbering.pass_breaks(
+  edit self,
+  edit current: List<Frozen<Plot>>,
+  edit columns: Span,
+  section_breaks: Breaks,
+  last: Whole,
+  done: ProofOnly<List<Frozen<Plot>>>,
+) {
+  proved require are_apart(done)
+  proved require are_split(done, self, current, columns), columns.from.value() <= last.value()
+  proved require every stage in @stages { stage.precedes(columns.from.value()) }
+  claim identical(@grid, old @grid)
+  claim are_split(done, self, current, columns) and columns.from.value() <= last.value()
+  claim every stage in @stages { stage.precedes(columns.from.value()) }
+
+  while section_breaks.first_after(columns.from) is some(end) and end.is_at_most(last) {
+    invariant identical(@grid, old @grid)
+    invariant are_split(done, self, current, columns) and columns.from.value() <= last.value()
+    invariant every stage in @stages { stage.precedes(columns.from.value()) }
+
+    @end_section(edit current, edit columns, end, done)
+  }
+}
 
 // Makes a section of the columns before `end`, and keeps the plots that go on past it.
 fn Numbering.end_section(
