@@ -1,13 +1,15 @@
 // A long list that's kept in blocks, so that an insertion or a removal only moves one block's
 // items.
 
+const max_size = 1 << 48  // A plain list has the same limit.
+
 pub type BlockList<T> {
   blocks: List<List<T>>,
   starts: List<Int>,  // the index of each block's first item, and then the list's size
   block_limit: Size,
   pub readonly items: ProofOnly<List<T>>,  // the plain list that it stands for
 }
-  claim are_blocks_of(@blocks, @starts, @items)
+  claim are_blocks_of(@blocks, @starts, @items) and @items.size <= max_size
 
 spec fn are_blocks_of<T>(blocks: [List<T>], starts: [Int], items: [T]) -> Bool {
   blocks.size > 0
@@ -57,6 +59,8 @@ pub fn BlockList.insert<T>(edit self, at: Int, take item: T) {
   proved require 0 <= at <= @items.size
   claim identical(@items, (old @items)[..at] + [old item] + (old @items)[at..])
 
+  if @size() == max_size { panic("memory runs out before a list is this long") }
+
   block = @block_of(at)
   @items = proof_only(@items[..at] + [item] + @items[at..])
   @blocks[block].insert(at - @starts[block], item)
@@ -77,6 +81,7 @@ pub fn BlockList.remove<T>(edit self, at: Int) {
 }
 
 fn shift(edit starts: [Int], change: Int) {
+  proved require -1 <= change <= 1, every start in starts { 0 <= start <= max_size }
   claim every i, start in starts { start == (old starts)[i] + change }
 
   for edit start in starts { start += change }

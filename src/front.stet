@@ -2,6 +2,7 @@
 import ./area {
   Probe, are_around, depth, has_fill, is_kept, is_near, is_outside, is_right, step_under,
 }
+import ./block_list { BlockList }
 import ./edge { Edge, PolygonId, has_its_ends, is_end, stays_under, turns_add_up, turns_back }
 import ./piece { Cut, Fill, times_cut }
 import ./point { Point, Spot, same_spot }
@@ -15,15 +16,15 @@ part proofs/front, proofs/front_around, proofs/front_fills, proofs/front_once
 type Level { wall: Wall, strip_start: Point }
 
 pub type Front {
-  levels: List<Box<Level>> = [],
+  levels: BlockList<Box<Level>> = BlockList(),
   pub readonly edges: ProofOnly<List<Frozen<Edge>>>,  // all that are being swept
   pub readonly now: ProofOnly<Spot>,                  // the last corner that it passed
 }
-  claim every level in @levels { level.is_open(@edges, @now) }
-  claim every at in 1..@levels.size { @levels[at - 1].supports(@levels[at]) }
-  claim have_stayed_apart(@levels, @now)
-  claim fills_follow(@levels) and has_every_edge(@levels, @edges, @now)
-  claim have_been_right(@levels, @edges, @now)
+  claim every level in @levels.items { level.is_open(@edges, @now) }
+  claim every at in 1..@levels.items.size { @levels.items[at - 1].supports(@levels.items[at]) }
+  claim have_stayed_apart(@levels.items, @now)
+  claim fills_follow(@levels.items) and has_every_edge(@levels.items, @edges, @now)
+  claim have_been_right(@levels.items, @edges, @now)
 
 pub fn Front.new(edges: ProofOnly<List<Frozen<Edge>>>, now: ProofOnly<Spot>) -> Front {
   proved require every edge in edges { now.is_before(edge.from.value()) }
@@ -53,7 +54,7 @@ pub spec fn starting_at(edges: [Frozen<Edge>], spot: Spot) -> List<Frozen<Edge>>
 pub spec fn Front.is_ahead(self, spot: Spot) -> Bool {
   opaque
 
-  @now.is_before(spot) or is_in_open_piece(@levels, spot)
+  @now.is_before(spot) or is_in_open_piece(@levels.items, spot)
 }
 
 // Replaces the walls that reach a corner with those that leave it, and returns the pieces that end
@@ -88,11 +89,11 @@ pub fn Front.pass(edit self, corner: Point, starting: [Frozen<Edge>]) -> List<Cu
 
   spec walls = leaving
   replace_levels(edit @levels, low, high, leaving, corner)
-  proof stays_in_order(old self, @levels, low, high, walls, corner.value())
-  proof fills_still_follow(old self, @levels, low, high, walls, corner.value())
-  proof keeps_every_edge(old self, @levels, low, high, walls, corner.value())
-  proof stay_apart(old self, @levels, low, high, walls, corner.value())
-  proof stay_right(old self, @levels, low, high, walls, corner.value())
+  proof stays_in_order(old self, @levels.items, low, high, walls, corner.value())
+  proof fills_still_follow(old self, @levels.items, low, high, walls, corner.value())
+  proof keeps_every_edge(old self, @levels.items, low, high, walls, corner.value())
+  proof stay_apart(old self, @levels.items, low, high, walls, corner.value())
+  proof stay_right(old self, @levels.items, low, high, walls, corner.value())
   @now = proof_only(corner.value())
 
   proof corner_is_right(old self, self, low, high, walls, fills)
@@ -112,9 +113,18 @@ fn Front.reaching(self, corner: Point) -> (Int, Int) {
   claim @meets(result.0, result.1, corner.value())
 
   proof heights_fall(self, corner.value())
-  low = @levels.partition_point(level => level.wall.edge().side(corner) > 0)
-  var high = low
-  while high < @levels.size and @edge(high).side(corner) == 0 {
+  var low = 0, high = @levels.size()
+  while low < high {
+    invariant 0 <= low <= high <= @levels.items.size
+    invariant low == 0 or @line(low - 1).height(corner.value()) > 0
+    invariant high == @levels.items.size or @line(high).height(corner.value()) <= 0
+
+    middle = low + (high - low) / 2
+    if @edge(middle).side(corner) > 0 { low = middle + 1 } else { high = middle }
+  }
+
+  while high < @levels.size() and @edge(high).side(corner) == 0 {
+    invariant low <= high <= @levels.items.size
     invariant every at in low..high { @line(at).height(corner.value()) == 0 }
 
     high += 1
@@ -129,7 +139,7 @@ fn Front.leaving(self, low: Int, high: Int, corner: Point, starting: [Frozen<Edg
   claim if succeeds { fan_out(result, @edges, corner.value()) }
   claim if succeeds { @is_continued_by(result, low, high, corner.value()) }
 
-  prove every level in @levels[low..high] {
+  prove every level in @levels.items[low..high] {
     every edge in level.wall.edges {
       if edge.to != corner {
         edge.leaves(corner.value()) and is_end(@edges, edge.to.value())
@@ -141,7 +151,7 @@ fn Front.leaving(self, low: Int, high: Int, corner: Point, starting: [Frozen<Edg
   }
 
   prove every edge in starting { edge.leaves(corner.value()) } by { has_its_ends(edge) }
-  passing = passing_edges(@levels[low..high], corner)
+  passing = passing_edges(@levels, low, high, corner)
   prove every edge in passing {
     edge.leaves(corner.value()) and is_end(@edges, edge.to.value())
   }
@@ -154,15 +164,15 @@ fn Front.leaving(self, low: Int, high: Int, corner: Point, starting: [Frozen<Edg
 }
 
 fn Front.edge(self, at: Int) -> read Frozen<Edge> {
-  require 0 <= at < @levels.size
+  proved require 0 <= at < @levels.items.size
 
-  @levels[at].wall.edge()
+  @levels.item(at).wall.edge()
 }
 
 fn Front.fill_under(self, at: Int) -> Fill {
-  require 0 <= at <= @levels.size
+  proved require 0 <= at <= @levels.items.size
 
-  if at == 0 { none } else { @levels[at - 1].wall.fill }
+  if at == 0 { none } else { @levels.item(at - 1).wall.fill }
 }
 
 // Returns the filled strips and the stretches that end at a corner.
@@ -207,34 +217,34 @@ fn add(edit cuts: List<Cut>, take cut: Cut) {
 }
 
 fn Front.strip_under(self, at: Int, corner: Point) -> Cut {
-  proved require @can_reach(corner.value()), 0 < at < @levels.size
+  proved require @can_reach(corner.value()), 0 < at < @levels.items.size
   claim is_right(@edges, result)
   claim every spot: Spot {
     result.piece.holds(spot)
-      == (spot.is_before(corner.value()) and is_just_under(@levels, at, spot))
+      == (spot.is_before(corner.value()) and is_just_under(@levels.items, at, spot))
   }
 
   proof pieces_are_right(self, at, corner.value())
-  from = @levels[at - 1].strip_start
+  from = @levels.item(at - 1).strip_start
   Cut { piece: :strip(@edge(at - 1), @edge(at), from, corner), fills: [@fill_under(at)] }
 }
 
 fn Front.stretch(self, at: Int, corner: Point) -> Cut {
   proved require @can_reach(corner.value()),
-    0 <= at < @levels.size,
+    0 <= at < @levels.items.size,
     @line(at).height(corner.value()) == 0
   claim is_right(@edges, result)
   claim every spot: Spot {
-    result.piece.holds(spot) == (spot.is_before(corner.value()) and is_on(@levels, at, spot))
+    result.piece.holds(spot) == (spot.is_before(corner.value()) and is_on(@levels.items, at, spot))
   }
 
   proof pieces_are_right(self, at, corner.value())
-  wall = @levels[at].wall
+  wall = @levels.item(at).wall
   Cut { piece: :stretch(wall.edge(), wall.start, corner), fills: [@fill_under(at), wall.fill] }
 }
 
 fn Front.fills_around(self, low: Int, high: Int, leaving: [Wall]) -> List<Fill> {
-  proved require 0 <= low <= high <= @levels.size
+  proved require 0 <= low <= high <= @levels.items.size
   claim @lists(result, low, high, leaving)
 
   count = high + 1 - low
@@ -248,10 +258,10 @@ fn Front.fills_around(self, low: Int, high: Int, leaving: [Wall]) -> List<Fill> 
 // Two walls become neighbors before they cross, unless they cross at a corner. So this finds a
 // crossing while the walls are still in order.
 fn Front.check_neighbors(self, low: Int, high: Int, leaving: [Wall]) {
-  proved require 0 <= low <= high <= @levels.size
+  proved require 0 <= low <= high <= @levels.items.size
   claim if succeeds { @admits(low, high, leaving) }
 
-  (has_under, has_over) = (low > 0, high < @levels.size)
+  (has_under, has_over) = (low > 0, high < @levels.size())
   if leaving.is_empty() {
     if has_under and has_over { check_pair(@edge(low - 1), @edge(high)) }
     return
@@ -267,44 +277,65 @@ fn check_pair(lower: Frozen<Edge>, upper: Frozen<Edge>) {
 
 // Most corners replace one wall with another, and then the rest don't have to move.
 fn replace_levels(
-  edit levels: List<Box<Level>>,
+  edit levels: BlockList<Box<Level>>,
   low: Int,
   high: Int,
   take walls: List<Wall>,
   corner: Point,
 ) {
-  proved require 0 <= low <= high <= levels.size
-  claim is_replaced(old levels, levels, low, high, old walls, corner.value())
+  proved require 0 <= low <= high <= levels.items.size
+  claim is_replaced((old levels).items, levels.items, low, high, old walls, corner.value())
 
-  if low > 0 { levels[low - 1].strip_start = corner }
+  if low > 0 {
+    levels.set(low - 1, Box.of(Level { wall: levels.item(low - 1).wall, strip_start: corner }))
+  }
 
-  spec before = levels
+  spec before = levels.items
   var at = low
   for done, wall in take walls {
-    invariant at == low + done and levels.size == before.size + max(at - high, 0)
-    invariant every i in 0..low { identical(levels[i], before[i]) }
+    invariant at == low + done and levels.items.size == before.size + max(at - high, 0)
+    invariant every i in 0..low { identical(levels.items[i], before[i]) }
     invariant every i in low..at {
-      identical(levels[i].wall, (old walls)[i - low])
-        and levels[i].strip_start.value() == corner.value()
+      identical(levels.items[i].wall, (old walls)[i - low])
+        and levels.items[i].strip_start.value() == corner.value()
     }
 
-    invariant every i in max(at, high)..levels.size {
-      identical(levels[i], before[i - max(at - high, 0)])
+    invariant every i in max(at, high)..levels.items.size {
+      identical(levels.items[i], before[i - max(at - high, 0)])
     }
 
     level = Box.of(Level { wall, strip_start: corner })
-    if at < high { levels[at] = level } else { levels.insert(at, level) }
+    if at < high { levels.set(at, level) } else { levels.insert(at, level) }
     at += 1
   }
 
-  if at < high { levels.remove_range(at, high) }
+  spec filled = levels.items
+  for gone in at..high {
+    invariant identical(levels.items, filled[..at] + filled[gone..])
+
+    levels.remove(at)
+  }
 }
 
 // Returns the edges that go on past a corner that these walls reach.
-fn passing_edges(levels: [Box<Level>], corner: Point) -> List<Frozen<Edge>> {
-  claim if succeeds { identical(result, going_past(levels, corner.value())) }
+fn passing_edges(
+  levels: BlockList<Box<Level>>,
+  low: Int,
+  high: Int,
+  corner: Point,
+) -> List<Frozen<Edge>> {
+  proved require 0 <= low <= high <= levels.items.size
+  claim if succeeds {
+    identical(result, going_past(levels.items[low..high], corner.value()))
+  }
 
-  var passing = levels.flat_map(level => level.wall.edges)
+  var passing = List<Frozen<Edge>>()
+  for at in low..high {
+    invariant identical(passing, edges_in(levels.items[low..at]))
+
+    passing.extend(levels.item(at).wall.edges)
+  }
+
   prove every edge in passing { (edge.to != corner) == (edge.to.value() != corner.value()) } by {
     same_spot(edge.to, corner)
   }

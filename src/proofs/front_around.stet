@@ -23,30 +23,30 @@ spec fn have_been_right(levels: [Box<Level>], edges: [Frozen<Edge>], now: Spot) 
 spec fn Front.lists(self, fills: [Fill], low: Int, high: Int, walls: [Wall]) -> Bool {
   count = high + 1 - low
   count > 0 and fills.size == count + walls.size and every i, fill in fills {
-    fill == if i < count { fill_below(@levels, low + i) } else { walls[i - count].fill }
+    fill == if i < count { fill_below(@levels.items, low + i) } else { walls[i - count].fill }
   }
 }
 
 // A spot that isn't a corner is on one wall at most, and has the same areas before it as after.
 proof fn between_corners(front: Front, corner: Spot, spot: Spot) {
   require front.can_reach(corner), spot.is_between(front.now, corner)
-  claim are_all_right_at(front.levels, front.edges, spot)
-  claim is_in_open_piece(front.levels, spot) or is_outside(front.edges, spot)
+  claim are_all_right_at(front.levels.items, front.edges, spot)
+  claim is_in_open_piece(front.levels.items, spot) or is_outside(front.edges, spot)
 
   are_apart_until(front, corner, spot)
-  unfold are_all_apart_at(front.levels, spot)
-  spec low =
-    front.levels.find_where(level => level.wall.line().height(spot) <= 0) else front.levels.size
-  if is_on(front.levels, low, spot) {
+  unfold are_all_apart_at(front.levels.items, spot)
+  spec low = front.levels.items.find_where(level => level.wall.line().height(spot) <= 0)
+    else front.levels.items.size
+  if is_on(front.levels.items, low, spot) {
     around_a_plain_spot(front, corner, spot, low, low + 1, [
-      fill_below(front.levels, low),
-      fill_below(front.levels, low + 1),
+      fill_below(front.levels.items, low),
+      fill_below(front.levels.items, low + 1),
     ])
   } else {
-    around_a_plain_spot(front, corner, spot, low, low, [fill_below(front.levels, low)])
+    around_a_plain_spot(front, corner, spot, low, low, [fill_below(front.levels.items, low)])
   }
 
-  unfold are_all_right_at(front.levels, front.edges, spot)
+  unfold are_all_right_at(front.levels.items, front.edges, spot)
 }
 
 proof fn around_a_plain_spot(
@@ -79,7 +79,7 @@ proof fn around_a_plain_spot(
 
 proof fn are_right_until(front: Front, corner: Spot, spot: Spot, at: Int) {
   require front.can_reach(corner)
-  claim if spot.is_before(corner) { is_right_at(front.levels, front.edges, at, spot) }
+  claim if spot.is_before(corner) { is_right_at(front.levels.items, front.edges, at, spot) }
 
   if spot.is_between(front.now, corner) { between_corners(front, corner, spot) }
 }
@@ -87,7 +87,7 @@ proof fn are_right_until(front: Front, corner: Spot, spot: Spot, at: Int) {
 proof fn pieces_are_right(front: Front, at: Int, corner: Spot) {
   require front.can_reach(corner)
   claim every spot: Spot {
-    if spot.is_before(corner) { is_right_at(front.levels, front.edges, at, spot) }
+    if spot.is_before(corner) { is_right_at(front.levels.items, front.edges, at, spot) }
   } by {
     are_right_until(front, corner, spot, at)
   }
@@ -105,11 +105,11 @@ proof fn stay_right(
     front.meets(low, high, corner),
     fan_out(walls, front.edges, corner)
   require front.is_continued_by(walls, low, high, corner),
-    is_replaced(front.levels, after, low, high, walls, corner)
+    is_replaced(front.levels.items, after, low, high, walls, corner)
   claim have_been_right(after, front.edges, corner)
 
   spec top = low + walls.size
-  prove fill_below(after, top) == fill_below(front.levels, high)
+  prove fill_below(after, top) == fill_below(front.levels.items, high)
   prove every spot: Spot {
     corner.is_before(spot) or are_all_right_at(after, front.edges, spot)
   } by {
@@ -129,7 +129,7 @@ proof fn walls_close_in(front: Front, low: Int, high: Int, corner: Spot) {
     stays_under(
       front.line(at - 1),
       front.line(at),
-      front.levels[at - 1].strip_start.value(),
+      front.levels.items[at - 1].strip_start.value(),
       corner,
     )
   }
@@ -137,7 +137,7 @@ proof fn walls_close_in(front: Front, low: Int, high: Int, corner: Spot) {
 
 proof fn walls_spread_out(front: Front, next: Front, low: Int, high: Int, walls: [Wall]) {
   require front.meets(low, high, next.now), fan_out(walls, front.edges, next.now)
-  require is_replaced(front.levels, next.levels, low, high, walls, next.now)
+  require is_replaced(front.levels.items, next.levels.items, low, high, walls, next.now)
   claim next.fans(low, low + walls.size, next.now, true)
 }
 
@@ -155,7 +155,7 @@ proof fn corner_is_right(
     front.meets(low, high, next.now),
     identical(front.edges, next.edges)
   require fan_out(walls, front.edges, next.now), front.is_continued_by(walls, low, high, next.now)
-  require is_replaced(front.levels, next.levels, low, high, walls, next.now),
+  require is_replaced(front.levels.items, next.levels.items, low, high, walls, next.now),
     front.lists(fills, low, high, walls)
   claim are_around(front.edges, next.now, fills)
 
@@ -176,14 +176,14 @@ proof fn two_fans(
   require front.fans(low, high, spot, false),
     next.fans(low, top, spot, true),
     identical(front.edges, next.edges)
-  require fill_below(front.levels, low) == fill_below(next.levels, low),
+  require fill_below(front.levels.items, low) == fill_below(next.levels.items, low),
     fills.size == 1 + high - low + top - low
   require every i, fill in fills {
     fill
       == if low + i <= high {
-        fill_below(front.levels, low + i)
+        fill_below(front.levels.items, low + i)
       } else {
-        fill_below(next.levels, 2 * low + i - high)
+        fill_below(next.levels.items, 2 * low + i - high)
       }
   }
 

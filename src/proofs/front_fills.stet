@@ -30,12 +30,13 @@ spec fn has_every_edge(levels: [Box<Level>], edges: [Frozen<Edge>], now: Spot) -
 
 // The walls have the edges that leave the corner, and join up with the fills under and over it.
 spec fn Front.is_continued_by(self, walls: [Wall], low: Int, high: Int, corner: Spot) -> Bool {
-  0 <= low <= high <= @levels.size
-    and are_filled(walls, fill_below(@levels, low))
-    and fill_before(walls, walls.size, fill_below(@levels, low)) == fill_below(@levels, high)
+  0 <= low <= high <= @levels.items.size
+    and are_filled(walls, fill_below(@levels.items, low))
+    and fill_before(walls, walls.size, fill_below(@levels.items, low))
+      == fill_below(@levels.items, high)
     and is_permutation(
       walls.flat_map(wall => wall.edges),
-      going_past(@levels[low..high], corner) + starting_at(@edges, corner),
+      going_past(@levels.items[low..high], corner) + starting_at(@edges, corner),
     )
 }
 
@@ -48,10 +49,10 @@ proof fn fills_still_follow(
   corner: Spot,
 ) {
   require front.is_continued_by(walls, low, high, corner),
-    is_replaced(front.levels, after, low, high, walls, corner)
+    is_replaced(front.levels.items, after, low, high, walls, corner)
   claim fills_follow(after)
 
-  unfold fills_follow(front.levels)
+  unfold fills_follow(front.levels.items)
   prove every at, level in after {
     leads(level.wall.edges, fill_below(after, at), level.wall.fill)
   }
@@ -68,23 +69,23 @@ proof fn keeps_every_edge(
   require front.can_reach(corner),
     front.meets(low, high, corner),
     front.is_continued_by(walls, low, high, corner)
-  require is_replaced(front.levels, after, low, high, walls, corner)
+  require is_replaced(front.levels.items, after, low, high, walls, corner)
   claim has_every_edge(after, front.edges, corner)
 
-  edges_are_replaced(front.levels, after, low, high, walls, corner)
+  edges_are_replaced(front.levels.items, after, low, high, walls, corner)
   other_walls_go_on(front, corner)
-  spec (under, over) = (edges_in(front.levels[..low]), edges_in(front.levels[high..]))
+  spec (under, over) = (edges_in(front.levels.items[..low]), edges_in(front.levels.items[high..]))
 
   // Only the walls that reach the corner have an edge that ends there.
-  prove every at, level in front.levels {
+  prove every at, level in front.levels.items {
     every edge in level.wall.edges { low <= at < high or edge.to.value() != corner }
   }
 
-  none_ends(front.levels[..low], corner)
-  none_ends(front.levels[high..], corner)
+  none_ends(front.levels.items[..low], corner)
+  none_ends(front.levels.items[high..], corner)
   spec (passing, starting) =
-    (going_past(front.levels[low..high], corner), starting_at(front.edges, corner))
-  prove identical(going_past(front.levels, corner), under + passing + over)
+    (going_past(front.levels.items[low..high], corner), starting_at(front.edges, corner))
+  prove identical(going_past(front.levels.items, corner), under + passing + over)
   edges_at_the_corner(front, corner)
 }
 
@@ -99,23 +100,23 @@ proof fn none_ends(levels: [Box<Level>], corner: Spot) {
 proof fn edges_at_the_corner(front: Front, corner: Spot) {
   require front.can_reach(corner)
 
-  spec found = going_past(front.levels, corner) + starting_at(front.edges, corner)
+  spec found = going_past(front.levels.items, corner) + starting_at(front.edges, corner)
   spec wanted = front.edges.filter(edge => edge.spans(corner))
   claim is_permutation(found, wanted)
 
-  unfold has_every_edge(front.levels, front.edges, front.now)
+  unfold has_every_edge(front.levels.items, front.edges, front.now)
   prove every x in found + wanted { found.count_of(x) == wanted.count_of(x) } by {
     permutation_count_of(
-      edges_in(front.levels),
+      edges_in(front.levels.items),
       front.edges.filter(edge => edge.spans(front.now)),
       x,
     )
-    count_in_filter(edges_in(front.levels), edge => edge.to.value() != corner, x)
+    count_in_filter(edges_in(front.levels.items), edge => edge.to.value() != corner, x)
     count_in_filter(front.edges, edge => edge.spans(front.now), x)
     count_in_filter(front.edges, edge => edge.spans(corner), x)
     count_in_filter(front.edges, edge => edge.from.value() == corner, x)
     count_of_positive(front.edges, x)
-    count_of_concat(going_past(front.levels, corner), starting_at(front.edges, corner), x)
+    count_of_concat(going_past(front.levels.items, corner), starting_at(front.edges, corner), x)
   }
 }
 
@@ -177,16 +178,16 @@ spec fn Front.is_beside(self, spot: Spot, is_after: Bool) -> Bool {
 proof fn fill_is_right(front: Front, at: Int, probe: Probe) {
   require front.is_beside(probe.spot, probe.is_after),
     probe.heading.is_forward(),
-    0 <= at <= front.levels.size
-  require every i, level in front.levels { probe.clears(level.wall.line()) == (i < at) }
-  claim has_fill(front.edges, probe, fill_below(front.levels, at))
+    0 <= at <= front.levels.items.size
+  require every i, level in front.levels.items { probe.clears(level.wall.line()) == (i < at) }
+  claim has_fill(front.edges, probe, fill_below(front.levels.items, at))
 
   prove every polygon: PolygonId {
-    depth(front.edges, polygon, probe) == Int(fill_below(front.levels, at) == some(polygon))
+    depth(front.edges, polygon, probe) == Int(fill_below(front.levels.items, at) == some(polygon))
   } by {
-    steps_add_up(front.levels, front.levels.size, at, polygon, probe)
+    steps_add_up(front.levels.items, front.levels.items.size, at, polygon, probe)
     permutation_sum(
-      edges_in(front.levels),
+      edges_in(front.levels.items),
       front.edges.filter(edge => edge.spans(front.now)),
       edge => step_under(edge, polygon, probe),
     )
@@ -202,13 +203,13 @@ spec fn Front.fans(self, low: Int, high: Int, spot: Spot, is_after: Bool) -> Boo
 
 proof fn clears_lower_walls(front: Front, low: Int, high: Int, probe: Probe) {
   require front.fans(low, high, probe.spot, probe.is_after), probe.heading.is_forward()
-  claim every j in 0..front.levels.size {
+  claim every j in 0..front.levels.items.size {
     every i in 0..j {
       Int(probe.clears(front.line(i))) >= Int(probe.clears(front.line(j)))
     }
   }
 
-  prove every at in 1..front.levels.size {
+  prove every at in 1..front.levels.items.size {
     Int(probe.clears(front.line(at - 1))) >= Int(probe.clears(front.line(at)))
   } by {
     turns_add_up(
@@ -223,7 +224,7 @@ proof fn clears_lower_walls(front: Front, low: Int, high: Int, probe: Probe) {
 spec fn Front.cleared_by(self, probe: Probe) -> Int {
   opaque
 
-  @levels.find_where(level => not probe.clears(level.wall.line())) else @levels.size
+  @levels.items.find_where(level => not probe.clears(level.wall.line())) else @levels.items.size
 }
 
 // Each probe on that side is in one of the fan's areas.
@@ -231,7 +232,7 @@ proof fn probe_is_in_the_fan(front: Front, low: Int, high: Int, probe: Probe) {
   require front.fans(low, high, probe.spot, probe.is_after), probe.heading.is_forward()
 
   spec at = front.cleared_by(probe)
-  claim low <= at <= high and has_fill(front.edges, probe, fill_below(front.levels, at))
+  claim low <= at <= high and has_fill(front.edges, probe, fill_below(front.levels.items, at))
 
   clears_lower_walls(front, low, high, probe)
   unfold front.cleared_by(probe)
@@ -242,7 +243,7 @@ proof fn probe_is_in_the_fan(front: Front, low: Int, high: Int, probe: Probe) {
 // Each of the fan's areas has a probe in it, which lies along one of its walls.
 proof fn area_has_a_probe(front: Front, low: Int, high: Int, spot: Spot, is_after: Bool, at: Int) {
   require front.fans(low, high, spot, is_after), low <= at <= high
-  claim is_near(front.edges, spot, fill_below(front.levels, at))
+  claim is_near(front.edges, spot, fill_below(front.levels.items, at))
 
   spec heading = if low == high {
     Spot { x: 1, y: 0 }
@@ -255,6 +256,6 @@ proof fn area_has_a_probe(front: Front, low: Int, high: Int, spot: Spot, is_afte
   if at > low { turns_back(front.line(at - 1), front.line(at - 1)) }
   if at < high { turns_back(front.line(at), front.line(max(at - 1, low))) }
   prove if at > 0 { probe.clears(front.line(at - 1)) }
-  prove if at < front.levels.size { not probe.clears(front.line(at)) }
+  prove if at < front.levels.items.size { not probe.clears(front.line(at)) }
   fill_is_right(front, at, probe)
 }

@@ -24,8 +24,8 @@ spec fn Front.ends(self, low: Int, strips: Int, stretches: Int, corner: Spot, sp
   opaque
 
   spot.is_before(corner)
-    and ((any at in low..strips { is_just_under(@levels, at, spot) })
-      or (any at in low..stretches { is_on(@levels, at, spot) }))
+    and ((any at in low..strips { is_just_under(@levels.items, at, spot) })
+      or (any at in low..stretches { is_on(@levels.items, at, spot) }))
 }
 
 // If both walls started before the spot, it's over the lower one or under the upper one.
@@ -51,17 +51,22 @@ spec fn have_stayed_apart(levels: [Box<Level>], now: Spot) -> Bool {
 
 proof fn are_apart_until(front: Front, corner: Spot, spot: Spot) {
   require front.can_reach(corner), spot.is_before(corner)
-  claim are_all_apart_at(front.levels, spot)
+  claim are_all_apart_at(front.levels.items, spot)
 
   if front.now.is_before(spot) {
     heights_fall(front, spot)
     walls_last_until(front, corner)
-    prove every j in 0..front.levels.size {
+    prove every j in 0..front.levels.items.size {
       every i in 0..j {
-        are_apart_at(front.levels[i].wall, front.levels[j].wall, spot)
+        are_apart_at(front.levels.items[i].wall, front.levels.items[j].wall, spot)
       }
     } by {
-      stays_under(front.line(j - 1), front.line(j), front.levels[j - 1].strip_start.value(), spot)
+      stays_under(
+        front.line(j - 1),
+        front.line(j),
+        front.levels.items[j - 1].strip_start.value(),
+        spot,
+      )
     }
   }
 }
@@ -71,10 +76,10 @@ proof fn one_more_strip(front: Front, low: Int, at: Int, corner: Spot) {
   claim every spot: Spot {
     Int(front.ends(low, at + 1, low, corner, spot))
       == Int(front.ends(low, at, low, corner, spot))
-        + Int(spot.is_before(corner) and is_just_under(front.levels, at, spot))
+        + Int(spot.is_before(corner) and is_just_under(front.levels.items, at, spot))
   } by {
     if spot.is_before(corner) { are_apart_until(front, corner, spot) }
-    unfold are_all_apart_at(front.levels, spot)
+    unfold are_all_apart_at(front.levels.items, spot)
     unfold front.ends(low, at, low, corner, spot)
   }
 }
@@ -84,7 +89,7 @@ proof fn one_more_stretch(front: Front, low: Int, strips: Int, at: Int, corner: 
   claim every spot: Spot {
     Int(front.ends(low, strips, at + 1, corner, spot))
       == Int(front.ends(low, strips, at, corner, spot))
-        + Int(spot.is_before(corner) and is_on(front.levels, at, spot))
+        + Int(spot.is_before(corner) and is_on(front.levels.items, at, spot))
   } by {
     if spot.is_before(corner) { are_apart_until(front, corner, spot) }
     unfold front.ends(low, strips, at + 1, corner, spot)
@@ -101,7 +106,7 @@ proof fn stay_apart(
 ) {
   require front.can_reach(corner), front.meets(low, high, corner)
   require fan_out(walls, front.edges, corner),
-    is_replaced(front.levels, after, low, high, walls, corner)
+    is_replaced(front.levels.items, after, low, high, walls, corner)
   claim have_stayed_apart(after, corner)
 
   prove every spot: Spot { corner.is_before(spot) or are_all_apart_at(after, spot) } by {
@@ -112,7 +117,7 @@ proof fn stay_apart(
 proof fn is_left_behind(front: Front, next: Front, low: Int, high: Int, walls: [Wall], spot: Spot) {
   require front.can_reach(next.now), front.meets(low, high, next.now)
   require fan_out(walls, front.edges, next.now),
-    is_replaced(front.levels, next.levels, low, high, walls, next.now)
+    is_replaced(front.levels.items, next.levels.items, low, high, walls, next.now)
 
   spec places = Int(front.ends(low, high + 1, high, next.now, spot))
     + Int(spot == next.now)
@@ -129,9 +134,9 @@ proof fn is_left_behind(front: Front, next: Front, low: Int, high: Int, walls: [
 spec fn Front.goes_on(self, low: Int, high: Int, spot: Spot) -> Bool {
   opaque
 
-  any at in 0..@levels.size {
-    (is_on(@levels, at, spot) and not (low <= at < high))
-      or (is_just_under(@levels, at, spot) and not (low <= at <= high))
+  any at in 0..@levels.items.size {
+    (is_on(@levels.items, at, spot) and not (low <= at < high))
+      or (is_just_under(@levels.items, at, spot) and not (low <= at <= high))
   }
 }
 
@@ -140,9 +145,9 @@ proof fn ends_or_goes_on(front: Front, low: Int, high: Int, corner: Spot, spot: 
 
   spec places =
     Int(front.ends(low, high + 1, high, corner, spot)) + Int(front.goes_on(low, high, spot))
-  claim places == Int(spot != corner and is_in_open_piece(front.levels, spot))
+  claim places == Int(spot != corner and is_in_open_piece(front.levels.items, spot))
 
   if spot.is_before(corner) { are_apart_until(front, corner, spot) }
-  unfold are_all_apart_at(front.levels, spot)
+  unfold are_all_apart_at(front.levels.items, spot)
   unfold front.ends(low, high + 1, high, corner, spot)
 }
