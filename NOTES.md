@@ -31,3 +31,4 @@
 - If any position or point in a command has no answer, nothing is printed.
 - A sample that's larger than the number of points is refused.
 - A seed is from 0 to 2^64 - 1. With the same seed, a smaller sample is the start of a larger one.
+- A sample stops as soon as its output can't be written. What was already written stays.

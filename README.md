@@ -55,7 +55,7 @@ $ gridpoints sample farm.txt 3 --region east --seed 7
 - A sample without `--seed` reports its seed on standard error.
 - A file name of `-` reads standard input.
 - It exits with 1 if the shapes are refused or a question has no answer, and with 2 for a wrong
-  command line or a file that can't be read.
+  command line, a file that can't be read or output that can't be written.
 
 The time depends on the number of corners and digits. Counting takes about 10 s for a million
 corners, and 0.1 s for a triangle with 1,000-digit corners. Finding a point takes longer the more

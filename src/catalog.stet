@@ -1,4 +1,5 @@
 // Answers questions about positions in the words that the user sees.
+import io
 import ./numbering { Numbering, has_one_position, role_in }
 import ./plan { Plan }
 import ./point { Point }
@@ -81,12 +82,16 @@ pub fn Catalog.line_of(self, point: Point) -> Text {
 }
 
 // Passes on each line as it's drawn, so a smaller sample is the start of a larger one.
-pub fn Catalog.sample(self, size: Whole, seed: u64, emit: fn(Str)) {
+pub fn Catalog.sample(self, size: Whole, seed: u64, emit: fn(Str) fails io.Error) {
   require size.sign() >= 0
 
   // It gives exactly as many points as were asked for, or none if there aren't that many.
-  claim succeeds == (size.value() <= @numbering.total.value())
-  claim Catalog.give.calls.size == if succeeds { size.value() } else { 0 }
+  claim (fails Refusal) == (size.value() > @numbering.total.value())
+  claim if succeeds { Catalog.give.calls.size == size.value() }
+  claim if fails Refusal { Catalog.give.calls.size == 0 }
+
+  // It only stops partway if a line couldn't be written.
+  claim if fails io.Error { Catalog.give failed _ }
 
   // No point is given twice.
   claim before Catalog.give(_, entry, _) {
@@ -113,7 +118,7 @@ pub fn Catalog.sample(self, size: Whole, seed: u64, emit: fn(Str)) {
 }
 
 // The claims on `sample` count these calls, so it mustn't call `emit` in any other way.
-fn Catalog.give(self, entry: Entry, emit: fn(Str)) {
+fn Catalog.give(self, entry: Entry, emit: fn(Str) fails io.Error) {
   proved require @lists(entry)
 
   emit(@line(entry))

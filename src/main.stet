@@ -43,7 +43,7 @@ fn read_shapes(file: cli.FileOrDash) -> Shapes {
   shapes.parse(io.reader_or_stdin(file.path()).read_all())
 }
 
-fn print_counts(all_shapes: Shapes) {
+fn count_table(all_shapes: Shapes) -> Text {
   regions = census.count_regions(Plan(all_shapes))
   var table_text = "region\tinterior\tboundary\tassigned\n"
   for at, counts in regions {
@@ -52,7 +52,7 @@ fn print_counts(all_shapes: Shapes) {
   }
 
   // No region's name has a space, so this row can't be taken for one.
-  Console.print("{table_text}all regions\t-\t-\t{census.total_assigned(regions)}")
+  "{table_text}all regions\t-\t-\t{census.total_assigned(regions)}"
 }
 
 // Reports the seed, so that the sample can be drawn again.
@@ -62,20 +62,20 @@ fn fresh_seed() -> u64 {
   seed
 }
 
-fn run(command: Command) {
+fn run(command: Command, print: fn(Str) fails io.Error) {
   match command {
-    :count(file) => print_counts(read_shapes(file))
+    :count(file) => print(count_table(read_shapes(file)))
     :point(file, positions, scope) => {
       catalog = Catalog(read_shapes(file), scope.region)
-      Console.print(positions.map(position => catalog.line_at(position)).join("\n"))
+      print(positions.map(position => catalog.line_at(position)).join("\n"))
     }
     :position(file, points, scope) => {
       catalog = Catalog(read_shapes(file), scope.region)
-      Console.print(points.map(point => catalog.line_of(point)).join("\n"))
+      print(points.map(point => catalog.line_of(point)).join("\n"))
     }
     :sample(file, size, sampling) => {
       catalog = Catalog(read_shapes(file), sampling.region)
-      catalog.sample(size, sampling.seed else fresh_seed(), line => Console.print(line))
+      catalog.sample(size, sampling.seed else fresh_seed(), line => print(line))
     }
   }
 }
@@ -86,7 +86,7 @@ fn report(exit_code: u8, message: Str) -> u8 {
 
 fn main() -> u8 {
   command = cli.read<Command>("gridpoints") catch e { return cli.report(e) }
-  run(command) catch e {
+  io.with_stdout(add => run(command, line => add("{line}\n"))) catch e {
     return match e {
       Mistake(mistake) => report(1, "{mistake}")
       Refusal(refusal) => report(1, refusal.message)
