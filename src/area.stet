@@ -106,6 +106,7 @@ pub proof fn near_fills_are_listed(edges: [Frozen<Edge>], spot: Spot, fills: [Fi
     if is_near(edges, spot, fill) { fills.has(fill) }
   }
 
+  // A probe has only one fill.
   prove every probe: Probe, a: Fill, b: Fill {
     if has_fill(edges, probe, a) and has_fill(edges, probe, b) { a == b }
   }

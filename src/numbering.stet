@@ -155,8 +155,6 @@ fn from_plots(grid: Grid, take all_plots: List<Frozen<Plot>>) -> Numbering {
   first = all_plots[0].band.columns.from
   var columns = Span { from: first, to: first }, current = List<Frozen<Plot>>()
   for at, plot in take all_plots {
-    invariant every stage in numbering.stages { stage.precedes(columns.from.value()) }
-
     // Each point so far is in a finished section, or in the one that's being gathered.
     invariant are_split(sorted[..at], numbering, current, columns)
 
@@ -211,10 +209,6 @@ fn Numbering.pass_breaks(
   claim every stage in @stages { stage.precedes(columns.from.value()) }
 
   while section_breaks.first_after(columns.from) is some(end) and end.is_at_most(last) {
-    invariant identical(@grid, old @grid)
-    invariant are_split(done, self, current, columns) and columns.from.value() <= last.value()
-    invariant every stage in @stages { stage.precedes(columns.from.value()) }
-
     @end_section(edit current, edit columns, end, done)
   }
 }

@@ -116,13 +116,11 @@ pub fn Sweep.advance(edit self) -> List<Cut> {
   while end < @edges.size and @edges[end].from == corner {
     invariant every i in @started..end { @edges[i].from.value() == corner.value() }
 
-    proof same_spot(@edges[end].from, corner)
     end += 1
   }
 
   proof if end < @edges.size { same_spot(@edges[end].from, corner) }
   prove @front.can_reach(corner.value())
-  prove every i, edge in @edges { (i >= end) == corner.value().is_before(edge.from.value()) }
   proof filter_is_a_run(@edges, edge => edge.from.value() == corner.value(), @started, end)
   cuts = @front.pass(corner, @edges[@started..end])
   @started = end

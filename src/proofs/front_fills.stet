@@ -51,11 +51,6 @@ proof fn fills_still_follow(
   require front.is_continued_by(walls, low, high, corner),
     is_replaced(front.levels.items, after, low, high, walls, corner)
   claim fills_follow(after)
-
-  unfold fills_follow(front.levels.items)
-  prove every at, level in after {
-    leads(level.wall.edges, fill_below(after, at), level.wall.fill)
-  }
 }
 
 proof fn keeps_every_edge(
@@ -74,7 +69,6 @@ proof fn keeps_every_edge(
 
   edges_are_replaced(front.levels.items, after, low, high, walls, corner)
   other_walls_go_on(front, corner)
-  spec (under, over) = (edges_in(front.levels.items[..low]), edges_in(front.levels.items[high..]))
 
   // Only the walls that reach the corner have an edge that ends there.
   prove every at, level in front.levels.items {
@@ -83,9 +77,6 @@ proof fn keeps_every_edge(
 
   none_ends(front.levels.items[..low], corner)
   none_ends(front.levels.items[high..], corner)
-  spec (passing, starting) =
-    (going_past(front.levels.items[low..high], corner), starting_at(front.edges, corner))
-  prove identical(going_past(front.levels.items, corner), under + passing + over)
   edges_at_the_corner(front, corner)
 }
 

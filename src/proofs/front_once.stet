@@ -80,7 +80,6 @@ proof fn one_more_strip(front: Front, low: Int, at: Int, corner: Spot) {
   } by {
     if spot.is_before(corner) { are_apart_until(front, corner, spot) }
     unfold are_all_apart_at(front.levels.items, spot)
-    unfold front.ends(low, at, low, corner, spot)
   }
 }
 
