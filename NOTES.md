@@ -8,6 +8,9 @@
 - **Are boundary points numbered and sampled?** Yes, each with the region that it's assigned to.
 - **May regions overlap, or edges cross?** No. Such a file is refused, since it's more likely a
   mistake than a wish to have the overlap counted in some particular way.
+- **Should more likely mistakes be refused, and is the order worth its cost?** REVIEWS.md has the
+  cases. Today a hole may fill its whole polygon, `#` starts a comment even inside a word, the last
+  of two `--region` options wins, and samples among thousands of long strips are slow.
 
 ## Rules that must always hold
 1. My counts are exact, however large the coordinates are.
@@ -22,7 +25,7 @@
 - A region's boundary is where it meets anything else. So the edge of a hole is boundary, and a seam
   between two of its own polygons is interior.
 - A spike with no width holds no points, and nor does a stretch of outline that a hole runs along.
-- A polygon or a hole that encloses no area is refused, and so is a file or a region with no polygon.
+- An outline or a hole that encloses no area is refused, and so is a file or region with no polygon.
 - Holes of one polygon may touch each other and its outline, but may not overlap.
 - A corner may be repeated, so a ring may end with its first corner or leave it out.
 - `spacing` and `offset` may each be given once, anywhere in the file. Spacing is at least 1.

@@ -57,10 +57,11 @@ $ gridpoints sample farm.txt 3 --region east --seed 7
 - It exits with 1 if the shapes are refused or a question has no answer, and with 2 for a wrong
   command line, a file that can't be read or output that can't be written.
 
-The time depends on the number of corners and digits. Counting takes about 10 s for a million
+The time depends on the number of corners and digits. Counting takes 5 to 20 s for a million
 corners, and 0.1 s for a triangle with 1,000-digit corners. Finding a point takes longer the more
-edges its column crosses: about 15 µs in a triangle, 2 ms among 40,000 holes, and 2 s in a comb of
-100,000 teeth.
+edges its column crosses: about 15 µs in a triangle, 2 ms among 40,000 holes, 50 ms among 10,000
+long strips, and up to 2 s in a comb of 100,000 teeth. A sample takes that long for each point.
+After `stet build`, slow/growth.sh checks that the time keeps in step with the number of corners.
 
 ## How sure it is
 The proofs start from a file's grid and its list of edges, and stop at the numbers that get printed.

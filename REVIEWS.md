@@ -7,7 +7,7 @@ No wrong count, position or sample was found, and no panic. What was tried:
 - Repeated rings, spikes, odd names, line endings and options, links, pipes and a full disk.
 - Up to two million corners, as stacks, strips, stars, combs and parcels, and up to 10,000 digits.
 
-### Bugs
+### Bugs, all since fixed
 1. **A sample takes minutes because of shapes that are nowhere near its points.** The file has the
    rectangle from 0,-1000000 to 10000000,-10, and 10,000 small lots, from 0,100i to 1000,100i+50.
    `sample FILE 100000` took 222 s. It should take about 1 s: README.md says that the time depends
