@@ -65,37 +65,40 @@ After `stet build`, slow/growth.sh checks that the time keeps in step with the n
 
 ## How sure it is
 The proofs start from a file's grid and its list of edges, and stop at the numbers that get printed.
-They judge the program by a slow definition, in src/area.stet and src/plan.stet, which finds the
-areas around a point by counting the edges under them, and counts points by visiting each one.
+They compare the program with a slow definition that visits every point (src/area.stet and
+src/plan.stet).
 
 **Proved,** for numbers of any size, whenever the shapes are accepted:
 - Each region's interior, boundary and assigned counts are exact, and so is the total.
 - A point that's in or on any region is assigned to exactly one: the first-listed that it touches.
 - Just the assigned points have positions, or with `--region` just that region's. They go by x and
   then by y, from 1 to the `assigned` count, with no gaps.
-- Turning a position into a point and back gives the same position. Both lookups come to an end.
+- Turning a position into a point and back gives the same position.
 - The region beside a point is the one that it's assigned to.
 - A sample has exactly as many points as were asked for, all different, and all from the chosen
-  region or the whole file. It's refused, before any is drawn, just when there aren't that many.
-- No polygons overlap, and no hole is outside its polygon or overlaps another of its holes.
+  region or the whole file. It's refused, before any is drawn, just when there aren't that many. It
+  only stops partway if its output can't be written.
+- No polygons overlap, and no hole is outside its polygon or overlaps another of its holes. This
+  assumes that no outline or hole crosses itself or goes around twice. Refusing those is only tested.
 
 **Checked at run time.** If one of these were false, the program would stop with exit code 101, and
-not give a wrong answer. The proofs rely on the first three.
+not give a wrong answer. The proofs rely on the first four.
 - The edges that leave a corner were sorted by steepness.
 - The area over a corner belongs to the same polygon after the corner as before it.
 - An edge's region is one of the file's.
+- No more than 2^48 edges lie one over another.
 - A line of corners has a ring to continue, and dividing by a positive number gives a result.
 
-Every other index, sum and precondition in this program is proved safe. Stet's libraries are trusted
-to keep their own claims. It isn't proved that their big-number arithmetic never panics, and any
-command can run out of memory.
+It's proved that nothing else in this program's own code can crash it, short of a counter reaching
+2^63. Stet's libraries are trusted to keep their own claims. It isn't proved that their big-number
+arithmetic never crashes, and any command can run out of memory.
 
 **Only tested,** mostly against a separate model that visits every point:
-- Reading the file and the command line, and printing.
+- Reading the file and the command line, passing them to the proved code, and printing.
 - Turning rings of corners into edges, which includes each edge's region and which side is inside.
 - That valid shapes are always accepted, and that crossing edges, twisted rings and rings with no
   area are refused.
 - That the slow definition means what this page says. Huge shapes are also tested against Pick's
   and Ehrhart's theorems.
 - That every point is equally likely in a sample. The generator isn't meant for secrets.
-- Speed and memory, and that cutting up the shapes and drawing a sample come to an end.
+- Speed and memory, and that a command always comes to an end.
