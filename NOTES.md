@@ -20,6 +20,8 @@
 5. A sample never repeats a point, and every point is as likely as any other.
 6. Shapes that make no sense are refused, and never given a count.
 7. I don't wait for the points to be visited one by one.
+8. The same file, options and seed give the same sample, line for line, in every later version, so
+   that I can draw it again for an audit.
 
 ## Other rules
 - A region's boundary is where it meets anything else. So the edge of a hole is boundary, and a seam

@@ -52,7 +52,8 @@ $ gridpoints sample farm.txt 3 --region east --seed 7
   `assigned` only to the one that's listed first.
 - Positions number the assigned points from 1, by x and then by y. They cover the whole file, or with
   `--region NAME` just that region. Each line has a position, its point and its region, between tabs.
-- A sample without `--seed` reports its seed on standard error.
+- A sample without `--seed` reports its seed on standard error. The same file, options and seed will
+  give the same lines in every later version.
 - A file name of `-` reads standard input.
 - It exits with 1 if the shapes are refused or a question has no answer, and with 2 for a wrong
   command line, a file that can't be read or output that can't be written.
@@ -101,4 +102,6 @@ arithmetic never crashes, and any command can run out of memory.
 - That the slow definition means what this page says. Huge shapes are also tested against Pick's
   and Ehrhart's theorems.
 - That every point is equally likely in a sample. The generator isn't meant for secrets.
+- That a seed keeps its sample. Samples are compared with recorded ones, and with a separate copy of
+  the generator and the draw (src/recipe.tests), for up to 2^255 points.
 - Speed and memory, and that a command always comes to an end.

@@ -1,4 +1,7 @@
 // Draws positions at random, without putting them back.
+//
+// A seed has to give the same positions in every version, so even a change that keeps the draw fair
+// is a bug if it uses the generator differently. recipe.tests spells the draw out.
 import big
 import random
 import ./whole { Whole }
