@@ -15,6 +15,9 @@ const farm = """
   polygon 40,0 80,0 40,40
   """
 
+const square = "polygon 0,0 4,0 4,4 0,4"
+const header = "region\tinterior\tboundary\tassigned"
+
 fn with_tool(scene: fn()) {
   scenarios.run(main, autostart: false, files: [("farm", farm)], scene)
 }
@@ -229,6 +232,15 @@ test "a file that can't be used" with scenarios {
       == refused("line 1: a region needs a name, of one word")
     expect run_command("count -", input: "{farm}\npolygon 1,1 2,1 1,2")
       == refused("line 9: this polygon overlaps the one on line 4, near 1,1")
+  })
+}
+
+test "a lone carriage return ends a line and its comment" with scenarios {
+  with_tool(() => {
+    expect run_command("count -", input: "region a\n{square} # field\rhole 1,1 3,1 3,3 1,3\n")
+      == printed([header, "a\t0\t24\t24", "all regions\t-\t-\t24"])
+    expect run_command("count -", input: "region a\r\n{square}\r\r# note\ncircle\r")
+      == refused("line 5: expected spacing, offset, region, polygon or hole, but found 'circle'")
   })
 }
 
