@@ -52,6 +52,42 @@ test "a file from Windows" {
     == parse("region a\npolygon 0,0 1,0 0,1")
 }
 
+table Ending | text: Str {
+  lf         | "\n"
+  cr         | "\r"
+  cr_lf      | "\r\n"
+}
+
+table Line    | text: Str {
+  blank       | ""
+  spaces      | " \t"
+  comment     | "# note"
+  polygon     | "polygon 0,0 9,0 0,9"
+  hole        | "hole 1,1 2,1 1,2 # pond"
+  corners     | "3,3#fence"
+  some_region | "region b # last"
+}
+
+// The shapes hold their line numbers, so those are compared too.
+test "a file means the same whichever line endings it has" (lines: List<(Line, Ending)>) {
+  start: Text = "region a\npolygon 0,0 9,0 0,9\n"
+  var plain = copy start, mixed = copy start
+  for (line, ending) in lines {
+    plain += "{line.text}\n"
+    mixed += line.text
+
+    // A line feed right after a carriage return would join it, and not end a line of its own.
+    mixed += if ending is :lf and mixed.ends_with("\r") { "\r\n" } else { ending.text }
+  }
+
+  for last_line in ["", "polygon 0,0 1,0 0,1", "circle"] {
+    expect refusal(mixed + last_line) == refusal(plain + last_line)
+    if refusal(plain + last_line) == "accepted" {
+      expect parse(mixed + last_line) == parse(plain + last_line)
+    }
+  }
+}
+
 test "each mistake is reported with its line" {
   expect refusal("") == "line 1: the file has no regions"
   expect refusal("\ncircle 1")
