@@ -22,6 +22,7 @@
 7. I don't wait for the points to be visited one by one.
 8. The same file, options and seed give the same sample, line for line, in every later version, so
    that I can draw it again for an audit.
+9. My file gives the same answers and line numbers, whichever line endings it has.
 
 ## Other rules
 - A region's boundary is where it meets anything else. So the edge of a hole is boundary, and a seam

@@ -27,6 +27,9 @@ Corners go either way around, and may run on over several lines. Shapes may touc
 and a hole may hold an island. A file is refused if edges cross, polygons overlap, or a hole is
 outside its polygon.
 
+A line, and any comment on it, ends at a line feed, a carriage return, or a carriage return and line
+feed together. They may be mixed.
+
 ## Commands
 ```
 $ gridpoints count farm.txt

@@ -28,10 +28,13 @@ type Reader {
 
 pub fn parse(file: [u8]) -> Shapes {
   var reader = Reader {}
-  for bytes in (file.strip_prefix("\u{feff}") else file).trim_end().split('\n') {
-    reader.line += 1
-    line = bytes.utf8() else fail reader.mistake("this line isn't UTF-8")
-    reader.read_line(line.cut('#').0.words().list())
+  for chunk in (file.strip_prefix("\u{feff}") else file).trim_end().split('\n') {
+    // A carriage return ends a line too, and with a line feed after it, the two are one ending.
+    for bytes in (chunk.strip_suffix("\r") else chunk).split('\r') {
+      reader.line += 1
+      line = bytes.utf8() else fail reader.mistake("this line isn't UTF-8")
+      reader.read_line(line.cut('#').0.words().list())
+    }
   }
 
   reader.finish()
