@@ -225,6 +225,34 @@ test "a wrong command line ends with 2" with scenarios {
   })
 }
 
+test "a second region or seed doesn't replace the first" with scenarios {
+  with_tool(() => {
+    expect run_command("sample farm 3 -r west -r east -s 1")
+      == refused("--region was given twice (see --help)", exit_code: 2)
+    expect run_command("sample farm 3 -s 1 --seed 1")
+      == refused("--seed was given twice (see --help)", exit_code: 2)
+  })
+}
+
+test "a repeated option is refused in any spelling, before the file is read" with scenarios {
+  (command, short, long) = each(
+    ("point missing 1", "-r", "--region"),
+    ("position missing 0,0", "-r", "--region"),
+    ("sample missing 3", "-r", "--region"),
+    ("sample missing 3", "-s", "--seed"),
+  )
+  value = each(1, 2)
+  spellings: List<Text> = ["{short} ", "{short}", "{long} ", "{long}="]
+  with_tool(() => {
+    for first in spellings {
+      for second in spellings {
+        expect run_command("{command} {first}1 {second}{value}")
+          == refused("{long} was given twice (see --help)", exit_code: 2)
+      }
+    }
+  })
+}
+
 test "a file that can't be used" with scenarios {
   with_tool(() => {
     expect run_command("count x") == refused("\"x\": no such file or folder", exit_code: 2)
