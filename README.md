@@ -57,6 +57,7 @@ $ gridpoints sample farm.txt 3 --region east --seed 7
   `--region NAME` just that region. Each line has a position, its point and its region, between tabs.
 - A sample without `--seed` reports its seed on standard error. The same file, options and seed will
   give the same lines in every later version.
+- `--region` and `--seed` may each be given only once.
 - A file name of `-` reads standard input.
 - It exits with 1 if the shapes are refused or a question has no answer, and with 2 for a wrong
   command line, a file that can't be read or output that can't be written.

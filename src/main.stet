@@ -85,7 +85,7 @@ fn report(exit_code: u8, message: Str) -> u8 {
 }
 
 fn main() -> u8 {
-  command = cli.read<Command>("gridpoints") catch e { return cli.report(e) }
+  command = cli.read<Command>("gridpoints", reject_repeats: true) catch e { return cli.report(e) }
   io.with_stdout(add => run(command, line => add("{line}\n"))) catch e {
     return match e {
       Mistake(mistake) => report(1, "{mistake}")
