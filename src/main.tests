@@ -272,6 +272,14 @@ test "a lone carriage return ends a line and its comment" with scenarios {
   })
 }
 
+test "a # doesn't cut a region's name short" with scenarios {
+  with_tool(() => {
+    expect run_command("count -", input: "spacing 1,1\nregion plot#1\n{square}\n") == refused(
+      "line 2: a region's name can't have a #, so put a space before it if it starts a comment"
+    )
+  })
+}
+
 test "a damaged file is counted or refused" (position: u16, new_byte: u8?) {
   var input = copy farm.bytes
   index = Int(position) % input.size
