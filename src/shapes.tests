@@ -88,6 +88,31 @@ test "a file means the same whichever line endings it has" (lines: List<(Line, E
   }
 }
 
+test "a region gets the whole name that was written, or its line is refused" (
+  first: u8,
+  more: List<u8>,
+) {
+  pieces = ["a", "1", "é", ",", "-", "\u{a0}", "region", "#"]
+  name =
+    pieces[Int(first) % (pieces.size - 1)] + more.map(n => pieces[Int(n) % pieces.size]).join("")
+  for ending in ["", " ", " #1", "\t# a#b", " # {name}"] {
+    file = "\n region\t{name}{ending}\npolygon 0,0 1,0 0,1"
+    if name.contains("#") {
+      expect parse(file) fails Mistake { line: 2, .. }
+    } else {
+      expect parse(file).regions.map(region => region.name) == [name]
+    }
+  }
+}
+
+test "a # starts a comment straight after anything but a region's name" {
+  expect parse(
+    "#a\nspacing 2,3#b\noffset 1,1#c\nregion a\npolygon#d\n0,0 9,0#e\n0,9\nhole 1,1 2,1 1,2#"
+  ) == parse("\nspacing 2,3\noffset 1,1\nregion a\npolygon\n0,0 9,0\n0,9\nhole 1,1 2,1 1,2")
+  expect refusal(each("region#a", "region #a", "region a b#c"))
+    == "line 1: a region needs a name, of one word"
+}
+
 test "each mistake is reported with its line" {
   expect refusal("") == "line 1: the file has no regions"
   expect refusal("\ncircle 1")
