@@ -23,6 +23,7 @@
 8. The same file, options and seed give the same sample, line for line, in every later version, so
    that I can draw it again for an audit.
 9. My file gives the same answers and line numbers, whichever line endings it has.
+10. No region that I name, and no part of its name, is dropped without a word.
 
 ## Other rules
 - A region's boundary is where it meets anything else. So the edge of a hole is boundary, and a seam
@@ -32,7 +33,7 @@
 - Holes of one polygon may touch each other and its outline, but may not overlap.
 - A corner may be repeated, so a ring may end with its first corner or leave it out.
 - `spacing` and `offset` may each be given once, anywhere in the file. Spacing is at least 1.
-- Region names are case-sensitive and unique, and have no `#` or control characters.
+- Region names are case-sensitive and unique, and have no control characters.
 - `--region` doesn't change who gets a border point, and the whole file still has to be valid.
 - If any position or point in a command has no answer, nothing is printed.
 - A sample that's larger than the number of points is refused.

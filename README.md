@@ -27,8 +27,9 @@ Corners go either way around, and may run on over several lines. Shapes may touc
 and a hole may hold an island. A file is refused if edges cross, polygons overlap, or a hole is
 outside its polygon.
 
-A line, and any comment on it, ends at a line feed, a carriage return, or a carriage return and line
-feed together. They may be mixed.
+A `#` starts a comment, except straight after a region's name: `region plot#1` is refused. A line,
+and any comment on it, ends at a line feed, a carriage return, or a carriage return and line feed
+together. They may be mixed.
 
 ## Commands
 ```

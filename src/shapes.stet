@@ -33,7 +33,7 @@ pub fn parse(file: [u8]) -> Shapes {
     for bytes in (chunk.strip_suffix("\r") else chunk).split('\r') {
       reader.line += 1
       line = bytes.utf8() else fail reader.mistake("this line isn't UTF-8")
-      reader.read_line(line.cut('#').0.words().list())
+      reader.read_line(reader.words_of(line))
     }
   }
 
@@ -41,6 +41,19 @@ pub fn parse(file: [u8]) -> Shapes {
 }
 
 fn Reader.mistake(self, message: Str) -> Mistake { Mistake { line: @line, message } }
+
+// Returns the words that come before a line's comment.
+fn Reader.words_of(self, line: Str) -> List<Str> {
+  from line
+
+  (text, comment) = line.cut('#')
+  words = text.words().list()
+  if comment is not none and words is ["region", name] and text.ends_with(name) {
+    fail @mistake("a region's name can't have a #, so put a space before it if it starts a comment")
+  }
+
+  words
+}
 
 fn Reader.read_line(edit self, words: [Str]) {
   keyword = words.first() else return
