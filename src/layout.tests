@@ -53,6 +53,23 @@ test "a hole has to be in its own polygon, and clear of the other holes" {
     == "line 2: a hole of this polygon crosses its outline or another hole, where the edge from 9,0 to 9,9 meets the edge from 5,5 to 12,5"
 }
 
+test "holes have to leave some of their polygon, even if an island fills them" {
+  expect verdict([
+    square,
+    "hole 0,9 9,9 9,0 0,0",
+    each("", "region b"),
+    each(square, "polygon 1,1 2,1 1,2"),
+  ]) == "line 2: this polygon's holes leave none of its area"
+}
+
+test "misplaced holes are reported as such, even if their area is the polygon's" {
+  misplaced = "line 2: a hole of this polygon is outside it or overlaps another hole, near"
+  expect verdict([square, "hole 20,0 29,0 29,9 20,9"]) == "{misplaced} 20,0"
+  expect verdict([square, "hole 0,0 9,0 9,9", "hole 0,0 9,0 9,9"]) == "{misplaced} 0,0"
+  expect verdict([square, "hole 0,0 9,0 9,9 0,9", "hole 1,1 2,1 1,2"]) == "{misplaced} 1,1"
+  expect verdict([square, "hole 0,0 9,0 9,9 0,9", "hole 20,0 21,0 20,1"]) == "{misplaced} 20,0"
+}
+
 test "polygons may not overlap, in one region or in two" {
   expect verdict([square, each("", "region b"), "polygon 1,1 2,1 1,2"])
     == "line 4: this polygon overlaps the one on line 2, near 1,1"

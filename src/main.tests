@@ -280,6 +280,31 @@ test "a # doesn't cut a region's name short" with scenarios {
   })
 }
 
+test "no command answers if a polygon's holes leave none of it" with scenarios {
+  arguments = each("count -", "point - 1", "position - 10,0", "sample - 1")
+  holes = each("hole 0,0 4,0 4,4 0,4", "hole 0,0 4,0 4,4\nhole 0,0 4,4 0,4")
+  with_tool(() => {
+    expect run_command(arguments, input: "region a\npolygon 10,0 14,0 14,4\n{square}\n{holes}\n")
+      == refused("line 3: this polygon's holes leave none of its area")
+  })
+}
+
+test "any area that holes leave is enough, even with no grid point in it" with scenarios {
+  input = """
+    spacing 10,10#metres
+    region plot #1
+    polygon 0,0 40,0 40,40 0,40#fence
+    hole 0,0 40,0 40,39 39,40 0,40
+    region tiny
+    polygon 41,1 44,1 41,4
+    hole 41,1 43,1 41,3
+    """
+  with_tool(() => {
+    expect run_command("count -", input: input)
+      == printed([header, "plot\t0\t1\t1", "tiny\t0\t0\t0", "all regions\t-\t-\t1"])
+  })
+}
+
 test "a damaged file is counted or refused" (position: u16, new_byte: u8?) {
   var input = copy farm.bytes
   index = Int(position) % input.size
