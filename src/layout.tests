@@ -1,3 +1,4 @@
+import random
 import ./census
 import ./model
 import ./plan { Plan }
@@ -132,4 +133,40 @@ test "enlarging a scene doesn't change its verdict" (seed: Int, digits: u8) {
     file = scene.file("0".repeat(Int(digits) % 50))
     expect (file, is_accepted(file)) == (file, is_valid)
   })
+}
+
+// Cuts a ring of three corners in two, from one of them to the middle of the opposite side.
+fn halves(ring: [model.Spot], at: Int) -> List<List<model.Spot>> {
+  (a, b, c) = (ring[at], ring[(at + 1) % 3], ring[(at + 2) % 3])
+  if (b.x + c.x) % 2 != 0 or (b.y + c.y) % 2 != 0 { return [copy ring] }
+  middle = model.Spot { x: (b.x + c.x) / 2, y: (b.y + c.y) / 2 }
+  [[a, b, middle], [a, c, middle]]
+}
+
+// Random rings hardly ever fill a polygon between them, so these are cut from it.
+test "a polygon that's cut up into holes is accepted just if a piece is left" (
+  seed: Int,
+  digits: u8,
+) {
+  var rng = random.new(seed)
+  outline = [(-8, -8), (8, -8), (-8, 8)].map(((x, y)) => model.Spot { x, y })
+  var pieces: List<List<model.Spot>> = [outline]
+  for _ in 0..rng.below(8) {
+    pieces.append(halves(pieces.swap_remove(rng.below(pieces.size)), rng.below(3)))
+  }
+
+  rng.shuffle(edit pieces)
+  islands = pieces[1..rng.between(1, pieces.size)].map(piece => model.Shape {
+    region: 0,
+    outline: piece,
+    holes: [],
+  })
+
+  unit = model.Spot { x: 1, y: 1 }
+  for kept in [0, 1] {
+    field = model.Shape { region: 0, outline, holes: pieces[kept..] }
+    scene = model.Scene { spacing: unit, offset: unit, shapes: islands + [field] }
+    file = scene.file("0".repeat(Int(digits) % 50))
+    expect (file, is_accepted(file), scene.is_valid()) == (file, kept > 0, kept > 0)
+  }
 }

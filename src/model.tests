@@ -75,6 +75,8 @@ pub fn Scene.is_valid(self) -> Bool {
     if windings != Set.of([0, 1]) and windings != Set.of([0, -1]) { return false }
   }
 
+  if not @shapes.all(shape => near_corners.any(probe => shape.covers(probe))) { return false }
+
   near_corners.all(probe => {
     @shapes.count(shape => shape.covers(probe)) <= 1 and @shapes.all(shape => {
       shape.holes.count(hole => winding(hole, probe) != 0) <= winding(shape.outline, probe).abs()
