@@ -31,6 +31,9 @@
 - A spike with no width holds no points, and nor does a stretch of outline that a hole runs along.
 - An outline or a hole that encloses no area is refused, and so is a file or region with no polygon.
 - Holes of one polygon may touch each other and its outline, but may not overlap.
+- A polygon's holes have to leave some of its area, even if islands fill them or its region has other
+  polygons. Any area is enough, even with no grid point in it. The refusal gives the polygon's line.
+  If the file has any other mistake, such as a misplaced hole, that one is reported first.
 - A corner may be repeated, so a ring may end with its first corner or leave it out.
 - `spacing` and `offset` may each be given once, anywhere in the file. Spacing is at least 1.
 - Region names are case-sensitive and unique, and have no control characters.

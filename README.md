@@ -24,8 +24,8 @@ polygon 40000000,0 80000000,0
 
 A region has a one-word name and one or more polygons, and each polygon may be followed by holes.
 Corners go either way around, and may run on over several lines. Shapes may touch and share borders,
-and a hole may hold an island. A file is refused if edges cross, polygons overlap, or a hole is
-outside its polygon.
+and a hole may hold an island. A file is refused if edges cross, polygons overlap, a hole is
+outside its polygon, or a polygon's holes leave none of its area.
 
 A `#` starts a comment, except straight after a region's name: `region plot#1` is refused. A line,
 and any comment on it, ends at a line feed, a carriage return, or a carriage return and line feed
@@ -102,8 +102,8 @@ arithmetic never crashes, and any command can run out of memory.
 **Only tested,** mostly against a separate model that visits every point:
 - Reading the file and the command line, passing them to the proved code, and printing.
 - Turning rings of corners into edges, which includes each edge's region and which side is inside.
-- That valid shapes are always accepted, and that crossing edges, twisted rings and rings with no
-  area are refused.
+- That valid shapes are always accepted, and that crossing edges, twisted rings, rings with no
+  area and polygons whose holes leave no area are refused.
 - That the slow definition means what this page says. Huge shapes are also tested against Pick's
   and Ehrhart's theorems.
 - That every point is equally likely in a sample. The generator isn't meant for secrets.

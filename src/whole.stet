@@ -134,6 +134,12 @@ pub fn Whole.sign(self) -> Int {
   @compare(Whole(0))
 }
 
+pub fn Whole.abs(self) -> Whole {
+  claim result.value() == @value().abs()
+
+  if @sign() < 0 { Whole(0).sub(self) } else { self }
+}
+
 pub fn Whole.is_below(self, other: Whole) -> Bool {
   claim result == (@value() < other.value())
 
