@@ -1,16 +1,7 @@
 # Notes
 
 ## Open questions about the spec
-- **Which region gets a point on a shared border?** The spec only says "exactly one". It goes to the
-  region that's listed first. The usual half-open rule ("left and bottom edges count") wasn't used,
-  since it gives the end of a shared border to neither region.
-- **What's "in order"?** By x and then by y, starting at 1, so the thousandth point is position 1000.
-- **Are boundary points numbered and sampled?** Yes, each with the region that it's assigned to.
-- **May regions overlap, or edges cross?** No. Such a file is refused, since it's more likely a
-  mistake than a wish to have the overlap counted in some particular way.
-- **Should more likely mistakes be refused, and is the order worth its cost?** REVIEWS.md has the
-  cases. Today a hole may fill its whole polygon, `#` starts a comment even inside a word, the last
-  of two `--region` options wins, and samples among thousands of long strips are slow.
+None.
 
 ## Rules that must always hold
 1. My counts are exact, however large the coordinates are.
@@ -26,14 +17,22 @@
 10. No region that I name, and no part of its name, is dropped without a word.
 
 ## Other rules
+- A point on a shared border goes to the region that's listed first.
+- Boundary points are numbered and sampled, each with the region that it's assigned to.
+- Positions start at 1. Their order, by x and then by y, is worth its cost among long strips.
+- A file is refused if polygons overlap or edges cross.
 - A region's boundary is where it meets anything else. So the edge of a hole is boundary, and a seam
   between two of its own polygons is interior.
 - A spike with no width holds no points, and nor does a stretch of outline that a hole runs along.
+- A spike may pass through an edge only if it has a corner there.
 - An outline or a hole that encloses no area is refused, and so is a file or region with no polygon.
 - Holes of one polygon may touch each other and its outline, but may not overlap.
 - A polygon's holes have to leave some of its area, even if islands fill them or its region has other
   polygons. Any area is enough, even with no grid point in it. The refusal gives the polygon's line.
   If the file has any other mistake, such as a misplaced hole, that one is reported first.
+- The format has no last line, so a file that's cut short may still be accepted.
+- Two unlikely inputs may take over 20 s to count: corners of 10,000 digits, and a ring that retraces
+  one line 8,000 times.
 - A corner may be repeated, so a ring may end with its first corner or leave it out.
 - `spacing` and `offset` may each be given once, anywhere in the file. Spacing is at least 1.
 - Region names are case-sensitive and unique, and have no control characters.

@@ -31,6 +31,8 @@ A `#` starts a comment, except straight after a region's name: `region plot#1` i
 and any comment on it, ends at a line feed, a carriage return, or a carriage return and line feed
 together. They may be mixed.
 
+Nothing marks the end of a file, so one that's cut short may still be accepted.
+
 ## Commands
 ```
 $ gridpoints count farm.txt

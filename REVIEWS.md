@@ -20,8 +20,8 @@ No wrong count, position or sample was found, and no panic. What was tried:
    at once. It drew points for 57 s, and then exited with 101, which README.md gives only for a
    failed check inside the program.
 
-### For the owner to decide
-The spec doesn't settle these, so they're left as they are.
+### For the owner to decide, all since settled
+This is how the review found them. README.md and NOTES.md have today's rules.
 - **Every lookup pays for each edge that its column crosses,** as README.md says. Among 10,000
   slanted strips that run the whole width, that's 45 ms a point, or over 7 minutes for a sample of
   10,000. It comes from numbering by x and then by y. Numbering shape by shape would avoid it, but
