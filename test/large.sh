@@ -56,3 +56,18 @@ total=$((20000001 * 20000002 / 2))
 expect_equal "the fan's points" $total "$("$PROGRAM" count fan | tail -n 1 | cut -f 4)"
 expect_equal "the fan's first and last points" "0,0 r0 20000000,20000000 r19999 " \
   "$("$PROGRAM" point fan 1 $total | cut -f 2,3 | tr '\t\n' '  ')"
+
+# A square that 40,000 holes fill, in a file whose lines end with carriage returns.
+tiles() {
+  awk -v first="$1" 'BEGIN {
+    printf "region tiles\rpolygon 0,0 1800,0 1800,1800 0,1800 # field\r"
+    for (i = first; i < 40000; i++) {
+      x = 9 * (i % 200); y = 9 * int(i / 200)
+      printf "hole %d,%d %d,%d %d,%d %d,%d\r", x, y, x + 9, y, x + 9, y + 9, x, y + 9
+    }
+  }'
+}
+expect_equal "the points of one tile" 100 "$(tiles 1 | "$PROGRAM" count - | tail -n 1 | cut -f 4)"
+expect_equal "the refusal of every tile" \
+  "gridpoints: line 2: this polygon's holes leave none of its area" \
+  "$(tiles 0 | "$PROGRAM" count - 2>&1)"
