@@ -8,13 +8,17 @@ None.
 2. A point on a border that regions share is assigned to exactly one of them: never two, never none.
 3. If I turn a position into a point and back, I get the same position.
 4. Every point of my region has a position, no other point has one, and they go by x and then by y.
-5. A sample never repeats a point, and every point is as likely as any other.
+5. A sample never repeats a point or has one that I skipped, and every available point is as likely
+   as any other. In a stratified sample, that's any other of its region.
 6. Shapes that make no sense are refused, and never given a count.
 7. I don't wait for the points to be visited one by one.
 8. The same file, options and seed give the same sample, line for line, in every later version, so
    that I can draw it again for an audit.
 9. My file gives the same answers and line numbers, whichever line endings it has.
 10. No region that I name, and no part of its name, is dropped without a word.
+11. My regions' shares add up to exactly the size that I asked for. None is below its start or above
+    what's available, and a stratified sample gives each region exactly its share.
+12. With the same file, seed and options, a larger stratified sample has every point of a smaller one.
 
 ## Other rules
 - A point on a shared border goes to the region that's listed first.
@@ -38,6 +42,11 @@ None.
 - Region names are case-sensitive and unique, and have no control characters.
 - `--region` doesn't change who gets a border point, and the whole file still has to be valid.
 - If any position or point in a command has no answer, nothing is printed.
-- A sample that's larger than the number of points is refused.
+- A sample that's larger than the number of available points is refused.
 - A seed is from 0 to 2^64 - 1. With the same seed, a smaller sample is the start of a larger one.
 - A sample stops as soon as its output can't be written. What was already written stays.
+- Both files are read before either is checked, so a skip list that can't be read exits with 2 even
+  if the shapes have a mistake. An unknown `--region` is reported before a wrong line of the list.
+- A skip list is UTF-8, even in its comments and the fields that aren't read, and may start with a
+  byte-order mark, like a shapes file.
+- `stratify` reports a fresh seed only if it isn't refused.
