@@ -9,7 +9,7 @@ import ./census
 import ./plan { Plan }
 import ./point { Point }
 import ./shapes { Mistake, Shapes }
-import ./whole { Whole }
+import ./whole { Count, Whole }
 
 // Counts, numbers and samples the grid points in polygons. A FILE of - is standard input.
 type Command =
@@ -20,11 +20,10 @@ type Command =
   // print the position of each point, which is written as X,Y
   | position(file: cli.FileOrDash, point: Points, Scope)
   // print different points, chosen at random
-  | sample(file: cli.FileOrDash, size: SampleSize, Sampling)
+  | sample(file: cli.FileOrDash, size: Count, Sampling)
 
 type Positions = List<Whole> where it.size > 0
 type Points = List<Point> where it.size > 0
-type SampleSize = Whole where it.sign() >= 0, "can't be negative"
 
 data Scope {
   region: Text?,  // number only this region's points

@@ -173,3 +173,18 @@ fn random_ring(edit rng: random.Rng, step: Int, used: [Spot]) -> List<Spot> {
 
   ring
 }
+
+// Each region's share of a sample, given out one point at a time.
+pub fn shares(available: [Int], size: Int, minimum: Int) -> List<Int> {
+  var given = available.map(count => min(count, minimum))
+  while given.sum() < size {
+    var best = 0
+    for at, count in available {
+      if count * (2 * given[best] + 1) > available[best] * (2 * given[at] + 1) { best = at }
+    }
+
+    given[best] += 1
+  }
+
+  given
+}

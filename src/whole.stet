@@ -7,6 +7,7 @@ type Form = small(i128) | large(Frozen<Large>)
 type Large = big.Integer where it.to_i128() is none
 
 pub type Whole { form: Form }
+pub type Count = Whole where it.sign() >= 0, "can't be negative"
 
 pub spec fn Whole.value(self) -> Int {
   match @form {
