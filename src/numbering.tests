@@ -29,6 +29,14 @@ test "positions follow the model's list of points, and no other point has one" (
   }
 }
 
+test "one survey gives each scope the numbering that its own survey would" (seed: Int) {
+  scene = model.random_scene(seed, (_, _) => {})
+  plan = Plan(parse(scene.file()))
+  (file, regions) = number_every_scope(plan)
+  expect file == Numbering(plan, none)
+  expect regions == List.filled_by(scene.region_count(), at => Numbering(plan, at))
+}
+
 test "a region that the grid misses has no positions" {
   numbering = Numbering(Plan(parse("spacing 10,10\nregion a\npolygon 1,1 9,1 1,9")), none)
   expect numbering.total == Whole(0)
