@@ -5,13 +5,18 @@ import ./plan { Plan }
 import ./point { Point }
 import ./shapes { Shapes }
 import ./urn { Urn }
-import ./whole { Whole }
+import ./whole { Count, Whole }
 
 // Why a question has no answer.
 pub data Refusal { message: Text }
 
 // The points of one region, or of the whole file if `region` is none.
-pub type Catalog { numbering: Numbering, names: List<Text>, region: Size?, plan: ProofOnly<Plan> }
+pub type Catalog {
+  numbering: Numbering,
+  names: Frozen<List<Text>>,
+  region: Size?,
+  plan: ProofOnly<Plan>,
+}
   claim @numbering.is_of(@plan, @region)
   claim if @region is some(at) { at < @names.size }
 
@@ -47,8 +52,29 @@ pub fn Catalog.new(shapes: Shapes, region_name: Text?) -> Catalog {
   }
 
   plan = Plan(shapes)
-  Catalog { numbering: Numbering(plan, region), names, region, plan: proof_only(plan) }
+  Catalog {
+    numbering: Numbering(plan, region),
+    names: Frozen.of(names),
+    region,
+    plan: proof_only(plan),
+  }
 }
+
+// Returns the whole file's catalog and each region's, in little more time than one takes.
+pub fn of_every_scope(shapes: Shapes) -> (Catalog, List<Catalog>) {
+  names = Frozen.of(shapes.regions.map(region => region.name))
+  plan = Plan(shapes)
+  (file, by_region) = numbering.number_every_scope(plan)
+  var regions = List<Catalog>()
+  for at, own in take by_region {
+    regions.push(Catalog { numbering: own, names, region: at, plan: proof_only(plan) })
+  }
+
+  (Catalog { numbering: file, names, region: none, plan: proof_only(plan) }, regions)
+}
+
+// How many points a sample can draw.
+pub fn Catalog.available(self) -> Count { @numbering.total }
 
 pub fn Catalog.line_at(self, position: Whole) -> Text {
   claim succeeds == (1 <= position.value() <= @numbering.total.value())

@@ -4,11 +4,13 @@ must only panic explicitly
 import cli
 import io
 import system
+import ./allocation
 import ./catalog { Catalog, Refusal }
 import ./census
 import ./plan { Plan }
 import ./point { Point }
 import ./shapes { Mistake, Shapes }
+import ./strata { Strata }
 import ./whole { Count, Whole }
 
 // Counts, numbers and samples the grid points in polygons. A FILE of - is standard input.
@@ -21,6 +23,8 @@ type Command =
   | position(file: cli.FileOrDash, point: Points, Scope)
   // print different points, chosen at random
   | sample(file: cli.FileOrDash, size: Count, Sampling)
+  // print each region's share of a sample
+  | allocate(file: cli.FileOrDash, size: Count, Sharing)
 
 type Positions = List<Whole> where it.size > 0
 type Points = List<Point> where it.size > 0
@@ -34,9 +38,14 @@ data Sampling {
   seed: u64?,     // draw the same sample as other runs with this seed
 }
 
+data Sharing {
+  min: Count = Whole(1),  // start each region's share at this many points
+}
+
 Command is cli.Cli
 Sampling is cli.Cli { region as "-r --region NAME", seed as "-s --seed N" }
 Scope is cli.Cli { region as "-r --region NAME" }
+Sharing is cli.Cli { min as "--min K" }
 
 fn read_shapes(file: cli.FileOrDash) -> Shapes {
   shapes.parse(io.reader_or_stdin(file.path()).read_all())
@@ -52,6 +61,16 @@ fn count_table(all_shapes: Shapes) -> Text {
 
   // No region's name has a space, so this row can't be taken for one.
   "{table_text}all regions\t-\t-\t{census.total_assigned(regions)}"
+}
+
+fn share_table(all_shapes: Shapes, strata: Strata) -> Text {
+  available = strata.regions.map(region => region.available())
+  var table_text = "region\tavailable\tshare\n"
+  for at, share in strata.shares {
+    table_text += "{all_shapes.regions[at].name}\t{available[at]}\t{share}\n"
+  }
+
+  "{table_text}all regions\t{allocation.total(available)}\t{allocation.total(strata.shares)}"
 }
 
 // Reports the seed, so that the sample can be drawn again.
@@ -75,6 +94,10 @@ fn run(command: Command, print: fn(Str) fails io.Error) {
     :sample(file, size, sampling) => {
       catalog = Catalog(read_shapes(file), sampling.region)
       catalog.sample(size, sampling.seed else fresh_seed(), line => print(line))
+    }
+    :allocate(file, size, sharing) => {
+      all_shapes = read_shapes(file)
+      print(share_table(all_shapes, Strata(all_shapes, size, sharing.min)))
     }
   }
 }

@@ -15,11 +15,24 @@ const farm = """
   polygon 40,0 80,0 40,40
   """
 
+const coast = """
+  spacing 10,10
+  offset 0,0
+  region west
+  polygon 0,0 40,0 40,40 0,40
+  region east
+  polygon 40,0 70,0 70,40 40,40
+  region isle
+  polygon 100,0 110,0 100,10
+  region rock
+  polygon 81,1 84,1 81,4
+  """
+
 const square = "polygon 0,0 4,0 4,4 0,4"
 const header = "region\tinterior\tboundary\tassigned"
 
 fn with_tool(scene: fn()) {
-  scenarios.run(main, autostart: false, files: [("farm", farm)], scene)
+  scenarios.run(main, autostart: false, files: [("farm", farm), ("coast", coast)], scene)
 }
 
 fn printed(lines: [Str]) -> CommandResult { CommandResult { stdout: lines.join("\n") + "\n" } }
@@ -317,5 +330,62 @@ test "a reader that goes away ends the tool with 141" with scenarios {
     process = start_command("count farm")
     process.close_output()
     expect process.wait_for_exit(1m) == 141
+  })
+}
+
+test "allocate" with scenarios {
+  with_tool(() => {
+    expect run_command("allocate coast 5") == printed([
+      "region\tavailable\tshare",
+      "west\t25\t3",
+      "east\t15\t1",
+      "isle\t3\t1",
+      "rock\t0\t0",
+      "all regions\t43\t5",
+    ])
+    expect run_command("allocate coast 0 --min 0").stdout.ends_with("all regions\t43\t0\n")
+    expect run_command("allocate coast 43 --min 1{"0".repeat(50)}")
+      == run_command("allocate coast 43")
+  })
+}
+
+test "a huge size is shared out exactly" with scenarios {
+  (e20, e27, e39) = ("0".repeat(20), "0".repeat(27), "0".repeat(39))
+  input = """
+    region a
+    polygon 1,1 1{e20},1 1{e20},1{e20} 1,1{e20}
+    region b
+    polygon 1{e20},1 4{e20},1 4{e20},1{e20} 1{e20},1{e20}
+    region c
+    polygon -5,0 -4,0 -5,1
+    """
+  with_tool(() => {
+    expect run_command("allocate - 100{e27}2 --min 0", input: input) == printed([
+      "region\tavailable\tshare",
+      "a\t1{e39}0\t25{e27}1",
+      "b\t3{e39}0\t75{e27}1",
+      "c\t3\t0",
+      "all regions\t4{e39}3\t100{e27}2",
+    ])
+  })
+}
+
+test "a size that can't be shared out is refused, with the total that it misses" with scenarios {
+  command = "allocate"
+  with_tool(() => {
+    expect run_command("{command} coast 10 --min 4")
+      == refused("can't share out only 10: the starting shares add up to 11")
+    expect run_command("{command} coast 44")
+      == refused("can't share out 44: the available points add up to 43")
+  })
+}
+
+test "a wrong option for sharing out ends with 2" with scenarios {
+  command = "allocate"
+  with_tool(() => {
+    for arguments in ["-1", "5 --min -1", "5 --min 1 --min 1", "5 --region west", "5 -r west"] {
+      expect run_command("{command} coast {arguments}")
+        is CommandResult { exit_code: 2, stdout: "", .. }
+    }
   })
 }

@@ -1,0 +1,26 @@
+// Samples every region, each with its own share of the size.
+import ./allocation
+import ./catalog { Catalog, Refusal }
+import ./shapes { Shapes }
+import ./whole { Count }
+
+// Each region's catalog, in the file's order, and its share.
+pub type Strata { pub readonly regions: List<Catalog>, pub readonly shares: List<Count> }
+
+pub fn Strata.new(shapes: Shapes, size: Count, minimum: Count) -> Strata {
+  (_, regions) = catalog.of_every_scope(shapes)
+  shares = allocation.share_out(
+    regions.map(region => region.available()),
+    size,
+    minimum,
+  ) catch wrong {
+    fail Refusal {
+      message: match wrong {
+        :too_small(least) => "can't share out only {size}: the starting shares add up to {least}"
+        :too_large(most) => "can't share out {size}: the available points add up to {most}"
+      },
+    }
+  }
+
+  Strata { regions, shares }
+}
