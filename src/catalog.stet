@@ -73,6 +73,9 @@ pub fn of_every_scope(shapes: Shapes) -> (Catalog, List<Catalog>) {
   (Catalog { numbering: file, names, region: none, plan: proof_only(plan) }, regions)
 }
 
+// The name of a catalog that's of one region.
+pub fn Catalog.name(self) -> Str? { @names[try @region] }
+
 // How many points a sample can draw.
 pub fn Catalog.available(self) -> Count { @numbering.total }
 

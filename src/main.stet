@@ -25,6 +25,8 @@ type Command =
   | sample(file: cli.FileOrDash, size: Count, Sampling)
   // print each region's share of a sample
   | allocate(file: cli.FileOrDash, size: Count, Sharing)
+  // print each region's share of different points, chosen at random
+  | stratify(file: cli.FileOrDash, size: Count, Stratifying)
 
 type Positions = List<Whole> where it.size > 0
 type Points = List<Point> where it.size > 0
@@ -42,10 +44,16 @@ data Sharing {
   min: Count = Whole(1),  // start each region's share at this many points
 }
 
+data Stratifying {
+  min: Count = Whole(1),  // start each region's share at this many points
+  seed: u64?,             // draw the same sample as other runs with this seed
+}
+
 Command is cli.Cli
 Sampling is cli.Cli { region as "-r --region NAME", seed as "-s --seed N" }
 Scope is cli.Cli { region as "-r --region NAME" }
 Sharing is cli.Cli { min as "--min K" }
+Stratifying is cli.Cli { min as "--min K", seed as "-s --seed N" }
 
 fn read_shapes(file: cli.FileOrDash) -> Shapes {
   shapes.parse(io.reader_or_stdin(file.path()).read_all())
@@ -98,6 +106,10 @@ fn run(command: Command, print: fn(Str) fails io.Error) {
     :allocate(file, size, sharing) => {
       all_shapes = read_shapes(file)
       print(share_table(all_shapes, Strata(all_shapes, size, sharing.min)))
+    }
+    :stratify(file, size, stratifying) => {
+      strata = Strata(read_shapes(file), size, stratifying.min)
+      strata.draw(stratifying.seed else fresh_seed(), line => print(line))
     }
   }
 }

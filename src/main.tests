@@ -143,11 +143,12 @@ test "no command answers for a flawed file, even about a region that's sound" wi
 }
 
 test "a sample can be drawn again from the seed that it reports" with scenarios {
+  command = each("sample", "stratify")
   with_tool(() => {
-    first = run_command("sample farm 20")
+    first = run_command("{command} farm 20")
     option = first.stderr.trim().trim_prefix("gridpoints: using ")
-    expect run_command("sample farm 20 {option}") == CommandResult { stdout: first.stdout }
-    expect run_command("sample farm 20").stdout != first.stdout
+    expect run_command("{command} farm 20 {option}") == CommandResult { stdout: first.stdout }
+    expect run_command("{command} farm 20").stdout != first.stdout
   })
 }
 
@@ -253,6 +254,7 @@ test "a repeated option is refused in any spelling, before the file is read" wit
     ("position missing 0,0", "-r", "--region"),
     ("sample missing 3", "-r", "--region"),
     ("sample missing 3", "-s", "--seed"),
+    ("stratify missing 3", "-s", "--seed"),
   )
   value = each(1, 2)
   spellings: List<Text> = ["{short} ", "{short}", "{long} ", "{long}="]
@@ -294,7 +296,8 @@ test "a # doesn't cut a region's name short" with scenarios {
 }
 
 test "no command answers if a polygon's holes leave none of it" with scenarios {
-  arguments = each("count -", "point - 1", "position - 10,0", "sample - 1")
+  arguments =
+    each("count -", "point - 1", "position - 10,0", "sample - 1", "allocate - 1", "stratify - 1")
   holes = each("hole 0,0 4,0 4,4 0,4", "hole 0,0 4,0 4,4\nhole 0,0 4,4 0,4")
   with_tool(() => {
     expect run_command(arguments, input: "region a\npolygon 10,0 14,0 14,4\n{square}\n{holes}\n")
@@ -371,7 +374,7 @@ test "a huge size is shared out exactly" with scenarios {
 }
 
 test "a size that can't be shared out is refused, with the total that it misses" with scenarios {
-  command = "allocate"
+  command = each("allocate", "stratify -s 7")
   with_tool(() => {
     expect run_command("{command} coast 10 --min 4")
       == refused("can't share out only 10: the starting shares add up to 11")
@@ -381,11 +384,22 @@ test "a size that can't be shared out is refused, with the total that it misses"
 }
 
 test "a wrong option for sharing out ends with 2" with scenarios {
-  command = "allocate"
+  command = each("allocate", "stratify -s 7")
   with_tool(() => {
     for arguments in ["-1", "5 --min -1", "5 --min 1 --min 1", "5 --region west", "5 -r west"] {
       expect run_command("{command} coast {arguments}")
         is CommandResult { exit_code: 2, stdout: "", .. }
     }
+  })
+}
+
+const first_wave = "20\t30,40\twest\t25\t3\n11\t20,0\twest\t25\t3\n12\t20,10\twest\t25\t3\n"
+  + "10\t60,40\teast\t15\t2\n14\t70,30\teast\t15\t2\n3\t110,0\tisle\t3\t1\n"
+
+test "stratify, however its seed is spelled" with scenarios {
+  seed = each("--seed 7", "-s 007")
+  with_tool(() => {
+    expect run_command("stratify coast 6 {seed}") == CommandResult { stdout: first_wave }
+    expect run_command("stratify coast 0 --min 0 {seed}") == CommandResult {}
   })
 }

@@ -1,4 +1,6 @@
 // Samples every region, each with its own share of the size.
+import io
+import sha256
 import ./allocation
 import ./catalog { Catalog, Refusal }
 import ./shapes { Shapes }
@@ -24,3 +26,15 @@ pub fn Strata.new(shapes: Shapes, size: Count, minimum: Count) -> Strata {
 
   Strata { regions, shares }
 }
+
+// Passes on the lines of each region's own sample, with what's needed to weight them.
+pub fn Strata.draw(self, seed: u64, emit: fn(Str) fails io.Error) {
+  for at, region in @regions {
+    weight = "{region.available()}\t{@shares[at]}"
+    own_seed = region_seed(seed, region.name() else never)
+    region.sample(@shares[at], own_seed, line => emit("{line}\t{weight}"))
+  }
+}
+
+// Audits rely on this, so it must never change.
+fn region_seed(seed: u64, name: Str) -> u64 { sha256.sha256("{seed} {name}").load_be64(0) }

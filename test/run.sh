@@ -34,7 +34,8 @@ expect_text out usage
 # Every command says so when its output is lost, and a sample doesn't go on drawing.
 to_full_disk() { timeout 10 "$PROGRAM" "$@" > /dev/full; }
 
-for arguments in "sample wedge 1000000000 -s 1" "count wedge" "point wedge 1" "position wedge 0,0"; do
+for arguments in "sample wedge 1000000000 -s 1" "count wedge" "point wedge 1" "position wedge 0,0" \
+  "allocate wedge 1" "stratify wedge $leg -s 1"; do
   expect_exit 2 to_full_disk $arguments
   expect_text err 'gridpoints: "standard output"'
 done
