@@ -1,5 +1,6 @@
 // What a shapes file holds, and how it's read. README.md describes the format.
 import ./grid { Axis, Grid, Spacing }
+import ./lines { each_line }
 import ./point { Point }
 import ./whole { Whole }
 
@@ -28,14 +29,11 @@ type Reader {
 
 pub fn parse(file: [u8]) -> Shapes {
   var reader = Reader {}
-  for chunk in (file.strip_prefix("\u{feff}") else file).trim_end().split('\n') {
-    // A carriage return ends a line too, and with a line feed after it, the two are one ending.
-    for bytes in (chunk.strip_suffix("\r") else chunk).split('\r') {
-      reader.line += 1
-      line = bytes.utf8() else fail reader.mistake("this line isn't UTF-8")
-      reader.read_line(reader.words_of(line))
-    }
-  }
+  each_line(file, (number, bytes) => {
+    reader.line = number
+    line = bytes.utf8() else fail reader.mistake("this line isn't UTF-8")
+    reader.read_line(reader.words_of(line))
+  })
 
   reader.finish()
 }

@@ -1,0 +1,49 @@
+// Reads a list of points that a sample has to pass over. README.md describes the format.
+import ./lines { each_line }
+import ./point { Point }
+
+// A listed point, and the region that it's assigned to.
+pub data Skip { point: Point, owner: Size }
+
+pub data WrongLine { line: Int, message: Text }
+
+pub WrongLine is Shown {
+  fn text(self) -> Text { "skip list line {@line}: {@message}" }
+}
+
+const separators = ascii_set(" \t")
+
+// Each point is looked up as it's read, so that the first wrong line is reported, whatever is wrong
+// with it.
+pub fn parse(file: [u8], owner_of: fn(Point) -> Size?) -> List<Skip> {
+  var skips = List<Skip>()
+  each_line(file, (line, bytes) => {
+    point = point_on(line, bytes) else return
+    owner = owner_of(point) else fail WrongLine {
+      line,
+      message: "{point} isn't a grid point that's assigned to any region",
+    }
+
+    skips.push(Skip { point, owner })
+  })
+
+  skips
+}
+
+// Returns none if the line is blank, or only a comment.
+fn point_on(line: Int, bytes: [u8]) -> Point? {
+  text = bytes.utf8() else fail WrongLine { line, message: "this line isn't UTF-8" }
+  fields = text.cut('#').0.trim().split_in(separators).filter(field => not field.is_empty())
+  word = match fields {
+    [] => return none
+    [field] | [_, field, _] | [_, field, _, _, _] => field
+    else => fail WrongLine { line, message: "expected 1, 3 or 5 fields, but found {fields.size}" }
+  }
+
+  point = Point.read(word) else fail WrongLine {
+    line,
+    message: "expected two whole numbers, as in 30,-40, but found '{word}'",
+  }
+
+  point
+}
