@@ -4,6 +4,7 @@ import ./numbering { Numbering, has_one_position, role_in }
 import ./plan { Plan }
 import ./point { Point }
 import ./shapes { Shapes }
+import ./skip_list { Skip }
 import ./urn { Urn }
 import ./whole { Count, Whole }
 
@@ -15,6 +16,7 @@ pub type Catalog {
   numbering: Numbering,
   names: Frozen<List<Text>>,
   region: Size?,
+  skipped: Set<Whole> = Set(),  // the positions that a sample passes over
   plan: ProofOnly<Plan>,
 }
   claim @numbering.is_of(@plan, @region)
@@ -46,11 +48,7 @@ pub fn Catalog.new(shapes: Shapes, region_name: Text?) -> Catalog {
   }
 
   names = shapes.regions.map(region => region.name)
-  var region: Size? = none
-  if region_name is some(name) {
-    region = names.find(name) else fail Refusal { message: "there's no region named '{name}'" }
-  }
-
+  region = find_region(shapes, region_name)
   plan = Plan(shapes)
   Catalog {
     numbering: Numbering(plan, region),
@@ -58,6 +56,26 @@ pub fn Catalog.new(shapes: Shapes, region_name: Text?) -> Catalog {
     region,
     plan: proof_only(plan),
   }
+}
+
+fn find_region(shapes: Shapes, region_name: Text?) -> Size? {
+  name = try region_name
+  at = shapes.regions.find_where(region => region.name == name)
+    else fail Refusal { message: "there's no region named '{name}'" }
+  at
+}
+
+// Like `new`, but a sample passes over the points of a skip list.
+pub fn Catalog.skipping(shapes: Shapes, region_name: Text?, list: [u8]) -> Catalog {
+  // The whole file only has to be numbered if there's a list to check against it.
+  if list.is_empty() { return Catalog(shapes, region_name) }
+
+  region = find_region(shapes, region_name)
+  (file, regions) = of_every_scope(shapes)
+  skips = file.read_skips(list)
+  var chosen = if region is some(at) { regions[at] } else { file }
+  for skip in skips { chosen.skip(skip.point) }
+  chosen
 }
 
 // Returns the whole file's catalog and each region's, in little more time than one takes.
@@ -76,8 +94,17 @@ pub fn of_every_scope(shapes: Shapes) -> (Catalog, List<Catalog>) {
 // The name of a catalog that's of one region.
 pub fn Catalog.name(self) -> Str? { @names[try @region] }
 
+pub fn Catalog.read_skips(self, list: [u8]) -> List<Skip> {
+  skip_list.parse(list, point => @numbering.owner_of(point))
+}
+
+// A point that isn't one of the catalog's, or that's already skipped, changes nothing.
+pub fn Catalog.skip(edit self, point: Point) {
+  if @numbering.position_of(point) is some(position) { @skipped.add(position) }
+}
+
 // How many points a sample can draw.
-pub fn Catalog.available(self) -> Count { @numbering.total }
+pub fn Catalog.available(self) -> Count { @numbering.total.sub(Whole(@skipped.size)) }
 
 pub fn Catalog.line_at(self, position: Whole) -> Text {
   claim succeeds == (1 <= position.value() <= @numbering.total.value())
@@ -115,7 +142,7 @@ pub fn Catalog.sample(self, size: Whole, seed: u64, emit: fn(Str) fails io.Error
   require size.sign() >= 0
 
   // It gives exactly as many points as were asked for, or none if there aren't that many.
-  claim (fails Refusal) == (size.value() > @numbering.total.value())
+  claim (fails Refusal) == (size.value() > @numbering.total.value() - @skipped.size)
   claim if succeeds { Catalog.give.calls.size == size.value() }
   claim if fails Refusal { Catalog.give.calls.size == 0 }
 
@@ -127,15 +154,16 @@ pub fn Catalog.sample(self, size: Whole, seed: u64, emit: fn(Str) fails io.Error
     every Catalog.give(_, earlier, _) returned _ { earlier.point.value() != entry.point.value() }
   }
 
-  if @numbering.total.is_below(size) {
-    fail Refusal { message: "can't draw {size} without repeats: {@size_phrase()}" }
+  if @available().is_below(size) {
+    left = if @skipped.is_empty() { "" } else { ", and the skip list leaves {@available()}" }
+    fail Refusal { message: "can't draw {size} without repeats: {@size_phrase()}{left}" }
   }
 
-  var urn = Urn(@numbering.total, seed)
-  while Whole(urn.drawn.size).is_below(size) {
-    invariant Catalog.give.calls.size == urn.drawn.size <= size.value()
+  var urn = Urn(@numbering.total, seed, @skipped)
+  while Whole(urn.removed.size - @skipped.size).is_below(size) {
+    invariant Catalog.give.calls.size == urn.removed.size - @skipped.size <= size.value()
     invariant every Catalog.give(_, earlier, _) returned _ {
-      urn.drawn.has(earlier.position)
+      urn.removed.has(earlier.position)
         and @numbering.numbers(earlier.point, earlier.position.value())
     }
 

@@ -10,10 +10,11 @@ import ./census
 import ./plan { Plan }
 import ./point { Point }
 import ./shapes { Mistake, Shapes }
+import ./skip_list { WrongLine }
 import ./strata { Strata }
 import ./whole { Count, Whole }
 
-// Counts, numbers and samples the grid points in polygons. A FILE of - is standard input.
+// Counts, numbers and samples the grid points in polygons. A FILE or LIST of - is standard input.
 type Command =
   // print each region's interior, boundary and assigned counts
   | count(file: cli.FileOrDash)
@@ -36,8 +37,9 @@ data Scope {
 }
 
 data Sampling {
-  region: Text?,  // number and draw only this region's points
-  seed: u64?,     // draw the same sample as other runs with this seed
+  region: Text?,          // number and draw only this region's points
+  skip: cli.FileOrDash?,  // leave out the points that this file lists
+  seed: u64?,             // draw the same sample as other runs with this seed
 }
 
 data Sharing {
@@ -50,13 +52,28 @@ data Stratifying {
 }
 
 Command is cli.Cli
-Sampling is cli.Cli { region as "-r --region NAME", seed as "-s --seed N" }
+
+Sampling is cli.Cli {
+  region as "-r --region NAME", skip as "--skip LIST", seed as "-s --seed N"
+}
+
 Scope is cli.Cli { region as "-r --region NAME" }
 Sharing is cli.Cli { min as "--min K" }
 Stratifying is cli.Cli { min as "--min K", seed as "-s --seed N" }
 
-fn read_shapes(file: cli.FileOrDash) -> Shapes {
-  shapes.parse(io.reader_or_stdin(file.path()).read_all())
+type BothAreStandardInput {}
+
+fn read_file(file: cli.FileOrDash) -> List<u8> { io.reader_or_stdin(file.path()).read_all() }
+
+fn read_shapes(file: cli.FileOrDash) -> Shapes { shapes.parse(read_file(file)) }
+
+// With no skip list, it returns an empty one.
+fn read_shapes_and_list(file: cli.FileOrDash, skip: cli.FileOrDash?) -> (Shapes, List<u8>) {
+  list_file = skip else return (read_shapes(file), [])
+  if file.path() is none and list_file.path() is none { fail BothAreStandardInput {} }
+
+  (shapes_bytes, list) = (read_file(file), read_file(list_file))
+  (shapes.parse(shapes_bytes), list)
 }
 
 fn count_table(all_shapes: Shapes) -> Text {
@@ -100,7 +117,8 @@ fn run(command: Command, print: fn(Str) fails io.Error) {
       print(points.map(point => catalog.line_of(point)).join("\n"))
     }
     :sample(file, size, sampling) => {
-      catalog = Catalog(read_shapes(file), sampling.region)
+      (all_shapes, list) = read_shapes_and_list(file, sampling.skip)
+      catalog = Catalog.skipping(all_shapes, sampling.region, list)
       catalog.sample(size, sampling.seed else fresh_seed(), line => print(line))
     }
     :allocate(file, size, sharing) => {
@@ -123,7 +141,9 @@ fn main() -> u8 {
   io.with_stdout(add => run(command, line => add("{line}\n"))) catch e {
     return match e {
       Mistake(mistake) => report(1, "{mistake}")
+      WrongLine(wrong) => report(1, "{wrong}")
       Refusal(refusal) => report(1, refusal.message)
+      BothAreStandardInput(_) => report(2, "FILE and LIST can't both be standard input")
       io.Error(failure) => report(2, "{failure}")
     }
   }

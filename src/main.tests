@@ -1,6 +1,6 @@
 // These tests run the real main on a simulated machine.
 import big
-import server/scenarios { CommandResult, run_command, start_command }
+import server/scenarios { CommandResult, run_command, start_command, write_file }
 import ./model
 import ./recipe
 
@@ -401,5 +401,45 @@ test "stratify, however its seed is spelled" with scenarios {
   with_tool(() => {
     expect run_command("stratify coast 6 {seed}") == CommandResult { stdout: first_wave }
     expect run_command("stratify coast 0 --min 0 {seed}") == CommandResult {}
+  })
+}
+
+test "a sample of a region passes over its own skipped points, and no others" with scenarios {
+  with_tool(() => {
+    expect run_command("sample coast 3 -r east -s 7 --skip -", input: "40,0\n50,20\n")
+      == printed(["11\t70,0\teast", "7\t60,10\teast", "1\t50,0\teast"])
+    expect run_command("sample coast 15 -r east -s 7 --skip -", input: "40,0\n50,20\n050,20")
+      == refused(
+        "can't draw 15 without repeats: region 'east' has 15 points, and the skip list leaves 14"
+      )
+    for input in ["", "# none yet", "1 40,0 east"] {
+      expect run_command("sample coast 15 -r east -s 7 --skip -", input: input)
+        == run_command("sample coast 15 -r east -s 7")
+    }
+  })
+}
+
+test "a wrong line of a skip list comes after the shapes, and before the size" with scenarios {
+  command = each("sample -s 7", "sample -r east")
+  with_tool(() => {
+    write_file("seen", "0,0\n\n15,10\nnonsense\n")
+    expect run_command("{command} coast 99 --skip seen")
+      == refused("skip list line 3: 15,10 isn't a grid point that's assigned to any region")
+    expect run_command("{command} farm 2 --skip -", input: "10,10")
+      == refused("skip list line 1: 10,10 isn't a grid point that's assigned to any region")
+    expect run_command("{command} - 99 --skip seen", input: "{farm}\npolygon 1,1 2,1 1,2")
+      == refused("line 9: this polygon overlaps the one on line 4, near 1,1")
+  })
+}
+
+test "a skip list that can't be used ends with 2" with scenarios {
+  command = "sample"
+  with_tool(() => {
+    expect run_command("{command} - 5 --skip x", input: "region")
+      == refused("\"x\": no such file or folder", exit_code: 2)
+    expect run_command("{command} - 5 --skip -", input: coast)
+      == refused("FILE and LIST can't both be standard input", exit_code: 2)
+    expect run_command("{command} coast 5 --skip x --skip x")
+      == refused("--skip was given twice (see --help)", exit_code: 2)
   })
 }

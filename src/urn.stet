@@ -6,26 +6,29 @@ import big
 import random
 import ./whole { Whole }
 
-pub type Urn { pub readonly total: Whole, pub readonly drawn: Set<Whole> = Set(), rng: random.Rng }
+pub type Urn { pub readonly total: Whole, pub readonly removed: Set<Whole>, rng: random.Rng }
 
-// The urn starts with the positions from 1 to `total`.
-pub fn Urn.new(total: Whole, seed: u64) -> Urn { Urn { total, rng: random.new(seed) } }
+// The urn starts with the positions from 1 to `total`, less those that are skipped. A skipped one
+// is passed over just as a repeat is, so the others come in the order that they would have anyway.
+pub fn Urn.new(total: Whole, seed: u64, skipped: Set<Whole> = Set()) -> Urn {
+  Urn { total, removed: skipped, rng: random.new(seed) }
+}
 
 // Every position that's left is equally likely. A repeat is just drawn again, which costs only
 // about ln(total) tries for each position even if the urn is emptied.
 pub fn Urn.draw(edit self) -> Whole {
-  require Whole(@drawn.size).is_below(@total)
+  require Whole(@removed.size).is_below(@total)
   claim 1 <= result.value() <= @total.value() and identical(@total, old @total)
-  claim not (old @drawn).has(result) and @drawn.size == old @drawn.size + 1
+  claim not (old @removed).has(result) and @removed.size == old @removed.size + 1
   claim every position: Whole {
-    @drawn.has(position) == (position == result or (old @drawn).has(position))
+    @removed.has(position) == (position == result or (old @removed).has(position))
   }
 
   bits = @total.previous().to_big().magnitude.bit_length()
   loop {
     position = random_bits(edit @rng, bits).next()
-    if position.is_at_most(@total) and not @drawn.has(position) {
-      @drawn.add(position)
+    if position.is_at_most(@total) and not @removed.has(position) {
+      @removed.add(position)
       return position
     }
   }

@@ -5,6 +5,19 @@ test "an urn gives each position once" (total: u8, seed: u64) {
   expect drawn == List.filled_by(total, i => Whole(i + 1))
 }
 
+test "skipping leaves the other positions in the same order" (
+  total: u8,
+  seed: u64,
+  listed: List<u8>,
+) {
+  skipped = Set.of(listed.filter(n => 1 <= n <= total).map(n => Whole(n)))
+  var full = Urn(Whole(total), seed), urn = Urn(Whole(total), seed, skipped)
+  for _ in 0..total {
+    position = full.draw()
+    if not skipped.has(position) { expect urn.draw() == position }
+  }
+}
+
 // The seeds are fixed, so these two tests don't depend on luck. The margins are four standard
 // deviations.
 test "every ordered pair is about as likely as any other" {
