@@ -44,10 +44,12 @@ data Sampling {
 
 data Sharing {
   min: Count = Whole(1),  // start each region's share at this many points
+  skip: cli.FileOrDash?,  // leave out the points that this file lists
 }
 
 data Stratifying {
   min: Count = Whole(1),  // start each region's share at this many points
+  skip: cli.FileOrDash?,  // leave out the points that this file lists
   seed: u64?,             // draw the same sample as other runs with this seed
 }
 
@@ -58,8 +60,11 @@ Sampling is cli.Cli {
 }
 
 Scope is cli.Cli { region as "-r --region NAME" }
-Sharing is cli.Cli { min as "--min K" }
-Stratifying is cli.Cli { min as "--min K", seed as "-s --seed N" }
+Sharing is cli.Cli { min as "--min K", skip as "--skip LIST" }
+
+Stratifying is cli.Cli {
+  min as "--min K", skip as "--skip LIST", seed as "-s --seed N"
+}
 
 type BothAreStandardInput {}
 
@@ -122,11 +127,12 @@ fn run(command: Command, print: fn(Str) fails io.Error) {
       catalog.sample(size, sampling.seed else fresh_seed(), line => print(line))
     }
     :allocate(file, size, sharing) => {
-      all_shapes = read_shapes(file)
-      print(share_table(all_shapes, Strata(all_shapes, size, sharing.min)))
+      (all_shapes, list) = read_shapes_and_list(file, sharing.skip)
+      print(share_table(all_shapes, Strata(all_shapes, list, size, sharing.min)))
     }
     :stratify(file, size, stratifying) => {
-      strata = Strata(read_shapes(file), size, stratifying.min)
+      (all_shapes, list) = read_shapes_and_list(file, stratifying.skip)
+      strata = Strata(all_shapes, list, size, stratifying.min)
       strata.draw(stratifying.seed else fresh_seed(), line => print(line))
     }
   }

@@ -1,5 +1,7 @@
 // These tests run the real main on a simulated machine.
 import big
+import random
+import sha256
 import server/scenarios { CommandResult, run_command, start_command, write_file }
 import ./model
 import ./recipe
@@ -420,7 +422,7 @@ test "a sample of a region passes over its own skipped points, and no others" wi
 }
 
 test "a wrong line of a skip list comes after the shapes, and before the size" with scenarios {
-  command = each("sample -s 7", "sample -r east")
+  command = each("sample -s 7", "sample -r east", "allocate", "stratify")
   with_tool(() => {
     write_file("seen", "0,0\n\n15,10\nnonsense\n")
     expect run_command("{command} coast 99 --skip seen")
@@ -433,7 +435,7 @@ test "a wrong line of a skip list comes after the shapes, and before the size" w
 }
 
 test "a skip list that can't be used ends with 2" with scenarios {
-  command = "sample"
+  command = each("sample", "allocate", "stratify")
   with_tool(() => {
     expect run_command("{command} - 5 --skip x", input: "region")
       == refused("\"x\": no such file or folder", exit_code: 2)
@@ -441,5 +443,101 @@ test "a skip list that can't be used ends with 2" with scenarios {
       == refused("FILE and LIST can't both be standard input", exit_code: 2)
     expect run_command("{command} coast 5 --skip x --skip x")
       == refused("--skip was given twice (see --help)", exit_code: 2)
+  })
+}
+
+test "a second wave skips the first, and a border point under the wrong name" with scenarios {
+  with_tool(() => {
+    write_file("seen", "{first_wave}\r\n# flooded\r1 40,20 east\n40,20 # again\n")
+    expect run_command("stratify coast 9 --min 3 --skip seen -s 7") == printed([
+      "18\t30,20\twest\t21\t4",
+      "7\t10,10\twest\t21\t4",
+      "22\t40,10\twest\t21\t4",
+      "19\t30,30\twest\t21\t4",
+      "12\t70,10\teast\t13\t3",
+      "9\t60,30\teast\t13\t3",
+      "7\t60,10\teast\t13\t3",
+      "1\t100,0\tisle\t2\t2",
+      "2\t100,10\tisle\t2\t2",
+    ])
+  })
+}
+
+fn points_of(output: Str) -> List<Text> { output.lines().map(line => "{line.words().list()[1]}") }
+
+test "waves visit every point once, and then there are none left" (seed: u64) with scenarios {
+  with_tool(() => {
+    var seen = ""
+    for wave in ["stratify coast 11 --min 2", "sample coast 12", "stratify coast 20"] {
+      seen += run_command("{wave} -s {seed} --skip -", input: seen).stdout
+    }
+
+    expect points_of(seen).sorted() == points_of(run_command("sample coast 43").stdout).sorted()
+    expect run_command("stratify coast 0 -s 1 --skip -", input: seen) == CommandResult {}
+    expect run_command("stratify coast 1 --skip -", input: seen)
+      == refused("can't share out 1: the available points add up to 0")
+  })
+}
+
+test "a larger stratified sample has every point of a smaller one" (seed: u64) with scenarios {
+  with_tool(() => {
+    var smaller = Set<Text>()
+    for size in 3..=37 {
+      output = run_command("stratify coast {size} -s {seed} --skip -", input: first_wave).stdout
+      larger = Set.of(points_of(output))
+      expect larger.size == size and larger.has_all(smaller)
+      smaller = larger
+    }
+  })
+}
+
+// The lines of a sample of every member that isn't skipped.
+fn shuffled(members: [model.Member], skipped: [model.Member], seed: u64) -> List<Text> {
+  recipe.positions(big.Nat.from_u64(u64(members.size)), seed, members.size).filter_map(position => {
+    member = members[Int(position.to_u64() else panic("a scene is small")) - 1]
+    if skipped.has(member) {
+      none
+    } else {
+      some("{position}\t{member.spot.x},{member.spot.y}\tr{member.owner}")
+    }
+  })
+}
+
+test "with any skip list, every command prints what the model says" (seed: u64) with scenarios {
+  var rng = random.new(seed)
+  scene = model.random_scene(Int.wrap(rng.next()), (_, _) => {})
+  (members, chance) = (scene.members(), rng.float())
+  var skipped = members.filter(_ => rng.chance(chance))
+  rng.shuffle(edit skipped)
+  list = (skipped + skipped.first_items(2)).map(member => "1 {member.spot.x},{member.spot.y} r0")
+
+  regions = List.filled_by(scene.region_count(), at => members.filter(member => member.owner == at))
+  available = regions.map(own => own.count(member => not skipped.has(member)))
+  minimum = rng.below(4)
+  size = rng.between(available.sum(count => min(count, minimum)), available.sum())
+  shares = model.shares(available, size, minimum)
+
+  with_tool(() => {
+    write_file("scene", scene.file())
+    write_file("seen", list.join("\n"))
+    expect run_command("sample scene {size} -s {seed} --skip seen").stdout.lines().join("\n")
+      == shuffled(members, skipped, seed)[..size].join("\n")
+
+    var rows: List<Text> = ["region\tavailable\tshare"], drawn = ""
+    for at, share in shares {
+      own_seed = sha256.sha256("{seed} r{at}").load_be64(0)
+      lines = shuffled(regions[at], skipped, own_seed)
+      expect run_command("sample scene {share} -r r{at} -s {own_seed} --skip seen").stdout
+          .lines()
+          .join("\n")
+        == lines[..share].join("\n")
+      rows.push("r{at}\t{available[at]}\t{share}")
+      for line in lines[..share] { drawn += "{line}\t{available[at]}\t{share}\n" }
+    }
+
+    rows.push("all regions\t{available.sum()}\t{size}")
+    arguments = "scene {size} --min {minimum} --skip seen"
+    expect run_command("allocate {arguments}") == printed(rows)
+    expect run_command("stratify {arguments} -s {seed}") == CommandResult { stdout: drawn }
   })
 }

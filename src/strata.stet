@@ -9,8 +9,8 @@ import ./whole { Count }
 // Each region's catalog, in the file's order, and its share.
 pub type Strata { pub readonly regions: List<Catalog>, pub readonly shares: List<Count> }
 
-pub fn Strata.new(shapes: Shapes, size: Count, minimum: Count) -> Strata {
-  (_, regions) = catalog.of_every_scope(shapes)
+pub fn Strata.new(shapes: Shapes, list: [u8], size: Count, minimum: Count) -> Strata {
+  regions = regions_skipping(shapes, list)
   shares = allocation.share_out(
     regions.map(region => region.available()),
     size,
@@ -25,6 +25,12 @@ pub fn Strata.new(shapes: Shapes, size: Count, minimum: Count) -> Strata {
   }
 
   Strata { regions, shares }
+}
+
+fn regions_skipping(shapes: Shapes, list: [u8]) -> List<Catalog> {
+  var (file, regions) = catalog.of_every_scope(shapes)
+  for skip in file.read_skips(list) { regions[skip.owner].skip(skip.point) }
+  regions
 }
 
 // Passes on the lines of each region's own sample, with what's needed to weight them.
