@@ -120,25 +120,22 @@ pub fn number_every_scope(plan: Plan) -> (Numbering, List<Numbering>) {
   var found = List<Frozen<Plot>>(), survey = Survey(plan)
   var by_region = List.filled(plan.region_count, List<Frozen<Plot>>())
   while not survey.is_done() {
-    spec earlier = survey.given
-    patches = survey.advance()
-    for at, patch in patches {
-      choose(edit found, patch, none, proof_only(earlier + patches[..at]))
-      give_to_owner(edit by_region, patch, proof_only(earlier + patches[..at]))
-    }
+    for patch in survey.advance() { keep_for_both(edit found, edit by_region, patch) }
   }
 
   (from_plots(plan.grid, found), by_region.map(own => from_plots(plan.grid, own)))
 }
 
-fn give_to_owner(
+// Keeps a patch for the whole file and for its owner, who share one copy of it.
+fn keep_for_both(
+  edit found: List<Frozen<Plot>>,
   edit by_region: List<List<Frozen<Plot>>>,
   patch: Patch,
-  earlier: ProofOnly<List<Patch>>,
 ) {
-  owner = patch.standing.owner
-  edit own = by_region.get(owner) else panic("an edge's region is one of the file's")
-  choose(edit own, patch, owner, earlier)
+  plot = Frozen.of(Plot { band: patch.band, owner: patch.standing.owner })
+  edit own = by_region.get(plot.owner) else panic("an edge's region is one of the file's")
+  own.push(plot)
+  found.push(plot)
 }
 
 // Keeps a patch if its owner is in the scope.
