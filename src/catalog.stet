@@ -1,12 +1,12 @@
 // Answers questions about positions in the words that the user sees.
 import io
-import ./numbering { Numbering, has_one_position, role_in }
-import ./plan { Plan }
+import ./numbering { Numbering, has_one_point, has_one_position, role_in }
+import ./plan { Plan, has_exactly_one_region }
 import ./point { Point }
 import ./shapes { Shapes }
 import ./skip_list { Skip }
 import ./urn { Urn }
-import ./whole { Count, Whole }
+import ./whole { Count, Whole, equal_by_value }
 
 // Why a question has no answer.
 pub data Refusal { message: Text }
@@ -21,6 +21,7 @@ pub type Catalog {
 }
   claim @numbering.is_of(@plan, @region)
   claim if @region is some(at) { at < @names.size }
+  claim every position in @skipped { 1 <= position.value() <= @numbering.total.value() }
 
 // What one line of output says.
 data Entry { position: Whole, point: Point, owner: Size }
@@ -30,6 +31,18 @@ spec fn Catalog.lists(self, entry: Entry) -> Bool {
   @plan.has_point(role_in(@region), entry.point)
     and @numbering.numbers(entry.point, entry.position.value())
     and @plan.has_point(:assigned(entry.owner), entry.point)
+}
+
+spec fn Catalog.is_of(self, plan: Plan, region: Int) -> Bool {
+  identical(@plan, plan) and @is_region(region)
+}
+
+pub spec fn Catalog.is_region(self, region: Int) -> Bool { @region is some(at) and at == region }
+
+spec fn Catalog.has(self, point: Point) -> Bool { @plan.has_point(role_in(@region), point) }
+
+spec fn Catalog.skips(self, point: Point) -> Bool {
+  any position in @skipped { @numbering.numbers(point, position.value()) }
 }
 
 pub fn Catalog.new(shapes: Shapes, region_name: Text?) -> Catalog {
@@ -67,6 +80,24 @@ fn find_region(shapes: Shapes, region_name: Text?) -> Size? {
 
 // Like `new`, but a sample passes over the points of a skip list.
 pub fn Catalog.skipping(shapes: Shapes, region_name: Text?, list: [u8]) -> Catalog {
+  claim if succeeds {
+    if Plan(shapes) returns plan { identical(result.plan, plan) }
+  }
+
+  claim if succeeds { result.names == shapes.regions.map(region => region.name) }
+  claim if succeeds {
+    if result.region is some(at) {
+      region_name == some(result.names[at])
+    } else {
+      region_name is none
+    }
+  }
+
+  claim if succeeds and list.size == 0 { result.skipped.size == 0 }
+  claim if succeeds and list.size > 0 {
+    any Catalog.read_skips(_, bytes) returned listed { bytes == list and result.skips_just(listed) }
+  }
+
   // The whole file only has to be numbered if there's a list to check against it.
   if list.is_empty() { return Catalog(shapes, region_name) }
 
@@ -74,17 +105,65 @@ pub fn Catalog.skipping(shapes: Shapes, region_name: Text?, list: [u8]) -> Catal
   (file, regions) = of_every_scope(shapes)
   skips = file.read_skips(list)
   var chosen = if region is some(at) { regions[at] } else { file }
-  for skip in skips { chosen.skip(skip.point) }
+  chosen.skip_all(skips)
   chosen
 }
 
+// Returns each region's catalog, with the points of a skip list skipped.
+pub fn regions_skipping(shapes: Shapes, list: [u8]) -> List<Catalog> {
+  claim if succeeds {
+    result.size == shapes.regions.size and every at, own in result { own.is_region(at) }
+  }
+
+  claim if succeeds {
+    if Plan(shapes) returns plan {
+      every own in result { identical(own.plan, plan) }
+    }
+  }
+
+  claim if succeeds {
+    every own in result { own.names == shapes.regions.map(region => region.name) }
+  }
+
+  claim if succeeds {
+    any Catalog.read_skips(_, bytes) returned listed {
+      bytes == list and every own in result { own.skips_just(listed) }
+    }
+  }
+
+  var (file, regions) = of_every_scope(shapes)
+  skip_in_owners(edit regions, file.read_skips(list), file.plan)
+  regions
+}
+
+// Whether this is the whole file's catalog and those are its regions', with nothing skipped yet.
+spec fn Catalog.is_split_into(self, regions: [Catalog]) -> Bool {
+  @region is none and @skipped.size == 0 and every at, own in regions {
+    own.is_of(@plan, at) and own.names == @names and own.skipped.size == 0
+  }
+}
+
 // Returns the whole file's catalog and each region's, in little more time than one takes.
-pub fn of_every_scope(shapes: Shapes) -> (Catalog, List<Catalog>) {
+fn of_every_scope(shapes: Shapes) -> (Catalog, List<Catalog>) {
+  claim if succeeds {
+    if Plan(shapes) returns plan { identical(result.0.plan, plan) }
+  }
+
+  claim if succeeds {
+    result.1.size == shapes.regions.size and result.0.is_split_into(result.1)
+  }
+
+  claim if succeeds { result.0.names == shapes.regions.map(region => region.name) }
+
   names = Frozen.of(shapes.regions.map(region => region.name))
   plan = Plan(shapes)
   (file, by_region) = numbering.number_every_scope(plan)
   var regions = List<Catalog>()
   for at, own in take by_region {
+    invariant regions.size == at and every i, done in regions {
+      done.is_of(plan, i) and done.names == names and done.skipped.size == 0
+    }
+
     regions.push(Catalog { numbering: own, names, region: at, plan: proof_only(plan) })
   }
 
@@ -94,17 +173,96 @@ pub fn of_every_scope(shapes: Shapes) -> (Catalog, List<Catalog>) {
 // The name of a catalog that's of one region.
 pub fn Catalog.name(self) -> Str? { @names[try @region] }
 
-pub fn Catalog.read_skips(self, list: [u8]) -> List<Skip> {
+fn Catalog.read_skips(self, list: [u8]) -> List<Skip> {
+  claim if succeeds {
+    every skip in result { @plan.has_point(:assigned(skip.owner), skip.point) }
+  }
+
   skip_list.parse(list, point => @numbering.owner_of(point))
 }
 
 // A point that isn't one of the catalog's, or that's already skipped, changes nothing.
-pub fn Catalog.skip(edit self, point: Point) {
-  if @numbering.position_of(point) is some(position) { @skipped.add(position) }
+fn Catalog.skip(edit self, point: Point) {
+  claim identical(@plan, old @plan) and @region == old @region and @names == old @names
+  claim every other: Point {
+    @skips(other) == ((old self).skips(other) or (other.value() == point.value() and @has(other)))
+  }
+
+  // A point only counts once, however often it's listed.
+  claim @skipped.size == old @skipped.size + Int(@has(point) and not (old self).skips(point))
+
+  position = @numbering.position_of(point) else return
+  proof has_one_position(@numbering, point, position)
+  proof has_one_point(@numbering, point, position.value())
+  @skipped.add(position)
 }
 
+spec fn is_listed(point: Point, skips: [Skip]) -> Bool {
+  any skip in skips { skip.point.value() == point.value() }
+}
+
+// Whether it skips just those of its own points that are listed.
+spec fn Catalog.skips_just(self, skips: [Skip]) -> Bool {
+  every point: Point { @skips(point) == (@has(point) and is_listed(point, skips)) }
+}
+
+fn Catalog.skip_all(edit self, skips: [Skip]) {
+  proved require @skipped.size == 0
+  claim identical(@plan, old @plan) and @region == old @region and @names == old @names
+  claim @skips_just(skips)
+
+  for at, skip in skips {
+    invariant @skips_just(skips[..at])
+
+    @skip(skip.point)
+  }
+}
+
+// Does what `skip_all` would for each region, but only looks for a point in its owner.
+fn skip_in_owners(edit regions: List<Catalog>, skips: [Skip], plan: ProofOnly<Plan>) {
+  proved require every at, own in regions { own.is_of(plan, at) and own.skipped.size == 0 }
+  proved require every skip in skips { plan.has_point(:assigned(skip.owner), skip.point) }
+  claim regions.size == old regions.size
+  claim every at, own in regions { own.names == (old regions)[at].names }
+  claim every at, own in regions { own.is_of(plan, at) and own.skips_just(skips) }
+
+  for done, skip in skips {
+    invariant every at, own in regions { own.is_of(plan, at) and own.skips_just(skips[..done]) }
+
+    edit owner = regions.get(skip.owner) else panic("an edge's region is one of the file's")
+    owner.skip(skip.point)
+    prove every at, own in regions { own.skips_just(skips[..done + 1]) } by {
+      has_exactly_one_region(
+        plan,
+        plan.grid.column(skip.point),
+        plan.grid.row(skip.point),
+        skip.owner,
+        at,
+      )
+    }
+  }
+}
+
+pub spec fn Catalog.unskipped(self) -> Int { @numbering.total.value() - @skipped.size }
+
 // How many points a sample can draw.
-pub fn Catalog.available(self) -> Count { @numbering.total.sub(Whole(@skipped.size)) }
+pub fn Catalog.available(self) -> Count {
+  claim result.value() == @unskipped()
+
+  proof has_room(@skipped, @numbering.total)
+  @numbering.total.sub(Whole(@skipped.size))
+}
+
+proof fn has_room(positions: Set<Whole>, total: Whole) {
+  require total.value() >= 0, every position in positions { 1 <= position.value() <= total.value() }
+  claim positions.size <= total.value()
+
+  prove every a: Whole, b: Whole { (a == b) == (a.value() == b.value()) } by {
+    equal_by_value(a, b)
+  }
+
+  pigeonhole_in_range(positions.keys(), position => position.value(), 1, total.value() + 1)
+}
 
 pub fn Catalog.line_at(self, position: Whole) -> Text {
   claim succeeds == (1 <= position.value() <= @numbering.total.value())
@@ -142,12 +300,15 @@ pub fn Catalog.sample(self, size: Whole, seed: u64, emit: fn(Str) fails io.Error
   require size.sign() >= 0
 
   // It gives exactly as many points as were asked for, or none if there aren't that many.
-  claim (fails Refusal) == (size.value() > @numbering.total.value() - @skipped.size)
+  claim (fails Refusal) == (size.value() > @unskipped())
   claim if succeeds { Catalog.give.calls.size == size.value() }
   claim if fails Refusal { Catalog.give.calls.size == 0 }
 
   // It only stops partway if a line couldn't be written.
   claim if fails io.Error { Catalog.give failed _ }
+
+  // No skipped point is given.
+  claim before Catalog.give(_, entry, _) { not @skips(entry.point) }
 
   // No point is given twice.
   claim before Catalog.give(_, entry, _) {
@@ -162,6 +323,7 @@ pub fn Catalog.sample(self, size: Whole, seed: u64, emit: fn(Str) fails io.Error
   var urn = Urn(@numbering.total, seed, @skipped)
   while Whole(urn.removed.size - @skipped.size).is_below(size) {
     invariant Catalog.give.calls.size == urn.removed.size - @skipped.size <= size.value()
+    invariant every position in @skipped { urn.removed.has(position) }
     invariant every Catalog.give(_, earlier, _) returned _ {
       urn.removed.has(earlier.position)
         and @numbering.numbers(earlier.point, earlier.position.value())

@@ -94,7 +94,9 @@ fn count_table(all_shapes: Shapes) -> Text {
 }
 
 fn share_table(all_shapes: Shapes, strata: Strata) -> Text {
-  available = strata.regions.map(region => region.available())
+  proved require strata.shares.size == all_shapes.regions.size
+
+  available = strata.available
   var table_text = "region\tavailable\tshare\n"
   for at, share in strata.shares {
     table_text += "{all_shapes.regions[at].name}\t{available[at]}\t{share}\n"

@@ -4,7 +4,7 @@ import ./breaks { Breaks }
 import ./grid { Grid, keeps_the_order }
 import ./plan { Plan, Role }
 import ./plots {
-  Patch, Survey, one_more_given, one_more_patch, times_given, total_is_exact, total_of,
+  Patch, Survey, cover, one_more_given, one_more_patch, times_given, total_is_exact, total_of,
 }
 import ./point { Point }
 import ./section {
@@ -111,19 +111,53 @@ pub fn Numbering.new(plan: Plan, scope: Size?) -> Numbering {
     }
   }
 
-  proof total_is_exact(survey.given, plan, role_in(scope))
-  from_plots(plan.grid, found)
+  from_chosen(plan, found, proof_only(scope), survey.given)
 }
 
 // Returns the whole file's numbering and each region's, for the price of one survey.
 pub fn number_every_scope(plan: Plan) -> (Numbering, List<Numbering>) {
+  claim if succeeds { result.0.is_of(plan, none) and plan.is_sound() }
+  claim if succeeds {
+    result.1.size == plan.region_count and every region, own in result.1 { own.is_of(plan, region) }
+  }
+
   var found = List<Frozen<Plot>>(), survey = Survey(plan)
   var by_region = List.filled(plan.region_count, List<Frozen<Plot>>())
   while not survey.is_done() {
-    for patch in survey.advance() { keep_for_both(edit found, edit by_region, patch) }
+    invariant identical(survey.plan, plan) and by_region.size == plan.region_count
+    invariant are_chosen(found, survey.given, none) and are_dealt(by_region, survey.given)
+
+    spec earlier = survey.given
+    patches = survey.advance()
+    for at, patch in patches {
+      invariant are_chosen(found, earlier + patches[..at], none)
+      invariant are_dealt(by_region, earlier + patches[..at])
+
+      keep_for_both(edit found, edit by_region, patch, proof_only(earlier + patches[..at]))
+    }
   }
 
-  (from_plots(plan.grid, found), by_region.map(own => from_plots(plan.grid, own)))
+  var regions = List<Numbering>()
+  for region, own in by_region {
+    invariant regions.size == region and every at, done in regions { done.is_of(plan, at) }
+
+    regions.push(from_chosen(plan, own, proof_only(region), survey.given))
+  }
+
+  (from_chosen(plan, found, proof_only(none), survey.given), regions)
+}
+
+fn from_chosen(
+  plan: Plan,
+  take found: List<Frozen<Plot>>,
+  scope: ProofOnly<Size?>,
+  patches: ProofOnly<List<Patch>>,
+) -> Numbering {
+  proved require cover(patches, plan), are_chosen(found, patches, scope)
+  claim result.is_of(plan, scope)
+
+  proof total_is_exact(patches, plan, role_in(scope))
+  from_plots(plan.grid, found)
 }
 
 // Keeps a patch for the whole file and for its owner, who share one copy of it.
@@ -131,10 +165,20 @@ fn keep_for_both(
   edit found: List<Frozen<Plot>>,
   edit by_region: List<List<Frozen<Plot>>>,
   patch: Patch,
+  earlier: ProofOnly<List<Patch>>,
 ) {
+  proved require are_chosen(found, earlier, none), are_dealt(by_region, earlier)
+  claim are_chosen(found, earlier + [patch], none)
+  claim are_dealt(by_region, earlier + [patch]) and by_region.size == old by_region.size
+
   plot = Frozen.of(Plot { band: patch.band, owner: patch.standing.owner })
   edit own = by_region.get(plot.owner) else panic("an edge's region is one of the file's")
   own.push(plot)
+  prove every region, kept in by_region { are_chosen(kept, earlier + [patch], region) } by {
+    one_more_choice((old by_region)[region], earlier, patch, plot, region)
+  }
+
+  proof one_more_choice(found, earlier, patch, plot, none)
   found.push(plot)
 }
 

@@ -16,8 +16,14 @@ const separators = ascii_set(" \t")
 // Each point is looked up as it's read, so that the first wrong line is reported, whatever is wrong
 // with it.
 pub fn parse(file: [u8], owner_of: fn(Point) -> Size?) -> List<Skip> {
+  claim if succeeds {
+    every skip in result { owner_of(skip.point) == some(skip.owner) }
+  }
+
   var skips = List<Skip>()
   each_line(file, (line, bytes) => {
+    invariant every skip in skips { owner_of(skip.point) == some(skip.owner) }
+
     point = point_on(line, bytes) else return
     owner = owner_of(point) else fail WrongLine {
       line,

@@ -1,21 +1,34 @@
 // Samples every region, each with its own share of the size.
 import io
 import sha256
-import ./allocation
-import ./catalog { Catalog, Refusal }
+import ./allocation { are_fair, sum_of }
+import ./catalog { Catalog, Refusal, regions_skipping }
 import ./shapes { Shapes }
 import ./whole { Count }
 
-// Each region's catalog, in the file's order, and its share.
-pub type Strata { pub readonly regions: List<Catalog>, pub readonly shares: List<Count> }
+// Each region's catalog, available count and share, in the file's order.
+pub type Strata {
+  regions: List<Catalog>,
+  pub readonly available: List<Count>,
+  pub readonly shares: List<Count>,
+}
+  claim @regions.size == @available.size == @shares.size and every at, region in @regions {
+    region.is_region(at) and @shares[at].value() <= @available[at].value() == region.unskipped()
+  }
 
 pub fn Strata.new(shapes: Shapes, list: [u8], size: Count, minimum: Count) -> Strata {
+  claim if succeeds { result.shares.size == shapes.regions.size }
+  claim if succeeds {
+    sum_of(result.shares) == size.value() and are_fair(result.shares, result.available, minimum)
+  }
+
+  claim if succeeds {
+    if regions_skipping(shapes, list) returns found { identical(result.regions, found) }
+  }
+
   regions = regions_skipping(shapes, list)
-  shares = allocation.share_out(
-    regions.map(region => region.available()),
-    size,
-    minimum,
-  ) catch wrong {
+  available: List<Count> = regions.map(region => region.available())
+  shares = allocation.share_out(available, size, minimum) catch wrong {
     fail Refusal {
       message: match wrong {
         :too_small(least) => "can't share out only {size}: the starting shares add up to {least}"
@@ -24,19 +37,24 @@ pub fn Strata.new(shapes: Shapes, list: [u8], size: Count, minimum: Count) -> St
     }
   }
 
-  Strata { regions, shares }
-}
-
-fn regions_skipping(shapes: Shapes, list: [u8]) -> List<Catalog> {
-  var (file, regions) = catalog.of_every_scope(shapes)
-  for skip in file.read_skips(list) { regions[skip.owner].skip(skip.point) }
-  regions
+  Strata { regions, available, shares }
 }
 
 // Passes on the lines of each region's own sample, with what's needed to weight them.
 pub fn Strata.draw(self, seed: u64, emit: fn(Str) fails io.Error) {
+  // Each region is sampled once, in order, for exactly its share, and none of them refuses.
+  claim before Catalog.sample(region, size, _, _) {
+    at = Catalog.sample.calls.size
+    at < @regions.size and identical(region, @regions[at]) and size.value() == @shares[at].value()
+  }
+
+  claim if succeeds { Catalog.sample.calls.size == @regions.size }
+  claim never (fails Refusal)
+
   for at, region in @regions {
-    weight = "{region.available()}\t{@shares[at]}"
+    invariant Catalog.sample.calls.size == at
+
+    weight = "{@available[at]}\t{@shares[at]}"
     own_seed = region_seed(seed, region.name() else never)
     region.sample(@shares[at], own_seed, line => emit("{line}\t{weight}"))
   }

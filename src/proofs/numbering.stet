@@ -20,6 +20,32 @@ spec fn are_chosen(plots: [Frozen<Plot>], patches: [Patch], scope: Size?) -> Boo
     }
 }
 
+spec fn are_dealt(by_region: [List<Frozen<Plot>>], patches: [Patch]) -> Bool {
+  every region: Size {
+    if region < by_region.size { are_chosen(by_region[region], patches, region) }
+  }
+}
+
+proof fn one_more_choice(
+  plots: [Frozen<Plot>],
+  patches: [Patch],
+  patch: Patch,
+  plot: Frozen<Plot>,
+  scope: Size?,
+) {
+  require are_chosen(plots, patches, scope)
+  require identical(plot.band, patch.band), plot.owner == patch.standing.owner
+  claim if is_in_scope(plot.owner, scope) {
+    are_chosen(plots + [plot], patches + [patch], scope)
+  } else {
+    are_chosen(plots, patches + [patch], scope)
+  }
+
+  one_more_patch(patches, patch)
+  one_more_given(patches, patch)
+  one_more_plot(plots, plot)
+}
+
 spec fn is_part_of(fewer: [Frozen<Plot>], more: [Frozen<Plot>]) -> Bool {
   every x: Index, y: Index {
     times_in(fewer, none, x.value, y.value) <= times_in(more, none, x.value, y.value)
@@ -135,5 +161,15 @@ pub proof fn has_one_position(numbering: Numbering, point: Point, position: Whol
     }
   } by {
     equal_by_value(other, position)
+  }
+}
+
+pub proof fn has_one_point(numbering: Numbering, point: Point, position: Int) {
+  require numbering.numbers(point, position)
+  claim every other: Point {
+    if numbering.numbers(other, position) { other.value() == point.value() }
+  } by {
+    positions_follow_the_order(numbering, point, other, position, position)
+    positions_follow_the_order(numbering, other, point, position, position)
   }
 }
