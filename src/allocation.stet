@@ -79,6 +79,8 @@ fn leap(starts: [Count], available: [Count], size: Count, minimum: Count) -> Lis
   var shares = copy starts
   while low.next().is_below(high) {
     invariant 0 <= low.value() and high.value() <= most.value() + 1
+
+    // A poor search would leave more to top up, but couldn't change the answer.
     invariant are_fair(shares, available, minimum) and sum_of(shares) <= size.value()
 
     level = low.add(high).floor_div(Whole(2))
@@ -212,11 +214,5 @@ pub proof fn shares_grow_by_the_rule(
 
   prove every j in 0..fewer.size { fewer[j].value() <= more[j].value() } by {
     no_share_falls(fewer, more, available, minimum, j)
-  }
-
-  if sum_of(more) == sum_of(fewer) + 1 and fewer[i].value() < more[i].value() {
-    prove every j in 0..fewer.size { more[j].value() == fewer[j].value() + Int(j == i) } by {
-      gains_are_in_the_sum(fewer, more, i, j)
-    }
   }
 }

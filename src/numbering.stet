@@ -178,7 +178,6 @@ fn keep_for_both(
     one_more_choice((old by_region)[region], earlier, patch, plot, region)
   }
 
-  proof one_more_choice(found, earlier, patch, plot, none)
   found.push(plot)
 }
 

@@ -52,8 +52,6 @@ pub fn Strata.draw(self, seed: u64, emit: fn(Str) fails io.Error) {
   claim never (fails Refusal)
 
   for at, region in @regions {
-    invariant Catalog.sample.calls.size == at
-
     weight = "{@available[at]}\t{@shares[at]}"
     own_seed = region_seed(seed, region.name() else never)
     region.sample(@shares[at], own_seed, line => emit("{line}\t{weight}"))

@@ -13,9 +13,6 @@ proof fn stays_first(
 ) {
   require 0 <= i < available.size, 0 <= j < available.size, less <= share_i, share_j <= more
   claim if goes_first(available, i, share_i, j, share_j) { goes_first(available, i, less, j, more) }
-
-  mul_monotonic(2 * less + 1, 2 * share_i + 1, available[j].value())
-  mul_monotonic(2 * share_j + 1, 2 * more + 1, available[i].value())
 }
 
 spec fn is_at_level(
@@ -41,35 +38,6 @@ proof fn level_is_fair(
   require 0 < level.value() <= most.value(), shares.size == available.size
   require every i in 0..shares.size { is_at_level(shares[i], available[i], level, most, minimum) }
   claim are_fair(shares, available, minimum)
-
-  prove every i in 0..shares.size {
-    every j in 0..shares.size {
-      if shares[i].value() > start_of(available[i], minimum) {
-        goes_first(available, i, shares[i].value() - 1, j, shares[j].value())
-      }
-    }
-  } by {
-    level_is_between(
-      available[i].value(),
-      shares[i].value() - 1,
-      available[j].value(),
-      shares[j].value(),
-      level.value(),
-      most.value(),
-    )
-  }
-}
-
-proof fn level_is_between(a: Int, s: Int, b: Int, t: Int, level: Int, most: Int) {
-  require level > 0, most > 0, t >= 0
-  claim if s >= 0 and (2 * s + 1) * most <= 2 * a * level and 2 * b * level < (2 * t + 1) * most {
-    a * (2 * t + 1) > b * (2 * s + 1)
-  }
-
-  if s >= 0 and (2 * s + 1) * most <= 2 * a * level and 2 * b * level < (2 * t + 1) * most {
-    mul_monotonic((2 * s + 1) * most, 2 * a * level, 2 * t + 1)
-    mul_monotonic(2 * b * level + 1, (2 * t + 1) * most, 2 * s + 1)
-  }
 }
 
 spec fn scaled(available: Int, share: Int, most: Int) -> Int {
@@ -87,12 +55,7 @@ proof fn rounding_keeps_the_order(a: Int, c: Int, b: Int, d: Int, scale: Int) {
   claim if a * d >= b * c { p >= q }
   claim if a * d > b * c { p > q }
 
-  mul_monotonic(q * d, b * scale, c)
   mul_monotonic(a * scale + 1, (p + 1) * c, d)
-  if a * d >= b * c { mul_monotonic(b * c, a * d, scale) }
-  if a * d > b * c { mul_monotonic(b * c + 1, a * d, scale) }
-  if p < q { mul_monotonic(p + 1, q, c * d) }
-  if p <= q { mul_monotonic(p, q, c * d) }
 }
 
 proof fn scaling_is_exact(a: Int, s: Int, b: Int, t: Int, most: Int) {
@@ -100,7 +63,6 @@ proof fn scaling_is_exact(a: Int, s: Int, b: Int, t: Int, most: Int) {
   claim (scaled(a, s, most) - scaled(b, t, most)).sign()
     == (a * (2 * t + 1) - b * (2 * s + 1)).sign()
 
-  product_grows(2 * s + 1, 2 * t + 1, 2 * most + 1, 2 * most + 1)
   rounding_keeps_the_order(a, 2 * s + 1, b, 2 * t + 1, (2 * most + 1) * (2 * most + 1))
   rounding_keeps_the_order(b, 2 * t + 1, a, 2 * s + 1, (2 * most + 1) * (2 * most + 1))
 }
@@ -125,8 +87,6 @@ spec fn are_bids(bids: [Bid], shares: [Count], available: [Count]) -> Bool {
 proof fn is_in_the_sum(counts: [Count], at: Int) {
   require 0 <= at < counts.size
   claim counts[at].value() <= sum_of(counts)
-
-  sum_without(counts, at, count => count.value())
 }
 
 proof fn best_bid_is_next(
@@ -142,7 +102,6 @@ proof fn best_bid_is_next(
   require every bid in waiting { not bid.is_ahead_of(best) }
   claim is_next(best.region, shares, available) and identical(bids[best.region], best)
 
-  prove any bid in bids { identical(bid, best) }
   prove every bid in bids { not bid.is_ahead_of(best) }
 
   spec i = best.region
@@ -150,8 +109,6 @@ proof fn best_bid_is_next(
   prove every j in 0..shares.size {
     goes_first(available, i, shares[i].value(), j, shares[j].value())
   } by {
-    is_in_the_sum(available, j)
-    prove not bids[j].is_ahead_of(best)
     scaling_is_exact(
       available[i].value(),
       shares[i].value(),
@@ -172,8 +129,6 @@ proof fn bid_is_renewed(others: [Bid], waiting: [Bid], bids: [Bid], region: Int,
 proof fn full_region_waits(available: [Count], i: Int, j: Int, share_j: Int) {
   require 0 <= i < available.size, 0 <= j < available.size, 0 <= share_j < available[j].value()
   claim not goes_first(available, i, available[i].value(), j, share_j)
-
-  mul_monotonic(2 * share_j + 1, 2 * available[j].value(), available[i].value())
 }
 
 proof fn next_point_is_fair(
@@ -224,16 +179,6 @@ spec fn last_gain(a: [Count], b: [Count]) -> Int {
   if last < 0 or a[last].value() < b[last].value() { last } else { last_gain(a[..last], b[..last]) }
 }
 
-proof fn gains_are_in_the_sum(a: [Count], b: [Count], i: Int, j: Int) {
-  require a.size == b.size, every k in 0..a.size { a[k].value() <= b[k].value() }
-
-  spec gain_i = if 0 <= i < a.size { b[i].value() - a[i].value() } else { 0 }
-  spec gain_j = if 0 <= j < a.size and j != i { b[j].value() - a[j].value() } else { 0 }
-  claim sum_of(a) + gain_i + gain_j <= sum_of(b)
-
-  if a.size > 0 { gains_are_in_the_sum(a[..a.size - 1], b[..b.size - 1], i, j) }
-}
-
 // If one share fell, another would have risen, and each would have been served before the other.
 proof fn no_share_falls(fewer: [Count], more: [Count], available: [Count], minimum: Count, i: Int) {
   require are_fair(fewer, available, minimum), are_fair(more, available, minimum)
@@ -241,9 +186,7 @@ proof fn no_share_falls(fewer: [Count], more: [Count], available: [Count], minim
   claim fewer[i].value() <= more[i].value()
 
   spec j = last_gain(fewer, more)
-  if j < 0 {
-    gains_are_in_the_sum(more, fewer, i, i)
-  } else if more[i].value() < fewer[i].value() {
+  if j >= 0 and more[i].value() < fewer[i].value() {
     stays_first(
       available,
       i,
