@@ -60,16 +60,61 @@ $ gridpoints sample farm.txt 3 --region east --seed 7
   `--region NAME` just that region. Each line has a position, its point and its region, between tabs.
 - A sample without `--seed` reports its seed on standard error. The same file, options and seed will
   give the same lines in every later version.
-- `--region` and `--seed` may each be given only once.
-- A file name of `-` reads standard input.
-- It exits with 1 if the shapes are refused or a question has no answer, and with 2 for a wrong
-  command line, a file that can't be read or output that can't be written.
+- Each option may be given only once.
+- A file name of `-` reads standard input, for the shapes or a skip list but not both.
+- It exits with 1 if the shapes or a skip list are refused or a question has no answer, and with 2
+  for a wrong command line, a file that can't be read or output that can't be written.
 
+## Sampling every region, in waves
+```
+$ gridpoints allocate farm.txt 3
+region	available	share
+west	16000007999997	2
+east	8000002000000	1
+all regions	24000009999997	3
+
+$ gridpoints stratify farm.txt 3 --seed 7 | tee wave1.txt
+14052437052218	35131080,15391130	west	16000007999997	2
+9138675739636	22846680,14549710	west	16000007999997	2
+1897149841498	45063350,6481080	east	8000002000000	1
+
+$ gridpoints stratify farm.txt 2 --seed 8 --skip wave1.txt
+13777074657405	34442670,32131410	west	16000007999995	1
+2947541037916	48211770,16388150	east	8000001999999	1
+```
+
+`allocate FILE SIZE [--min K] [--skip LIST]` shares SIZE out. A region's available points are those
+assigned to it, less any that are skipped. Its share starts at K (default 1), or at all that it has
+available if that's fewer. The rest go out as if one at a time, to the region with the greatest
+available / (2 × share so far + 1), and a tie goes to the first listed. A SIZE that's below the
+starting shares' total, or above the available total, is refused.
+
+`stratify FILE SIZE [--min K] [--skip LIST] [--seed N]` draws those shares, in file order. Each line
+also has its region's available count and share, whose quotient is the point's weight. A region's
+lines are those that `sample` prints for its share, with that `--region`, the same `--skip` and the
+region's own seed. That's the first 16 hexadecimal digits, as a number, of the SHA-256 of N in plain
+decimal, a space and the region's name (UTF-8, no line ending). `7 west` gives 14065367808479980173.
+
+`--skip LIST` leaves out the points that a file lists, and works for `sample` too.
+- Each line is `X,Y` alone, or three or five fields of which only the second, the point, is read.
+  So earlier waves' output, joined together, is a list. Spaces or tabs separate fields. Blank lines,
+  comments and line endings are as in a shapes file, and a list may be empty.
+- A point is skipped once, however often it's listed, and from the region that it's assigned to.
+  With `--region`, other regions' points change nothing.
+- Any other line, or a point that isn't assigned to any region, is refused. The first such line is
+  reported, after any mistake in the shapes and before a wrong SIZE.
+- Skipping changes no position. A sample draws in its usual order, and passes over skipped points.
+
+## Speed
 The time depends on the number of corners and digits. Counting takes 5 to 20 s for a million
 corners, and 0.1 s for a triangle with 1,000-digit corners. Finding a point takes longer the more
 edges its column crosses: about 15 µs in a triangle, 2 ms among 40,000 holes, 50 ms among 10,000
 long strips, and up to 2 s in a comb of 100,000 teeth. A sample takes that long for each point.
 After `stet build`, slow/growth.sh checks that the time keeps in step with the number of corners.
+
+`stratify` only pays for the edges of each point's own region. On 400 regions with 200,000 corners,
+10,000 points take 2 to 4 s. Sharing out adds little, even for a SIZE of 10^30. Each point of a skip
+list is looked up once, which takes less time than drawing one in a plain sample.
 
 ## How sure it is
 The proofs start from a file's grid and its list of edges, and stop at the numbers that get printed.
@@ -84,8 +129,13 @@ src/plan.stet).
 - Turning a position into a point and back gives the same position.
 - The region beside a point is the one that it's assigned to.
 - A sample has exactly as many points as were asked for, all different, and all from the chosen
-  region or the whole file. It's refused, before any is drawn, just when there aren't that many. It
-  only stops partway if its output can't be written.
+  region or the whole file. It's refused, before any is drawn, just when that many aren't available.
+  It only stops partway if its output can't be written.
+- Just the points that were read from a skip list are skipped, each once and from the region that
+  it's assigned to. None of them is ever drawn. Reading the list is only tested.
+- Shares add up to exactly SIZE, and none is below its start or above what's available. They're what
+  giving out one point at a time would reach, so raising SIZE never lowers one.
+- `stratify` takes one such sample from each region, in file order, of exactly its share.
 - No polygons overlap, and no hole is outside its polygon or overlaps another of its holes. This
   assumes that no outline or hole crosses itself or goes around twice. Refusing those is only tested.
 
@@ -102,13 +152,17 @@ It's proved that nothing else in this program's own code can crash it, short of 
 arithmetic never crashes, and any command can run out of memory.
 
 **Only tested,** mostly against a separate model that visits every point:
-- Reading the file and the command line, passing them to the proved code, and printing.
+- Reading the files and the command line, passing them to the proved code, and printing.
 - Turning rings of corners into edges, which includes each edge's region and which side is inside.
 - That valid shapes are always accepted, and that crossing edges, twisted rings, rings with no
   area and polygons whose holes leave no area are refused.
 - That the slow definition means what this page says. Huge shapes are also tested against Pick's
   and Ehrhart's theorems.
-- That every point is equally likely in a sample. The generator isn't meant for secrets.
+- That every available point is equally likely in a sample, or within its region in a stratified
+  one. The generator isn't meant for secrets.
 - That a seed keeps its sample. Samples are compared with recorded ones, and with a separate copy of
   the generator and the draw (src/recipe.tests), for up to 2^255 points.
+- Each region's own seed, that skipping keeps the order of the draw, and that a larger stratified
+  sample has every point of a smaller one.
+- That `allocate` and `stratify` accept every SIZE that's in range, and the total in a refusal.
 - Speed and memory, and that a command always comes to an end.
