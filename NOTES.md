@@ -1,7 +1,10 @@
 # Notes
 
 ## Open questions about the spec
-None.
+- A region's name may have a comma, so `--region a,b` could mean one region or two. Rule 8 outranks
+  the ticket here: if the whole value is a region's name, it means that region, as it always has,
+  even if `a` and `b` are regions too (`b,a` chooses those). Any other value is split at every comma,
+  so a region with a comma in its name can only be chosen alone. Do you want a way to list one?
 
 ## Rules that must always hold
 1. My counts are exact, however large the coordinates are.
@@ -19,6 +22,9 @@ None.
 11. My regions' shares add up to exactly the size that I asked for. None is below its start or above
     what's available, and a stratified sample gives each region exactly its share.
 12. With the same file, seed and options, a larger stratified sample has every point of a smaller one.
+13. Each point that's assigned to a region I chose has exactly one position, and no other point is
+    numbered or drawn.
+14. Choosing every region prints the same lines as leaving `--region` out.
 
 ## Other rules
 - A point on a shared border goes to the region that's listed first.
@@ -41,6 +47,8 @@ None.
 - `spacing` and `offset` may each be given once, anywhere in the file. Spacing is at least 1.
 - Region names are case-sensitive and unique, and have no control characters.
 - `--region` doesn't change who gets a border point, and the whole file still has to be valid.
+- A refusal speaks of "region 'east'" if just one is chosen, however often it's named. Otherwise it
+  speaks of "the file" if all are chosen, and of "the chosen regions" if only some are.
 - If any position or point in a command has no answer, nothing is printed.
 - A sample that's larger than the number of available points is refused.
 - A seed is from 0 to 2^64 - 1. With the same seed, a smaller sample is the start of a larger one.
