@@ -101,11 +101,19 @@ pub fn Catalog.skipping(shapes: Shapes, region_name: Text?, list: [u8]) -> Catal
   // The whole file only has to be numbered if there's a list to check against it.
   if list.is_empty() { return Catalog(shapes, region_name) }
 
+  if region_name is none {
+    var file = Catalog(shapes, none)
+    file.skip_all(file.read_skips(list))
+    return file
+  }
+
+  names = Frozen.of(shapes.regions.map(region => region.name))
   region = find_region(shapes, region_name)
-  (file, regions) = of_every_scope(shapes)
-  skips = file.read_skips(list)
-  var chosen = if region is some(at) { regions[at] } else { file }
-  chosen.skip_all(skips)
+  plan = Plan(shapes)
+  (of_file, own) = numbering.number_with_file(plan, region)
+  file = Catalog { numbering: of_file, names, region: none, plan: proof_only(plan) }
+  var chosen = Catalog { numbering: own, names, region, plan: proof_only(plan) }
+  chosen.skip_all(file.read_skips(list))
   chosen
 }
 

@@ -114,6 +114,30 @@ pub fn Numbering.new(plan: Plan, scope: Size?) -> Numbering {
   from_chosen(plan, found, proof_only(scope), survey.given)
 }
 
+// Returns the whole file's numbering and the scope's, for the price of one survey.
+pub fn number_with_file(plan: Plan, scope: Size?) -> (Numbering, Numbering) {
+  claim if succeeds { result.0.is_of(plan, none) and plan.is_sound() }
+  claim if succeeds { result.1.is_of(plan, scope) }
+
+  var found = List<Frozen<Plot>>(), chosen = List<Frozen<Plot>>(), survey = Survey(plan)
+  while not survey.is_done() {
+    invariant identical(survey.plan, plan)
+    invariant are_chosen(found, survey.given, none) and are_chosen(chosen, survey.given, scope)
+
+    spec earlier = survey.given
+    patches = survey.advance()
+    for at, patch in patches {
+      invariant are_chosen(found, earlier + patches[..at], none)
+      invariant are_chosen(chosen, earlier + patches[..at], scope)
+
+      keep_and_choose(edit found, edit chosen, patch, scope, proof_only(earlier + patches[..at]))
+    }
+  }
+
+  file = from_chosen(plan, found, proof_only(none), survey.given)
+  (file, from_chosen(plan, chosen, proof_only(scope), survey.given))
+}
+
 // Returns the whole file's numbering and each region's, for the price of one survey.
 pub fn number_every_scope(plan: Plan) -> (Numbering, List<Numbering>) {
   claim if succeeds { result.0.is_of(plan, none) and plan.is_sound() }
@@ -199,6 +223,23 @@ fn choose(
     proof one_more_plot(found, plot)
     found.push(plot)
   }
+}
+
+// Keeps a patch for the whole file, and shares that copy with the scope if its owner is in it.
+fn keep_and_choose(
+  edit found: List<Frozen<Plot>>,
+  edit chosen: List<Frozen<Plot>>,
+  patch: Patch,
+  scope: Size?,
+  earlier: ProofOnly<List<Patch>>,
+) {
+  proved require are_chosen(found, earlier, none), are_chosen(chosen, earlier, scope)
+  claim are_chosen(found, earlier + [patch], none)
+  claim are_chosen(chosen, earlier + [patch], scope)
+
+  plot = Frozen.of(Plot { band: patch.band, owner: patch.standing.owner })
+  if scope is none or scope == some(plot.owner) { chosen.push(plot) }
+  found.push(plot)
 }
 
 // Groups the plots into sections, so that a lookup only has to read one section's.

@@ -35,6 +35,7 @@ test "one survey gives each scope the numbering that its own survey would" (seed
   (file, regions) = number_every_scope(plan)
   expect file == Numbering(plan, none)
   expect regions == List.filled_by(scene.region_count(), at => Numbering(plan, at))
+  for at, own in regions { expect number_with_file(plan, at) == (file, own) }
 }
 
 test "a region that the grid misses has no positions" {
