@@ -1,5 +1,6 @@
 // Answers questions about positions in the words that the user sees.
 import io
+import ./choice { Choice }
 import ./numbering { Numbering, has_one_point, has_one_position, role_in }
 import ./plan { Plan, has_exactly_one_region }
 import ./point { Point }
@@ -11,16 +12,16 @@ import ./whole { Count, Whole, equal_by_value }
 // Why a question has no answer.
 pub data Refusal { message: Text }
 
-// The points of one region, or of the whole file if `region` is none.
+// The points that are assigned to the chosen regions.
 pub type Catalog {
   numbering: Numbering,
   names: Frozen<List<Text>>,
-  region: Size?,
+  choice: Choice,
   skipped: Set<Whole> = Set(),  // the positions that a sample passes over
   plan: ProofOnly<Plan>,
 }
-  claim @numbering.is_of(@plan, @region)
-  claim if @region is some(at) { at < @names.size }
+  claim @numbering.is_of(@plan, @choice)
+  claim if @choice is :one(at) { at < @names.size }
   claim every position in @skipped { 1 <= position.value() <= @numbering.total.value() }
 
 // What one line of output says.
@@ -28,7 +29,7 @@ data Entry { position: Whole, point: Point, owner: Size }
 
 // The point is one of the catalog's, has this position, and is assigned to this region.
 spec fn Catalog.lists(self, entry: Entry) -> Bool {
-  @plan.has_point(role_in(@region), entry.point)
+  @plan.has_point(role_in(@choice), entry.point)
     and @numbering.numbers(entry.point, entry.position.value())
     and @plan.has_point(:assigned(entry.owner), entry.point)
 }
@@ -37,9 +38,9 @@ spec fn Catalog.is_of(self, plan: Plan, region: Int) -> Bool {
   identical(@plan, plan) and @is_region(region)
 }
 
-pub spec fn Catalog.is_region(self, region: Int) -> Bool { @region is some(at) and at == region }
+pub spec fn Catalog.is_region(self, region: Int) -> Bool { @choice is :one(at) and at == region }
 
-spec fn Catalog.has(self, point: Point) -> Bool { @plan.has_point(role_in(@region), point) }
+spec fn Catalog.has(self, point: Point) -> Bool { @plan.has_point(role_in(@choice), point) }
 
 spec fn Catalog.skips(self, point: Point) -> Bool {
   any position in @skipped { @numbering.numbers(point, position.value()) }
@@ -53,7 +54,7 @@ pub fn Catalog.new(shapes: Shapes, region_name: Text?) -> Catalog {
 
   claim if succeeds { result.names == shapes.regions.map(region => region.name) }
   claim if succeeds {
-    if result.region is some(at) {
+    if result.choice is :one(at) {
       region_name == some(result.names[at])
     } else {
       region_name is none
@@ -61,21 +62,21 @@ pub fn Catalog.new(shapes: Shapes, region_name: Text?) -> Catalog {
   }
 
   names = shapes.regions.map(region => region.name)
-  region = find_region(shapes, region_name)
+  choice = find_region(shapes, region_name)
   plan = Plan(shapes)
   Catalog {
-    numbering: Numbering(plan, region),
+    numbering: Numbering(plan, choice),
     names: Frozen.of(names),
-    region,
+    choice,
     plan: proof_only(plan),
   }
 }
 
-fn find_region(shapes: Shapes, region_name: Text?) -> Size? {
-  name = try region_name
+fn find_region(shapes: Shapes, region_name: Text?) -> Choice {
+  name = region_name else return :whole_file
   at = shapes.regions.find_where(region => region.name == name)
     else fail Refusal { message: "there's no region named '{name}'" }
-  at
+  :one(at)
 }
 
 // Like `new`, but a sample passes over the points of a skip list.
@@ -86,7 +87,7 @@ pub fn Catalog.skipping(shapes: Shapes, region_name: Text?, list: [u8]) -> Catal
 
   claim if succeeds { result.names == shapes.regions.map(region => region.name) }
   claim if succeeds {
-    if result.region is some(at) {
+    if result.choice is :one(at) {
       region_name == some(result.names[at])
     } else {
       region_name is none
@@ -108,11 +109,11 @@ pub fn Catalog.skipping(shapes: Shapes, region_name: Text?, list: [u8]) -> Catal
   }
 
   names = Frozen.of(shapes.regions.map(region => region.name))
-  region = find_region(shapes, region_name)
+  choice = find_region(shapes, region_name)
   plan = Plan(shapes)
-  (of_file, own) = numbering.number_with_file(plan, region)
-  file = Catalog { numbering: of_file, names, region: none, plan: proof_only(plan) }
-  var chosen = Catalog { numbering: own, names, region, plan: proof_only(plan) }
+  (of_file, own) = numbering.number_with_file(plan, choice)
+  file = Catalog { numbering: of_file, names, choice: :whole_file, plan: proof_only(plan) }
+  var chosen = Catalog { numbering: own, names, choice, plan: proof_only(plan) }
   chosen.skip_all(file.read_skips(list))
   chosen
 }
@@ -146,7 +147,7 @@ pub fn regions_skipping(shapes: Shapes, list: [u8]) -> List<Catalog> {
 
 // Whether this is the whole file's catalog and those are its regions', with nothing skipped yet.
 spec fn Catalog.is_split_into(self, regions: [Catalog]) -> Bool {
-  @region is none and @skipped.size == 0 and every at, own in regions {
+  @choice is :whole_file and @skipped.size == 0 and every at, own in regions {
     own.is_of(@plan, at) and own.names == @names and own.skipped.size == 0
   }
 }
@@ -172,14 +173,17 @@ fn of_every_scope(shapes: Shapes) -> (Catalog, List<Catalog>) {
       done.is_of(plan, i) and done.names == names and done.skipped.size == 0
     }
 
-    regions.push(Catalog { numbering: own, names, region: at, plan: proof_only(plan) })
+    regions.push(Catalog { numbering: own, names, choice: :one(at), plan: proof_only(plan) })
   }
 
-  (Catalog { numbering: file, names, region: none, plan: proof_only(plan) }, regions)
+  (Catalog { numbering: file, names, choice: :whole_file, plan: proof_only(plan) }, regions)
 }
 
 // The name of a catalog that's of one region.
-pub fn Catalog.name(self) -> Str? { @names[try @region] }
+pub fn Catalog.name(self) -> Str? {
+  :one(at) = @choice else return none
+  @names[at]
+}
 
 fn Catalog.read_skips(self, list: [u8]) -> List<Skip> {
   claim if succeeds {
@@ -191,7 +195,7 @@ fn Catalog.read_skips(self, list: [u8]) -> List<Skip> {
 
 // A point that isn't one of the catalog's, or that's already skipped, changes nothing.
 fn Catalog.skip(edit self, point: Point) {
-  claim identical(@plan, old @plan) and @region == old @region and @names == old @names
+  claim identical(@plan, old @plan) and identical(@choice, old @choice) and @names == old @names
   claim every other: Point {
     @skips(other) == ((old self).skips(other) or (other.value() == point.value() and @has(other)))
   }
@@ -216,7 +220,7 @@ spec fn Catalog.skips_just(self, skips: [Skip]) -> Bool {
 
 fn Catalog.skip_all(edit self, skips: [Skip]) {
   proved require @skipped.size == 0
-  claim identical(@plan, old @plan) and @region == old @region and @names == old @names
+  claim identical(@plan, old @plan) and identical(@choice, old @choice) and @names == old @names
   claim @skips_just(skips)
 
   for at, skip in skips {
@@ -288,7 +292,7 @@ pub fn Catalog.line_at(self, position: Whole) -> Text {
 }
 
 pub fn Catalog.line_of(self, point: Point) -> Text {
-  claim succeeds == @plan.has_point(role_in(@region), point)
+  claim succeeds == @plan.has_point(role_in(@choice), point)
   claim if succeeds {
     any Catalog.line(_, entry) returned line {
       entry.point.value() == point.value() and line == result
@@ -296,7 +300,12 @@ pub fn Catalog.line_of(self, point: Point) -> Text {
   }
 
   position = @numbering.position_of(point) else {
-    scope = if @region is some(at) { "region '{@names[at]}'" } else { "any region" }
+    scope = match @choice {
+      :whole_file => "any region"
+      :one(at) => "region '{@names[at]}'"
+      :several(_) => "any of the chosen regions"
+    }
+
     fail Refusal { message: "{point} isn't a grid point that's assigned to {scope}" }
   }
 
@@ -368,6 +377,10 @@ fn Catalog.line(self, entry: Entry) -> Text {
 
 fn Catalog.size_phrase(self) -> Text {
   noun = if @numbering.total == Whole(1) { "point" } else { "points" }
-  scope = if @region is some(at) { "region '{@names[at]}'" } else { "the file" }
-  "{scope} has {@numbering.total} {noun}"
+  points = "{@numbering.total} {noun}"
+  match @choice {
+    :whole_file => "the file has {points}"
+    :one(at) => "region '{@names[at]}' has {points}"
+    :several(_) => "the chosen regions have {points}"
+  }
 }

@@ -100,7 +100,7 @@ fn add_patch(edit counts: List<Counts>, patch: Patch, earlier: ProofOnly<List<Pa
 pub proof fn last_position_is_the_count(plan: Plan, scope: Size?) {
   require (scope else 0) < plan.region_count
   claim if count_regions(plan) returns counts {
-    if Numbering(plan, scope) returns numbering {
+    if Numbering(plan, if scope is some(at) { :one(at) } else { :whole_file }) returns numbering {
       numbering.total.value()
         == if scope is some(region) { counts[region].assigned.value() } else { assigned_in(counts) }
     }

@@ -1,6 +1,7 @@
 // Gives grid points the positions 1, 2, 3 and so on, by x and then by y.
 import ./band { splits_at }
 import ./breaks { Breaks }
+import ./choice { Choice }
 import ./grid { Grid, keeps_the_order }
 import ./plan { Plan, Role }
 import ./plots {
@@ -78,83 +79,89 @@ pub spec fn Numbering.times(self, scope: Size?, x: Int, y: Int) -> Int {
   @stages.sum(stage => stage.section.times(scope, x, y))
 }
 
-pub spec fn role_in(scope: Size?) -> Role {
-  if scope is some(region) { :assigned(region) } else { :in_some_region }
+pub spec fn role_in(choice: Choice) -> Role {
+  match choice {
+    :whole_file => :in_some_region
+    :one(region) => :assigned(region)
+    :several(regions) => :assigned_among(regions)
+  }
 }
 
-// Each point of the scope is numbered once, with its own region, and no other point is numbered.
-pub spec fn Numbering.is_of(self, plan: Plan, scope: Size?) -> Bool {
+// Each chosen point is numbered once, with its own region, and no other point is numbered.
+pub spec fn Numbering.is_of(self, plan: Plan, choice: Choice) -> Bool {
   identical(@grid, plan.grid)
-    and plan.has_count(role_in(scope), @total.value())
+    and plan.has_count(role_in(choice), @total.value())
     and (every x: Index, y: Index {
-      @times(none, x.value, y.value) == Int(plan.has(role_in(scope), x.value, y.value))
+      @times(none, x.value, y.value) == Int(plan.has(role_in(choice), x.value, y.value))
     })
     and every owner: Size, x: Index, y: Index {
       @times(owner, x.value, y.value) <= Int(plan.has(:assigned(owner), x.value, y.value))
     }
 }
 
-// Numbers the points that are assigned to one region, or to any if none is given.
-pub fn Numbering.new(plan: Plan, scope: Size?) -> Numbering {
-  claim if succeeds { result.is_of(plan, scope) and plan.is_sound() }
+// Numbers the points that are assigned to the chosen regions.
+pub fn Numbering.new(plan: Plan, choice: Choice) -> Numbering {
+  claim if succeeds { result.is_of(plan, choice) and plan.is_sound() }
 
   var found = List<Frozen<Plot>>(), survey = Survey(plan)
   while not survey.is_done() {
-    invariant identical(survey.plan, plan) and are_chosen(found, survey.given, scope)
+    invariant identical(survey.plan, plan) and are_chosen(found, survey.given, choice)
 
     spec earlier = survey.given
     patches = survey.advance()
     for at, patch in patches {
-      invariant are_chosen(found, earlier + patches[..at], scope)
+      invariant are_chosen(found, earlier + patches[..at], choice)
 
-      choose(edit found, patch, scope, proof_only(earlier + patches[..at]))
+      choose(edit found, patch, choice, proof_only(earlier + patches[..at]))
     }
   }
 
-  from_chosen(plan, found, proof_only(scope), survey.given)
+  from_chosen(plan, found, proof_only(choice), survey.given)
 }
 
-// Returns the whole file's numbering and the scope's, for the price of one survey.
-pub fn number_with_file(plan: Plan, scope: Size?) -> (Numbering, Numbering) {
-  claim if succeeds { result.0.is_of(plan, none) and plan.is_sound() }
-  claim if succeeds { result.1.is_of(plan, scope) }
+// Returns the whole file's numbering and the choice's, for the price of one survey.
+pub fn number_with_file(plan: Plan, choice: Choice) -> (Numbering, Numbering) {
+  claim if succeeds { result.0.is_of(plan, :whole_file) and plan.is_sound() }
+  claim if succeeds { result.1.is_of(plan, choice) }
 
   var found = List<Frozen<Plot>>(), chosen = List<Frozen<Plot>>(), survey = Survey(plan)
   while not survey.is_done() {
     invariant identical(survey.plan, plan)
-    invariant are_chosen(found, survey.given, none) and are_chosen(chosen, survey.given, scope)
+    invariant are_chosen(found, survey.given, :whole_file)
+      and are_chosen(chosen, survey.given, choice)
 
     spec earlier = survey.given
     patches = survey.advance()
     for at, patch in patches {
-      invariant are_chosen(found, earlier + patches[..at], none)
-      invariant are_chosen(chosen, earlier + patches[..at], scope)
+      invariant are_chosen(found, earlier + patches[..at], :whole_file)
+      invariant are_chosen(chosen, earlier + patches[..at], choice)
 
-      keep_and_choose(edit found, edit chosen, patch, scope, proof_only(earlier + patches[..at]))
+      keep_and_choose(edit found, edit chosen, patch, choice, proof_only(earlier + patches[..at]))
     }
   }
 
-  file = from_chosen(plan, found, proof_only(none), survey.given)
-  (file, from_chosen(plan, chosen, proof_only(scope), survey.given))
+  file = from_chosen(plan, found, proof_only(:whole_file), survey.given)
+  (file, from_chosen(plan, chosen, proof_only(choice), survey.given))
 }
 
 // Returns the whole file's numbering and each region's, for the price of one survey.
 pub fn number_every_scope(plan: Plan) -> (Numbering, List<Numbering>) {
-  claim if succeeds { result.0.is_of(plan, none) and plan.is_sound() }
+  claim if succeeds { result.0.is_of(plan, :whole_file) and plan.is_sound() }
   claim if succeeds {
-    result.1.size == plan.region_count and every region, own in result.1 { own.is_of(plan, region) }
+    result.1.size == plan.region_count
+      and every region, own in result.1 { own.is_of(plan, :one(region)) }
   }
 
   var found = List<Frozen<Plot>>(), survey = Survey(plan)
   var by_region = List.filled(plan.region_count, List<Frozen<Plot>>())
   while not survey.is_done() {
     invariant identical(survey.plan, plan) and by_region.size == plan.region_count
-    invariant are_chosen(found, survey.given, none) and are_dealt(by_region, survey.given)
+    invariant are_chosen(found, survey.given, :whole_file) and are_dealt(by_region, survey.given)
 
     spec earlier = survey.given
     patches = survey.advance()
     for at, patch in patches {
-      invariant are_chosen(found, earlier + patches[..at], none)
+      invariant are_chosen(found, earlier + patches[..at], :whole_file)
       invariant are_dealt(by_region, earlier + patches[..at])
 
       keep_for_both(edit found, edit by_region, patch, proof_only(earlier + patches[..at]))
@@ -163,24 +170,24 @@ pub fn number_every_scope(plan: Plan) -> (Numbering, List<Numbering>) {
 
   var regions = List<Numbering>()
   for region, own in by_region {
-    invariant regions.size == region and every at, done in regions { done.is_of(plan, at) }
+    invariant regions.size == region and every at, done in regions { done.is_of(plan, :one(at)) }
 
-    regions.push(from_chosen(plan, own, proof_only(region), survey.given))
+    regions.push(from_chosen(plan, own, proof_only(:one(region)), survey.given))
   }
 
-  (from_chosen(plan, found, proof_only(none), survey.given), regions)
+  (from_chosen(plan, found, proof_only(:whole_file), survey.given), regions)
 }
 
 fn from_chosen(
   plan: Plan,
   take found: List<Frozen<Plot>>,
-  scope: ProofOnly<Size?>,
+  choice: ProofOnly<Choice>,
   patches: ProofOnly<List<Patch>>,
 ) -> Numbering {
-  proved require cover(patches, plan), are_chosen(found, patches, scope)
-  claim result.is_of(plan, scope)
+  proved require cover(patches, plan), are_chosen(found, patches, choice)
+  claim result.is_of(plan, choice)
 
-  proof total_is_exact(patches, plan, role_in(scope))
+  proof total_is_exact(patches, plan, role_in(choice))
   from_plots(plan.grid, found)
 }
 
@@ -191,54 +198,54 @@ fn keep_for_both(
   patch: Patch,
   earlier: ProofOnly<List<Patch>>,
 ) {
-  proved require are_chosen(found, earlier, none), are_dealt(by_region, earlier)
-  claim are_chosen(found, earlier + [patch], none)
+  proved require are_chosen(found, earlier, :whole_file), are_dealt(by_region, earlier)
+  claim are_chosen(found, earlier + [patch], :whole_file)
   claim are_dealt(by_region, earlier + [patch]) and by_region.size == old by_region.size
 
   plot = Frozen.of(Plot { band: patch.band, owner: patch.standing.owner })
   edit own = by_region.get(plot.owner) else panic("an edge's region is one of the file's")
   own.push(plot)
-  prove every region, kept in by_region { are_chosen(kept, earlier + [patch], region) } by {
-    one_more_choice((old by_region)[region], earlier, patch, plot, region)
+  prove every region, kept in by_region { are_chosen(kept, earlier + [patch], :one(region)) } by {
+    one_more_choice((old by_region)[region], earlier, patch, plot, :one(region))
   }
 
   found.push(plot)
 }
 
-// Keeps a patch if its owner is in the scope.
+// Keeps a patch if its owner is chosen.
 fn choose(
   edit found: List<Frozen<Plot>>,
   patch: Patch,
-  scope: Size?,
+  choice: Choice,
   earlier: ProofOnly<List<Patch>>,
 ) {
-  proved require are_chosen(found, earlier, scope)
-  claim are_chosen(found, earlier + [patch], scope)
+  proved require are_chosen(found, earlier, choice)
+  claim are_chosen(found, earlier + [patch], choice)
 
   owner = patch.standing.owner
   proof one_more_patch(earlier, patch)
   proof one_more_given(earlier, patch)
-  if scope is none or scope == some(owner) {
+  if choice.has(owner) {
     plot = Frozen.of(Plot { band: patch.band, owner })
     proof one_more_plot(found, plot)
     found.push(plot)
   }
 }
 
-// Keeps a patch for the whole file, and shares that copy with the scope if its owner is in it.
+// Keeps a patch for the whole file, and shares that copy with the choice if its owner is in it.
 fn keep_and_choose(
   edit found: List<Frozen<Plot>>,
   edit chosen: List<Frozen<Plot>>,
   patch: Patch,
-  scope: Size?,
+  choice: Choice,
   earlier: ProofOnly<List<Patch>>,
 ) {
-  proved require are_chosen(found, earlier, none), are_chosen(chosen, earlier, scope)
-  claim are_chosen(found, earlier + [patch], none)
-  claim are_chosen(chosen, earlier + [patch], scope)
+  proved require are_chosen(found, earlier, :whole_file), are_chosen(chosen, earlier, choice)
+  claim are_chosen(found, earlier + [patch], :whole_file)
+  claim are_chosen(chosen, earlier + [patch], choice)
 
   plot = Frozen.of(Plot { band: patch.band, owner: patch.standing.owner })
-  if scope is none or scope == some(plot.owner) { chosen.push(plot) }
+  if choice.has(plot.owner) { chosen.push(plot) }
   found.push(plot)
 }
 
@@ -457,10 +464,10 @@ pub proof fn positions_follow_the_order(
   rank_follows_the_order(numbering.stages[i].section, x1, y1, x2, y2)
 }
 
-// Just the points that are assigned to the scope have positions, each with its own region.
-pub proof fn follows_the_plan(numbering: Numbering, plan: Plan, scope: Size?, point: Point) {
-  require numbering.is_of(plan, scope)
-  claim numbering.has(none, point) == plan.has_point(role_in(scope), point)
+// Just the points that are assigned to the chosen regions have positions, each with its own region.
+pub proof fn follows_the_plan(numbering: Numbering, plan: Plan, choice: Choice, point: Point) {
+  require numbering.is_of(plan, choice)
+  claim numbering.has(none, point) == plan.has_point(role_in(choice), point)
   claim every owner: Size {
     if numbering.has(owner, point) { plan.has_point(:assigned(owner), point) }
   }

@@ -5,12 +5,19 @@ import ./shapes { parse }
 
 test "positions follow the model's list of points, and no other point has one" (
   seed: Int,
-  choice: u8?,
+  picks: [u8; 3],
+  pick_count: u8,
 ) {
   scene = model.random_scene(seed, (_, _) => {})
-  region: Size? = choice.map(n => Size(Int(n) % scene.region_count()))
-  numbering = Numbering(Plan(parse(scene.file())), region)
-  members = scene.members().filter(member => region is none or region == some(member.owner))
+  regions: List<Size> = picks[..Int(pick_count) % 4].map(n => Size(Int(n) % scene.region_count()))
+  choice: Choice = match regions {
+    [] => :whole_file
+    [region] => :one(region)
+    else => :several(Set.of(regions))
+  }
+
+  numbering = Numbering(Plan(parse(scene.file())), choice)
+  members = scene.members().filter(member => regions.is_empty() or regions.has(Size(member.owner)))
 
   expect numbering.total == Whole(members.size)
   expect numbering.point_at(Whole(0)) is none
@@ -33,13 +40,16 @@ test "one survey gives each scope the numbering that its own survey would" (seed
   scene = model.random_scene(seed, (_, _) => {})
   plan = Plan(parse(scene.file()))
   (file, regions) = number_every_scope(plan)
-  expect file == Numbering(plan, none)
-  expect regions == List.filled_by(scene.region_count(), at => Numbering(plan, at))
-  for at, own in regions { expect number_with_file(plan, at) == (file, own) }
+  expect file == Numbering(plan, :whole_file)
+  expect regions == List.filled_by(scene.region_count(), at => Numbering(plan, :one(at)))
+  for at, own in regions { expect number_with_file(plan, :one(at)) == (file, own) }
+
+  several: Choice = :several(Set.of([0, 2]))
+  expect number_with_file(plan, several) == (file, Numbering(plan, several))
 }
 
 test "a region that the grid misses has no positions" {
-  numbering = Numbering(Plan(parse("spacing 10,10\nregion a\npolygon 1,1 9,1 1,9")), none)
+  numbering = Numbering(Plan(parse("spacing 10,10\nregion a\npolygon 1,1 9,1 1,9")), :whole_file)
   expect numbering.total == Whole(0)
   expect numbering.point_at(Whole(1)) is none
   expect numbering.position_of(Point(0, 0)) is none
@@ -49,7 +59,7 @@ test "a region that the grid misses has no positions" {
 test "the positions in a huge triangle follow its formula" (seed: Int) {
   var rng = random.new(seed)
   side = big.Integer.from_int(10).pow(50)
-  numbering = Numbering(Plan(parse("region a\npolygon 0,0 {side},0 {side},{side}")), none)
+  numbering = Numbering(Plan(parse("region a\npolygon 0,0 {side},0 {side},{side}")), :whole_file)
   x = Whole.from_big(big.Nat.from_bytes(rng.bytes(rng.between(0, 20))).to_integer())
   y = [Whole(0), x.floor_div(Whole(3)), x][rng.below(3)]
   position = x.mul(x.next()).floor_div(Whole(2)).add(y).next()
@@ -64,7 +74,7 @@ test "a huge scene agrees with the small one that it was enlarged from" (seed: I
   every_point = model.Spot { x: 1, y: 1 }
   scene = model.Scene { ..model.random_scene(seed, (_, _) => {}), spacing: every_point }
   zeros = "0".repeat(Int(digits) % 50)
-  numbering = Numbering(Plan(parse(scene.file(zeros))), none)
+  numbering = Numbering(Plan(parse(scene.file(zeros))), :whole_file)
 
   var previous = Whole(0)
   for at, member in scene.members() {
@@ -93,7 +103,7 @@ test "sections are short, and don't list long plots over and over" {
   var survey = Survey(plan), plot_count = 0
   while not survey.is_done() { plot_count += survey.advance().size }
 
-  sizes = Numbering(plan, none).stages.map(stage => stage.section.plots.size)
+  sizes = Numbering(plan, :whole_file).stages.map(stage => stage.section.plots.size)
   expect sizes.sum() <= 3 * plot_count
   expect sizes.all(size => size <= 16 + 6 * long_count)
 }
@@ -111,7 +121,7 @@ fn Numbering.plots_read_at(self, column: Int) -> Int {
 test "a lookup doesn't read the small lots that ended far to its left" {
   var file = "region a\n" + lot(0, 0, 1_000_000)
   for lane in 1..=300 { file += lot(lane, 0, 10) }
-  expect Numbering(Plan(parse(file)), none).plots_read_at(500_000) <= 22
+  expect Numbering(Plan(parse(file)), :whole_file).plots_read_at(500_000) <= 22
 }
 
 // A rectangle has at most three plots in a column. Their ends come from few places, so that many
@@ -126,7 +136,7 @@ test "a lookup reads about as many plots as its own column has" (seed: Int) {
 
   var file = "region a\n" + lot(-1, 0, 200)
   for lane, (from, to) in spans { file += lot(lane, from, to) }
-  numbering = Numbering(Plan(parse(file)), none)
+  numbering = Numbering(Plan(parse(file)), :whole_file)
   for column in 0..=200 {
     rectangles = 1 + spans.count(((from, to)) => from <= column <= to)
     expect numbering.plots_read_at(column) <= 2 * 3 * rectangles + 8

@@ -38,7 +38,12 @@ pub spec fn Plan.is_sound(self) -> Bool {
 }
 
 // What a point can be to the regions, which are named by their positions in the file.
-pub spec type Role = interior(Int) | boundary(Int) | assigned(Int) | in_some_region
+pub spec type Role =
+  | interior(Int)
+  | boundary(Int)
+  | assigned(Int)
+  | assigned_among(Set<Size>)
+  | in_some_region
 
 pub spec fn is_region(fill: Fill, region: Int) -> Bool {
   fill is some(polygon) and polygon.region == region
@@ -53,6 +58,9 @@ pub spec fn Plan.has(self, role: Role, column: Int, row: Int) -> Bool {
     :interior(region) => @touches(spot, region) and @surrounds(spot, region)
     :boundary(region) => @touches(spot, region) and not @surrounds(spot, region)
     :assigned(region) => @touches(spot, region) and @comes_first(spot, region)
+    :assigned_among(regions) => any region in regions {
+      @touches(spot, region) and @comes_first(spot, region)
+    }
     :in_some_region => any fill: Fill { is_near(@edges, spot, fill) and fill is not none }
   }
 }

@@ -30,6 +30,7 @@ pub spec fn Standing.has(self, role: Role) -> Bool {
     :interior(region) => @is_interior and any touched in @touches { touched == region }
     :boundary(region) => not @is_interior and any touched in @touches { touched == region }
     :assigned(region) => @owner == region
+    :assigned_among(regions) => regions.has(@owner)
     :in_some_region => true
   }
 }

@@ -7,12 +7,12 @@ spec fn count_from(plots: [Frozen<Plot>], column: Int) -> Int {
   plots.sum(plot => plot.band.points_from(column))
 }
 
-// The plots are those patches whose owners are in the scope.
-spec fn are_chosen(plots: [Frozen<Plot>], patches: [Patch], scope: Size?) -> Bool {
-  count_of(plots) == total_of(patches, role_in(scope))
+// The plots are those patches whose owners are chosen.
+spec fn are_chosen(plots: [Frozen<Plot>], patches: [Patch], choice: Choice) -> Bool {
+  count_of(plots) == total_of(patches, role_in(choice))
     and (every x: Index, y: Index {
       times_in(plots, none, x.value, y.value)
-        == times_given(patches, role_in(scope), x.value, y.value)
+        == times_given(patches, role_in(choice), x.value, y.value)
     })
     and every owner: Size, x: Index, y: Index {
       times_in(plots, owner, x.value, y.value)
@@ -22,7 +22,7 @@ spec fn are_chosen(plots: [Frozen<Plot>], patches: [Patch], scope: Size?) -> Boo
 
 spec fn are_dealt(by_region: [List<Frozen<Plot>>], patches: [Patch]) -> Bool {
   every region: Size {
-    if region < by_region.size { are_chosen(by_region[region], patches, region) }
+    if region < by_region.size { are_chosen(by_region[region], patches, :one(region)) }
   }
 }
 
@@ -31,14 +31,14 @@ proof fn one_more_choice(
   patches: [Patch],
   patch: Patch,
   plot: Frozen<Plot>,
-  scope: Size?,
+  choice: Choice,
 ) {
-  require are_chosen(plots, patches, scope)
+  require are_chosen(plots, patches, choice)
   require identical(plot.band, patch.band), plot.owner == patch.standing.owner
-  claim if is_in_scope(plot.owner, scope) {
-    are_chosen(plots + [plot], patches + [patch], scope)
+  claim if choice.has(plot.owner) {
+    are_chosen(plots + [plot], patches + [patch], choice)
   } else {
-    are_chosen(plots, patches + [patch], scope)
+    are_chosen(plots, patches + [patch], choice)
   }
 
   one_more_patch(patches, patch)

@@ -10,10 +10,15 @@ spec fn gives(fills: [Fill], role: Role) -> Bool {
       fills.any(fill => is_region(fill, region)) and fills.all(fill => is_region(fill, region))
     :boundary(region) =>
       fills.any(fill => is_region(fill, region)) and not fills.all(fill => is_region(fill, region))
-    :assigned(region) => fills.any(fill => is_region(fill, region)) and every fill in fills {
-      if fill is some(polygon) { region <= polygon.region }
-    }
+    :assigned(region) => is_first(fills, region)
+    :assigned_among(regions) => any region in regions { is_first(fills, region) }
     :in_some_region => fills.any(fill => fill is not none)
+  }
+}
+
+spec fn is_first(fills: [Fill], region: Int) -> Bool {
+  fills.any(fill => is_region(fill, region)) and every fill in fills {
+    if fill is some(polygon) { region <= polygon.region }
   }
 }
 
