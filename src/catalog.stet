@@ -1,6 +1,6 @@
 // Answers questions about positions in the words that the user sees.
 import io
-import ./choice { Choice }
+import ./choice { Choice, read_choice }
 import ./numbering { Numbering, has_one_point, has_one_position, role_in }
 import ./plan { Plan, has_exactly_one_region }
 import ./point { Point }
@@ -46,23 +46,17 @@ spec fn Catalog.skips(self, point: Point) -> Bool {
   any position in @skipped { @numbering.numbers(point, position.value()) }
 }
 
-pub fn Catalog.new(shapes: Shapes, region_name: Text?) -> Catalog {
-  // It's of these shapes, and of the region with that name.
+pub fn Catalog.new(shapes: Shapes, region_option: Text?) -> Catalog {
+  // It's of these shapes, and of the regions that the option names.
   claim if succeeds {
     if Plan(shapes) returns plan { identical(result.plan, plan) }
   }
 
   claim if succeeds { result.names == shapes.regions.map(region => region.name) }
-  claim if succeeds {
-    if result.choice is :one(at) {
-      region_name == some(result.names[at])
-    } else {
-      region_name is none
-    }
-  }
+  claim if succeeds { result.choice.follows(region_option, result.names) }
 
   names = shapes.regions.map(region => region.name)
-  choice = find_region(shapes, region_name)
+  choice = read_choice(region_option, names)
   plan = Plan(shapes)
   Catalog {
     numbering: Numbering(plan, choice),
@@ -72,27 +66,14 @@ pub fn Catalog.new(shapes: Shapes, region_name: Text?) -> Catalog {
   }
 }
 
-fn find_region(shapes: Shapes, region_name: Text?) -> Choice {
-  name = region_name else return :whole_file
-  at = shapes.regions.find_where(region => region.name == name)
-    else fail Refusal { message: "there's no region named '{name}'" }
-  :one(at)
-}
-
 // Like `new`, but a sample passes over the points of a skip list.
-pub fn Catalog.skipping(shapes: Shapes, region_name: Text?, list: [u8]) -> Catalog {
+pub fn Catalog.skipping(shapes: Shapes, region_option: Text?, list: [u8]) -> Catalog {
   claim if succeeds {
     if Plan(shapes) returns plan { identical(result.plan, plan) }
   }
 
   claim if succeeds { result.names == shapes.regions.map(region => region.name) }
-  claim if succeeds {
-    if result.choice is :one(at) {
-      region_name == some(result.names[at])
-    } else {
-      region_name is none
-    }
-  }
+  claim if succeeds { result.choice.follows(region_option, result.names) }
 
   claim if succeeds and list.size == 0 { result.skipped.size == 0 }
   claim if succeeds and list.size > 0 {
@@ -100,16 +81,16 @@ pub fn Catalog.skipping(shapes: Shapes, region_name: Text?, list: [u8]) -> Catal
   }
 
   // The whole file only has to be numbered if there's a list to check against it.
-  if list.is_empty() { return Catalog(shapes, region_name) }
+  if list.is_empty() { return Catalog(shapes, region_option) }
 
-  if region_name is none {
+  names = Frozen.of(shapes.regions.map(region => region.name))
+  choice = read_choice(region_option, names)
+  if choice is :whole_file {
     var file = Catalog(shapes, none)
     file.skip_all(file.read_skips(list))
     return file
   }
 
-  names = Frozen.of(shapes.regions.map(region => region.name))
-  choice = find_region(shapes, region_name)
   plan = Plan(shapes)
   (of_file, own) = numbering.number_with_file(plan, choice)
   file = Catalog { numbering: of_file, names, choice: :whole_file, plan: proof_only(plan) }

@@ -10,3 +10,55 @@ pub fn Choice.has(self, region: Size) -> Bool {
     :several(chosen) => chosen.has(region)
   }
 }
+
+pub data UnknownName { name: Text }
+
+// Whether the value of `--region` asks for this one of a file's names.
+spec fn asks_for(value: Str, name: Str, names: [Text]) -> Bool {
+  if names.has(value) { name == value } else { value.split(',').list().has(name) }
+}
+
+// Just the regions that the option asks for are chosen. Asking for them all is like leaving it out.
+pub spec fn Choice.follows(self, option: Text?, names: [Text]) -> Bool {
+  value = option else return self is :whole_file
+  (every at, name in names { @has(at) == asks_for(value, name, names) })
+    and (self is :whole_file)
+      == (names.size != 1 and every name in names { asks_for(value, name, names) })
+}
+
+// Reads the value of `--region`, if it was given, for a file whose regions have these names.
+pub fn read_choice(option: Text?, names: [Text]) -> Choice {
+  claim if succeeds { result.follows(option, names) }
+  claim if succeeds and result is :one(at) { at < names.size }
+
+  value = option else return :whole_file
+  wanted = wanted_names(value, names)
+  var chosen = List<Size>()
+  for at, name in names {
+    if wanted.has(name) { chosen.push(at) }
+  }
+
+  if chosen is [only] { return :one(only) }
+  if chosen.size == names.size { :whole_file } else { :several(Set.of(chosen)) }
+}
+
+fn wanted_names(value: Str, names: [Text]) -> Set<Text> {
+  claim if succeeds {
+    every name in names { result.has(name) == asks_for(value, name, names) }
+  }
+
+  // No name is dropped without a word.
+  claim succeeds == (names.has(value) or every name in value.split(',').list() { names.has(name) })
+
+  // A name may have commas of its own, and audits rely on its still choosing that region.
+  if names.has(value) { return Set.of(["{value}"]) }
+
+  known = Set.of(names)
+  var wanted = Set<Text>()
+  for name in value.split(',') {
+    if not known.has(name) { fail UnknownName { name } }
+    wanted.add(name)
+  }
+
+  wanted
+}

@@ -7,6 +7,7 @@ import system
 import ./allocation
 import ./catalog { Catalog, Refusal }
 import ./census
+import ./choice { UnknownName }
 import ./plan { Plan }
 import ./point { Point }
 import ./shapes { Mistake, Shapes }
@@ -33,11 +34,11 @@ type Positions = List<Whole> where it.size > 0
 type Points = List<Point> where it.size > 0
 
 data Scope {
-  region: Text?,  // number only this region's points
+  region: Text?,  // number only these regions' points, as in east,north
 }
 
 data Sampling {
-  region: Text?,          // number and draw only this region's points
+  region: Text?,          // number and draw only these regions' points, as in east,north
   skip: cli.FileOrDash?,  // leave out the points that this file lists
   seed: u64?,             // draw the same sample as other runs with this seed
 }
@@ -56,10 +57,10 @@ data Stratifying {
 Command is cli.Cli
 
 Sampling is cli.Cli {
-  region as "-r --region NAME", skip as "--skip LIST", seed as "-s --seed N"
+  region as "-r --region NAME,...", skip as "--skip LIST", seed as "-s --seed N"
 }
 
-Scope is cli.Cli { region as "-r --region NAME" }
+Scope is cli.Cli { region as "-r --region NAME,..." }
 Sharing is cli.Cli { min as "--min K", skip as "--skip LIST" }
 
 Stratifying is cli.Cli {
@@ -150,6 +151,7 @@ fn main() -> u8 {
     return match e {
       Mistake(mistake) => report(1, "{mistake}")
       WrongLine(wrong) => report(1, "{wrong}")
+      UnknownName(unknown) => report(1, "there's no region named '{unknown.name}'")
       Refusal(refusal) => report(1, refusal.message)
       BothAreStandardInput(_) => report(2, "FILE and LIST can't both be standard input")
       io.Error(failure) => report(2, "{failure}")

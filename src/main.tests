@@ -30,11 +30,25 @@ const coast = """
   polygon 81,1 84,1 81,4
   """
 
+const districts = """
+  region west
+  polygon 0,0 2,0 2,2 0,2
+  region east
+  polygon 2,0 4,0 4,2 2,2
+  region north
+  polygon 0,2 4,2 4,3 0,3
+  """
+
 const square = "polygon 0,0 4,0 4,4 0,4"
 const header = "region\tinterior\tboundary\tassigned"
 
 fn with_tool(scene: fn()) {
-  scenarios.run(main, autostart: false, files: [("farm", farm), ("coast", coast)], scene)
+  scenarios.run(
+    main,
+    autostart: false,
+    files: [("farm", farm), ("coast", coast), ("map", districts)],
+    scene,
+  )
 }
 
 fn printed(lines: [Str]) -> CommandResult { CommandResult { stdout: lines.join("\n") + "\n" } }
@@ -539,5 +553,91 @@ test "with any skip list, every command prints what the model says" (seed: u64) 
     arguments = "scene {size} --min {minimum} --skip seen"
     expect run_command("allocate {arguments}") == printed(rows)
     expect run_command("stratify {arguments} -s {seed}") == CommandResult { stdout: drawn }
+  })
+}
+
+test "several regions are numbered together, however they're listed" with scenarios {
+  option = each("--region east,north", "-r north,east,north")
+  with_tool(() => {
+    expect run_command("point map 1 3 4 7 11 {option}") == printed([
+      "1\t0,3\tnorth", "3\t2,3\tnorth", "4\t3,0\teast", "7\t3,3\tnorth", "11\t4,3\tnorth",
+    ])
+    expect run_command("position map 3,3 4,0 {option}")
+      == printed(["7\t3,3\tnorth", "8\t4,0\teast"])
+    expect run_command("position map 3,1 2,1 {option}")
+      == refused("2,1 isn't a grid point that's assigned to any of the chosen regions")
+    expect run_command("point map 12 {option}")
+      == refused("there's no position 12: they start at 1, and the chosen regions have 11 points")
+  })
+}
+
+test "a sample of several regions" with scenarios {
+  with_tool(() => {
+    expect run_command("sample map 8 --region north,west --seed 7") == printed([
+      "11\t2,2\twest", "3\t0,2\twest", "7\t1,2\twest", "1\t0,0\twest", "9\t2,0\twest",
+      "10\t2,1\twest", "5\t1,0\twest", "13\t3,3\tnorth",
+    ])
+    expect run_command("sample map 5 --region north,east,west --seed 7") == printed([
+      "19\t4,2\teast", "1\t0,0\twest", "10\t2,1\twest", "4\t0,3\tnorth", "18\t4,1\teast",
+    ])
+    expect run_command("sample map 12 --region east,north,east --seed 3")
+      == refused("can't draw 12 without repeats: the chosen regions have 11 points")
+    expect run_command("sample map 7 --region east,east --seed 3")
+      == refused("can't draw 7 without repeats: region 'east' has 6 points")
+  })
+}
+
+test "a sample of several regions takes a skip list from the whole map" with scenarios {
+  options = "--region east,north --skip seen --seed 3"
+  with_tool(() => {
+    write_file("seen", "11\t2,2\twest\n12\t2,3\tnorth\n14\t3,1\teast\n")
+    expect run_command("sample map 9 {options}") == printed([
+      "1\t0,3\tnorth", "2\t1,3\tnorth", "11\t4,3\tnorth", "4\t3,0\teast", "7\t3,3\tnorth",
+      "10\t4,2\teast", "9\t4,1\teast", "6\t3,2\teast", "8\t4,0\teast",
+    ])
+    expect run_command("sample map 10 {options}") == refused(
+      "can't draw 10 without repeats: the chosen regions have 11 points, and the skip list leaves 9"
+    )
+  })
+}
+
+test "the first unknown or empty name is reported" with scenarios {
+  command = each("point map 1", "position map 0,0", "sample map 1", "sample map 1 --skip seen")
+  cases = [
+    ("west,south,hill", "south"),
+    ("west,East", "East"),
+    ("south,,west", "south"),
+    ("west,,south", ""),
+    ("west,east,north,", ""),
+    (",west", ""),
+    (",", ""),
+    ("", ""),
+  ]
+  with_tool(() => {
+    write_file("seen", "nonsense")
+    for (value, name) in cases {
+      expect run_command("{command} --region={value}")
+        == refused("there's no region named '{name}'")
+    }
+  })
+}
+
+// These lines were recorded before `--region` took several names.
+test "a region with a comma in its name keeps its sample" with scenarios {
+  name = each("west,east", "hill,upper", "west,", ",")
+  input = districts.replace("north", name)
+  with_tool(() => {
+    expect run_command("sample - 3 -r {name} -s 7", input: input)
+      == printed(["3\t2,3\t{name}", "1\t0,3\t{name}", "2\t1,3\t{name}"])
+    expect run_command("sample - 15 -r east,west -s 7", input: input)
+      == run_command("sample map 15 -r west,east -s 7")
+  })
+}
+
+test "the help shows how to name several regions" with scenarios {
+  command = each("point", "position", "sample")
+  with_tool(() => {
+    help = run_command("{command} --help").stdout
+    expect help.contains("--region NAME,...") and help.contains("east,north")
   })
 }
