@@ -641,3 +641,64 @@ test "the help shows how to name several regions" with scenarios {
     expect help.contains("--region NAME,...") and help.contains("east,north")
   })
 }
+
+test "with any regions and skip list, every command prints what the model says" (seed: u64)
+    with scenarios {
+  var rng = random.new(seed)
+  scene = model.random_scene(Int.wrap(rng.next()), (_, _) => {})
+  named = List.filled_by(rng.between(2, 5), _ => rng.below(scene.region_count()))
+  option = "-r " + named.map(at => "r{at}").join(",")
+  (all_members, chance) = (scene.members(), rng.float())
+  members = all_members.filter(member => named.has(member.owner))
+  skipped = all_members.filter(_ => rng.chance(chance))
+  drawn = shuffled(members, skipped, seed)
+
+  positions = List.filled_by(members.size, i => "{i + 1}")
+  points = members.map(member => "{member.spot.x},{member.spot.y}")
+  lines = List.filled_by(members.size, i => "{positions[i]}\t{points[i]}\tr{members[i].owner}")
+  on_borders = all_members.filter(member => member.touches.any(region => named.has(region)))
+  left_out = on_borders.filter(member => not named.has(member.owner))
+
+  with_tool(() => {
+    // The last region is never named, so that even a small scene isn't chosen whole.
+    write_file("scene", "{scene.file()}region far\npolygon -9,20 9,20 0,30")
+    write_file("seen", skipped.map(member => "{member.spot.x},{member.spot.y}").join("\n"))
+    expect run_command("sample scene {drawn.size} {option} -s {seed} --skip seen")
+      == CommandResult { stdout: drawn.map(line => "{line}\n").join("") }
+    too_many = run_command("sample scene {drawn.size + 1} {option} -s {seed} --skip seen")
+    expect too_many is CommandResult { exit_code: 1, stdout: "", .. }
+    expect too_many.stderr.words().has("{drawn.size}")
+    for member in left_out {
+      expect run_command("position scene {member.spot.x},{member.spot.y} {option}")
+        is CommandResult { exit_code: 1, stdout: "", .. }
+    }
+
+    if members.is_empty() { return }
+    expect run_command("point scene {positions.join(" ")} {option}") == printed(lines)
+    expect run_command("position scene {points.join(" ")} {option}") == printed(lines)
+  })
+}
+
+test "choosing every region is like leaving --region out" (seed: u64) with scenarios {
+  var rng = random.new(seed)
+  scene = model.random_scene(Int.wrap(rng.next()), (_, _) => {})
+  var names =
+    List.filled_by(scene.region_count() + rng.below(3), at => "r{at % scene.region_count()}")
+  rng.shuffle(edit names)
+  points = scene.members().map(member => "{member.spot.x},{member.spot.y}")
+  var commands: List<Text> = ["sample scene {points.size} -s {seed}"]
+  if rng.choice(points) is some(point) {
+    commands.push("sample scene {points.size - 1} -s {seed} --skip seen")
+    commands.push("point scene 1 {points.size}")
+    commands.push("position scene {point}")
+  }
+
+  with_tool(() => {
+    write_file("scene", scene.file())
+    write_file("seen", points.last_items(1).join(""))
+    for command in commands {
+      expect run_command("{command} -r {names.join(",")}")
+        == CommandResult { stdout: run_command(command).stdout }
+    }
+  })
+}
