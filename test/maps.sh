@@ -1,0 +1,20 @@
+# Helpers that print shapes files with many regions.
+
+# 400 districts, with 200,000 corners in all.
+# They stand side by side, and their jagged tops are of very different heights.
+districts() {
+  awk 'BEGIN {
+    for (r = 0; r < 400; r++) {
+      x = r * 497000
+      printf "region r%d\npolygon %d,0 %d,0\n", r, x + 497000, x
+      for (i = 0; i < 498; i++) printf "%d,%d\n", x + i * 1000, 1 + int(rand() * 100 * r * r)
+    }
+  }'
+}
+
+# Usage: wedges COUNT. They're huge regions of just seven sizes.
+wedges() {
+  awk -v n="$1" -v e=00000000000000000000 'BEGIN {
+    for (r = 0; r < n; r++) print "region r" r "\npolygon " r e ",0 " (r + 1) e ",0 " r e "," (1 + r % 7) e
+  }'
+}
