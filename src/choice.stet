@@ -15,7 +15,7 @@ pub data UnknownName { name: Text }
 
 // Whether the value of `--region` asks for this one of a file's names.
 spec fn asks_for(value: Str, name: Str, names: [Text]) -> Bool {
-  if names.has(value) { name == value } else { value.split(',').list().has(name) }
+  if names.has(value) { name == value } else { value.split(',').remaining().has(name) }
 }
 
 // Just the regions that the option asks for are chosen. Asking for them all is like leaving it out.
@@ -31,10 +31,23 @@ pub fn read_choice(option: Text?, names: [Text]) -> Choice {
   claim if succeeds { result.follows(option, names) }
   claim if succeeds and result is :one(at) { at < names.size }
 
+  // No name is dropped without a word.
+  claim succeeds
+    == if option is some(given) {
+      names.has(given) or every name in given.split(',').remaining() { names.has(name) }
+    } else {
+      true
+    }
+
   value = option else return :whole_file
   wanted = wanted_names(value, names)
   var chosen = List<Size>()
   for at, name in names {
+    invariant chosen.size == names[..at].count(earlier => wanted.has(earlier))
+    invariant every region: Size {
+      chosen.has(region) == (region < at and wanted.has(names[region]))
+    }
+
     if wanted.has(name) { chosen.push(at) }
   }
 
@@ -46,9 +59,6 @@ fn wanted_names(value: Str, names: [Text]) -> Set<Text> {
   claim if succeeds {
     every name in names { result.has(name) == asks_for(value, name, names) }
   }
-
-  // No name is dropped without a word.
-  claim succeeds == (names.has(value) or every name in value.split(',').list() { names.has(name) })
 
   // A name may have commas of its own, and audits rely on its still choosing that region.
   if names.has(value) { return Set.of(["{value}"]) }

@@ -245,6 +245,8 @@ fn keep_and_choose(
   claim are_chosen(chosen, earlier + [patch], choice)
 
   plot = Frozen.of(Plot { band: patch.band, owner: patch.standing.owner })
+  proof one_more_choice(chosen, earlier, patch, plot, choice)
+  proof one_more_choice(found, earlier, patch, plot, :whole_file)
   if choice.has(plot.owner) { chosen.push(plot) }
   found.push(plot)
 }
@@ -471,4 +473,19 @@ pub proof fn follows_the_plan(numbering: Numbering, plan: Plan, choice: Choice, 
   claim every owner: Size {
     if numbering.has(owner, point) { plan.has_point(:assigned(owner), point) }
   }
+}
+
+// A region's points are all numbered if it's chosen. If it isn't, none is, even on the border of
+// one that is.
+pub proof fn owner_decides(
+  numbering: Numbering,
+  plan: Plan,
+  choice: Choice,
+  point: Point,
+  owner: Size,
+) {
+  require numbering.is_of(plan, choice), plan.has_point(:assigned(owner), point)
+  claim numbering.has(none, point) == choice.has(owner)
+
+  follows_the_plan(numbering, plan, choice, point)
 }
