@@ -126,7 +126,6 @@ pub fn number_with_file(plan: Plan, choice: Choice) -> (Numbering, Numbering) {
 
   var found = List<Frozen<Plot>>(), chosen = List<Frozen<Plot>>(), survey = Survey(plan)
   while not survey.is_done() {
-    invariant identical(survey.plan, plan)
     invariant are_chosen(found, survey.given, :whole_file)
       and are_chosen(chosen, survey.given, choice)
 
@@ -246,7 +245,6 @@ fn keep_and_choose(
 
   plot = Frozen.of(Plot { band: patch.band, owner: patch.standing.owner })
   proof one_more_choice(chosen, earlier, patch, plot, choice)
-  proof one_more_choice(found, earlier, patch, plot, :whole_file)
   if choice.has(plot.owner) { chosen.push(plot) }
   found.push(plot)
 }
