@@ -57,13 +57,42 @@ $ gridpoints sample farm.txt 3 --region east --seed 7
 - A point on a shared border is in the `boundary` count of each region that it touches, and is
   `assigned` only to the one that's listed first.
 - Positions number the assigned points from 1, by x and then by y. They cover the whole file, or with
-  `--region NAME` just that region. Each line has a position, its point and its region, between tabs.
+  `--region` just the regions that it names. Each line has a position, its point and its region,
+  between tabs.
 - A sample without `--seed` reports its seed on standard error. The same file, options and seed will
   give the same lines in every later version.
 - Each option may be given only once.
 - A file name of `-` reads standard input, for the shapes or a skip list but not both.
 - It exits with 1 if the shapes or a skip list are refused or a question has no answer, and with 2
   for a wrong command line, a file that can't be read or output that can't be written.
+
+## Choosing several regions
+For `point`, `position` and `sample`, `--region` (`-r`) takes one name, or several with commas between
+them and no spaces. Save this as map.txt:
+
+```
+region west
+polygon 0,0 2,0 2,2 0,2
+region east
+polygon 2,0 4,0 4,2 2,2
+region north
+polygon 0,2 4,2 4,3 0,3
+```
+```
+$ gridpoints sample map.txt 4 --region east,north --seed 3
+1	0,3	north
+2	1,3	north
+11	4,3	north
+4	3,0	east
+```
+
+- The named regions' points are numbered together, and a sample is drawn from them all. Names may
+  come in any order, and one that's given twice counts once.
+- A border point that's assigned to a region you didn't name is left out, as west's 2,1 is here.
+- Naming every region prints the same lines as leaving `--region` out.
+- The first unknown or empty name is reported, with exit code 1.
+- If the whole value is a region's name, commas and all, it means that region. So a region named
+  `a,b` can only be chosen alone, and if there are regions `a` and `b` too, `b,a` chooses those.
 
 ## Sampling every region, in waves
 ```
@@ -111,6 +140,7 @@ corners, and 0.1 s for a triangle with 1,000-digit corners. Finding a point take
 edges its column crosses: about 15 µs in a triangle, 2 ms among 40,000 holes, 50 ms among 10,000
 long strips, and up to 2 s in a comb of 100,000 teeth. A sample takes that long for each point.
 After `stet build`, slow/growth.sh checks that the time keeps in step with the number of corners.
+Naming hundreds of regions takes about as long as leaving `--region` out.
 
 `stratify` only pays for the edges of each point's own region. On 400 regions with 200,000 corners,
 10,000 points take 2 to 4 s. Sharing out adds little, even for a SIZE of 10^30. Each point of a skip
@@ -124,13 +154,16 @@ src/plan.stet).
 **Proved,** for numbers of any size, whenever the shapes are accepted:
 - Each region's interior, boundary and assigned counts are exact, and so is the total.
 - A point that's in or on any region is assigned to exactly one: the first-listed that it touches.
-- Just the assigned points have positions, or with `--region` just that region's. They go by x and
-  then by y, from 1 to the `assigned` count, with no gaps.
+- Just the assigned points have positions, or with `--region` just the named regions', and each has
+  exactly one. They go by x and then by y, from 1 to the number of those points, with no gaps.
+- `--region` is refused just when it has a name that no region has.
+- Naming every region of a file that has several makes the same choice as leaving `--region` out.
+  That the printed lines are then the same, and with only one region too, is only tested.
 - Turning a position into a point and back gives the same position.
 - The region beside a point is the one that it's assigned to.
 - A sample has exactly as many points as were asked for, all different, and all from the chosen
-  region or the whole file. It's refused, before any is drawn, just when that many aren't available.
-  It only stops partway if its output can't be written.
+  regions or the whole file. It's refused, before any is drawn, just when that many aren't
+  available. It only stops partway if its output can't be written.
 - Just the points that were read from a skip list are skipped, each once and from the region that
   it's assigned to. None of them is ever drawn. Reading the list is only tested.
 - Shares add up to exactly SIZE, and none is below its start or above what's available. They're what
