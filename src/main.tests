@@ -622,6 +622,21 @@ test "the first unknown or empty name is reported" with scenarios {
   })
 }
 
+test "a list of regions can't be given twice, or to a command that covers them all" with scenarios {
+  option = each("--region", "-r")
+  with_tool(() => {
+    for command in ["point map 1", "position map 3,3", "sample map 1"] {
+      expect run_command("{command} -r east,north {option} west")
+        == refused("--region was given twice (see --help)", exit_code: 2)
+    }
+
+    for command in ["count map", "allocate map 3", "stratify map 3"] {
+      expect run_command("{command} {option} east,north")
+        == refused("unknown option {option} (see --help)", exit_code: 2)
+    }
+  })
+}
+
 // These lines were recorded before `--region` took several names.
 test "a region with a comma in its name keeps its sample" with scenarios {
   name = each("west,east", "hill,upper", "west,", ",")
