@@ -154,21 +154,24 @@ src/plan.stet).
 **Proved,** for numbers of any size, whenever the shapes are accepted:
 - Each region's interior, boundary and assigned counts are exact, and so is the total.
 - A point that's in or on any region is assigned to exactly one: the first-listed that it touches.
-- Just the assigned points have positions, or with `--region` just the named regions', and each has
-  exactly one. They go by x and then by y, from 1 to the number of those points, with no gaps.
-- `--region` is refused just when it has a name that no region has.
-- Naming every region of a file that has several makes the same choice as leaving `--region` out.
-  That the printed lines are then the same, and with only one region too, is only tested.
+- Each assigned point has exactly one position, and no other point has one. With `--region`, only
+  the named regions' points count. Positions go by x and then by y, from 1, with no gaps.
+- `--region` chooses exactly the regions that it names, and is refused only for an unknown name.
+  A name that has a comma only counts if it's given alone. In a list, it's read as separate names.
+- In a file with several regions, naming them all numbers the same points as leaving `--region` out.
+  That the printed lines are then the same, in any file, is only tested.
 - Turning a position into a point and back gives the same position.
 - The region beside a point is the one that it's assigned to.
 - A sample has exactly as many points as were asked for, all different, and all from the chosen
   regions or the whole file. It's refused, before any is drawn, just when that many aren't
   available. It only stops partway if its output can't be written.
-- Just the points that were read from a skip list are skipped, each once and from the region that
-  it's assigned to. None of them is ever drawn. Reading the list is only tested.
+- A point that was read from a skip list is never drawn. It's taken off its own region's available
+  count once, however often it's listed, and no other point is skipped. Reading the list, and
+  refusing its wrong lines, is only tested.
 - Shares add up to exactly SIZE, and none is below its start or above what's available. They're what
   giving out one point at a time would reach, so raising SIZE never lowers one.
-- `stratify` takes one such sample from each region, in file order, of exactly its share.
+- `stratify` samples each region once, in file order, for exactly its share. That each line ends
+  with its own region's available count and share, which give its weight, is only tested.
 - No polygons overlap, and no hole is outside its polygon or overlaps another of its holes. This
   assumes that no outline or hole crosses itself or goes around twice. Refusing those is only tested.
 
