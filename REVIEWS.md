@@ -85,3 +85,64 @@ that it has visited. map.txt is the one in README.md.
   `a,b`, naming all three as `-r a,b,a,b` samples only `a` and `b`, and exits with 0. That follows
   the open question in NOTES.md, but goes against its rules 10 and 14. A list that could be read in
   two ways could be refused.
+
+## 2027-01-07: second review of the same code, where the last one didn't look
+No wrong count, position, share or sample was found, and no panic. Two more cases are needlessly
+slow, and the last review's bug is still open. Times are single runs of the released program.
+What was tried:
+- Whether a refusal tells the truth: on 48,900 refused maps, the line, edges and place that it names
+  really have that fault.
+- Those maps and 11,100 valid ones, sheared, mirrored, stretched and moved by huge amounts. The same
+  ones were refused, and the rest kept their counts and each point's region. `stet build` and
+  `stet release` gave the same samples.
+- Audits: 1,500 samples matched builds of 0967d44 (the first version), de1aea1 and f7450dd. So did
+  skip lists and `stratify`, against f7450dd.
+- Fairness over 20,000 consecutive seeds, between neighboring seeds, between twin regions, and for
+  totals around 2^64 and 2^128.
+- 60,000 shapes files and skip lists with damaged bytes, odd spellings of options, 100,000 operands,
+  non-blocking pipes, signals, and a closed or full standard error.
+- Slivers and far-apart islands of up to 1,000 digits, a coast of 500,000 corners, and drawing all
+  of 9 million points and then skipping all but three.
+
+### Bugs
+1. **Sampling one rectangle takes minutes because of its neighbors' corners.** A road runs north,
+   with 20,000 lots on each side:
+   ```
+   awk 'function box(a, b, c, d) { print "polygon", a "," b, c "," b, c "," d, a "," d }
+     BEGIN { print "spacing 10,10\nregion road"; box(0, 0, 20, 400000); print "region lots"
+       for (y = 0; y < 400000; y += 20) { box(-30, y, 0, y + 20); box(20, y, 50, y + 20) } }' > street
+   gridpoints sample street 20000 -r road -s 1    # 96 s
+   ```
+   It should take about 1 s. The road has four edges, and without the lots the same 20,000 lines
+   take 0.06 s. With x and y swapped, the whole map takes 0.8 s. README.md says that "`stratify`
+   only pays for the edges of each point's own region". But with each lot as a region of its own,
+   `stratify street 20000 --min 0 -s 1` took 51 s, and 1.1 s with x and y swapped. With 2,000 lots
+   on each side, 10,000 points of the road still take 5 s.
+2. **Skipping a large wave takes `stratify` 50 times as long as drawing it did.** With the last
+   review's 10,000 strips:
+   ```
+   gridpoints stratify strips 200000 -s 1 > wave1         # 1.4 s
+   gridpoints stratify strips 10000 -s 2 --skip wave1     # 74 s, and 0.3 s without the list
+   ```
+   It should take a few seconds, since drawing both waves at once takes under 2 s. After a wave of
+   500,000, it took 4 minutes on a busy machine. README.md's bound for a listed point does hold.
+   The last review took `allocate` and `stratify` as the measure of a quick skip, so making `sample`
+   as fast as them would leave this.
+
+### For the owner to decide
+The first three follow the format's rules, and give a wrong map with exit code 0.
+- **Commenting out a ring's first line hands its other lines to the ring before it.** After
+  `polygon 0,0 40,0 40,40 0,40` come the lines `hole 10,10 20,10` and `20,20 10,20`. With a `#`
+  before `hole`, the square gains two corners and has 1,381 points, where it has 1,681 without the
+  hole. Corners that follow a commented-out `polygon` or `hole` could be refused.
+- **Joining two shapes files loses a region if the first ends in a comment with no line ending.**
+  `cat a b | gridpoints count -` then reads `… # fieldregion b`, and b's polygons count as a's.
+- **A comment still hides a hole behind a rarer line break:** U+2028, U+0085, a form feed or a
+  vertical tab, which some editors show as a new line. The square and hole from the ticket on
+  carriage returns have 25 points, and not 24. These characters could be refused in a comment.
+- **A fresh seed can be lost.** `sample map.txt 2 2> /dev/full`, or with `2>&-`, prints its sample and
+  exits with 0, so it can't be drawn again for an audit. It could exit with 2, as for lost output.
+- **Lost output is only noticed after a few hundred points,** though NOTES.md says "as soon as".
+  `sample strips 10000 -s 1 > /dev/full` stops after 10 s, and a comb of 100,000 teeth after 106 s.
+  On the strips, `| head -1` waits 10 s for its line too.
+- **`--help > /dev/full` exits with 101,** which README.md gives only for a failed check.
