@@ -717,3 +717,39 @@ test "choosing every region is like leaving --region out" (seed: u64) with scena
     }
   })
 }
+
+test "the rest of a commented-out hole doesn't join the outline" with scenarios {
+  arguments =
+    each("count -", "point - 1", "position - 0,0", "sample - 1", "allocate - 1", "stratify - 1")
+  input = """
+    region field
+    polygon 0,0 40,0 40,40 0,40
+    #hole 10,10 20,10
+
+    # the pond, now drained
+      20,20 10,20
+    """
+  with_tool(() => {
+    expect run_command(arguments, input: input)
+      == refused("line 6: these corners follow a commented-out polygon or hole, on line 3")
+  })
+}
+
+test "other comments may stand among a ring's corners" with scenarios {
+  input = """
+    region field
+    # polygon 0,0 3,0
+    polygon 0,0 6,0 # hole 1,1
+    # hole in the fence
+      6,6 0,6
+    ## hole 4,4 5,4
+    #   5,5 4,5
+    hole 1,1 3,1
+      3,3 1,3
+    # hole
+    """
+  with_tool(() => {
+    expect run_command("count -", input: input)
+      == printed([header, "field\t16\t32\t48", "all regions\t-\t-\t48"])
+  })
+}
