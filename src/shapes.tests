@@ -1,3 +1,4 @@
+import random
 import ./whole { Whole }
 
 fn axis(spacing: Int, offset: Int) -> Axis {
@@ -138,4 +139,47 @@ test "a corner is two whole numbers" {
   word = each("1", "1,", ",1", "1,2,3", "1.5,2")
   expect refusal("region a\npolygon {word}")
     == "line 2: expected two whole numbers, as in 30,-40, but found '{word}'"
+}
+
+// The shapes without their line numbers.
+fn rings_of(file: Str) -> List<List<Point>> {
+  parse(file).regions.flat_map(region => region.polygons).flat_map(polygon => {
+    [polygon.outline.corners] + polygon.holes.map(hole => hole.corners)
+  })
+}
+
+test "commenting out a ring's start never gives its corners to another ring" (seed: Int) {
+  var rng = random.new(seed)
+  signs = ["#", "# ", "##", " #\t", "# # ", "\u{c}#\u{c}"]
+  notes = ["", "", " ", " # pond", "#pond", " # hole 1,1"]
+  asides = ["", "#", "# hole in the fence", "# holes 1,1", "# a hole", "# hole 1,5m", "# 7,7 8,8"]
+
+  var lines: List<Text> = ["region a", "polygon 0,0"], kept: List<List<Point>> = [[Point(0, 0)]]
+  var first_stray: Int? = none
+  for number in 1..=rng.between(1, 4) {
+    is_kept = rng.chance(0.5)
+    var corners = List<Point>()
+    for at in 0..rng.between(1, 3) {
+      if rng.chance(0.5) { lines.push(asides[rng.below(asides.size)]) }
+
+      more = List.filled_by(rng.between(min(at, 1), 2), i => Point(-number, 2 * at + i))
+      keyword = if at > 0 { "" } else if rng.chance(0.5) { "polygon" } else { "hole" }
+      is_hidden = not is_kept and (at == 0 or rng.chance(0.6))
+      sign = if is_hidden { signs[rng.below(signs.size)] } else { "" }
+      words = more.map(corner => " {corner}").join("")
+      lines.push("{sign}{keyword}{words}{notes[rng.below(notes.size)]}")
+
+      corners.append(more)
+      if not is_kept and not is_hidden { first_stray = first_stray else lines.size }
+    }
+
+    if is_kept { kept.push(corners) }
+  }
+
+  file = lines.join("\n")
+  if first_stray is some(line) {
+    expect refusal(file).starts_with("line {line}: these corners follow a commented-out")
+  } else {
+    expect rings_of(file) == kept
+  }
 }
