@@ -5,6 +5,8 @@
   the ticket here: if the whole value is a region's name, it means that region, as it always has,
   even if `a` and `b` are regions too (`b,a` chooses those). Any other value is split at every comma,
   so a region with a comma in its name can only be chosen alone. Do you want a way to list one?
+- Is `#hole # pond` a commented-out ring start? `hole # pond` starts a ring, so I took its `hole` to
+  be alone, and corners after it are refused. The price is that `# hole #2` is one too.
 
 ## Rules that must always hold
 1. My counts are exact, however large the coordinates are.
@@ -16,7 +18,8 @@
 6. Shapes that make no sense are refused, and never given a count.
 7. I don't wait for the points to be visited one by one.
 8. The same file, options and seed give the same sample, line for line, in every later version, so
-   that I can draw it again for an audit.
+   that I can draw it again for an audit. The only exception is input that used to be misread, and
+   is now refused: corners after a commented-out ring start.
 9. My file gives the same answers and line numbers, whichever line endings it has.
 10. No region that I name, and no part of its name, is dropped without a word.
 11. My regions' shares add up to exactly the size that I asked for. None is below its start or above

@@ -31,6 +31,12 @@ A `#` starts a comment, except straight after a region's name: `region plot#1` i
 and any comment on it, ends at a line feed, a carriage return, or a carriage return and line feed
 together. They may be mixed.
 
+To comment out a ring, comment out all of its lines. A line of corners is refused if a commented-out
+ring start stands between it and its own `polygon` or `hole` line. That's a line with only a comment,
+whose first word after any `#` signs and blanks is `polygon` or `hole`, alone or followed by a corner.
+A further `#` ends its words, so `#hole # pond` is one. Only that form is noticed: `# hole in the
+fence` and `# old hole 1,1` are plain comments.
+
 Nothing marks the end of a file, so one that's cut short may still be accepted.
 
 ## Commands

@@ -24,7 +24,8 @@ type Reader {
   offset: Point? = none,
   regions: List<Region> = [],
   names: Set<Text> = Set(),
-  is_in_ring: Bool = false,  // whether a line of corners would continue a polygon or a hole
+  is_in_ring: Bool = false,      // whether a line of corners would continue a polygon or a hole
+  commented_start: Int? = none,  // the line of a commented-out ring start since the last keyword
 }
 
 pub fn parse(file: [u8]) -> Shapes {
@@ -32,10 +33,24 @@ pub fn parse(file: [u8]) -> Shapes {
   each_line(file, (number, bytes) => {
     reader.line = number
     line = bytes.utf8() else fail reader.mistake("this line isn't UTF-8")
+    if is_commented_ring_start(line) { reader.commented_start = number }
     reader.read_line(reader.words_of(line))
   })
 
   reader.finish()
+}
+
+const signs_and_blanks = ascii_set("# \t\u{c}")
+
+// Whether a line is only a comment, and would start a polygon or a hole without its first # signs.
+fn is_commented_ring_start(line: Str) -> Bool {
+  if not line.trim_start().starts_with("#") { return false }
+
+  match line.trim_chars(signs_and_blanks).cut('#').0.words().list() {
+    ["polygon" | "hole"] => true
+    ["polygon" | "hole", word, ..] => Point.read(word) is not none
+    else => false
+  }
 }
 
 fn Reader.mistake(self, message: Str) -> Mistake { Mistake { line: @line, message } }
@@ -69,6 +84,7 @@ fn Reader.read_line(edit self, words: [Str]) {
   }
 
   @is_in_ring = keyword is "polygon" | "hole"
+  @commented_start = none
 }
 
 fn Reader.read_point(self, word: Str) -> Point {
@@ -121,6 +137,10 @@ fn Reader.continue_ring(edit self, words: [Str]) {
   }
 
   more = @read_ring(words).corners
+  if @commented_start is some(start) {
+    fail @mistake("these corners follow a commented-out polygon or hole, on line {start}")
+  }
+
   edit polygon = @last_polygon() else panic("a ring was started")
   if edit polygon.holes.last() is some(hole) {
     hole.corners.append(more)
