@@ -753,3 +753,40 @@ test "other comments may stand among a ring's corners" with scenarios {
       == printed([header, "field\t16\t32\t48", "all regions\t-\t-\t48"])
   })
 }
+
+test "a second point on a skip list's line isn't passed by" with scenarios {
+  command = each("sample map 17 -s 3", "sample map 1 -r east", "allocate map 3", "stratify map 3")
+  cases = [
+    ("1\t0,0\twest\n11\t2,2\twest17\t4,0\teast\n", 2, "4,0"),
+    ("# wave 1, then the flooded points\n1\t0,0\twest\n11\t2,2\twest4,0\n9,9\n", 3, "west4,0"),
+    ("0,0 1,1 2,2", 1, "0,0"),
+  ]
+  with_tool(() => {
+    for (list, line, field) in cases {
+      expect run_command("{command} --skip -", input: list) == refused(
+        "skip list line {line}: only the point and a region's name may have a comma, but found '{field}'"
+      )
+    }
+  })
+}
+
+const commas = """
+  region a
+  polygon 0,0 1,0 1,1 0,1
+  region b
+  polygon 3,0 4,0 4,1 3,1
+  region a,b
+  polygon 6,0 7,0 7,1 6,1
+  region c
+  polygon 9,0 10,0 10,1 9,1
+  """
+
+test "a skip list may have the name of any of the file's regions, commas and all" with scenarios {
+  with_tool(() => {
+    write_file("seen", "9\t6,0\ta,b\nflooded 0,0 meadow # near 1,1\n16\t10,1\tc\t4\t1\n")
+    expect run_command("sample - 10 -r b,a,c --skip seen -s 7", input: commas) == printed([
+      "11\t10,0\tc", "3\t1,0\ta", "7\t4,0\tb", "9\t9,0\tc", "10\t9,1\tc", "5\t3,0\tb", "4\t1,1\ta",
+      "8\t4,1\tb", "2\t0,1\ta", "6\t3,1\tb",
+    ])
+  })
+}
