@@ -790,3 +790,32 @@ test "a skip list may have the name of any of the file's regions, commas and all
     ])
   })
 }
+
+// This looks at what's drawn, and not at which fields have commas.
+test "a listed point is never drawn, whichever line endings were lost" (seed: u64) with scenarios {
+  var rng = random.new(seed)
+  with_tool(() => {
+    write_file("commas", commas)
+    wave = run_command("stratify commas {rng.between(2, 5)} --min 0 -s {seed}").stdout
+    var list = "", is_whole = true
+    for line in wave.lines() {
+      if not list.is_empty() {
+        gap = ["\n", "\n", "\r", "", " ", "\t"][rng.below(6)]
+        if gap is not "\n" | "\r" { is_whole = false }
+        list += gap
+      }
+
+      fields = line.words().list()
+      list += [fields[1..2], fields[..3], fields[..5]][rng.below(3)].join("\t")
+    }
+
+    listed = points_of(wave)
+    rest = run_command("sample commas {16 - listed.size} -s {seed} --skip -", input: list)
+    if not is_whole and rest.stderr.starts_with("gridpoints: skip list line ") {
+      expect rest is CommandResult { exit_code: 1, stdout: "", .. }
+    } else {
+      expect (listed + points_of(rest.stdout)).sorted()
+        == points_of(run_command("sample commas 16").stdout).sorted()
+    }
+  })
+}
