@@ -7,6 +7,8 @@
   so a region with a comma in its name can only be chosen alone. Do you want a way to list one?
 - Is `#hole # pond` a commented-out ring start? `hole # pond` starts a ring, so I took its `hole` to
   be alone, and corners after it are refused. The price is that `# hole #2` is one too.
+- A region may be named like a point, such as `4,0`. A skip list's third field of `4,0` is then that
+  name, as its waves need, so `1 2,2 4,0` skips only 2,2. Should such names be refused?
 
 ## Rules that must always hold
 1. My counts are exact, however large the coordinates are.
@@ -19,7 +21,7 @@
 7. I don't wait for the points to be visited one by one.
 8. The same file, options and seed give the same sample, line for line, in every later version, so
    that I can draw it again for an audit. The only exception is input that used to be misread, and
-   is now refused: corners after a commented-out ring start.
+   is now refused: corners after a commented-out ring start, and a stray comma in a skip list's line.
 9. My file gives the same answers and line numbers, whichever line endings it has.
 10. No region that I name, and no part of its name, is dropped without a word.
 11. My regions' shares add up to exactly the size that I asked for. None is below its start or above
@@ -28,6 +30,7 @@
 13. Each point that's assigned to a region I chose has exactly one position, and no other point is
     numbered or drawn.
 14. Choosing every region prints the same lines as leaving `--region` out.
+15. No point that I list outside a comment is lost without a word.
 
 ## Other rules
 - A point on a shared border goes to the region that's listed first.

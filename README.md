@@ -134,6 +134,8 @@ decimal, a space and the region's name (UTF-8, no line ending). `7 west` gives 1
 - Each line is `X,Y` alone, or three or five fields of which only the second, the point, is read.
   So earlier waves' output, joined together, is a list. Spaces or tabs separate fields. Blank lines,
   comments and line endings are as in a shapes file, and a list may be empty.
+- No field but the point may have a comma, except a third that's exactly the name of one of the
+  file's regions. So `0,0 1,1 2,2` is refused, and so are two lines that were run together.
 - A point is skipped once, however often it's listed, and from the region that it's assigned to.
   With `--region`, other regions' points change nothing.
 - Any other line, or a point that isn't assigned to any region, is refused. The first such line is

@@ -15,16 +15,17 @@ const separators = ascii_set(" \t")
 
 // Each point is looked up as it's read, so that the first wrong line is reported, whatever is wrong
 // with it.
-pub fn parse(file: [u8], owner_of: fn(Point) -> Size?) -> List<Skip> {
+pub fn parse(file: [u8], names: [Text], owner_of: fn(Point) -> Size?) -> List<Skip> {
   claim if succeeds {
     every skip in result { owner_of(skip.point) == some(skip.owner) }
   }
 
+  known = Set.of(names)
   var skips = List<Skip>()
   each_line(file, (line, bytes) => {
     invariant every skip in skips { owner_of(skip.point) == some(skip.owner) }
 
-    point = point_on(line, bytes) else return
+    point = point_on(line, bytes, known) else return
     owner = owner_of(point) else fail WrongLine {
       line,
       message: "{point} isn't a grid point that's assigned to any region",
@@ -37,7 +38,7 @@ pub fn parse(file: [u8], owner_of: fn(Point) -> Size?) -> List<Skip> {
 }
 
 // Returns none if the line is blank, or only a comment.
-fn point_on(line: Int, bytes: [u8]) -> Point? {
+fn point_on(line: Int, bytes: [u8], names: Set<Text>) -> Point? {
   text = bytes.utf8() else fail WrongLine { line, message: "this line isn't UTF-8" }
   fields = text.cut('#').0.trim().split_in(separators).filter(field => not field.is_empty())
   word = match fields {
@@ -49,6 +50,17 @@ fn point_on(line: Int, bytes: [u8]) -> Point? {
   point = Point.read(word) else fail WrongLine {
     line,
     message: "expected two whole numbers, as in 30,-40, but found '{word}'",
+  }
+
+  // Any other comma may be a second point, as when two lines were run together.
+  for at, field in fields {
+    is_point = fields.size == 1 or at == 1
+    if field.has(',') and not is_point and not (at == 2 and names.has(field)) {
+      fail WrongLine {
+        line,
+        message: "only the point and a region's name may have a comma, but found '{field}'",
+      }
+    }
   }
 
   point
