@@ -819,3 +819,25 @@ test "a listed point is never drawn, whichever line endings were lost" (seed: u6
     }
   })
 }
+
+fn only_alone(name: Str) -> CommandResult {
+  refused("region '{name}' has a comma in its name, so it can only be chosen alone")
+}
+
+test "a region with a comma in its name isn't dropped from a list" with scenarios {
+  command = each("point - 9", "position - 0,0", "sample - 1", "sample - 1 --skip seen")
+  with_tool(() => {
+    write_file("seen", "nonsense")
+    for value in ["a,b,a,b,c", "a,b,c", "c,a,b", "south,a,b", ",a,b", "a,b,"] {
+      expect run_command("{command} -r {value}", input: commas) == only_alone("a,b")
+    }
+  })
+}
+
+test "the file's first region that a list spells is reported" with scenarios {
+  value = each("Paris,TX,Reno,NV", "Reno,NV,Paris,TX")
+  input = "region Paris,TX\npolygon 0,0 1,0 1,1 0,1\nregion Reno,NV\npolygon 3,0 4,0 4,1 3,1\n"
+  with_tool(() => {
+    expect run_command("sample - 2 -s 1 --region {value}", input: input) == only_alone("Paris,TX")
+  })
+}
