@@ -18,6 +18,18 @@ spec fn asks_for(value: Str, name: Str, names: [Text]) -> Bool {
   if names.has(value) { name == value } else { value.split(',').remaining().has(name) }
 }
 
+// Whether a name stands in a list, between commas or the list's ends. It may have commas of its
+// own.
+spec fn stands_in(name: Str, list: Str) -> Bool {
+  is_run_of(name.split(',').remaining(), list.split(',').remaining())
+}
+
+spec fn is_run_of(run: [[u8]], parts: [[u8]]) -> Bool {
+  any at in 0..parts.size {
+    at + run.size <= parts.size and parts[at..at + run.size] == run
+  }
+}
+
 // Just the regions that the option asks for are chosen. Asking for them all is like leaving it out.
 pub spec fn Choice.follows(self, option: Text?, names: [Text]) -> Bool {
   value = option else return self is :whole_file
@@ -30,6 +42,13 @@ pub spec fn Choice.follows(self, option: Text?, names: [Text]) -> Bool {
 pub fn read_choice(option: Text?, names: [Text]) -> Choice {
   claim if succeeds { result.follows(option, names) }
   claim if succeeds and result is :one(at) { at < names.size }
+
+  // No region in a list is dropped without a word, whatever its name is.
+  claim if succeeds and option is some(given) and not names.has(given) {
+    every at, name in names {
+      if stands_in(name, given) { result.has(at) }
+    }
+  }
 
   // No name is dropped without a word.
   claim succeeds
