@@ -1,10 +1,6 @@
 # Notes
 
 ## Open questions about the spec
-- A region's name may have a comma, so `--region a,b` could mean one region or two. Rule 8 outranks
-  the ticket here: if the whole value is a region's name, it means that region, as it always has,
-  even if `a` and `b` are regions too (`b,a` chooses those). Any other value is split at every comma,
-  so a region with a comma in its name can only be chosen alone. Do you want a way to list one?
 - Is `#hole # pond` a commented-out ring start? `hole # pond` starts a ring, so I took its `hole` to
   be alone, and corners after it are refused. The price is that `# hole #2` is one too.
 - A region may be named like a point, such as `4,0`. A skip list's third field of `4,0` is then that
@@ -20,8 +16,9 @@
 6. Shapes that make no sense are refused, and never given a count.
 7. I don't wait for the points to be visited one by one.
 8. The same file, options and seed give the same sample, line for line, in every later version, so
-   that I can draw it again for an audit. The only exception is input that used to be misread, and
-   is now refused: corners after a commented-out ring start, and a stray comma in a skip list's line.
+   that I can draw it again for an audit. The only exceptions are three inputs that used to be
+   misread, and are now refused: corners after a commented-out ring start, a stray comma in a skip
+   list's line, and a `--region` list that spells a name with a comma.
 9. My file gives the same answers and line numbers, whichever line endings it has.
 10. No region that I name, and no part of its name, is dropped without a word.
 11. My regions' shares add up to exactly the size that I asked for. None is below its start or above

@@ -96,9 +96,10 @@ $ gridpoints sample map.txt 4 --region east,north --seed 3
   come in any order, and one that's given twice counts once.
 - A border point that's assigned to a region you didn't name is left out, as west's 2,1 is here.
 - Naming every region prints the same lines as leaving `--region` out.
-- The first unknown or empty name is reported, with exit code 1.
-- If the whole value is a region's name, commas and all, it means that region. So a region named
-  `a,b` can only be chosen alone, and if there are regions `a` and `b` too, `b,a` chooses those.
+- If the whole value is a region's name, commas and all, it means that region. A region named `a,b`
+  can only be chosen alone, and if there are regions `a` and `b` too, `b,a` chooses those.
+- A list is refused, with exit code 1, if two or more names in a row spell a region's name, as
+  `a,b,c` would. The file's first such region is reported, or else the first unknown or empty name.
 
 ## Sampling every region, in waves
 ```
@@ -164,8 +165,9 @@ src/plan.stet).
 - A point that's in or on any region is assigned to exactly one: the first-listed that it touches.
 - Each assigned point has exactly one position, and no other point has one. With `--region`, only
   the named regions' points count. Positions go by x and then by y, from 1, with no gaps.
-- `--region` chooses exactly the regions that it names, and is refused only for an unknown name.
-  A name that has a comma only counts if it's given alone. In a list, it's read as separate names.
+- `--region` chooses exactly the regions that it names, and none whose name stands in a list is
+  dropped. It's refused just when a list has an unknown name, or spells one that has a comma. Which
+  name is reported is only tested.
 - In a file with several regions, naming them all numbers the same points as leaving `--region` out.
   That the printed lines are then the same, in any file, is only tested.
 - Turning a position into a point and back gives the same position.

@@ -13,6 +13,9 @@ pub fn Choice.has(self, region: Size) -> Bool {
 
 pub data UnknownName { name: Text }
 
+// Two or more names in a row, with their commas, spell this region's name.
+pub data SpelledName { name: Text }
+
 // Whether the value of `--region` asks for this one of a file's names.
 spec fn asks_for(value: Str, name: Str, names: [Text]) -> Bool {
   if names.has(value) { name == value } else { value.split(',').remaining().has(name) }
@@ -28,6 +31,10 @@ spec fn is_run_of(run: [[u8]], parts: [[u8]]) -> Bool {
   any at in 0..parts.size {
     at + run.size <= parts.size and parts[at..at + run.size] == run
   }
+}
+
+spec fn is_spelled(name: Str, list: Str) -> Bool {
+  name.split(',').remaining().size > 1 and stands_in(name, list)
 }
 
 // Just the regions that the option asks for are chosen. Asking for them all is like leaving it out.
@@ -50,10 +57,12 @@ pub fn read_choice(option: Text?, names: [Text]) -> Choice {
     }
   }
 
-  // No name is dropped without a word.
+  // It's refused just if a list has an unknown name, or spells one that has a comma.
   claim succeeds
     == if option is some(given) {
-      names.has(given) or every name in given.split(',').remaining() { names.has(name) }
+      names.has(given)
+        or (not (any name in names { is_spelled(name, given) })
+          and every name in given.split(',').remaining() { names.has(name) })
     } else {
       true
     }
@@ -82,6 +91,8 @@ fn wanted_names(value: Str, names: [Text]) -> Set<Text> {
   // A name may have commas of its own, and audits rely on its still choosing that region.
   if names.has(value) { return Set.of(["{value}"]) }
 
+  if first_spelled(value, names) is some(name) { fail SpelledName { name } }
+
   known = Set.of(names)
   var wanted = Set<Text>()
   for name in value.split(',') {
@@ -90,4 +101,32 @@ fn wanted_names(value: Str, names: [Text]) -> Set<Text> {
   }
 
   wanted
+}
+
+fn first_spelled(list: Str, names: [Text]) -> Text? {
+  claim (result is none) == every name in names { not is_spelled(name, list) }
+
+  // The pairs rule out nearly every name at once, so that a long list isn't searched for each.
+  parts = list.split(',').list()
+  pairs = Set.of(neighbors(parts))
+  names.first_where(name => {
+    run = name.split(',').list()
+    run.size > 1 and neighbors(run).all(pair => pairs.has(pair)) and has_run(parts, run)
+  })
+}
+
+fn neighbors(parts: [Str]) -> List<(Text, Text)> {
+  proved require parts.size > 0
+
+  List.filled_by(parts.size - 1, at => (parts[at], parts[at + 1]))
+}
+
+fn has_run(parts: [Str], run: [Str]) -> Bool {
+  claim result == is_run_of(run, parts)
+
+  for at in 0..parts.size {
+    if parts[at..].starts_with(run) { return true }
+  }
+
+  false
 }

@@ -7,7 +7,7 @@ import system
 import ./allocation
 import ./catalog { Catalog, Refusal }
 import ./census
-import ./choice { UnknownName }
+import ./choice { SpelledName, UnknownName }
 import ./plan { Plan }
 import ./point { Point }
 import ./shapes { Mistake, Shapes }
@@ -152,6 +152,8 @@ fn main() -> u8 {
       Mistake(mistake) => report(1, "{mistake}")
       WrongLine(wrong) => report(1, "{wrong}")
       UnknownName(unknown) => report(1, "there's no region named '{unknown.name}'")
+      SpelledName(spelled) =>
+        report(1, "region '{spelled.name}' has a comma in its name, so it can only be chosen alone")
       Refusal(refusal) => report(1, refusal.message)
       BothAreStandardInput(_) => report(2, "FILE and LIST can't both be standard input")
       io.Error(failure) => report(2, "{failure}")

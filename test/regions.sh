@@ -23,3 +23,7 @@ check_naming 0 398 sample districts 10000 -s 1 --skip first
 # These names nearly fill one argument, and are the file's last.
 wedges 80000 > wedges
 check_naming 62000 79999 point wedges 1
+
+# The other names now have commas, and start with a listed one, but the list spells none of them.
+awk '$1 == "region" && n++ < 62000 { $2 = "r" (62000 + n % 18000) "," $2 } 1' wedges > commas
+check_naming 62000 79999 point commas 1
