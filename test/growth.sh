@@ -19,3 +19,13 @@ check_growth() {
   echo "$command, $shapes: $small ms, and $large ms at eight times the size"
   [ "$large" -le $((20 * small)) ]
 }
+
+# Usage: check_within MILLISECONDS ARGUMENT..., which runs the program for at most that much
+# processor time.
+check_within() {
+  limit=$1
+  shift
+  taken=$(ulimit -t $((limit / 1000 + 1)) && milliseconds "$PROGRAM" "$@") || taken=
+  echo "$*: ${taken:-failed or stopped, with a limit of $limit} ms"
+  [ -n "$taken" ] && [ "$taken" -le "$limit" ]
+}

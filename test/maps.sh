@@ -18,3 +18,13 @@ wedges() {
     for (r = 0; r < n; r++) print "region r" r "\npolygon " r e ",0 " (r + 1) e ",0 " r e "," (1 + r % 7) e
   }'
 }
+
+# Usage: strips COUNT. Each is a long, slanted region that lies on the one before.
+strips() {
+  awk -v n="$1" 'BEGIN {
+    for (r = 0; r < n; r++) {
+      y = 100 * r
+      printf "region r%d\npolygon 0,%d 10000000,%d 10000000,%d 0,%d\n", r, y, y + 33333, y + 33433, y + 100
+    }
+  }'
+}
