@@ -112,6 +112,12 @@ pub fn Band.rows_at(self, column: Whole) -> Span {
   Span { from: @bottom.floor_at(column), to: @top.floor_at(column) }
 }
 
+// Of two bands that have all of these columns, the upper one has the greater elevation. It adds up
+// every column, since thin bands may be level with each other in nearly all of them.
+pub fn Band.elevation(self, columns: Span) -> Whole {
+  @bottom.floor_total(columns).add(@top.floor_total(columns))
+}
+
 // A band's count is the number of points that it holds.
 pub proof fn count_is_exact(band: Band) {
   claim band.count.value() == band.points_in(band.columns.from.value(), band.columns.to.value())

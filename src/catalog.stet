@@ -171,7 +171,7 @@ fn Catalog.read_skips(self, list: [u8]) -> List<Skip> {
     every skip in result { @plan.has_point(:assigned(skip.owner), skip.point) }
   }
 
-  skip_list.parse(list, @names, point => @numbering.owner_of(point))
+  skip_list.parse(list, @names, points => @numbering.owners_of(points))
 }
 
 // A point that isn't one of the catalog's, or that's already skipped, changes nothing.

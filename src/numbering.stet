@@ -3,6 +3,7 @@ import ./band { splits_at }
 import ./breaks { Breaks }
 import ./choice { Choice }
 import ./grid { Grid, keeps_the_order }
+import ./guesses { Guesses, add_guesses, few }
 import ./plan { Plan, Role }
 import ./plots {
   Patch, Survey, cover, one_more_given, one_more_patch, times_given, total_is_exact, total_of,
@@ -405,13 +406,45 @@ pub fn Numbering.position_of(self, point: Point) -> Whole? {
 
 // Returns the region that a point is assigned to, or none unless it's one of those that are
 // numbered.
-pub fn Numbering.owner_of(self, point: Point) -> Size? {
+pub fn Numbering.owner_of(self, point: Point, guesses: Guesses = Guesses()) -> Size? {
   claim (result is not none) == @has(none, point)
   claim if result is not none { @has(result, point) }
 
   proof some_stage_has_it(self, @grid.column(point), @grid.row(point))
   cell = try @cell_of(point)
-  (try @stage_at(cell.column)).section.owner_of(cell)
+  (try @stage_at(cell.column)).section.owner_of(cell, guesses.get(cell))
+}
+
+// Returns each point's region, and stops at the first point that isn't numbered. Among many edges,
+// that's far quicker than asking about each alone.
+pub fn Numbering.owners_of(self, points: [Point]) -> List<Size> {
+  claim result.size <= points.size and every at, owner in result { @has(owner, points[at]) }
+  claim result.size == points.size or not @has(none, points[result.size])
+
+  guesses = @guess_plots(points)
+  var owners = List<Size>()
+  for point in points { owners.push(@owner_of(point, guesses) else break) }
+
+  owners
+}
+
+fn Numbering.guess_plots(self, points: [Point]) -> Guesses {
+  var by_section = Map<Span, List<Cell>>()
+  for point in points {
+    cell = @cell_of(point) else continue
+    stage = @stage_at(cell.column) else continue
+    if stage.section.plots.size > few {
+      by_section.get_or_insert(stage.section.columns, []).push(cell)
+    }
+  }
+
+  var guesses = Guesses()
+  for stage in @stages {
+    cells = by_section.swap_remove(stage.section.columns) else continue
+    add_guesses(edit guesses, stage.section.plots, cells)
+  }
+
+  guesses
 }
 
 fn Numbering.cell_of(self, point: Point) -> Cell? {

@@ -48,6 +48,23 @@ test "one survey gives each scope the numbering that its own survey would" (seed
   expect number_with_file(plan, several) == (file, Numbering(plan, several))
 }
 
+test "many points get their owners at once, as far as the first that has none" (seed: Int) {
+  var rng = random.new(seed), file = ""
+  for lane in 0..50 {
+    file += "region r{lane}\n" + lot(lane, rng.below(10), rng.between(20, 30))
+  }
+
+  numbering = Numbering(Plan(parse(file)), :whole_file)
+
+  lanes = List.filled_by(rng.below(200), _ => Size(rng.below(50)))
+  var points = lanes.map(lane => Point(rng.between(10, 20), 9 * lane + rng.between(0, 5)))
+  expect numbering.owners_of(points) == lanes
+
+  at = rng.between(0, points.size)
+  points.insert(at, [Point(15, 7), Point(-1, 0), Point(99, 0)][rng.below(3)])
+  expect numbering.owners_of(points) == lanes[..at]
+}
+
 test "a region that the grid misses has no positions" {
   numbering = Numbering(Plan(parse("spacing 10,10\nregion a\npolygon 1,1 9,1 1,9")), :whole_file)
   expect numbering.total == Whole(0)

@@ -28,6 +28,12 @@ pub spec fn are_apart(plots: [Frozen<Plot>]) -> Bool {
 
 pub data Cell { column: Whole, row: Whole }
 
+pub fn Plot.has(self, cell: Cell) -> Bool {
+  claim result == @band.holds(cell.column.value(), cell.row.value())
+
+  @band.rows_at(cell.column).has(cell.row)
+}
+
 // The plots may reach outside the section's columns, but only what's inside is numbered.
 pub type Section {
   pub readonly columns: Span,
@@ -94,14 +100,15 @@ fn Section.runs_at(self, x: Whole) -> List<Span> {
   runs
 }
 
-// Returns none if the cell isn't one of the section's.
-pub fn Section.owner_of(self, cell: Cell) -> Size? {
+// Returns none if the cell isn't one of the section's. The plot at `guess` is tried first.
+pub fn Section.owner_of(self, cell: Cell, guess: Size? = none) -> Size? {
   claim (result is not none) == @holds(cell.column.value(), cell.row.value())
   claim if result is not none { @times(result, cell.column.value(), cell.row.value()) > 0 }
 
   if not @columns.has(cell.column) { return none }
   proof plots_are_counted(@plots, cell.column.value(), cell.row.value())
-  @plots.first_where(plot => plot.band.rows_at(cell.column).has(cell.row))?.owner
+  if guess is some(at) and @plots.get(at) is some(plot) and plot.has(cell) { return plot.owner }
+  @plots.first_where(plot => plot.has(cell))?.owner
 }
 
 // Returns none if the cell isn't one of the section's.

@@ -13,28 +13,32 @@ pub WrongLine is Shown {
 
 const separators = ascii_set(" \t")
 
-// Each point is looked up as it's read, so that the first wrong line is reported, whatever is wrong
-// with it.
-pub fn parse(file: [u8], names: [Text], owner_of: fn(Point) -> Size?) -> List<Skip> {
+// `owners_of` gives each point's region, and stops at the first point that has none. The first
+// wrong line is reported, whatever is wrong with it.
+pub fn parse(file: [u8], names: [Text], owners_of: fn([Point]) -> List<Size>) -> List<Skip> {
   claim if succeeds {
-    every skip in result { owner_of(skip.point) == some(skip.owner) }
+    owners_of(result.map(skip => skip.point)) == result.map(skip => skip.owner)
   }
 
   known = Set.of(names)
-  var skips = List<Skip>()
+  var points = List<Point>(), lines = List<Int>(), unreadable: WrongLine? = none
   each_line(file, (line, bytes) => {
-    invariant every skip in skips { owner_of(skip.point) == some(skip.owner) }
+    points.push(point_on(line, bytes, known) else return)
+    lines.push(line)
+  }) catch wrong {
+    unreadable = wrong
+  }
 
-    point = point_on(line, bytes, known) else return
-    owner = owner_of(point) else fail WrongLine {
-      line,
+  owners = owners_of(points)
+  if points.get(owners.size) is some(point) {
+    fail WrongLine {
+      line: lines[owners.size],
       message: "{point} isn't a grid point that's assigned to any region",
     }
+  }
 
-    skips.push(Skip { point, owner })
-  })
-
-  skips
+  if unreadable is some(wrong) { fail wrong }
+  List.filled_by(points.size, at => Skip { point: points[at], owner: owners[at] })
 }
 
 // Returns none if the line is blank, or only a comment.

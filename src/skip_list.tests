@@ -1,6 +1,9 @@
 // The only region is everything from x = 0 on.
 fn points_in(file: [u8]) -> Text {
-  skips = parse(file, ["hill,upper"], point => if point.x.sign() >= 0 { some(0) } else { none })
+  skips = parse(file, ["hill,upper"], points => {
+    List.filled(points.find_where(point => point.x.sign() < 0) else points.size, Size(0))
+  })
+
   skips.map(skip => "{skip.point}").join(" ")
 }
 
