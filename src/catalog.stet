@@ -1,7 +1,7 @@
 // Answers questions about positions in the words that the user sees.
 import io
 import ./choice { Choice, read_choice }
-import ./numbering { Numbering, has_one_point, has_one_position, role_in }
+import ./numbering { Numbering, has_one_point, has_one_position, has_room, role_in }
 import ./plan { Plan, has_exactly_one_region }
 import ./point { Point }
 import ./shapes { Shapes }
@@ -17,12 +17,12 @@ pub type Catalog {
   numbering: Numbering,
   names: Frozen<List<Text>>,
   choice: Choice,
-  skipped: Set<Whole> = Set(),  // the positions that a sample passes over
+  skipped: Set<Point> = Set(),  // the points that a sample passes over
   plan: ProofOnly<Plan>,
 }
   claim @numbering.is_of(@plan, @choice)
   claim if @choice is :one(at) { at < @names.size }
-  claim every position in @skipped { 1 <= position.value() <= @numbering.total.value() }
+  claim every point in @skipped { @numbering.has(none, point) }
 
 // What one line of output says.
 data Entry { position: Whole, point: Point, owner: Size }
@@ -43,7 +43,7 @@ pub spec fn Catalog.is_region(self, region: Int) -> Bool { @choice is :one(at) a
 spec fn Catalog.has(self, point: Point) -> Bool { @plan.has_point(role_in(@choice), point) }
 
 spec fn Catalog.skips(self, point: Point) -> Bool {
-  any position in @skipped { @numbering.numbers(point, position.value()) }
+  any listed in @skipped { listed.value() == point.value() }
 }
 
 pub fn Catalog.new(shapes: Shapes, region_option: Text?) -> Catalog {
@@ -175,7 +175,8 @@ fn Catalog.read_skips(self, list: [u8]) -> List<Skip> {
 }
 
 // A point that isn't one of the catalog's, or that's already skipped, changes nothing.
-fn Catalog.skip(edit self, point: Point) {
+fn Catalog.skip(edit self, point: Point, owner: Size) {
+  proved require @plan.has_point(:assigned(owner), point)
   claim identical(@plan, old @plan) and identical(@choice, old @choice) and @names == old @names
   claim every other: Point {
     @skips(other) == ((old self).skips(other) or (other.value() == point.value() and @has(other)))
@@ -184,10 +185,7 @@ fn Catalog.skip(edit self, point: Point) {
   // A point only counts once, however often it's listed.
   claim @skipped.size == old @skipped.size + Int(@has(point) and not (old self).skips(point))
 
-  position = @numbering.position_of(point) else return
-  proof has_one_position(@numbering, point, position)
-  proof has_one_point(@numbering, point, position.value())
-  @skipped.add(position)
+  if @choice.has(owner) { @skipped.add(point) }
 }
 
 spec fn is_listed(point: Point, skips: [Skip]) -> Bool {
@@ -201,13 +199,14 @@ spec fn Catalog.skips_just(self, skips: [Skip]) -> Bool {
 
 fn Catalog.skip_all(edit self, skips: [Skip]) {
   proved require @skipped.size == 0
+  proved require every skip in skips { @plan.has_point(:assigned(skip.owner), skip.point) }
   claim identical(@plan, old @plan) and identical(@choice, old @choice) and @names == old @names
   claim @skips_just(skips)
 
   for at, skip in skips {
     invariant @skips_just(skips[..at])
 
-    @skip(skip.point)
+    @skip(skip.point, skip.owner)
   }
 }
 
@@ -223,7 +222,7 @@ fn skip_in_owners(edit regions: List<Catalog>, skips: [Skip], plan: ProofOnly<Pl
     invariant every at, own in regions { own.is_of(plan, at) and own.skips_just(skips[..done]) }
 
     edit owner = regions.get(skip.owner) else panic("an edge's region is one of the file's")
-    owner.skip(skip.point)
+    owner.skip(skip.point, skip.owner)
     prove every at, own in regions { own.skips_just(skips[..done + 1]) } by {
       has_exactly_one_region(
         plan,
@@ -242,19 +241,8 @@ pub spec fn Catalog.unskipped(self) -> Int { @numbering.total.value() - @skipped
 pub fn Catalog.available(self) -> Count {
   claim result.value() == @unskipped()
 
-  proof has_room(@skipped, @numbering.total)
+  proof has_room(@numbering, @skipped)
   @numbering.total.sub(Whole(@skipped.size))
-}
-
-proof fn has_room(positions: Set<Whole>, total: Whole) {
-  require total.value() >= 0, every position in positions { 1 <= position.value() <= total.value() }
-  claim positions.size <= total.value()
-
-  prove every a: Whole, b: Whole { (a == b) == (a.value() == b.value()) } by {
-    equal_by_value(a, b)
-  }
-
-  pigeonhole_in_range(positions.keys(), position => position.value(), 1, total.value() + 1)
 }
 
 pub fn Catalog.line_at(self, position: Whole) -> Text {
@@ -318,10 +306,9 @@ pub fn Catalog.sample(self, size: Whole, seed: u64, emit: fn(Str) fails io.Error
     fail Refusal { message: "can't draw {size} without repeats: {@size_phrase()}{left}" }
   }
 
-  var urn = Urn(@numbering.total, seed, @skipped)
-  while Whole(urn.removed.size - @skipped.size).is_below(size) {
-    invariant Catalog.give.calls.size == urn.removed.size - @skipped.size <= size.value()
-    invariant every position in @skipped { urn.removed.has(position) }
+  var urn = Urn(@numbering.total, seed, @positions_to_leave_out(size)), given = Whole(0)
+  while given.is_below(size) {
+    invariant Catalog.give.calls.size == given.value() <= size.value()
     invariant every Catalog.give(_, earlier, _) returned _ {
       urn.removed.has(earlier.position)
         and @numbering.numbers(earlier.point, earlier.position.value())
@@ -330,8 +317,22 @@ pub fn Catalog.sample(self, size: Whole, seed: u64, emit: fn(Str) fails io.Error
     position = urn.draw()
     point = @numbering.point_at(position) else never
     proof has_one_position(@numbering, point, position)
+    if @skipped.has(point) { continue }
+
     @give(@entry(position, point), emit)
+    given = given.next()
   }
+}
+
+// Finding the point at a position takes up to about this many times as long as the reverse.
+const lookup_ratio = 16
+
+// A sample meets about the same part of the skipped points as it draws of the available ones.
+// That's usually too few to be worth numbering them all first. The lines are the same either way.
+fn Catalog.positions_to_leave_out(self, size: Whole) -> Set<Whole> {
+  if size.mul(Whole(lookup_ratio)).is_at_most(@available()) { return Set() }
+
+  Set.of(@skipped.map(point => @numbering.position_of(point) else never))
 }
 
 // The claims on `sample` count these calls, so it mustn't call `emit` in any other way.

@@ -841,3 +841,17 @@ test "the file's first region that a list spells is reported" with scenarios {
     expect run_command("sample - 2 -s 1 --region {value}", input: input) == only_alone("Paris,TX")
   })
 }
+
+// A small sample meets skipped points as it draws, and a large one takes them out first.
+test "with a skip list, a smaller sample is the start of a larger one" (seed: u64) with scenarios {
+  with_tool(() => {
+    write_file("field", "region a\npolygon 0,0 19,0 19,19 0,19")
+    order = run_command("sample field 400 -s {seed}").stdout.lines().map(line => "{line}")
+    write_file("seen", List.filled_by(200, at => order[at + at / 2]).join("\n"))
+    rest = List.filled_by(100, at => order[3 * at + 2]) + order[300..]
+    for size in [1, 12, 13, 200] {
+      expect run_command("sample field {size} -s {seed} --skip seen")
+        == printed(rest[..size].map(line => line[..]))
+    }
+  })
+}

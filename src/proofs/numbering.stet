@@ -173,3 +173,8 @@ pub proof fn has_one_point(numbering: Numbering, point: Point, position: Int) {
     positions_follow_the_order(numbering, other, point, position, position)
   }
 }
+
+pub proof fn has_room(numbering: Numbering, points: Set<Point>) {
+  require every point in points { numbering.has(none, point) }
+  claim points.size <= numbering.total.value()
+}
