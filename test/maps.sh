@@ -28,3 +28,21 @@ strips() {
     }
   }'
 }
+
+# Usage: street LOTS, where LOTS is "joined" or "apart". A road runs north, with 20,000 lots on each
+# side, which are one region or a region each.
+street() {
+  awk -v lots="$1" '
+    function box(name, a, b, c, d) {
+      if (name != last) print "region", last = name
+      print "polygon", a "," b, c "," b, c "," d, a "," d
+    }
+    BEGIN {
+      print "spacing 10,10"
+      box("road", 0, 0, 20, 400000)
+      for (y = 0; y < 400000; y += 20) {
+        box(lots == "joined" ? "lots" : "west" y, -30, y, 0, y + 20)
+        box(lots == "joined" ? "lots" : "east" y, 20, y, 50, y + 20)
+      }
+    }'
+}
