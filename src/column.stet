@@ -5,68 +5,102 @@ import ./whole { Index, Whole }
 
 part proofs/column
 
+// Some rows, and the region that their points are assigned to.
+pub data Run { rows: Span, owner: Size }
+
 // Returns how many of the points are under a row.
-pub fn count_under(runs: [Span], row: Whole) -> Whole {
-  claim result.value() == runs.sum(run => run.under(row.value()))
+pub fn count_under(runs: [Run], row: Whole) -> Whole {
+  claim result.value() == points_under(runs, row.value())
 
   var total = Whole(0)
   for run in runs {
-    total = total.add(Span { from: run.from, to: run.to.min(row) }.size())
+    total = total.add(Span { from: run.rows.from, to: run.rows.to.min(row) }.size())
   }
 
   total
 }
 
-pub spec fn size_of(runs: [Span]) -> Int {
-  runs.sum(run => max(run.to.value() - run.from.value(), 0))
+pub spec fn points_under(runs: [Run], row: Int) -> Int { runs.sum(run => run.rows.under(row)) }
+
+pub spec fn size_of(runs: [Run]) -> Int {
+  runs.sum(run => max(run.rows.to.value() - run.rows.from.value(), 0))
 }
 
-pub spec fn times_in_runs(runs: [Span], row: Int) -> Int {
+pub spec fn times_in_runs(runs: [Run], row: Int) -> Int {
   opaque
 
-  runs.count(run => run.holds(row))
+  runs.count(run => run.rows.holds(row))
 }
 
-// Returns the row of the point that has `rank` points under it.
-pub fn row_at(runs: [Span], rank: Whole) -> Whole {
-  proved require 0 <= rank.value() < size_of(runs)
-  proved require every row: Index { times_in_runs(runs, row.value) <= 1 }
-  claim any run in runs { run.holds(result.value()) }
-  claim runs.sum(run => run.under(result.value())) == rank.value()
+// The runs that have points, from the bottom up, so that they can be searched by halves.
+pub type Column {
+  pub readonly runs: List<Run>,
+  before: List<Whole>,  // how many points are under each run
+}
+  claim is_stack(@runs) and @before.size == @runs.size
+  claim every at, count in @before { count.value() == size_of(@runs[..at]) }
 
-  var rising = runs.filter(run => not run.is_empty())
+pub fn Column.new(runs: [Run]) -> Column {
+  proved require every row: Index { times_in_runs(runs, row.value) <= 1 }
+  claim size_of(result.runs) == size_of(runs)
+  claim every run in result.runs { runs.has(run) }
+  claim every run in runs {
+    if run.has_points() { result.runs.has(run) }
+  }
+
+  claim every row: Index {
+    points_under(result.runs, row.value) == points_under(runs, row.value)
+  }
+
+  var rising = runs.filter(run => not run.rows.is_empty())
   sort_upward(edit rising)
   proof sorted_runs_stack(runs, rising)
 
-  row = climb(rising, rank)
-  proof permutation_sum(
-    rising,
-    runs.filter(run => not run.is_empty()),
-    run => run.under(row.value()),
-  )
+  var before = List<Whole>(), total = Whole(0)
+  for at, run in rising {
+    invariant total.value() == size_of(rising[..at]) and before.size == at
+    invariant every i, count in before { count.value() == size_of(rising[..i]) }
+
+    before.push(total)
+    total = total.add(run.rows.size())
+  }
+
+  Column { runs: rising, before }
+}
+
+fn sort_upward(edit runs: List<Run>) {
+  claim is_permutation(runs, old runs) and start_in_order(runs)
+
+  runs.sort_with((a, b) => a.rows.starts_before(b.rows))
+}
+
+// Returns the row of the point that has `rank` points under it.
+pub fn Column.row_at(self, rank: Whole) -> Whole {
+  proved require 0 <= rank.value() < size_of(@runs)
+  claim any run in @runs { run.rows.holds(result.value()) }
+  claim points_under(@runs, result.value()) == rank.value()
+
+  at = @before.partition_point(count => count.is_at_most(rank)) - 1
+  row = @runs[at].rows.from.add(rank.sub(@before[at]))
+  proof under_a_row_of(@runs, at, row.value())
   row
 }
 
-fn sort_upward(edit runs: List<Span>) {
-  claim is_permutation(runs, old runs) and start_in_order(runs)
+// A point's rank in its column, and its region.
+pub data Place { rank: Whole, owner: Size }
 
-  runs.sort_with((a, b) => a.starts_before(b))
-}
-
-fn climb(rising: [Span], rank: Whole) -> Whole {
-  proved require 0 <= rank.value() < size_of(rising), is_stack(rising)
-  claim any run in rising { run.holds(result.value()) }
-  claim rising.sum(run => run.under(result.value())) == rank.value()
-
-  var at = 0, left = rank
-  while rising[at].size().is_at_most(left) {
-    invariant left.value() + size_of(rising[..at]) == rank.value()
-    decreases rising.size - at
-
-    left = left.sub(rising[at].size())
-    at += 1
+// Returns none if no run has the row.
+pub fn Column.place_of(self, row: Whole) -> Place? {
+  claim (result is not none) == any run in @runs { run.rows.holds(row.value()) }
+  claim if result is some(place) {
+    place.rank.value() == points_under(@runs, row.value())
+      and any run in @runs { run.rows.holds(row.value()) and run.owner == place.owner }
   }
 
-  proof under_a_row_of(rising, at, rising[at].from.value() + left.value())
-  rising[at].from.add(left)
+  at = @runs.partition_point(run => run.rows.to.is_at_most(row))
+  run = try @runs.get(at)
+  if row.is_below(run.rows.from) { return none }
+
+  proof under_a_row_of(@runs, at, row.value())
+  Place { rank: @before[at].add(row.sub(run.rows.from)), owner: run.owner }
 }

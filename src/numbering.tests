@@ -18,7 +18,10 @@ test "positions follow the model's list of points, and no other point has one" (
 
   numbering = Numbering(Plan(parse(scene.file())), choice)
   members = scene.members().filter(member => regions.is_empty() or regions.has(Size(member.owner)))
+  expect_members(numbering, members)
+}
 
+fn expect_members(numbering: Numbering, members: [model.Member]) {
   expect numbering.total == Whole(members.size)
   expect numbering.point_at(Whole(0)) is none
   expect numbering.point_at(Whole(members.size + 1)) is none
@@ -161,4 +164,42 @@ test "a lookup reads about as many plots as its own column has" (seed: Int) {
 
   // That isn't bought by listing each of a rectangle's nine plots over and over.
   expect numbering.stages.sum(stage => stage.section.plots.size) <= 4 * 9 * (spans.size + 1)
+}
+
+// Lots of any height stand on both sides of an upright road, and any of them may be listed first.
+fn village(edit rng: random.Rng) -> model.Scene {
+  width = rng.between(1, 4)
+  var boxes: List<(Int, Int, Int, Int)> = [(0, -12, width, 12)]
+  for (left, right) in [(-rng.between(1, 3), 0), (width, width + rng.between(1, 3))] {
+    var bottom = -12
+    while bottom < 12 {
+      top = min(bottom + rng.between(1, 3), 12)
+      if rng.chance(0.8) { boxes.push((left, bottom, right, top)) }
+      bottom = top
+    }
+  }
+
+  rng.shuffle(edit boxes)
+  shapes = List.filled_by(boxes.size, at => {
+    (a, b, c, d) = boxes[at]
+    outline = [(a, b), (c, b), (c, d), (a, d)].map(((x, y)) => model.Spot { x, y })
+    model.Shape { region: at % 3, outline, holes: [] }
+  })
+
+  spacing = model.Spot { x: rng.between(1, 2), y: rng.between(1, 2) }
+  model.Scene { spacing, offset: model.Spot { x: 0, y: 0 }, shapes }
+}
+
+test "a column that's crowded with corners follows the model too" (seed: Int) {
+  var rng = random.new(seed)
+  scene = village(edit rng)
+  (plan, members) = (Plan(parse(scene.file())), scene.members())
+  (file, regions) = number_every_scope(plan)
+  expect file.stages.any(
+    stage => stage.section.columns.is_single() and stage.section.plots.size > 8
+  )
+  expect_members(file, members)
+  for at, own in regions {
+    expect_members(own, members.filter(member => member.owner == at))
+  }
 }

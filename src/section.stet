@@ -1,6 +1,6 @@
 // Numbers the points in a range of columns. A point's rank is how many of them come before it.
 import ./band { Band }
-import ./column
+import ./column { Column, Run, count_under, points_under, size_of, times_in_runs }
 import ./estimate { Mark }
 import ./span { Span }
 import ./whole { Index, Whole }
@@ -39,10 +39,15 @@ pub type Section {
   pub readonly columns: Span,
   pub readonly count: Whole,
   pub readonly plots: List<Frozen<Plot>>,
+  only_column: Column?,  // kept if the section is one column wide, and has many plots
 }
   claim @count.value() == points_in(@plots, @columns.from.value(), @columns.to.value())
   claim @count.value() >= 0
   claim are_apart(@plots)
+  claim if @only_column is some(column) {
+    @columns.to.value() == @columns.from.value() + 1
+      and are_runs_of(column.runs, @plots, @columns.from.value())
+  }
 
 pub spec fn Section.holds(self, x: Int, y: Int) -> Bool {
   @columns.holds(x) and any plot in @plots { plot.band.holds(x, y) }
@@ -66,11 +71,16 @@ spec fn Section.has_mark(self, mark: Mark) -> Bool {
     and mark.before.value() == points_in(@plots, @columns.from.value(), mark.column.value())
 }
 
+// So few plots are quickly read at each lookup.
+pub const spare_plots = 8
+
 pub fn Section.new(columns: Span, take plots: List<Frozen<Plot>>) -> Section {
   proved require are_apart(plots)
   claim identical(result.columns, columns) and identical(result.plots, old plots)
 
-  Section { columns, count: count_in(plots, columns), plots }
+  is_crowded = columns.is_single() and plots.size > spare_plots
+  only_column = if is_crowded { some(Column(runs_at(plots, columns.from))) } else { none }
+  Section { columns, count: count_in(plots, columns), plots, only_column }
 }
 
 fn count_in(plots: [Frozen<Plot>], columns: Span) -> Whole {
@@ -81,22 +91,25 @@ fn count_in(plots: [Frozen<Plot>], columns: Span) -> Whole {
   total
 }
 
-fn Section.runs_at(self, x: Whole) -> List<Span> {
-  claim every y: Whole {
-    result.sum(run => run.under(y.value()))
-      == @plots.sum(plot => plot.band.under(x.value(), y.value()))
+// Whether the runs have just the points that the plots have in column x, with the same owners.
+spec fn are_runs_of(runs: [Run], plots: [Frozen<Plot>], x: Int) -> Bool {
+  size_of(runs) == points_in(plots, x, x + 1) and every y: Index {
+    points_under(runs, y.value) == plots.sum(plot => plot.band.under(x, y.value))
+      and (any run in runs { run.rows.holds(y.value) })
+        == (any plot in plots { plot.band.holds(x, y.value) })
+      and every run in runs {
+        if run.rows.holds(y.value) { times_in(plots, run.owner, x, y.value) > 0 }
+      }
   }
+}
 
-  claim every y: Whole {
-    (any run in result { run.holds(y.value()) })
-      == (any plot in @plots { plot.band.holds(x.value(), y.value()) })
-  }
+fn runs_at(plots: [Frozen<Plot>], x: Whole) -> List<Run> {
+  proved require are_apart(plots)
+  claim are_runs_of(result, plots, x.value())
+  claim every y: Index { times_in_runs(result, y.value) <= 1 }
 
-  claim every y: Index { column.times_in_runs(result, y.value) <= 1 }
-  claim column.size_of(result) == points_in(@plots, x.value(), x.value() + 1)
-
-  runs = @plots.map(plot => plot.band.rows_at(x))
-  proof runs_make_the_column(@plots, runs, Index { value: x.value() })
+  runs = plots.map(plot => Run { rows: plot.band.rows_at(x), owner: plot.owner })
+  proof runs_make_the_column(plots, runs, Index { value: x.value() })
   runs
 }
 
@@ -107,6 +120,7 @@ pub fn Section.owner_of(self, cell: Cell, guess: Size? = none) -> Size? {
 
   if not @columns.has(cell.column) { return none }
   proof plots_are_counted(@plots, cell.column.value(), cell.row.value())
+  if @only_column is some(column) { return column.place_of(cell.row)?.owner }
   if guess is some(at) and @plots.get(at) is some(plot) and plot.has(cell) { return plot.owner }
   @plots.first_where(plot => plot.has(cell))?.owner
 }
@@ -116,11 +130,14 @@ pub fn Section.rank_of(self, cell: Cell) -> Whole? {
   claim (result is not none) == @holds(cell.column.value(), cell.row.value())
   claim if result is some(rank) { rank.value() == @rank(cell.column.value(), cell.row.value()) }
 
-  runs = @runs_at(cell.column)
-  if not @columns.has(cell.column) or not runs.any(run => run.has(cell.row)) { return none }
+  if not @columns.has(cell.column) { return none }
+  if @only_column is some(column) { return column.place_of(cell.row)?.rank }
+
+  runs = runs_at(@plots, cell.column)
+  if not runs.any(run => run.rows.has(cell.row)) { return none }
 
   to_the_left = count_in(@plots, Span { from: @columns.from, to: cell.column })
-  to_the_left.add(column.count_under(runs, cell.row))
+  to_the_left.add(count_under(runs, cell.row))
 }
 
 pub fn Section.cell_at(self, rank: Whole) -> Cell {
@@ -128,9 +145,14 @@ pub fn Section.cell_at(self, rank: Whole) -> Cell {
   claim @holds(result.column.value(), result.row.value())
   claim @rank(result.column.value(), result.row.value()) == rank.value()
 
+  if @only_column is some(column) {
+    return Cell { column: @columns.from, row: column.row_at(rank) }
+  }
+
   found = @find_column(rank)
   proof counts_add_up(@plots, @columns.from.value(), found.column.value(), found.column.value() + 1)
-  Cell { column: found.column, row: column.row_at(@runs_at(found.column), rank.sub(found.before)) }
+  row = Column(runs_at(@plots, found.column)).row_at(rank.sub(found.before))
+  Cell { column: found.column, row }
 }
 
 // A search nearly always ends within this many probes. After that, every other probe halves the

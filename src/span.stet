@@ -12,6 +12,12 @@ pub fn Span.only(index: Whole) -> Span { Span { from: index, to: index.next() } 
 
 pub fn Span.is_empty(self) -> Bool { @to.is_at_most(@from) }
 
+pub fn Span.is_single(self) -> Bool {
+  claim result == (@to.value() == @from.value() + 1)
+
+  @from.next().compare(@to) == 0
+}
+
 pub fn Span.has(self, index: Whole) -> Bool { @from.is_at_most(index) and index.is_below(@to) }
 
 // A sort's order is only proved if its comparison always returns.

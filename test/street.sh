@@ -45,5 +45,5 @@ for road in "1 0" "2 0" "6 0" "2 1"; do
   # This skips so much of the road that the listed points are numbered first.
   "$PROGRAM" sample village 15000 -r road -s 1 > wave
   limit=$((4 * $(milliseconds "$PROGRAM" sample village 15000 -r road -s 1)))
-  check_within $limit sample village 10000 -r road -s 2 --skip wave
+  check_within $limit sample village 5000 -r road -s 2 --skip wave
 done

@@ -54,16 +54,16 @@ proof fn plots_are_counted(plots: [Frozen<Plot>], x: Int, y: Int) {
   }
 }
 
-proof fn runs_make_the_column(plots: [Frozen<Plot>], runs: [Span], x: Index) {
+proof fn runs_make_the_column(plots: [Frozen<Plot>], runs: [Run], x: Index) {
   require are_apart(plots), runs.size == plots.size
   require every at, run in runs {
     height = plots[at].band.height(x.value)
-    run.to.value() - run.from.value() == height >= 0
-      and (height == 0 or run.from.value() == plots[at].band.first_row(x.value))
+    run.rows.to.value() - run.rows.from.value() == height >= 0
+      and (height == 0 or run.rows.from.value() == plots[at].band.first_row(x.value))
   }
 
-  claim column.size_of(runs) == points_in(plots, x.value, x.value + 1)
-  claim every y: Index { column.times_in_runs(runs, y.value) <= 1 } by {
-    prove column.times_in_runs(runs, y.value) == times_in(plots, none, x.value, y.value)
+  claim size_of(runs) == points_in(plots, x.value, x.value + 1)
+  claim every y: Index { times_in_runs(runs, y.value) <= 1 } by {
+    prove times_in_runs(runs, y.value) == times_in(plots, none, x.value, y.value)
   }
 }
