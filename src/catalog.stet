@@ -1,9 +1,11 @@
 // Answers questions about positions in the words that the user sees.
 import io
 import ./choice { Choice, read_choice }
-import ./numbering { Numbering, has_one_point, has_one_position, has_room, role_in }
+import ./numbering {
+  Numbering, has_enough_points, has_one_position, has_room, owner_decides, role_in,
+}
 import ./plan { Plan, has_exactly_one_region }
-import ./point { Point }
+import ./point { Point, same_spot }
 import ./shapes { Shapes }
 import ./skip_list { Skip }
 import ./urn { Urn }
@@ -44,6 +46,16 @@ spec fn Catalog.has(self, point: Point) -> Bool { @plan.has_point(role_in(@choic
 
 spec fn Catalog.skips(self, point: Point) -> Bool {
   any listed in @skipped { listed.value() == point.value() }
+}
+
+proof fn skips_by_value(catalog: Catalog, point: Point) {
+  claim catalog.skips(point) == catalog.skipped.has(point)
+
+  prove every listed in catalog.skipped {
+    (listed == point) == (listed.value() == point.value())
+  } by {
+    same_spot(listed, point)
+  }
 }
 
 pub fn Catalog.new(shapes: Shapes, region_option: Text?) -> Catalog {
@@ -185,6 +197,8 @@ fn Catalog.skip(edit self, point: Point, owner: Size) {
   // A point only counts once, however often it's listed.
   claim @skipped.size == old @skipped.size + Int(@has(point) and not (old self).skips(point))
 
+  proof skips_by_value(self, point)
+  proof owner_decides(@numbering, @plan, @choice, point, owner)
   if @choice.has(owner) { @skipped.add(point) }
 }
 
@@ -307,17 +321,28 @@ pub fn Catalog.sample(self, size: Whole, seed: u64, emit: fn(Str) fails io.Error
   }
 
   var urn = Urn(@numbering.total, seed, @positions_to_leave_out(size)), given = Whole(0)
+  spec var passed = urn.removed
   while given.is_below(size) {
+    // Each position that's out of the urn was given, or is a skipped point's. So some are left.
+    invariant urn.removed.size == given.value() + passed.size
+      and identical(urn.total, @numbering.total)
+    invariant @numbering.numbers_only(@skipped, passed)
+      and every position in passed { urn.removed.has(position) }
     invariant Catalog.give.calls.size == given.value() <= size.value()
     invariant every Catalog.give(_, earlier, _) returned _ {
       urn.removed.has(earlier.position)
         and @numbering.numbers(earlier.point, earlier.position.value())
     }
 
+    proof has_enough_points(@numbering, @skipped, passed)
     position = urn.draw()
     point = @numbering.point_at(position) else never
     proof has_one_position(@numbering, point, position)
-    if @skipped.has(point) { continue }
+    proof skips_by_value(self, point)
+    if @skipped.has(point) {
+      spec passed.add(position)
+      continue
+    }
 
     @give(@entry(position, point), emit)
     given = given.next()
@@ -330,6 +355,8 @@ const lookup_ratio = 16
 // A sample meets about the same part of the skipped points as it draws of the available ones.
 // That's usually too few to be worth numbering them all first. The lines are the same either way.
 fn Catalog.positions_to_leave_out(self, size: Whole) -> Set<Whole> {
+  claim @numbering.numbers_only(@skipped, result)
+
   if size.mul(Whole(lookup_ratio)).is_at_most(@available()) { return Set() }
 
   Set.of(@skipped.map(point => @numbering.position_of(point) else never))

@@ -8,7 +8,7 @@ import ./plan { Plan, Role }
 import ./plots {
   Patch, Survey, cover, one_more_given, one_more_patch, times_given, total_is_exact, total_of,
 }
-import ./point { Point }
+import ./point { Point, same_spot }
 import ./section {
   Cell, Plot, Section, are_apart, holds_what_it_counts, is_in_scope, points_in,
   rank_follows_the_order, rank_is_in_range, times_in,
@@ -63,6 +63,13 @@ spec fn Stage.numbers(self, column: Int, row: Int, position: Int) -> Bool {
 pub spec fn Numbering.numbers(self, point: Point, position: Int) -> Bool {
   @grid.has(point) and any stage in @stages {
     stage.numbers(@grid.column(point), @grid.row(point), position)
+  }
+}
+
+// Whether each of the positions is that of one of the points.
+pub spec fn Numbering.numbers_only(self, points: Set<Point>, positions: Set<Whole>) -> Bool {
+  every position in positions {
+    any point in points { @numbers(point, position.value()) }
   }
 }
 

@@ -23,6 +23,8 @@ pub fn parse(file: [u8], names: [Text], owners_of: fn([Point]) -> List<Size>) ->
   known = Set.of(names)
   var points = List<Point>(), lines = List<Int>(), unreadable: WrongLine? = none
   each_line(file, (line, bytes) => {
+    invariant lines.size == points.size
+
     points.push(point_on(line, bytes, known) else return)
     lines.push(line)
   }) catch wrong {

@@ -177,4 +177,67 @@ pub proof fn has_one_point(numbering: Numbering, point: Point, position: Int) {
 pub proof fn has_room(numbering: Numbering, points: Set<Point>) {
   require every point in points { numbering.has(none, point) }
   claim points.size <= numbering.total.value()
+
+  prove every point in points { numbering.numbers(point, numbering.position(point)) } by {
+    has_a_position(numbering, point)
+  }
+
+  prove every a in points {
+    every b in points {
+      1 <= numbering.position(a) <= numbering.total.value()
+        and (a == b or numbering.position(a) != numbering.position(b))
+    }
+  } by {
+    positions_follow_the_order(numbering, a, b, numbering.position(a), numbering.position(b))
+    has_one_point(numbering, a, numbering.position(a))
+    same_spot(a, b)
+  }
+
+  pigeonhole_in_range(
+    points.keys(),
+    point => numbering.position(point),
+    1,
+    numbering.total.value() + 1,
+  )
+}
+
+spec fn Numbering.position(self, point: Point) -> Int {
+  opaque
+
+  (x, y) = (@grid.column(point), @grid.row(point))
+  stage = @stages.first_where(stage => stage.section.holds(x, y)) else return 0
+  stage.before.value() + stage.section.rank(x, y) + 1
+}
+
+proof fn has_a_position(numbering: Numbering, point: Point) {
+  require numbering.has(none, point)
+  claim numbering.numbers(point, numbering.position(point))
+
+  some_stage_has_it(numbering, numbering.grid.column(point), numbering.grid.row(point))
+}
+
+pub proof fn has_enough_points(numbering: Numbering, points: Set<Point>, positions: Set<Whole>) {
+  require numbering.numbers_only(points, positions)
+  claim positions.size <= points.size
+
+  spec listed = points.keys()
+  prove every a in positions {
+    every b in positions {
+      at = place_among(numbering, listed, a)
+      0 <= at < listed.size and (a == b or at != place_among(numbering, listed, b))
+    }
+  } by {
+    has_one_position(numbering, listed[place_among(numbering, listed, a)], a)
+  }
+
+  pigeonhole_in_range(
+    positions.keys(),
+    position => place_among(numbering, listed, position),
+    0,
+    listed.size,
+  )
+}
+
+spec fn place_among(numbering: Numbering, points: [Point], position: Whole) -> Int {
+  points.find_where(point => numbering.numbers(point, position.value())) else -1
 }
