@@ -11,6 +11,14 @@ limit=$((5 * $(milliseconds "$PROGRAM" stratify strips 200000 -s 1)))
 check_within $limit sample strips 10 -s 2 --skip small
 check_within $limit stratify strips 10000 -s 2 --skip large
 
+# These strips are short, and the wave takes nearly all of their points. So even a small sample meets
+# most of the listed ones.
+awk 'BEGIN {
+  for (r = 0; r < 10000; r++) printf "region r%d\npolygon 0,%d 19,%d 19,%d 0,%d\n", r, r, r, r + 1, r + 1
+}' > short
+"$PROGRAM" stratify short 200000 -s 1 > most
+check_within $limit sample short 10 -s 2 --skip most
+
 # Usage: lanes FORM COUNT. They're long, steep regions that lie over one another. FORM says whether
 # they're ragged at their ends, bent at any place, or so thin that most columns have no point of them.
 lanes() {
