@@ -1,6 +1,7 @@
 // Chooses the columns at which one section ends and the next starts. A bad choice costs time or
 // memory, but can't change an answer.
 import ./section { Plot, spare_plots }
+import ./span { Span }
 import ./whole { Whole }
 
 pub type Breaks { columns: List<Whole> }
@@ -15,9 +16,7 @@ pub type Breaks { columns: List<Whole> }
 pub fn Breaks.new(plots: [Frozen<Plot>]) -> Breaks {
   starts = ascending(plots.map(plot => plot.band.columns.from))
   ends = ascending(plots.map(plot => plot.band.columns.to))
-  singles = ascending(
-    plots.map(plot => plot.band.columns).filter(span => span.is_single()).map(span => span.from)
-  )
+  singles = ascending(plots.filter_map(plot => only_index(plot.band.columns)))
   var columns = List<Whole>(), started = 0, ended = 0
   var ended_before_section = 0, fewest = plots.size
   var singles_passed = 0, was_crowded = false
@@ -44,6 +43,10 @@ pub fn Breaks.new(plots: [Frozen<Plot>]) -> Breaks {
   }
 
   Breaks { columns }
+}
+
+fn only_index(span: Span) -> Whole? {
+  if span.is_single() { span.from } else { none }
 }
 
 fn ascending(take columns: List<Whole>) -> List<Whole> {
