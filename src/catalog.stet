@@ -349,17 +349,20 @@ pub fn Catalog.sample(self, size: Whole, seed: u64, emit: fn(Str) fails io.Error
   }
 }
 
-// Finding the point at a position takes up to about this many times as long as the reverse.
-const lookup_ratio = 16
+// Finding one point takes as long as numbering up to about this many columns.
+const columns_per_lookup = 8
 
 // A sample meets about the same part of the skipped points as it draws of the available ones.
-// That's usually too few to be worth numbering them all first. The lines are the same either way.
+// That's usually too few to be worth numbering their columns first. The lines are the same either
+// way.
 fn Catalog.positions_to_leave_out(self, size: Whole) -> Set<Whole> {
   claim @numbering.numbers_only(@skipped, result)
 
-  if size.mul(Whole(lookup_ratio)).is_at_most(@available()) { return Set() }
+  columns = Set.of(@skipped.map(point => point.x)).size
+  met = size.mul(Whole(@skipped.size)).floor_div(@available().next())
+  if met.is_at_most(Whole(columns / columns_per_lookup)) { return Set() }
 
-  Set.of(@skipped.map(point => @numbering.position_of(point) else never))
+  @numbering.positions_of(@skipped)
 }
 
 // The claims on `sample` count these calls, so it mustn't call `emit` in any other way.

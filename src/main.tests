@@ -849,7 +849,7 @@ test "with a skip list, a smaller sample is the start of a larger one" (seed: u6
     order = run_command("sample field 400 -s {seed}").stdout.lines().map(line => "{line}")
     write_file("seen", List.filled_by(200, at => order[at + at / 2]).join("\n"))
     rest = List.filled_by(100, at => order[3 * at + 2]) + order[300..]
-    for size in [1, 12, 13, 200] {
+    for size in [1, 2, 3, 4, 200] {
       expect run_command("sample field {size} -s {seed} --skip seen")
         == printed(rest[..size].map(line => line[..]))
     }

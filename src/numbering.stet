@@ -411,6 +411,54 @@ pub fn Numbering.position_of(self, point: Point) -> Whole? {
   stage.before.add(try stage.section.rank_of(cell)).next()
 }
 
+// Returns the points' positions. Each column's plots are only read once, however many it has.
+pub fn Numbering.positions_of(self, points: Set<Point>) -> Set<Whole> {
+  proved require every point in points { @has(none, point) }
+  claim @numbers_only(points, result)
+
+  var positions = Set<Whole>()
+  for x, group in points.keys().group_by(point => point.x) {
+    invariant @numbers_only(points, positions)
+
+    prove every point in group { points.has(point) and point.x.value() == x.value() } by {
+      equal_by_value(point.x, x)
+    }
+
+    positions.extend(@positions_in_column(group))
+  }
+
+  positions
+}
+
+fn Numbering.positions_in_column(self, points: [Point]) -> List<Whole> {
+  proved require points.size > 0
+  proved require every point in points {
+    @has(none, point) and point.x.value() == points[0].x.value()
+  }
+
+  claim result.size == points.size
+  claim every at, position in result { @numbers(points[at], position.value()) }
+
+  proof some_stage_has_it(self, @grid.column(points[0]), @grid.row(points[0]))
+  column = @grid.x.index(points[0].x) else never
+  stage = @stage_at(column) else never
+  (to_the_left, alone) = stage.section.column_alone(column)
+  var positions = List<Whole>()
+  for at, point in points {
+    invariant positions.size == at
+      and every i, position in positions { @numbers(points[i], position.value()) }
+
+    proof some_stage_has_it(self, @grid.column(point), @grid.row(point))
+    prove @grid.column(point) == column.value()
+      and stage.section.holds(column.value(), @grid.row(point))
+    rank = alone.rank_of(@cell_of(point) else never) else never
+    prove to_the_left.value() + rank.value() == stage.section.rank(column.value(), @grid.row(point))
+    positions.push(stage.before.add(to_the_left).add(rank).next())
+  }
+
+  positions
+}
+
 // Returns the region that a point is assigned to, or none unless it's one of those that are
 // numbered.
 pub fn Numbering.owner_of(self, point: Point, guesses: Guesses = Guesses()) -> Size? {

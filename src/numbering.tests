@@ -29,6 +29,10 @@ fn expect_members(numbering: Numbering, members: [model.Member]) {
     expect numbering.point_at(Whole(at + 1)) == Point(member.spot.x, member.spot.y)
   }
 
+  every_other = List.filled_by(members.size / 2, at => members[2 * at + 1].spot)
+  expect numbering.positions_of(Set.of(every_other.map(spot => Point(spot.x, spot.y))))
+    == Set.of(List.filled_by(every_other.size, at => Whole(2 * at + 2)))
+
   for x in -14..=14 {
     for y in -14..=14 {
       found = members.find_where(member => member.spot == model.Spot { x, y })

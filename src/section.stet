@@ -140,6 +140,19 @@ pub fn Section.rank_of(self, cell: Cell) -> Whole? {
   to_the_left.add(count_under(runs, cell.row))
 }
 
+// Returns how many points are to the left of a column, and a section of just that column.
+pub fn Section.column_alone(self, x: Whole) -> (Whole, Section) {
+  claim every y: Index {
+    if @holds(x.value(), y.value) {
+      result.1.holds(x.value(), y.value)
+        and result.0.value() + result.1.rank(x.value(), y.value) == @rank(x.value(), y.value)
+    }
+  }
+
+  proof counts_add_up(@plots, x.value(), x.value(), x.value())
+  (count_in(@plots, Span { from: @columns.from, to: x }), Section(Span.only(x), @plots))
+}
+
 pub fn Section.cell_at(self, rank: Whole) -> Cell {
   require rank.sign() >= 0, rank.is_below(@count)
   claim @holds(result.column.value(), result.row.value())
