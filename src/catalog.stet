@@ -217,11 +217,7 @@ fn Catalog.skip_all(edit self, skips: [Skip]) {
   claim identical(@plan, old @plan) and identical(@choice, old @choice) and @names == old @names
   claim @skips_just(skips)
 
-  for at, skip in skips {
-    invariant @skips_just(skips[..at])
-
-    @skip(skip.point, skip.owner)
-  }
+  for skip in skips { @skip(skip.point, skip.owner) }
 }
 
 // Does what `skip_all` would for each region, but only looks for a point in its owner.

@@ -59,7 +59,6 @@ pub fn Column.new(runs: [Run]) -> Column {
   var before = List<Whole>(), total = Whole(0)
   for at, run in rising {
     invariant total.value() == size_of(rising[..at]) and before.size == at
-    invariant every i, count in before { count.value() == size_of(rising[..i]) }
 
     before.push(total)
     total = total.add(run.rows.size())

@@ -452,7 +452,6 @@ fn Numbering.positions_in_column(self, points: [Point]) -> List<Whole> {
     prove @grid.column(point) == column.value()
       and stage.section.holds(column.value(), @grid.row(point))
     rank = alone.rank_of(@cell_of(point) else never) else never
-    prove to_the_left.value() + rank.value() == stage.section.rank(column.value(), @grid.row(point))
     positions.push(stage.before.add(to_the_left).add(rank).next())
   }
 

@@ -29,8 +29,6 @@ proof fn sorted_runs_stack(runs: [Run], rising: [Run]) {
   claim is_stack(rising) and size_of(rising) == size_of(runs)
   claim every row: Index {
     points_under(rising, row.value) == points_under(runs, row.value)
-  } by {
-    permutation_sum(rising, runs.filter(run => run.has_points()), run => run.rows.under(row.value))
   }
 
   prove every at in 1..rising.size {
