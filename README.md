@@ -37,7 +37,9 @@ whose first word after any `#` signs and blanks is `polygon` or `hole`, alone or
 A further `#` ends its words, so `#hole # pond` is one. Only that form is noticed: `# hole in the
 fence` and `# old hole 1,1` are plain comments.
 
-Nothing marks the end of a file, so one that's cut short may still be accepted.
+Nothing marks the end of a file, so one that's cut short may still be accepted. Only a line feed or
+a carriage return ends a comment. So a file that ends in a comment, with no line ending, hides the
+first line of one that's joined to it.
 
 ## Commands
 ```
@@ -66,7 +68,7 @@ $ gridpoints sample farm.txt 3 --region east --seed 7
   `--region` just the regions that it names. Each line has a position, its point and its region,
   between tabs.
 - A sample without `--seed` reports its seed on standard error. The same file, options and seed will
-  give the same lines in every later version.
+  give the same lines in every later version, with three exceptions (see "Redrawing an old sample").
 - Each option may be given only once.
 - A file name of `-` reads standard input, for the shapes or a skip list but not both.
 - It exits with 1 if the shapes or a skip list are refused or a question has no answer, and with 2
@@ -142,6 +144,20 @@ decimal, a space and the region's name (UTF-8, no line ending). `7 west` gives 1
 - Any other line, or a point that isn't assigned to any region, is refused. The first such line is
   reported, after any mistake in the shapes and before a wrong SIZE.
 - Skipping changes no position. A sample draws in its usual order, and passes over skipped points.
+- A list that's cut short or emptied may still be accepted. One that ends in a comment, with no line
+  ending, hides the first line of a list that's joined to it, just as a shapes file does.
+
+## Redrawing an old sample
+Earlier versions misread three kinds of input, which are now refused. Those are the only exceptions
+to the rule that a seed keeps its sample. To draw such a sample again, as for an audit, use the same
+seed, and write the input as it used to be read or reorder the names:
+- **Corners after a commented-out ring start** were added to the ring before it. Delete the
+  commented-out line, and keep the corners.
+- **A skip list's line with a stray comma** skipped only its second field. Write just that point on
+  the line, as `1,1` for `0,0 1,1 2,2`.
+- **A list of regions that spells a name** was split at every comma. Give the same names in an order
+  that spells none, as `b,a,c` for `a,b,a,b,c`. If every order spells one, rename the regions that
+  are spelled, in a copy of the file. They weren't chosen, so no line changes.
 
 ## Speed
 The time depends on the number of corners and digits. Counting takes 5 to 20 s for a million
@@ -151,9 +167,14 @@ long strips, and up to 2 s in a comb of 100,000 teeth. A sample takes that long 
 After `stet build`, slow/growth.sh checks that the time keeps in step with the number of corners.
 Naming hundreds of regions takes about as long as leaving `--region` out.
 
-`stratify` only pays for the edges of each point's own region. On 400 regions with 200,000 corners,
-10,000 points take 2 to 4 s. Sharing out adds little, even for a SIZE of 10^30. Each point of a skip
-list is looked up once, which takes less time than drawing one in a plain sample.
+With `--region` or `stratify`, a point only pays for the edges of the chosen regions or its own, and
+not for their neighbors' corners. 20,000 points of a road between 40,000 lots take about 1 s. On 400
+regions with 200,000 corners, stratifying 10,000 points takes 2 to 4 s. Sharing out adds little, even
+for a SIZE of 10^30.
+
+A skip list's points are looked up together, so 200,000 of them add about 1 s among 10,000 long strips.
+A sample also pays for the listed points that its draw meets, as if it had drawn them, but at most
+about once for each column that they're in.
 
 ## How sure it is
 The proofs start from a file's grid and its list of edges, and stop at the numbers that get printed.

@@ -51,7 +51,7 @@ What was tried:
 - Two waves over 400 to 90,000 regions, as tiles, scattered parcels, rings, strips and slices of a
   pie. Also skip lists of up to a million points, and a SIZE of 10^40.
 
-### Bugs
+### Bugs, since fixed
 1. **A small sample takes minutes if it has a long skip list.** The file has 10,000 slanted strips:
    ```
    awk 'BEGIN { for (i = 0; i < 10000; i++) { y = 100 * i
@@ -104,7 +104,7 @@ What was tried:
 - Slivers and far-apart islands of up to 1,000 digits, a coast of 500,000 corners, and drawing all
   of 9 million points and then skipping all but three.
 
-### Bugs
+### Bugs, since fixed
 1. **Sampling one rectangle takes minutes because of its neighbors' corners.** A road runs north,
    with 20,000 lots on each side:
    ```
