@@ -26,6 +26,6 @@ check_within() {
   limit=$1
   shift
   taken=$(ulimit -t $((limit / 1000 + 1)) && milliseconds "$PROGRAM" "$@") || taken=
-  echo "$*: ${taken:-failed or stopped, with a limit of $limit} ms"
+  echo "$*: ${taken:-failed or stopped}${taken:+ ms}, with a limit of $limit ms"
   [ -n "$taken" ] && [ "$taken" -le "$limit" ]
 }

@@ -36,22 +36,22 @@ lanes() {
 }
 
 # Usage: check_skipping MAP COMMAND [ARGUMENT...]. With eight times the lanes and the listed points,
-# it should take about 10 times as long. If each point paid for every lane, it would take 64 times.
+# it should take about 12 times as long. If each point paid for every lane, it would take 64 times.
 check_skipping() {
   map=$1 command=$2
   shift 2
-  small=$(milliseconds "$PROGRAM" "$command" "$map.500" "$@" --skip "$form.500.wave")
-  check_within $((25 * small)) "$command" "$map.4000" "$@" --skip "$form.4000.wave"
+  small=$(milliseconds "$PROGRAM" "$command" "$map.2000" "$@" --skip "$form.2000.wave")
+  check_within $((32 * small)) "$command" "$map.16000" "$@" --skip "$form.16000.wave"
 }
 
 for form in ragged bent thin; do
-  for count in 500 4000; do
+  for count in 2000 16000; do
     lanes $form $count > $form.$count
     awk '$1 != "region" || !n++' $form.$count > $form-joined.$count
     "$PROGRAM" stratify $form.$count $((10 * count)) -s 1 > $form.$count.wave
   done
 
-  check_skipping $form stratify 4000 -s 2
+  check_skipping $form stratify 16000 -s 2
   check_skipping $form sample 3 -s 2 -r r1,r2
   check_skipping $form-joined sample 3 -s 2
   check_skipping $form-joined allocate 3
