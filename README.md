@@ -34,8 +34,8 @@ together. They may be mixed.
 To comment out a ring, comment out all of its lines. A line of corners is refused if a commented-out
 ring start stands between it and its own `polygon` or `hole` line. That's a line with only a comment,
 whose first word after any `#` signs and blanks is `polygon` or `hole`, alone or followed by a corner.
-A further `#` ends its words, so `#hole # pond` is one. Only that form is noticed: `# hole in the
-fence` and `# old hole 1,1` are plain comments.
+A further `#` ends its words, so `#hole # pond` and `# hole #2` both count. Only that form is noticed:
+`# hole in the fence` and `# old hole 1,1` are plain comments.
 
 Nothing marks the end of a file, so one that's cut short may still be accepted. Only a line feed or
 a carriage return ends a comment. So a file that ends in a comment, with no line ending, hides the
@@ -64,15 +64,17 @@ $ gridpoints sample farm.txt 3 --region east --seed 7
 
 - A point on a shared border is in the `boundary` count of each region that it touches, and is
   `assigned` only to the one that's listed first.
-- Positions number the assigned points from 1, by x and then by y. They cover the whole file, or with
-  `--region` just the regions that it names. Each line has a position, its point and its region,
-  between tabs.
+- Positions number the assigned points, boundary and all, from 1, by x and then by y. They cover the
+  whole file, or with `--region` just the regions that it names. Each line has a position, its point
+  and its region, between tabs.
 - A sample without `--seed` reports its seed on standard error. The same file, options and seed will
   give the same lines in every later version, with three exceptions (see "Redrawing an old sample").
 - Each option may be given only once.
 - A file name of `-` reads standard input, for the shapes or a skip list but not both.
 - It exits with 1 if the shapes or a skip list are refused or a question has no answer, and with 2
   for a wrong command line, a file that can't be read or output that can't be written.
+- A sample stops when it notices that its output can't be written, which may take a few hundred
+  points. What was already written stays.
 
 ## Choosing several regions
 For `point`, `position` and `sample`, `--region` (`-r`) takes one name, or several with commas between
@@ -139,6 +141,8 @@ decimal, a space and the region's name (UTF-8, no line ending). `7 west` gives 1
   comments and line endings are as in a shapes file, and a list may be empty.
 - No field but the point may have a comma, except a third that's exactly the name of one of the
   file's regions. So `0,0 1,1 2,2` is refused, and so are two lines that were run together.
+- A region may be named like a point, and a third field that matches it is that name. With a region
+  named `4,0`, the line `1 2,2 4,0` skips only 2,2.
 - A point is skipped once, however often it's listed, and from the region that it's assigned to.
   With `--region`, other regions' points change nothing.
 - Any other line, or a point that isn't assigned to any region, is refused. The first such line is
@@ -165,7 +169,8 @@ corners, and 0.1 s for a triangle with 1,000-digit corners. Finding a point take
 edges its column crosses: about 15 µs in a triangle, 2 ms among 40,000 holes, 50 ms among 10,000
 long strips, and up to 2 s in a comb of 100,000 teeth. A sample takes that long for each point.
 After `stet build`, slow/growth.sh checks that the time keeps in step with the number of corners.
-Naming hundreds of regions takes about as long as leaving `--region` out.
+Naming hundreds of regions takes about as long as leaving `--region` out. Two unlikely inputs may
+take over 20 s to count: corners of 10,000 digits, and a ring that retraces one line 8,000 times.
 
 With `--region` or `stratify`, a point only pays for the edges of the chosen regions or its own, and
 not for their neighbors' corners. 20,000 points of a road between 40,000 lots take about 1 s. On 400
