@@ -855,3 +855,117 @@ test "with a skip list, a smaller sample is the start of a larger one" (seed: u6
     }
   })
 }
+
+test "count, with an offset grid, a seam, a spike and an island" with scenarios {
+  input = """
+    spacing 2,3
+    offset -1,1
+    region field
+    polygon -9,-8 3,-8 3,7 -9,7
+    hole -7,-5 1,-5 1,4 -7,4
+    polygon 3,-8 7,-8 13,-8 7,-8 7,7 3,7
+    region isle
+    polygon -7,-5 -1,-5 -7,4
+    """
+  with_tool(() => {
+    expect run_command("count -", input: input)
+      == printed([header, "field\t8\t40\t48", "isle\t1\t9\t3", "all regions\t-\t-\t51"])
+  })
+}
+
+test "a sample of one region is refused if two others overlap" with scenarios {
+  input = """
+    spacing 1,1
+    offset 0,0
+    region west
+    polygon 0,0 2,0 2,2 0,2
+    region east
+    polygon 5,0 14,0 14,9 5,9
+    region pond
+    polygon 6,1 7,1 6,2
+    """
+  with_tool(() => {
+    expect run_command("sample - 1 -r west -s 1", input: input)
+      == refused("line 8: this polygon overlaps the one on line 6, near 6,1")
+  })
+}
+
+test "point, with positions of up to 60 digits" with scenarios {
+  side = "1" + "0".repeat(30)
+  last = "500000000000000000000000000001500000000000000000000000000001"
+  inner = "50000000000000000000000075000000000000000000012374"
+  input = "region wedge\npolygon 0,0 {side},0 {side},{side}\n"
+  with_tool(() => {
+    expect run_command("point - {last} {inner} 1", input: input) == printed([
+      "{last}\t{side},{side}\twedge",
+      "{inner}\t10000000000000000000000007,12345\twedge",
+      "1\t0,0\twedge",
+    ])
+  })
+}
+
+test "a sample that reuses a wave's seed goes on where that wave stopped" with scenarios {
+  wave = printed([
+    "362\t18,1\ta", "221\t11,0\ta", "74\t3,13\ta", "392\t19,11\ta", "64\t3,3\ta", "393\t19,12\ta",
+    "115\t5,14\ta", "196\t9,15\ta", "1\t0,0\ta", "97\t4,16\ta", "144\t7,3\ta", "104\t5,3\ta",
+  ])
+  with_tool(() => {
+    write_file("field", "region a\npolygon 0,0 19,0 19,19 0,19")
+    expect run_command("sample field 12 -s 5") == wave
+    expect run_command("sample field 2 -s 5 --skip -", input: wave.stdout)
+      == printed(["303\t15,2\ta", "198\t9,17\ta"])
+  })
+}
+
+test "a sample finds the last five points among 40 thin strips" with scenarios {
+  var strips = "", list = ""
+  for r in 0..40 {
+    strips += "region r{r}\npolygon 0,{r} 3,{r + 3} 3,{r + 4} 0,{r + 1}\n"
+  }
+
+  left = [(0, 5), (1, 2), (1, 39), (2, 36), (3, 33)]
+  for x in 0..=3 {
+    for y in x..=x + 40 {
+      if not left.has((x, y)) { list += "{x},{y}\n" }
+    }
+  }
+
+  with_tool(() => {
+    write_file("strips", strips)
+    expect run_command("sample strips 5 -s 2 --skip -", input: list)
+      == printed(["6\t0,5\tr4", "80\t1,39\tr37", "154\t3,33\tr29", "43\t1,2\tr0", "117\t2,36\tr33"])
+  })
+}
+
+test "a ring start that's commented out may have a comment of its own" with scenarios {
+  comment = each("# hole #2", "#hole # pond")
+  with_tool(() => {
+    expect run_command("count -", input: "region field\npolygon 0,0 6,0\n{comment}\n  6,6 0,6\n")
+      == refused("line 4: these corners follow a commented-out polygon or hole, on line 3")
+  })
+}
+
+test "a skip list's third field is a region's name, even if it looks like a point" with scenarios {
+  input = "region west\npolygon 0,0 2,0 2,2 0,2\nregion 4,0\npolygon 2,0 4,0 4,2 2,2\n"
+  with_tool(() => {
+    write_file("seen", "\u{feff}1 2,2 4,0\n")
+    expect run_command("allocate - 5 --skip seen", input: input)
+      == printed(["region\tavailable\tshare", "west\t8\t3", "4,0\t6\t2", "all regions\t14\t5"])
+  })
+}
+
+test "a value that's a region's whole name chooses it, and not its parts" with scenarios {
+  with_tool(() => {
+    expect run_command("sample - 4 -r a,b -s 7", input: commas)
+      == printed(["3\t7,0\ta,b", "1\t6,0\ta,b", "2\t6,1\ta,b", "4\t7,1\ta,b"])
+  })
+}
+
+test "an unknown name is reported before a ring that encloses no area" with scenarios {
+  command = each("point - 1", "position - 0,0", "sample - 1", "sample - 1 --skip seen")
+  with_tool(() => {
+    write_file("seen", "0,0")
+    expect run_command("{command} -r b", input: "region a\npolygon 0,0 1,1")
+      == refused("there's no region named 'b'")
+  })
+}
