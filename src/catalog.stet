@@ -24,7 +24,7 @@ pub type Catalog {
 }
   claim @numbering.is_of(@plan, @choice)
   claim if @choice is :one(at) { at < @names.size }
-  claim every point in @skipped { @numbering.has(none, point) }
+  claim every point in @skipped { @numbering.has(point) }
 
 // What one line of output says.
 data Entry { position: Whole, point: Point, owner: Size }
@@ -279,13 +279,13 @@ pub fn Catalog.line_of(self, point: Point) -> Text {
   }
 
   position = @numbering.position_of(point) else {
-    scope = match @choice {
+    regions = match @choice {
       :whole_file => "any region"
       :one(at) => "region '{@names[at]}'"
       :several(_) => "any of the chosen regions"
     }
 
-    fail Refusal { message: "{point} isn't a grid point that's assigned to {scope}" }
+    fail Refusal { message: "{point} isn't a grid point that's assigned to {regions}" }
   }
 
   @line(@entry(position, point))

@@ -1,3 +1,4 @@
+import ./choice { Choice }
 import ./numbering { Numbering }
 import ./plan { Plan }
 import ./plots { Patch, Survey, one_more_patch, total_is_exact, total_of }
@@ -97,12 +98,15 @@ fn add_patch(edit counts: List<Counts>, patch: Patch, earlier: ProofOnly<List<Pa
 }
 
 // The last position is the `assigned` count, of one region or of them all.
-pub proof fn last_position_is_the_count(plan: Plan, scope: Size?) {
-  require (scope else 0) < plan.region_count
+pub proof fn last_position_is_the_count(plan: Plan, choice: Choice) {
   claim if count_regions(plan) returns counts {
-    if Numbering(plan, if scope is some(at) { :one(at) } else { :whole_file }) returns numbering {
-      numbering.total.value()
-        == if scope is some(region) { counts[region].assigned.value() } else { assigned_in(counts) }
+    if Numbering(plan, choice) returns numbering {
+      match choice {
+        :whole_file => numbering.total.value() == assigned_in(counts)
+        :one(at) =>
+          at >= plan.region_count or numbering.total.value() == counts[at].assigned.value()
+        :several(_) => true
+      }
     }
   }
 }

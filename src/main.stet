@@ -20,9 +20,9 @@ type Command =
   // print each region's interior, boundary and assigned counts
   | count(file: cli.FileOrDash)
   // print the point at each position, counting from 1 by x and then by y
-  | point(file: cli.FileOrDash, position: Positions, Scope)
+  | point(file: cli.FileOrDash, position: Positions, Locating)
   // print the position of each point, which is written as X,Y
-  | position(file: cli.FileOrDash, point: Points, Scope)
+  | position(file: cli.FileOrDash, point: Points, Locating)
   // print different points, chosen at random
   | sample(file: cli.FileOrDash, size: Count, Sampling)
   // print each region's share of a sample
@@ -33,7 +33,7 @@ type Command =
 type Positions = List<Whole> where it.size > 0
 type Points = List<Point> where it.size > 0
 
-data Scope {
+data Locating {
   region: Text?,  // number only these regions' points, as in east,north
 }
 
@@ -60,7 +60,7 @@ Sampling is cli.Cli {
   region as "-r --region NAME,...", skip as "--skip LIST", seed as "-s --seed N"
 }
 
-Scope is cli.Cli { region as "-r --region NAME,..." }
+Locating is cli.Cli { region as "-r --region NAME,..." }
 Sharing is cli.Cli { min as "--min K", skip as "--skip LIST" }
 
 Stratifying is cli.Cli {
@@ -116,12 +116,12 @@ fn fresh_seed() -> u64 {
 fn run(command: Command, print: fn(Str) fails io.Error) {
   match command {
     :count(file) => print(count_table(read_shapes(file)))
-    :point(file, positions, scope) => {
-      catalog = Catalog(read_shapes(file), scope.region)
+    :point(file, positions, locating) => {
+      catalog = Catalog(read_shapes(file), locating.region)
       print(positions.map(position => catalog.line_at(position)).join("\n"))
     }
-    :position(file, points, scope) => {
-      catalog = Catalog(read_shapes(file), scope.region)
+    :position(file, points, locating) => {
+      catalog = Catalog(read_shapes(file), locating.region)
       print(points.map(point => catalog.line_of(point)).join("\n"))
     }
     :sample(file, size, sampling) => {

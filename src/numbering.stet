@@ -10,8 +10,8 @@ import ./plots {
 }
 import ./point { Point, same_spot }
 import ./section {
-  Cell, Plot, Section, are_apart, holds_what_it_counts, is_in_scope, points_in,
-  rank_follows_the_order, rank_is_in_range, times_in,
+  Cell, Plot, Section, are_apart, holds_what_it_counts, points_in, rank_follows_the_order,
+  rank_is_in_range, times_in,
 }
 import ./span { Span }
 import ./whole { Index, Whole, equal_by_value }
@@ -73,18 +73,23 @@ pub spec fn Numbering.numbers_only(self, points: Set<Point>, positions: Set<Whol
   }
 }
 
-// Whether a point is numbered as belonging to a region in the scope.
-pub spec fn Numbering.has(self, scope: Size?, point: Point) -> Bool {
-  @grid.has(point) and @times(scope, @grid.column(point), @grid.row(point)) > 0
+// Whether a point is numbered.
+pub spec fn Numbering.has(self, point: Point) -> Bool {
+  @grid.has(point) and @times(:whole_file, @grid.column(point), @grid.row(point)) > 0
 }
 
-// How many times a grid point is numbered as belonging to a region in the scope.
-pub spec fn Numbering.times(self, scope: Size?, x: Int, y: Int) -> Int {
+// Whether a point is numbered as belonging to this region.
+pub spec fn Numbering.assigns(self, point: Point, owner: Size) -> Bool {
+  @grid.has(point) and @times(:one(owner), @grid.column(point), @grid.row(point)) > 0
+}
+
+// How many times a grid point is numbered as belonging to a chosen region.
+pub spec fn Numbering.times(self, choice: Choice, x: Int, y: Int) -> Int {
   opaque
 
   claim result >= 0
 
-  @stages.sum(stage => stage.section.times(scope, x, y))
+  @stages.sum(stage => stage.section.times(choice, x, y))
 }
 
 pub spec fn role_in(choice: Choice) -> Role {
@@ -100,10 +105,10 @@ pub spec fn Numbering.is_of(self, plan: Plan, choice: Choice) -> Bool {
   identical(@grid, plan.grid)
     and plan.has_count(role_in(choice), @total.value())
     and (every x: Index, y: Index {
-      @times(none, x.value, y.value) == Int(plan.has(role_in(choice), x.value, y.value))
+      @times(:whole_file, x.value, y.value) == Int(plan.has(role_in(choice), x.value, y.value))
     })
     and every owner: Size, x: Index, y: Index {
-      @times(owner, x.value, y.value) <= Int(plan.has(:assigned(owner), x.value, y.value))
+      @times(:one(owner), x.value, y.value) <= Int(plan.has(:assigned(owner), x.value, y.value))
     }
 }
 
@@ -263,8 +268,8 @@ fn from_plots(grid: Grid, take all_plots: List<Frozen<Plot>>) -> Numbering {
 
   // Every point is kept, with its region, and none is added.
   claim identical(result.grid, grid) and result.total.value() == count_of(old all_plots)
-  claim every scope: Size?, x: Index, y: Index {
-    result.times(scope, x.value, y.value) == times_in(old all_plots, scope, x.value, y.value)
+  claim every choice: Choice, x: Index, y: Index {
+    result.times(choice, x.value, y.value) == times_in(old all_plots, choice, x.value, y.value)
   }
 
   var numbering = Numbering { grid }
@@ -371,9 +376,9 @@ fn Numbering.add(edit self, take section: Section) {
   claim identical(@grid, old @grid)
     and @total.value() == (old @total).value() + (old section).count.value()
   claim identical(@stages, old @stages + [Stage { section: old section, before: old @total }])
-  claim every scope: Size?, x: Index, y: Index {
-    @times(scope, x.value, y.value)
-      == (old self).times(scope, x.value, y.value) + (old section).times(scope, x.value, y.value)
+  claim every choice: Choice, x: Index, y: Index {
+    @times(choice, x.value, y.value)
+      == (old self).times(choice, x.value, y.value) + (old section).times(choice, x.value, y.value)
   }
 
   before = @total
@@ -396,7 +401,7 @@ pub fn Numbering.point_at(self, position: Whole) -> Point? {
 
 // Returns none unless the point is one of those that are numbered.
 pub fn Numbering.position_of(self, point: Point) -> Whole? {
-  claim (result is not none) == @has(none, point)
+  claim (result is not none) == @has(point)
   claim terminates
   claim if result is some(position) { @numbers(point, position.value()) }
   claim every position: Whole {
@@ -413,7 +418,7 @@ pub fn Numbering.position_of(self, point: Point) -> Whole? {
 
 // Returns the points' positions. Each column's plots are only read once, however many it has.
 pub fn Numbering.positions_of(self, points: Set<Point>) -> Set<Whole> {
-  proved require every point in points { @has(none, point) }
+  proved require every point in points { @has(point) }
   claim @numbers_only(points, result)
 
   var positions = Set<Whole>()
@@ -432,9 +437,7 @@ pub fn Numbering.positions_of(self, points: Set<Point>) -> Set<Whole> {
 
 fn Numbering.positions_in_column(self, points: [Point]) -> List<Whole> {
   proved require points.size > 0
-  proved require every point in points {
-    @has(none, point) and point.x.value() == points[0].x.value()
-  }
+  proved require every point in points { @has(point) and point.x.value() == points[0].x.value() }
 
   claim result.size == points.size
   claim every at, position in result { @numbers(points[at], position.value()) }
@@ -461,8 +464,8 @@ fn Numbering.positions_in_column(self, points: [Point]) -> List<Whole> {
 // Returns the region that a point is assigned to, or none unless it's one of those that are
 // numbered.
 pub fn Numbering.owner_of(self, point: Point, guesses: Guesses = Guesses()) -> Size? {
-  claim (result is not none) == @has(none, point)
-  claim if result is not none { @has(result, point) }
+  claim (result is not none) == @has(point)
+  claim if result is some(owner) { @assigns(point, owner) }
 
   proof some_stage_has_it(self, @grid.column(point), @grid.row(point))
   cell = try @cell_of(point)
@@ -472,8 +475,8 @@ pub fn Numbering.owner_of(self, point: Point, guesses: Guesses = Guesses()) -> S
 // Returns each point's region, and stops at the first point that isn't numbered. Among many edges,
 // that's far quicker than asking about each alone.
 pub fn Numbering.owners_of(self, points: [Point]) -> List<Size> {
-  claim result.size <= points.size and every at, owner in result { @has(owner, points[at]) }
-  claim result.size == points.size or not @has(none, points[result.size])
+  claim result.size <= points.size and every at, owner in result { @assigns(points[at], owner) }
+  claim result.size == points.size or not @has(points[result.size])
 
   guesses = @guess_plots(points)
   var owners = List<Size>()
@@ -554,9 +557,9 @@ pub proof fn positions_follow_the_order(
 // Just the points that are assigned to the chosen regions have positions, each with its own region.
 pub proof fn follows_the_plan(numbering: Numbering, plan: Plan, choice: Choice, point: Point) {
   require numbering.is_of(plan, choice)
-  claim numbering.has(none, point) == plan.has_point(role_in(choice), point)
+  claim numbering.has(point) == plan.has_point(role_in(choice), point)
   claim every owner: Size {
-    if numbering.has(owner, point) { plan.has_point(:assigned(owner), point) }
+    if numbering.assigns(point, owner) { plan.has_point(:assigned(owner), point) }
   }
 }
 
@@ -570,7 +573,7 @@ pub proof fn owner_decides(
   owner: Size,
 ) {
   require numbering.is_of(plan, choice), plan.has_point(:assigned(owner), point)
-  claim numbering.has(none, point) == choice.has(owner)
+  claim numbering.has(point) == choice.has(owner)
 
   follows_the_plan(numbering, plan, choice, point)
 }

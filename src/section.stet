@@ -1,5 +1,6 @@
 // Numbers the points in a range of columns. A point's rank is how many of them come before it.
 import ./band { Band }
+import ./choice { Choice }
 import ./column { Column, Run, count_under, points_under, size_of, times_in_runs }
 import ./estimate { Mark }
 import ./span { Span }
@@ -10,20 +11,17 @@ part proofs/section
 // A band, and the region that its points are assigned to.
 pub data Plot { band: Band, owner: Size }
 
-// A scope is one region, or all of them if it's none.
-pub spec fn is_in_scope(owner: Size, scope: Size?) -> Bool { scope is none or scope == some(owner) }
-
-// How many of the plots assign a grid point to a region in the scope.
-pub spec fn times_in(plots: [Frozen<Plot>], scope: Size?, x: Int, y: Int) -> Int {
+// How many of the plots assign a grid point to a chosen region.
+pub spec fn times_in(plots: [Frozen<Plot>], choice: Choice, x: Int, y: Int) -> Int {
   opaque
 
   claim result >= 0
 
-  plots.count(plot => is_in_scope(plot.owner, scope) and plot.band.holds(x, y))
+  plots.count(plot => choice.has(plot.owner) and plot.band.holds(x, y))
 }
 
 pub spec fn are_apart(plots: [Frozen<Plot>]) -> Bool {
-  every x: Index, y: Index { times_in(plots, none, x.value, y.value) <= 1 }
+  every x: Index, y: Index { times_in(plots, :whole_file, x.value, y.value) <= 1 }
 }
 
 pub data Cell { column: Whole, row: Whole }
@@ -53,8 +51,8 @@ pub spec fn Section.holds(self, x: Int, y: Int) -> Bool {
   @columns.holds(x) and any plot in @plots { plot.band.holds(x, y) }
 }
 
-pub spec fn Section.times(self, scope: Size?, x: Int, y: Int) -> Int {
-  if @columns.holds(x) { times_in(@plots, scope, x, y) } else { 0 }
+pub spec fn Section.times(self, choice: Choice, x: Int, y: Int) -> Int {
+  if @columns.holds(x) { times_in(@plots, choice, x, y) } else { 0 }
 }
 
 // The points in earlier columns, and those further down the same column.
@@ -98,7 +96,7 @@ spec fn are_runs_of(runs: [Run], plots: [Frozen<Plot>], x: Int) -> Bool {
       and (any run in runs { run.rows.holds(y.value) })
         == (any plot in plots { plot.band.holds(x, y.value) })
       and every run in runs {
-        if run.rows.holds(y.value) { times_in(plots, run.owner, x, y.value) > 0 }
+        if run.rows.holds(y.value) { times_in(plots, :one(run.owner), x, y.value) > 0 }
       }
   }
 }
@@ -116,7 +114,9 @@ fn runs_at(plots: [Frozen<Plot>], x: Whole) -> List<Run> {
 // Returns none if the cell isn't one of the section's. The plot at `guess` is tried first.
 pub fn Section.owner_of(self, cell: Cell, guess: Size? = none) -> Size? {
   claim (result is not none) == @holds(cell.column.value(), cell.row.value())
-  claim if result is not none { @times(result, cell.column.value(), cell.row.value()) > 0 }
+  claim if result is some(owner) {
+    @times(:one(owner), cell.column.value(), cell.row.value()) > 0
+  }
 
   if not @columns.has(cell.column) { return none }
   proof plots_are_counted(@plots, cell.column.value(), cell.row.value())

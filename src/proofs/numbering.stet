@@ -11,11 +11,11 @@ spec fn count_from(plots: [Frozen<Plot>], column: Int) -> Int {
 spec fn are_chosen(plots: [Frozen<Plot>], patches: [Patch], choice: Choice) -> Bool {
   count_of(plots) == total_of(patches, role_in(choice))
     and (every x: Index, y: Index {
-      times_in(plots, none, x.value, y.value)
+      times_in(plots, :whole_file, x.value, y.value)
         == times_given(patches, role_in(choice), x.value, y.value)
     })
     and every owner: Size, x: Index, y: Index {
-      times_in(plots, owner, x.value, y.value)
+      times_in(plots, :one(owner), x.value, y.value)
         <= times_given(patches, :assigned(owner), x.value, y.value)
     }
 }
@@ -48,7 +48,7 @@ proof fn one_more_choice(
 
 spec fn is_part_of(fewer: [Frozen<Plot>], more: [Frozen<Plot>]) -> Bool {
   every x: Index, y: Index {
-    times_in(fewer, none, x.value, y.value) <= times_in(more, none, x.value, y.value)
+    times_in(fewer, :whole_file, x.value, y.value) <= times_in(more, :whole_file, x.value, y.value)
   }
 }
 
@@ -65,27 +65,27 @@ spec fn are_split(
     and (every plot in current { plot.band.columns.to.value() <= to })
     and is_part_of(current, done)
     and count_of(done) == numbering.total.value() + count_from(current, from)
-    and every scope: Size?, x: Index, y: Index {
-      times_in(done, scope, x.value, y.value)
-        == numbering.times(scope, x.value, y.value)
-          + if x.value >= from { times_in(current, scope, x.value, y.value) } else { 0 }
+    and every choice: Choice, x: Index, y: Index {
+      times_in(done, choice, x.value, y.value)
+        == numbering.times(choice, x.value, y.value)
+          + if x.value >= from { times_in(current, choice, x.value, y.value) } else { 0 }
     }
 }
 
 proof fn one_more_plot(plots: [Frozen<Plot>], plot: Frozen<Plot>) {
   claim count_of(plots + [plot]) == count_of(plots) + plot.band.count.value()
-  claim every scope: Size?, x: Index, y: Index {
-    times_in(plots + [plot], scope, x.value, y.value)
-      == times_in(plots, scope, x.value, y.value)
-        + Int(is_in_scope(plot.owner, scope) and plot.band.holds(x.value, y.value))
+  claim every choice: Choice, x: Index, y: Index {
+    times_in(plots + [plot], choice, x.value, y.value)
+      == times_in(plots, choice, x.value, y.value)
+        + Int(choice.has(plot.owner) and plot.band.holds(x.value, y.value))
   }
 }
 
 proof fn order_is_ignored(a: [Frozen<Plot>], b: [Frozen<Plot>]) {
   require is_permutation(a, b)
   claim count_of(a) == count_of(b)
-  claim every scope: Size?, x: Index, y: Index {
-    times_in(a, scope, x.value, y.value) == times_in(b, scope, x.value, y.value)
+  claim every choice: Choice, x: Index, y: Index {
+    times_in(a, choice, x.value, y.value) == times_in(b, choice, x.value, y.value)
   }
 }
 
@@ -120,9 +120,9 @@ proof fn rest_goes_on(plots: [Frozen<Plot>], from: Int, end: Int) {
   spec rest = plots.filter(plot => end < plot.band.columns.to.value())
   claim is_part_of(rest, plots)
   claim count_from(plots, from) == points_in(plots, from, end) + count_from(rest, end)
-  claim every scope: Size?, x: Index, y: Index {
+  claim every choice: Choice, x: Index, y: Index {
     if x.value >= end {
-      times_in(rest, scope, x.value, y.value) == times_in(plots, scope, x.value, y.value)
+      times_in(rest, choice, x.value, y.value) == times_in(plots, choice, x.value, y.value)
     }
   }
 
@@ -138,16 +138,16 @@ proof fn rest_goes_on(plots: [Frozen<Plot>], from: Int, end: Int) {
 }
 
 proof fn some_stage_has_it(numbering: Numbering, x: Int, y: Int) {
-  claim (numbering.times(none, x, y) > 0)
+  claim (numbering.times(:whole_file, x, y) > 0)
     == any stage in numbering.stages { stage.section.holds(x, y) }
-  claim every scope: Size? {
+  claim every choice: Choice {
     every stage in numbering.stages {
-      stage.section.times(scope, x, y) <= numbering.times(scope, x, y)
+      stage.section.times(choice, x, y) <= numbering.times(choice, x, y)
     }
   }
 
   prove every stage in numbering.stages {
-    stage.section.holds(x, y) == (stage.section.times(none, x, y) > 0)
+    stage.section.holds(x, y) == (stage.section.times(:whole_file, x, y) > 0)
   } by {
     holds_what_it_counts(stage.section, x, y)
   }
@@ -175,7 +175,7 @@ pub proof fn has_one_point(numbering: Numbering, point: Point, position: Int) {
 }
 
 pub proof fn has_room(numbering: Numbering, points: Set<Point>) {
-  require every point in points { numbering.has(none, point) }
+  require every point in points { numbering.has(point) }
   claim points.size <= numbering.total.value()
 
   prove every point in points { numbering.numbers(point, numbering.position(point)) } by {
@@ -210,7 +210,7 @@ spec fn Numbering.position(self, point: Point) -> Int {
 }
 
 proof fn has_a_position(numbering: Numbering, point: Point) {
-  require numbering.has(none, point)
+  require numbering.has(point)
   claim numbering.numbers(point, numbering.position(point))
 
   some_stage_has_it(numbering, numbering.grid.column(point), numbering.grid.row(point))

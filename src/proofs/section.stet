@@ -45,12 +45,12 @@ pub proof fn rank_follows_the_order(section: Section, x1: Int, y1: Int, x2: Int,
 }
 
 pub proof fn holds_what_it_counts(section: Section, x: Int, y: Int) {
-  claim section.holds(x, y) == (section.times(none, x, y) > 0)
+  claim section.holds(x, y) == (section.times(:whole_file, x, y) > 0)
 }
 
 proof fn plots_are_counted(plots: [Frozen<Plot>], x: Int, y: Int) {
   claim every plot in plots {
-    if plot.band.holds(x, y) { times_in(plots, plot.owner, x, y) > 0 }
+    if plot.band.holds(x, y) { times_in(plots, :one(plot.owner), x, y) > 0 }
   }
 }
 
@@ -64,6 +64,6 @@ proof fn runs_make_the_column(plots: [Frozen<Plot>], runs: [Run], x: Index) {
 
   claim size_of(runs) == points_in(plots, x.value, x.value + 1)
   claim every y: Index { times_in_runs(runs, y.value) <= 1 } by {
-    prove times_in_runs(runs, y.value) == times_in(plots, none, x.value, y.value)
+    prove times_in_runs(runs, y.value) == times_in(plots, :whole_file, x.value, y.value)
   }
 }
