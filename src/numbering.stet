@@ -1,8 +1,7 @@
 // Gives grid points the positions 1, 2, 3 and so on, by x and then by y.
-import ./band { splits_at }
-import ./breaks { Breaks }
 import ./choice { Choice }
 import ./grid { Grid, keeps_the_order }
+import ./grouping { count_across, group_into_sections, times_across }
 import ./guesses { Guesses, add_guesses, few }
 import ./plan { Plan, Role }
 import ./plots {
@@ -10,8 +9,8 @@ import ./plots {
 }
 import ./point { Point, same_spot }
 import ./section {
-  Cell, Plot, Section, are_apart, holds_what_it_counts, points_in, rank_follows_the_order,
-  rank_is_in_range, times_in,
+  Cell, Plot, Section, are_apart, count_of, holds_what_it_counts, one_more_plot,
+  rank_follows_the_order, rank_is_in_range, times_in,
 }
 import ./span { Span }
 import ./whole { Index, Whole, equal_by_value }
@@ -39,7 +38,7 @@ spec fn are_in_order(stages: [Stage], total: Int) -> Bool {
     })
     and (every j in 0..stages.size {
       every i in 0..j {
-        stages[i].precedes(stages[j].section.columns.from.value())
+        stages[i].section.precedes(stages[j].section.columns.from.value())
           and stages[i].end() <= stages[j].before.value()
       }
     })
@@ -49,10 +48,6 @@ spec fn points_before(stages: [Stage], at: Int) -> Int {
   require 0 <= at <= stages.size
 
   if at == 0 { 0 } else { stages[at - 1].end() }
-}
-
-spec fn Stage.precedes(self, column: Int) -> Bool {
-  @section.columns.from.value() < column and @section.columns.to.value() <= column
 }
 
 // Whether this stage gives a cell this position.
@@ -262,7 +257,6 @@ fn keep_and_choose(
   found.push(plot)
 }
 
-// Groups the plots into sections, so that a lookup only has to read one section's.
 fn from_plots(grid: Grid, take all_plots: List<Frozen<Plot>>) -> Numbering {
   proved require are_apart(all_plots)
 
@@ -272,107 +266,25 @@ fn from_plots(grid: Grid, take all_plots: List<Frozen<Plot>>) -> Numbering {
     result.times(choice, x.value, y.value) == times_in(old all_plots, choice, x.value, y.value)
   }
 
+  sections = group_into_sections(all_plots)
+  spec all = sections
   var numbering = Numbering { grid }
-  if all_plots.is_empty() { return numbering }
+  for at, section in take sections {
+    invariant identical(numbering.grid, grid) and numbering.stages.size == at
+    invariant every i, stage in numbering.stages { identical(stage.section, all[i]) }
+    invariant numbering.total.value() == count_across(all[..at])
+    invariant every choice: Choice, x: Index, y: Index {
+      numbering.times(choice, x.value, y.value) == times_across(all[..at], choice, x.value, y.value)
+    }
 
-  sort_by_first_column(edit all_plots)
-  spec sorted = all_plots
-  proof order_is_ignored(sorted, old all_plots)
-  section_breaks = Breaks(all_plots)
-  first = all_plots[0].band.columns.from
-  var columns = Span { from: first, to: first }, current = List<Frozen<Plot>>()
-  for at, plot in take all_plots {
-    // Each point so far is in a finished section, or in the one that's being gathered.
-    invariant are_split(sorted[..at], numbering, current, columns)
-
-    start = plot.band.columns.from
-    proof prefix_is_apart(sorted, at)
-    numbering.pass_breaks(
-      edit current,
-      edit columns,
-      section_breaks,
-      start,
-      proof_only(sorted[..at]),
-    )
-
-    spec before = columns
-    columns.to = columns.to.max(plot.band.columns.to)
-    proof plot_joins(sorted[..at], numbering, current, before, columns, plot)
-    current.push(plot)
+    numbering.add(section)
   }
 
-  numbering.pass_breaks(edit current, edit columns, section_breaks, columns.to, proof_only(sorted))
-  numbering.end_section(edit current, edit columns, columns.to, proof_only(sorted))
   numbering
 }
 
-fn sort_by_first_column(edit all_plots: List<Frozen<Plot>>) {
-  claim is_permutation(all_plots, old all_plots)
-  claim every j in 0..all_plots.size {
-    every i in 0..j {
-      all_plots[i].band.columns.from.value() <= all_plots[j].band.columns.from.value()
-    }
-  }
-
-  all_plots.sort_with((a, b) => starts_before(a, b))
-}
-
-fn starts_before(a: Plot, b: Plot) -> Bool { a.band.columns.starts_before(b.band.columns) }
-
-// Ends a section at each break, up to and including the column `last`.
-fn Numbering.pass_breaks(
-  edit self,
-  edit current: List<Frozen<Plot>>,
-  edit columns: Span,
-  section_breaks: Breaks,
-  last: Whole,
-  done: ProofOnly<List<Frozen<Plot>>>,
-) {
-  proved require are_apart(done)
-  proved require are_split(done, self, current, columns), columns.from.value() <= last.value()
-  proved require every stage in @stages { stage.precedes(columns.from.value()) }
-  claim identical(@grid, old @grid)
-  claim are_split(done, self, current, columns) and columns.from.value() <= last.value()
-  claim every stage in @stages { stage.precedes(columns.from.value()) }
-
-  while section_breaks.first_after(columns.from) is some(end) and end.is_at_most(last) {
-    @end_section(edit current, edit columns, end, done)
-  }
-}
-
-// Makes a section of the columns before `end`, and keeps the plots that go on past it.
-fn Numbering.end_section(
-  edit self,
-  edit current: List<Frozen<Plot>>,
-  edit columns: Span,
-  end: Whole,
-  done: ProofOnly<List<Frozen<Plot>>>,
-) {
-  proved require are_apart(done)
-  proved require are_split(done, self, current, columns), columns.from.value() <= end.value()
-  proved require every stage in @stages { stage.precedes(columns.from.value()) }
-  claim identical(@grid, old @grid)
-    and are_split(done, self, current, columns)
-    and columns.from.value() == end.value()
-  claim if (old columns).from.value() < end.value() {
-    every stage in @stages { stage.precedes(end.value()) }
-  }
-
-  claim if (old columns).to.value() <= end.value() { current.size == 0 }
-
-  @add(Section(Span { from: columns.from, to: end }, current))
-  proof rest_goes_on(current, columns.from.value(), end.value())
-  current.retain(plot => end.is_below(plot.band.columns.to))
-  proof filter_same(
-    old current,
-    plot => end.is_below(plot.band.columns.to),
-    plot => end.value() < plot.band.columns.to.value(),
-  )
-  columns = Span { from: end, to: columns.to.max(end) }
-}
-
 fn Numbering.add(edit self, take section: Section) {
-  proved require every stage in @stages { stage.precedes(section.columns.from.value()) }
+  proved require every stage in @stages { stage.section.precedes(section.columns.from.value()) }
   claim identical(@grid, old @grid)
     and @total.value() == (old @total).value() + (old section).count.value()
   claim identical(@stages, old @stages + [Stage { section: old section, before: old @total }])

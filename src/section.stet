@@ -20,6 +20,8 @@ pub spec fn times_in(plots: [Frozen<Plot>], choice: Choice, x: Int, y: Int) -> I
   plots.count(plot => choice.has(plot.owner) and plot.band.holds(x, y))
 }
 
+pub spec fn count_of(plots: [Frozen<Plot>]) -> Int { plots.sum(plot => plot.band.count.value()) }
+
 pub spec fn are_apart(plots: [Frozen<Plot>]) -> Bool {
   every x: Index, y: Index { times_in(plots, :whole_file, x.value, y.value) <= 1 }
 }
@@ -53,6 +55,10 @@ pub spec fn Section.holds(self, x: Int, y: Int) -> Bool {
 
 pub spec fn Section.times(self, choice: Choice, x: Int, y: Int) -> Int {
   if @columns.holds(x) { times_in(@plots, choice, x, y) } else { 0 }
+}
+
+pub spec fn Section.precedes(self, column: Int) -> Bool {
+  @columns.from.value() < column and @columns.to.value() <= column
 }
 
 // The points in earlier columns, and those further down the same column.

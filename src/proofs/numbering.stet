@@ -1,11 +1,5 @@
-// Why choosing the plots and grouping them into sections keeps every point.
+// Why choosing the plots keeps every point, and why points and positions pair off.
 part of numbering
-
-spec fn count_of(plots: [Frozen<Plot>]) -> Int { plots.sum(plot => plot.band.count.value()) }
-
-spec fn count_from(plots: [Frozen<Plot>], column: Int) -> Int {
-  plots.sum(plot => plot.band.points_from(column))
-}
 
 // The plots are those patches whose owners are chosen.
 spec fn are_chosen(plots: [Frozen<Plot>], patches: [Patch], choice: Choice) -> Bool {
@@ -44,97 +38,6 @@ proof fn one_more_choice(
   one_more_patch(patches, patch)
   one_more_given(patches, patch)
   one_more_plot(plots, plot)
-}
-
-spec fn is_part_of(fewer: [Frozen<Plot>], more: [Frozen<Plot>]) -> Bool {
-  every x: Index, y: Index {
-    times_in(fewer, :whole_file, x.value, y.value) <= times_in(more, :whole_file, x.value, y.value)
-  }
-}
-
-// Each point of the plots that are done is numbered already, or is in these columns of a current
-// one.
-spec fn are_split(
-  done: [Frozen<Plot>],
-  numbering: Numbering,
-  current: [Frozen<Plot>],
-  columns: Span,
-) -> Bool {
-  (from, to) = (columns.from.value(), columns.to.value())
-  from <= to
-    and (every plot in current { plot.band.columns.to.value() <= to })
-    and is_part_of(current, done)
-    and count_of(done) == numbering.total.value() + count_from(current, from)
-    and every choice: Choice, x: Index, y: Index {
-      times_in(done, choice, x.value, y.value)
-        == numbering.times(choice, x.value, y.value)
-          + if x.value >= from { times_in(current, choice, x.value, y.value) } else { 0 }
-    }
-}
-
-proof fn one_more_plot(plots: [Frozen<Plot>], plot: Frozen<Plot>) {
-  claim count_of(plots + [plot]) == count_of(plots) + plot.band.count.value()
-  claim every choice: Choice, x: Index, y: Index {
-    times_in(plots + [plot], choice, x.value, y.value)
-      == times_in(plots, choice, x.value, y.value)
-        + Int(choice.has(plot.owner) and plot.band.holds(x.value, y.value))
-  }
-}
-
-proof fn order_is_ignored(a: [Frozen<Plot>], b: [Frozen<Plot>]) {
-  require is_permutation(a, b)
-  claim count_of(a) == count_of(b)
-  claim every choice: Choice, x: Index, y: Index {
-    times_in(a, choice, x.value, y.value) == times_in(b, choice, x.value, y.value)
-  }
-}
-
-proof fn prefix_is_apart(plots: [Frozen<Plot>], size: Int) {
-  require 0 <= size <= plots.size, are_apart(plots)
-  claim are_apart(plots[..size])
-
-  prove is_part_of(plots[..size], plots)
-}
-
-proof fn plot_joins(
-  done: [Frozen<Plot>],
-  numbering: Numbering,
-  current: [Frozen<Plot>],
-  before: Span,
-  after: Span,
-  plot: Frozen<Plot>,
-) {
-  require are_split(done, numbering, current, before)
-  require before.from.value() == after.from.value() <= plot.band.columns.from.value()
-  require after.to.value() == max(before.to.value(), plot.band.columns.to.value())
-  claim are_split(done + [plot], numbering, current + [plot], after)
-
-  one_more_plot(done, plot)
-  one_more_plot(current, plot)
-  splits_at(plot.band, before.from.value(), before.from.value())
-}
-
-proof fn rest_goes_on(plots: [Frozen<Plot>], from: Int, end: Int) {
-  require from <= end
-
-  spec rest = plots.filter(plot => end < plot.band.columns.to.value())
-  claim is_part_of(rest, plots)
-  claim count_from(plots, from) == points_in(plots, from, end) + count_from(rest, end)
-  claim every choice: Choice, x: Index, y: Index {
-    if x.value >= end {
-      times_in(rest, choice, x.value, y.value) == times_in(plots, choice, x.value, y.value)
-    }
-  }
-
-  prove every plot in plots {
-    plot.band.points_from(from)
-      == plot.band.points_in(from, end)
-        + if end < plot.band.columns.to.value() { plot.band.points_from(end) } else { 0 }
-  } by {
-    splits_at(plot.band, from, end)
-  }
-
-  filter_sum(plots, plot => end < plot.band.columns.to.value(), plot => plot.band.points_from(end))
 }
 
 proof fn some_stage_has_it(numbering: Numbering, x: Int, y: Int) {

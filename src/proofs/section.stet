@@ -1,5 +1,14 @@
 part of section
 
+pub proof fn one_more_plot(plots: [Frozen<Plot>], plot: Frozen<Plot>) {
+  claim count_of(plots + [plot]) == count_of(plots) + plot.band.count.value()
+  claim every choice: Choice, x: Index, y: Index {
+    times_in(plots + [plot], choice, x.value, y.value)
+      == times_in(plots, choice, x.value, y.value)
+        + Int(choice.has(plot.owner) and plot.band.holds(x.value, y.value))
+  }
+}
+
 proof fn counts_add_up(plots: [Frozen<Plot>], from: Int, middle: Int, to: Int) {
   require from <= middle <= to
   claim points_in(plots, from, middle) + points_in(plots, middle, to) == points_in(plots, from, to)
