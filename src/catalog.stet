@@ -1,9 +1,8 @@
 // Answers questions about positions in the words that the user sees.
 import io
 import ./choice { Choice, read_choice }
-import ./numbering {
-  Numbering, has_enough_points, has_one_position, has_room, owner_decides, role_in,
-}
+import ./chosen_plots { ChosenPlots, role_in }
+import ./numbering { Numbering, has_enough_points, has_one_position, has_room, owner_decides }
 import ./plan { Plan, has_exactly_one_region }
 import ./point { Point, same_spot }
 import ./shapes { Shapes }
@@ -71,7 +70,7 @@ pub fn Catalog.new(shapes: Shapes, region_option: Text?) -> Catalog {
   choice = read_choice(region_option, names)
   plan = Plan(shapes)
   Catalog {
-    numbering: Numbering(plan, choice),
+    numbering: Numbering(ChosenPlots(plan, choice)),
     names: Frozen.of(names),
     choice,
     plan: proof_only(plan),
@@ -104,7 +103,8 @@ pub fn Catalog.skipping(shapes: Shapes, region_option: Text?, list: [u8]) -> Cat
   }
 
   plan = Plan(shapes)
-  (of_file, own) = numbering.number_with_file(plan, choice)
+  plots = ChosenPlots(plan, :whole_file)
+  (own, of_file) = (Numbering(plots.narrowed_to(choice)), Numbering(plots))
   file = Catalog { numbering: of_file, names, choice: :whole_file, plan: proof_only(plan) }
   var chosen = Catalog { numbering: own, names, choice, plan: proof_only(plan) }
   chosen.skip_all(file.read_skips(list))
@@ -133,7 +133,7 @@ pub fn regions_skipping(shapes: Shapes, list: [u8]) -> List<Catalog> {
     }
   }
 
-  var (file, regions) = of_every_scope(shapes)
+  var (file, regions) = file_and_regions(shapes)
   skip_in_owners(edit regions, file.read_skips(list), file.plan)
   regions
 }
@@ -146,7 +146,7 @@ spec fn Catalog.is_split_into(self, regions: [Catalog]) -> Bool {
 }
 
 // Returns the whole file's catalog and each region's, in little more time than one takes.
-fn of_every_scope(shapes: Shapes) -> (Catalog, List<Catalog>) {
+fn file_and_regions(shapes: Shapes) -> (Catalog, List<Catalog>) {
   claim if succeeds {
     if Plan(shapes) returns plan { identical(result.0.plan, plan) }
   }
@@ -159,7 +159,9 @@ fn of_every_scope(shapes: Shapes) -> (Catalog, List<Catalog>) {
 
   names = Frozen.of(shapes.regions.map(region => region.name))
   plan = Plan(shapes)
-  (file, by_region) = numbering.number_every_scope(plan)
+  plots = ChosenPlots(plan, :whole_file)
+  by_region = plots.by_region(names.size).map(own => Numbering(own))
+  file = Numbering(plots)
   var regions = List<Catalog>()
   for at, own in take by_region {
     invariant regions.size == at and every i, done in regions {

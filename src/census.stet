@@ -1,4 +1,5 @@
 import ./choice { Choice }
+import ./chosen_plots { ChosenPlots }
 import ./numbering { Numbering }
 import ./plan { Plan }
 import ./plots { Patch, Survey, one_more_patch, total_is_exact, total_of }
@@ -100,7 +101,7 @@ fn add_patch(edit counts: List<Counts>, patch: Patch, earlier: ProofOnly<List<Pa
 // The last position is the `assigned` count, of one region or of them all.
 pub proof fn last_position_is_the_count(plan: Plan, choice: Choice) {
   claim if count_regions(plan) returns counts {
-    if Numbering(plan, choice) returns numbering {
+    if Numbering(ChosenPlots(plan, choice)) returns numbering {
       match choice {
         :whole_file => numbering.total.value() == assigned_in(counts)
         :one(at) =>

@@ -1,17 +1,12 @@
 // Gives grid points the positions 1, 2, 3 and so on, by x and then by y.
 import ./choice { Choice }
+import ./chosen_plots { ChosenPlots, role_in }
 import ./grid { Grid, keeps_the_order }
-import ./grouping { count_across, group_into_sections, times_across }
+import ./grouping { count_across, group_into_sections, one_more_section, times_across }
 import ./guesses { Guesses, add_guesses, few }
-import ./plan { Plan, Role }
-import ./plots {
-  Patch, Survey, cover, one_more_given, one_more_patch, times_given, total_is_exact, total_of,
-}
+import ./plan { Plan }
 import ./point { Point, same_spot }
-import ./section {
-  Cell, Plot, Section, are_apart, count_of, holds_what_it_counts, one_more_plot,
-  rank_follows_the_order, rank_is_in_range, times_in,
-}
+import ./section { Cell, Section, holds_what_it_counts, rank_follows_the_order, rank_is_in_range }
 import ./span { Span }
 import ./whole { Index, Whole, equal_by_value }
 
@@ -87,14 +82,6 @@ pub spec fn Numbering.times(self, choice: Choice, x: Int, y: Int) -> Int {
   @stages.sum(stage => stage.section.times(choice, x, y))
 }
 
-pub spec fn role_in(choice: Choice) -> Role {
-  match choice {
-    :whole_file => :in_some_region
-    :one(region) => :assigned(region)
-    :several(regions) => :assigned_among(regions)
-  }
-}
-
 // Each chosen point is numbered once, with its own region, and no other point is numbered.
 pub spec fn Numbering.is_of(self, plan: Plan, choice: Choice) -> Bool {
   identical(@grid, plan.grid)
@@ -108,175 +95,21 @@ pub spec fn Numbering.is_of(self, plan: Plan, choice: Choice) -> Bool {
 }
 
 // Numbers the points that are assigned to the chosen regions.
-pub fn Numbering.new(plan: Plan, choice: Choice) -> Numbering {
-  claim if succeeds { result.is_of(plan, choice) and plan.is_sound() }
+pub fn Numbering.new(take chosen: ChosenPlots) -> Numbering {
+  claim result.is_of((old chosen).plan, (old chosen).choice)
 
-  var found = List<Frozen<Plot>>(), survey = Survey(plan)
-  while not survey.is_done() {
-    invariant identical(survey.plan, plan) and are_chosen(found, survey.given, choice)
-
-    spec earlier = survey.given
-    patches = survey.advance()
-    for at, patch in patches {
-      invariant are_chosen(found, earlier + patches[..at], choice)
-
-      choose(edit found, patch, choice, proof_only(earlier + patches[..at]))
-    }
-  }
-
-  from_chosen(plan, found, proof_only(choice), survey.given)
-}
-
-// Returns the whole file's numbering and the choice's, for the price of one survey.
-pub fn number_with_file(plan: Plan, choice: Choice) -> (Numbering, Numbering) {
-  claim if succeeds { result.0.is_of(plan, :whole_file) and plan.is_sound() }
-  claim if succeeds { result.1.is_of(plan, choice) }
-
-  var found = List<Frozen<Plot>>(), chosen = List<Frozen<Plot>>(), survey = Survey(plan)
-  while not survey.is_done() {
-    invariant are_chosen(found, survey.given, :whole_file)
-      and are_chosen(chosen, survey.given, choice)
-
-    spec earlier = survey.given
-    patches = survey.advance()
-    for at, patch in patches {
-      invariant are_chosen(found, earlier + patches[..at], :whole_file)
-      invariant are_chosen(chosen, earlier + patches[..at], choice)
-
-      keep_and_choose(edit found, edit chosen, patch, choice, proof_only(earlier + patches[..at]))
-    }
-  }
-
-  file = from_chosen(plan, found, proof_only(:whole_file), survey.given)
-  (file, from_chosen(plan, chosen, proof_only(choice), survey.given))
-}
-
-// Returns the whole file's numbering and each region's, for the price of one survey.
-pub fn number_every_scope(plan: Plan) -> (Numbering, List<Numbering>) {
-  claim if succeeds { result.0.is_of(plan, :whole_file) and plan.is_sound() }
-  claim if succeeds {
-    result.1.size == plan.region_count
-      and every region, own in result.1 { own.is_of(plan, :one(region)) }
-  }
-
-  var found = List<Frozen<Plot>>(), survey = Survey(plan)
-  var by_region = List.filled(plan.region_count, List<Frozen<Plot>>())
-  while not survey.is_done() {
-    invariant identical(survey.plan, plan) and by_region.size == plan.region_count
-    invariant are_chosen(found, survey.given, :whole_file) and are_dealt(by_region, survey.given)
-
-    spec earlier = survey.given
-    patches = survey.advance()
-    for at, patch in patches {
-      invariant are_chosen(found, earlier + patches[..at], :whole_file)
-      invariant are_dealt(by_region, earlier + patches[..at])
-
-      keep_for_both(edit found, edit by_region, patch, proof_only(earlier + patches[..at]))
-    }
-  }
-
-  var regions = List<Numbering>()
-  for region, own in by_region {
-    invariant regions.size == region and every at, done in regions { done.is_of(plan, :one(at)) }
-
-    regions.push(from_chosen(plan, own, proof_only(:one(region)), survey.given))
-  }
-
-  (from_chosen(plan, found, proof_only(:whole_file), survey.given), regions)
-}
-
-fn from_chosen(
-  plan: Plan,
-  take found: List<Frozen<Plot>>,
-  choice: ProofOnly<Choice>,
-  patches: ProofOnly<List<Patch>>,
-) -> Numbering {
-  proved require cover(patches, plan), are_chosen(found, patches, choice)
-  claim result.is_of(plan, choice)
-
-  proof total_is_exact(patches, plan, role_in(choice))
-  from_plots(plan.grid, found)
-}
-
-// Keeps a patch for the whole file and for its owner, who share one copy of it.
-fn keep_for_both(
-  edit found: List<Frozen<Plot>>,
-  edit by_region: List<List<Frozen<Plot>>>,
-  patch: Patch,
-  earlier: ProofOnly<List<Patch>>,
-) {
-  proved require are_chosen(found, earlier, :whole_file), are_dealt(by_region, earlier)
-  claim are_chosen(found, earlier + [patch], :whole_file)
-  claim are_dealt(by_region, earlier + [patch]) and by_region.size == old by_region.size
-
-  plot = Frozen.of(Plot { band: patch.band, owner: patch.standing.owner })
-  edit own = by_region.get(plot.owner) else panic("an edge's region is one of the file's")
-  own.push(plot)
-  prove every region, kept in by_region { are_chosen(kept, earlier + [patch], :one(region)) } by {
-    one_more_choice((old by_region)[region], earlier, patch, plot, :one(region))
-  }
-
-  found.push(plot)
-}
-
-// Keeps a patch if its owner is chosen.
-fn choose(
-  edit found: List<Frozen<Plot>>,
-  patch: Patch,
-  choice: Choice,
-  earlier: ProofOnly<List<Patch>>,
-) {
-  proved require are_chosen(found, earlier, choice)
-  claim are_chosen(found, earlier + [patch], choice)
-
-  owner = patch.standing.owner
-  proof one_more_patch(earlier, patch)
-  proof one_more_given(earlier, patch)
-  if choice.has(owner) {
-    plot = Frozen.of(Plot { band: patch.band, owner })
-    proof one_more_plot(found, plot)
-    found.push(plot)
-  }
-}
-
-// Keeps a patch for the whole file, and shares that copy with the choice if its owner is in it.
-fn keep_and_choose(
-  edit found: List<Frozen<Plot>>,
-  edit chosen: List<Frozen<Plot>>,
-  patch: Patch,
-  choice: Choice,
-  earlier: ProofOnly<List<Patch>>,
-) {
-  proved require are_chosen(found, earlier, :whole_file), are_chosen(chosen, earlier, choice)
-  claim are_chosen(found, earlier + [patch], :whole_file)
-  claim are_chosen(chosen, earlier + [patch], choice)
-
-  plot = Frozen.of(Plot { band: patch.band, owner: patch.standing.owner })
-  proof one_more_choice(chosen, earlier, patch, plot, choice)
-  if choice.has(plot.owner) { chosen.push(plot) }
-  found.push(plot)
-}
-
-fn from_plots(grid: Grid, take all_plots: List<Frozen<Plot>>) -> Numbering {
-  proved require are_apart(all_plots)
-
-  // Every point is kept, with its region, and none is added.
-  claim identical(result.grid, grid) and result.total.value() == count_of(old all_plots)
-  claim every choice: Choice, x: Index, y: Index {
-    result.times(choice, x.value, y.value) == times_in(old all_plots, choice, x.value, y.value)
-  }
-
-  sections = group_into_sections(all_plots)
+  var numbering = Numbering { grid: chosen.grid }
+  sections = group_into_sections(chosen.into_list())
   spec all = sections
-  var numbering = Numbering { grid }
   for at, section in take sections {
-    invariant identical(numbering.grid, grid) and numbering.stages.size == at
+    invariant identical(numbering.grid, (old chosen).grid) and numbering.stages.size == at
     invariant every i, stage in numbering.stages { identical(stage.section, all[i]) }
     invariant numbering.total.value() == count_across(all[..at])
     invariant every choice: Choice, x: Index, y: Index {
       numbering.times(choice, x.value, y.value) == times_across(all[..at], choice, x.value, y.value)
     }
 
+    proof one_more_section(all[..at], section)
     numbering.add(section)
   }
 

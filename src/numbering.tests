@@ -1,7 +1,12 @@
 import big
 import random
 import ./model
+import ./plots { Survey }
 import ./shapes { parse }
+
+fn number(file: Str, choice: Choice = :whole_file) -> Numbering {
+  Numbering(ChosenPlots(Plan(parse(file)), choice))
+}
 
 test "positions follow the model's list of points, and no other point has one" (
   seed: Int,
@@ -16,7 +21,7 @@ test "positions follow the model's list of points, and no other point has one" (
     else => :several(Set.of(regions))
   }
 
-  numbering = Numbering(Plan(parse(scene.file())), choice)
+  numbering = number(scene.file(), choice)
   members = scene.members().filter(member => regions.is_empty() or regions.has(Size(member.owner)))
   expect_members(numbering, members)
 }
@@ -43,25 +48,13 @@ fn expect_members(numbering: Numbering, members: [model.Member]) {
   }
 }
 
-test "one survey gives each scope the numbering that its own survey would" (seed: Int) {
-  scene = model.random_scene(seed, (_, _) => {})
-  plan = Plan(parse(scene.file()))
-  (file, regions) = number_every_scope(plan)
-  expect file == Numbering(plan, :whole_file)
-  expect regions == List.filled_by(scene.region_count(), at => Numbering(plan, :one(at)))
-  for at, own in regions { expect number_with_file(plan, :one(at)) == (file, own) }
-
-  several: Choice = :several(Set.of([0, 2]))
-  expect number_with_file(plan, several) == (file, Numbering(plan, several))
-}
-
 test "many points get their owners at once, as far as the first that has none" (seed: Int) {
   var rng = random.new(seed), file = ""
   for lane in 0..50 {
     file += "region r{lane}\n" + lot(lane, rng.below(10), rng.between(20, 30))
   }
 
-  numbering = Numbering(Plan(parse(file)), :whole_file)
+  numbering = number(file)
 
   lanes = List.filled_by(rng.below(200), _ => Size(rng.below(50)))
   var points = lanes.map(lane => Point(rng.between(10, 20), 9 * lane + rng.between(0, 5)))
@@ -73,7 +66,7 @@ test "many points get their owners at once, as far as the first that has none" (
 }
 
 test "a region that the grid misses has no positions" {
-  numbering = Numbering(Plan(parse("spacing 10,10\nregion a\npolygon 1,1 9,1 1,9")), :whole_file)
+  numbering = number("spacing 10,10\nregion a\npolygon 1,1 9,1 1,9")
   expect numbering.total == Whole(0)
   expect numbering.point_at(Whole(1)) is none
   expect numbering.position_of(Point(0, 0)) is none
@@ -83,7 +76,7 @@ test "a region that the grid misses has no positions" {
 test "the positions in a huge triangle follow its formula" (seed: Int) {
   var rng = random.new(seed)
   side = big.Integer.from_int(10).pow(50)
-  numbering = Numbering(Plan(parse("region a\npolygon 0,0 {side},0 {side},{side}")), :whole_file)
+  numbering = number("region a\npolygon 0,0 {side},0 {side},{side}")
   x = Whole.from_big(big.Nat.from_bytes(rng.bytes(rng.between(0, 20))).to_integer())
   y = [Whole(0), x.floor_div(Whole(3)), x][rng.below(3)]
   position = x.mul(x.next()).floor_div(Whole(2)).add(y).next()
@@ -98,7 +91,7 @@ test "a huge scene agrees with the small one that it was enlarged from" (seed: I
   every_point = model.Spot { x: 1, y: 1 }
   scene = model.Scene { ..model.random_scene(seed, (_, _) => {}), spacing: every_point }
   zeros = "0".repeat(Int(digits) % 50)
-  numbering = Numbering(Plan(parse(scene.file(zeros))), :whole_file)
+  numbering = number(scene.file(zeros))
 
   var previous = Whole(0)
   for at, member in scene.members() {
@@ -122,12 +115,11 @@ test "sections are short, and don't list long plots over and over" {
   }
 
   for i in 0..500 { file += "polygon {9 * i},0 {9 * i + 5},0 {9 * i},5\n" }
-  plan = Plan(parse(file))
 
-  var survey = Survey(plan), plot_count = 0
+  var survey = Survey(Plan(parse(file))), plot_count = 0
   while not survey.is_done() { plot_count += survey.advance().size }
 
-  sizes = Numbering(plan, :whole_file).stages.map(stage => stage.section.plots.size)
+  sizes = number(file).stages.map(stage => stage.section.plots.size)
   expect sizes.sum() <= 3 * plot_count
   expect sizes.all(size => size <= 16 + 6 * long_count)
 }
@@ -145,7 +137,7 @@ fn Numbering.plots_read_at(self, column: Int) -> Int {
 test "a lookup doesn't read the small lots that ended far to its left" {
   var file = "region a\n" + lot(0, 0, 1_000_000)
   for lane in 1..=300 { file += lot(lane, 0, 10) }
-  expect Numbering(Plan(parse(file)), :whole_file).plots_read_at(500_000) <= 22
+  expect number(file).plots_read_at(500_000) <= 22
 }
 
 // A rectangle has at most three plots in a column. Their ends come from few places, so that many
@@ -160,7 +152,7 @@ test "a lookup reads about as many plots as its own column has" (seed: Int) {
 
   var file = "region a\n" + lot(-1, 0, 200)
   for lane, (from, to) in spans { file += lot(lane, from, to) }
-  numbering = Numbering(Plan(parse(file)), :whole_file)
+  numbering = number(file)
   for column in 0..=200 {
     rectangles = 1 + spans.count(((from, to)) => from <= column <= to)
     expect numbering.plots_read_at(column) <= 2 * 3 * rectangles + 8
@@ -197,13 +189,13 @@ fn village(edit rng: random.Rng) -> model.Scene {
 test "a column that's crowded with corners follows the model too" (seed: Int) {
   var rng = random.new(seed)
   scene = village(edit rng)
-  (plan, members) = (Plan(parse(scene.file())), scene.members())
-  (file, regions) = number_every_scope(plan)
+  (plots, members) = (ChosenPlots(Plan(parse(scene.file())), :whole_file), scene.members())
+  file = Numbering(plots)
   expect file.stages.any(
     stage => stage.section.columns.is_single() and stage.section.plots.size > 8
   )
   expect_members(file, members)
-  for at, own in regions {
-    expect_members(own, members.filter(member => member.owner == at))
+  for at, own in plots.by_region(Size(scene.region_count())) {
+    expect_members(Numbering(own), members.filter(member => member.owner == at))
   }
 }

@@ -32,7 +32,7 @@ spec fn Grouping.is_in_order(self) -> Bool {
   every section in @finished { section.precedes(@columns.from.value()) }
 }
 
-proof fn one_more_section(sections: [Section], section: Section) {
+pub proof fn one_more_section(sections: [Section], section: Section) {
   claim count_across(sections + [section]) == count_across(sections) + section.count.value()
   claim every choice: Choice, x: Index, y: Index {
     times_across(sections + [section], choice, x.value, y.value)

@@ -1,44 +1,5 @@
-// Why choosing the plots keeps every point, and why points and positions pair off.
+// Why points and positions pair off.
 part of numbering
-
-// The plots are those patches whose owners are chosen.
-spec fn are_chosen(plots: [Frozen<Plot>], patches: [Patch], choice: Choice) -> Bool {
-  count_of(plots) == total_of(patches, role_in(choice))
-    and (every x: Index, y: Index {
-      times_in(plots, :whole_file, x.value, y.value)
-        == times_given(patches, role_in(choice), x.value, y.value)
-    })
-    and every owner: Size, x: Index, y: Index {
-      times_in(plots, :one(owner), x.value, y.value)
-        <= times_given(patches, :assigned(owner), x.value, y.value)
-    }
-}
-
-spec fn are_dealt(by_region: [List<Frozen<Plot>>], patches: [Patch]) -> Bool {
-  every region: Size {
-    if region < by_region.size { are_chosen(by_region[region], patches, :one(region)) }
-  }
-}
-
-proof fn one_more_choice(
-  plots: [Frozen<Plot>],
-  patches: [Patch],
-  patch: Patch,
-  plot: Frozen<Plot>,
-  choice: Choice,
-) {
-  require are_chosen(plots, patches, choice)
-  require identical(plot.band, patch.band), plot.owner == patch.standing.owner
-  claim if choice.has(plot.owner) {
-    are_chosen(plots + [plot], patches + [patch], choice)
-  } else {
-    are_chosen(plots, patches + [patch], choice)
-  }
-
-  one_more_patch(patches, patch)
-  one_more_given(patches, patch)
-  one_more_plot(plots, plot)
-}
 
 proof fn some_stage_has_it(numbering: Numbering, x: Int, y: Int) {
   claim (numbering.times(:whole_file, x, y) > 0)
