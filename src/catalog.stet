@@ -5,19 +5,17 @@ import ./chosen_plots { ChosenPlots, role_in }
 import ./numbering { Numbering, has_enough_points, has_one_position, has_room, owner_decides }
 import ./plan { Plan, has_exactly_one_region }
 import ./point { Point, same_spot }
+import ./refusal { Refusal }
 import ./shapes { Shapes }
 import ./skip_list { Skip }
 import ./urn { Urn }
 import ./whole { Count, Whole, equal_by_value }
 
-// Why a question has no answer.
-pub data Refusal { message: Text }
-
 // The points that are assigned to the chosen regions.
 pub type Catalog {
-  numbering: Numbering,
-  names: Frozen<List<Text>>,
-  choice: Choice,
+  pub readonly numbering: Numbering,
+  pub readonly names: Frozen<List<Text>>,
+  pub readonly choice: Choice,
   skipped: Set<Point> = Set(),  // the points that a sample passes over
   plan: ProofOnly<Plan>,
 }
@@ -265,10 +263,7 @@ pub fn Catalog.line_at(self, position: Whole) -> Text {
     }
   }
 
-  point = @numbering.point_at(position) else fail Refusal {
-    message: "there's no position {position}: they start at 1, and {@size_phrase()}",
-  }
-
+  point = @numbering.point_at(position) else fail Refusal.no_such_position(self, position)
   @line(@entry(position, point))
 }
 
@@ -280,16 +275,7 @@ pub fn Catalog.line_of(self, point: Point) -> Text {
     }
   }
 
-  position = @numbering.position_of(point) else {
-    regions = match @choice {
-      :whole_file => "any region"
-      :one(at) => "region '{@names[at]}'"
-      :several(_) => "any of the chosen regions"
-    }
-
-    fail Refusal { message: "{point} isn't a grid point that's assigned to {regions}" }
-  }
-
+  position = @numbering.position_of(point) else fail Refusal.no_such_point(self, point)
   @line(@entry(position, point))
 }
 
@@ -313,10 +299,7 @@ pub fn Catalog.sample(self, size: Whole, seed: u64, emit: fn(Str) fails io.Error
     every Catalog.give(_, earlier, _) returned _ { earlier.point.value() != entry.point.value() }
   }
 
-  if @available().is_below(size) {
-    left = if @skipped.is_empty() { "" } else { ", and the skip list leaves {@available()}" }
-    fail Refusal { message: "can't draw {size} without repeats: {@size_phrase()}{left}" }
-  }
+  if @available().is_below(size) { fail Refusal.too_few_points(self, size, @available()) }
 
   var urn = Urn(@numbering.total, seed, @positions_to_leave_out(size)), given = Whole(0)
   spec var passed = urn.removed
@@ -383,14 +366,4 @@ fn Catalog.line(self, entry: Entry) -> Text {
 
   name = @names.get(entry.owner) else panic("an edge's region is one of the file's")
   "{entry.position}\t{entry.point}\t{name}"
-}
-
-fn Catalog.size_phrase(self) -> Text {
-  noun = if @numbering.total == Whole(1) { "point" } else { "points" }
-  points = "{@numbering.total} {noun}"
-  match @choice {
-    :whole_file => "the file has {points}"
-    :one(at) => "region '{@names[at]}' has {points}"
-    :several(_) => "the chosen regions have {points}"
-  }
 }

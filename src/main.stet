@@ -5,11 +5,12 @@ import cli
 import io
 import system
 import ./allocation
-import ./catalog { Catalog, Refusal }
+import ./catalog { Catalog }
 import ./census
 import ./choice { SpelledName, UnknownName }
 import ./plan { Plan }
 import ./point { Point }
+import ./refusal { Refusal }
 import ./shapes { Mistake, Shapes }
 import ./skip_list { WrongLine }
 import ./strata { Strata }

@@ -2,7 +2,8 @@
 import io
 import sha256
 import ./allocation { are_fair, sum_of }
-import ./catalog { Catalog, Refusal, regions_skipping }
+import ./catalog { Catalog, regions_skipping }
+import ./refusal { Refusal }
 import ./shapes { Shapes }
 import ./whole { Count }
 
@@ -29,12 +30,7 @@ pub fn Strata.new(shapes: Shapes, list: [u8], size: Count, minimum: Count) -> St
   regions = regions_skipping(shapes, list)
   available: List<Count> = regions.map(region => region.available())
   shares = allocation.share_out(available, size, minimum) catch wrong {
-    fail Refusal {
-      message: match wrong {
-        :too_small(least) => "can't share out only {size}: the starting shares add up to {least}"
-        :too_large(most) => "can't share out {size}: the available points add up to {most}"
-      },
-    }
+    fail Refusal.cant_share_out(size, wrong)
   }
 
   Strata { regions, available, shares }
