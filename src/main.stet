@@ -13,7 +13,9 @@ import ./point { Point }
 import ./refusal { Refusal }
 import ./shapes { Mistake, Shapes }
 import ./skip_list { WrongLine }
+import ./skipping { chosen_pool }
 import ./strata { Strata }
+import ./territory { Territory }
 import ./whole { Count, Whole }
 
 // Counts, numbers and samples the grid points in polygons. A FILE or LIST of - is standard input.
@@ -118,25 +120,25 @@ fn run(command: Command, print: fn(Str) fails io.Error) {
   match command {
     :count(file) => print(count_table(read_shapes(file)))
     :point(file, positions, locating) => {
-      catalog = Catalog(read_shapes(file), locating.region)
+      catalog = Catalog(Territory(read_shapes(file), locating.region))
       print(positions.map(position => catalog.line_at(position)).join("\n"))
     }
     :position(file, points, locating) => {
-      catalog = Catalog(read_shapes(file), locating.region)
+      catalog = Catalog(Territory(read_shapes(file), locating.region))
       print(points.map(point => catalog.line_of(point)).join("\n"))
     }
     :sample(file, size, sampling) => {
       (all_shapes, list) = read_shapes_and_list(file, sampling.skip)
-      catalog = Catalog.skipping(all_shapes, sampling.region, list)
-      catalog.sample(size, sampling.seed else fresh_seed(), line => print(line))
+      pool = chosen_pool(Territory(all_shapes, sampling.region), list)
+      pool.sample(size, sampling.seed else fresh_seed(), line => print(line))
     }
     :allocate(file, size, sharing) => {
       (all_shapes, list) = read_shapes_and_list(file, sharing.skip)
-      print(share_table(all_shapes, Strata(all_shapes, list, size, sharing.min)))
+      print(share_table(all_shapes, Strata(Territory(all_shapes), list, size, sharing.min)))
     }
     :stratify(file, size, stratifying) => {
       (all_shapes, list) = read_shapes_and_list(file, stratifying.skip)
-      strata = Strata(all_shapes, list, size, stratifying.min)
+      strata = Strata(Territory(all_shapes), list, size, stratifying.min)
       strata.draw(stratifying.seed else fresh_seed(), line => print(line))
     }
   }

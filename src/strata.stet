@@ -2,32 +2,34 @@
 import io
 import sha256
 import ./allocation { are_fair, sum_of }
-import ./catalog { Catalog, regions_skipping }
+import ./pool { Pool }
 import ./refusal { Refusal }
-import ./shapes { Shapes }
+import ./skipping { region_pools }
+import ./territory { Territory }
 import ./whole { Count }
 
-// Each region's catalog, available count and share, in the file's order.
+// Each region's pool, available count and share, in the file's order.
 pub type Strata {
-  regions: List<Catalog>,
+  regions: List<Pool>,
   pub readonly available: List<Count>,
   pub readonly shares: List<Count>,
 }
   claim @regions.size == @available.size == @shares.size and every at, region in @regions {
-    region.is_region(at) and @shares[at].value() <= @available[at].value() == region.unskipped()
+    region.catalog.is_region(at)
+      and @shares[at].value() <= @available[at].value() == region.unskipped()
   }
 
-pub fn Strata.new(shapes: Shapes, list: [u8], size: Count, minimum: Count) -> Strata {
-  claim if succeeds { result.shares.size == shapes.regions.size }
+pub fn Strata.new(take territory: Territory, list: [u8], size: Count, minimum: Count) -> Strata {
+  claim if succeeds { result.shares.size == (old territory).names.size }
   claim if succeeds {
     sum_of(result.shares) == size.value() and are_fair(result.shares, result.available, minimum)
   }
 
   claim if succeeds {
-    if regions_skipping(shapes, list) returns found { identical(result.regions, found) }
+    if region_pools(old territory, list) returns found { identical(result.regions, found) }
   }
 
-  regions = regions_skipping(shapes, list)
+  regions = region_pools(territory, list)
   available: List<Count> = regions.map(region => region.available())
   shares = allocation.share_out(available, size, minimum) catch wrong {
     fail Refusal.cant_share_out(size, wrong)
@@ -39,17 +41,17 @@ pub fn Strata.new(shapes: Shapes, list: [u8], size: Count, minimum: Count) -> St
 // Passes on the lines of each region's own sample, with what's needed to weight them.
 pub fn Strata.draw(self, seed: u64, emit: fn(Str) fails io.Error) {
   // Each region is sampled once, in order, for exactly its share, and none of them refuses.
-  claim before Catalog.sample(region, size, _, _) {
-    at = Catalog.sample.calls.size
+  claim before Pool.sample(region, size, _, _) {
+    at = Pool.sample.calls.size
     at < @regions.size and identical(region, @regions[at]) and size.value() == @shares[at].value()
   }
 
-  claim if succeeds { Catalog.sample.calls.size == @regions.size }
+  claim if succeeds { Pool.sample.calls.size == @regions.size }
   claim never (fails Refusal)
 
   for at, region in @regions {
     weight = "{@available[at]}\t{@shares[at]}"
-    own_seed = region_seed(seed, region.name() else never)
+    own_seed = region_seed(seed, region.catalog.name() else never)
     region.sample(@shares[at], own_seed, line => emit("{line}\t{weight}"))
   }
 }

@@ -10,7 +10,7 @@ expect region_seed(7, "long".repeat(40)) == 6609272131966669237
 // The seeds are fixed, and the margin is four standard deviations.
 test "regions of the same shape draw their points evenly, and apart from each other" {
   file = "region a\npolygon 0,0 1,0 0,1\nregion b\npolygon 5,0 6,0 5,1"
-  strata = Strata(parse(file), list: [], size: Whole(2), minimum: Whole(1))
+  strata = Strata(Territory(parse(file)), list: [], size: Whole(2), minimum: Whole(1))
   var tally = Map<Text, Int>()
   for seed in 0..9000 {
     var pair = ""

@@ -8,10 +8,11 @@ import ./whole { Whole }
 
 pub type Urn { pub readonly total: Whole, pub readonly removed: Set<Whole>, rng: random.Rng }
 
-// The urn starts with the positions from 1 to `total`, less those that are skipped. A skipped one
-// is passed over just as a repeat is, so the others come in the order that they would have anyway.
-pub fn Urn.new(total: Whole, seed: u64, skipped: Set<Whole> = Set()) -> Urn {
-  Urn { total, removed: skipped, rng: random.new(seed) }
+// The urn starts with the positions from 1 to `total`, less any that are left out. Those are passed
+// over just as repeats are, so the others come in the order that they would have anyway. A caller
+// gets the same order if it leaves them in, and passes over them itself.
+pub fn Urn.new(total: Whole, seed: u64, left_out: Set<Whole> = Set()) -> Urn {
+  Urn { total, removed: left_out, rng: random.new(seed) }
 }
 
 // Every position that's left is equally likely. A repeat is just drawn again, which costs only
