@@ -75,15 +75,15 @@ spec fn Section.has_mark(self, mark: Mark) -> Bool {
     and mark.before.value() == points_in(@plots, @columns.from.value(), mark.column.value())
 }
 
-// So few plots are quickly read at each lookup.
-pub const spare_plots = 8
+// So few plots are as quick to read at each lookup as to search.
+pub const most_plots_to_read = 8
 
 pub fn Section.new(columns: Span, take plots: List<Frozen<Plot>>) -> Section {
   proved require are_apart(plots)
   claim identical(result.columns, columns) and identical(result.plots, old plots)
 
-  is_crowded = columns.is_single() and plots.size > spare_plots
-  only_column = if is_crowded { some(Column(runs_at(plots, columns.from))) } else { none }
+  is_worth_keeping = columns.is_single() and plots.size > most_plots_to_read
+  only_column = if is_worth_keeping { some(Column(runs_at(plots, columns.from))) } else { none }
   Section { columns, count: count_in(plots, columns), plots, only_column }
 }
 
