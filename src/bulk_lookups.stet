@@ -59,17 +59,17 @@ pub fn Numbering.owners_of(self, points: [Point]) -> List<Size> {
   owners
 }
 
-fn Numbering.guess_plots(self, points: [Point]) -> Guesses {
+fn Numbering.guess_plots(self, points: [Point]) -> PlotGuesses {
   var by_section = Map<Span, List<Cell>>()
   for point in points {
     cell = @cell_of(point) else continue
     stage = @stage_at(cell.column) else continue
-    if stage.section.plots.size > few {
+    if stage.section.plots.size > most_to_pair_off {
       by_section.get_or_insert(stage.section.columns, []).push(cell)
     }
   }
 
-  var guesses = Guesses()
+  var guesses = PlotGuesses()
   for stage in @stages {
     cells = by_section.swap_remove(stage.section.columns) else continue
     add_guesses(edit guesses, stage.section.plots, cells)

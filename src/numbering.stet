@@ -3,7 +3,7 @@ import ./choice { Choice }
 import ./chosen_plots { ChosenPlots, role_in }
 import ./grid { Grid, keeps_the_order }
 import ./grouping { count_across, group_into_sections, one_more_section, times_across }
-import ./guesses { Guesses, add_guesses, few }
+import ./plot_guesses { PlotGuesses, add_guesses, most_to_pair_off }
 import ./plan { Plan }
 import ./point { Point, same_spot }
 import ./section { Cell, Section, holds_what_it_counts, rank_follows_the_order, rank_is_in_range }
@@ -163,7 +163,7 @@ pub fn Numbering.position_of(self, point: Point) -> Whole? {
 
 // Returns the region that a point is assigned to, or none unless it's one of those that are
 // numbered.
-pub fn Numbering.owner_of(self, point: Point, guesses: Guesses = Guesses()) -> Size? {
+pub fn Numbering.owner_of(self, point: Point, guesses: PlotGuesses = PlotGuesses()) -> Size? {
   claim (result is not none) == @has(point)
   claim if result is some(owner) { @assigns(point, owner) }
 

@@ -2,7 +2,7 @@
 import ./band { Band }
 import ./choice { Choice }
 import ./column { Column, Run, count_under, points_under, size_of, times_in_runs }
-import ./estimate { Mark }
+import ./column_guess { Mark, guess_column }
 import ./span { Span }
 import ./whole { Index, Whole }
 
@@ -214,7 +214,7 @@ fn next_probe(rank: Whole, low: Mark, high: Mark, third: Mark?) -> Whole {
     low.column.value() < result.value() < high.column.value()
   }
 
-  guess = if third is some(mark) { estimate.column_of(rank, low, high, mark) } else { none }
+  guess = if third is some(mark) { guess_column(rank, low, high, mark) } else { none }
   x = guess else low.column.add(high.column).floor_div(Whole(2))
   x.max(low.column.next()).min(high.column.previous())
 }

@@ -27,7 +27,7 @@ test "every cell that a plot holds is guessed right, whichever others are asked 
       row: Whole(rng.between(-25, 25)),
     })
 
-    var guesses = Guesses()
+    var guesses = PlotGuesses()
     add_guesses(edit guesses, plots, cells, leaf_size: Size(rng.below(4)))
     for cell in cells {
       expect guesses.get(cell) == plots.find_where(plot => plot.has(cell)).map(at => Size(at))

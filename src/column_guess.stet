@@ -7,7 +7,7 @@ pub data Mark { column: Whole, before: Whole }
 // Between two straight edges, the count to the left of a column is very nearly a quadratic in that
 // column. This fits one through three marks, and returns the column in which it passes `rank`.
 // The third mark is outside the other two, on either side.
-pub fn column_of(rank: Whole, low: Mark, high: Mark, third: Mark) -> Whole? {
+pub fn guess_column(rank: Whole, low: Mark, high: Mark, third: Mark) -> Whole? {
   // Measured from `low`, the quadratic is (a * x^2 + b * x) / scale.
   (x1, y1) = (high.column.sub(low.column), high.before.sub(low.before))
   (x2, y2) = (third.column.sub(low.column), third.before.sub(low.before))

@@ -4,19 +4,19 @@ import ./section { Cell, Plot }
 import ./span { Span }
 
 // For each cell, a position among its section's plots.
-pub type Guesses = Map<Cell, Size>
+pub type PlotGuesses = Map<Cell, Size>
 
 data Candidate { at: Size, plot: Frozen<Plot> }
 
 // With so few plots or cells, trying each pair is quicker than sorting.
-pub const few = 32
+pub const most_to_pair_off = 32
 
 // Adds a guess for each of the cells that one of a section's plots holds.
 pub fn add_guesses(
-  edit guesses: Guesses,
+  edit guesses: PlotGuesses,
   plots: [Frozen<Plot>],
   take cells: List<Cell>,
-  leaf_size: Size = few,
+  leaf_size: Size = most_to_pair_off,
 ) {
   cells.sort_with((a, b) => a.column.is_below(b.column))
   candidates = List.filled_by(plots.size, at => Candidate { at, plot: plots[at] })
@@ -25,7 +25,7 @@ pub fn add_guesses(
 
 // The cells go from left to right. Plots that reach across all of their columns lie one over
 // another, and can be searched by halves. The other plots are left to each half of the cells.
-fn search(edit guesses: Guesses, candidates: [Candidate], cells: [Cell], leaf_size: Size) {
+fn search(edit guesses: PlotGuesses, candidates: [Candidate], cells: [Cell], leaf_size: Size) {
   if cells.is_empty() { return }
 
   columns = Span { from: cells[0].column, to: cells[cells.size - 1].column.next() }
