@@ -28,19 +28,19 @@ fn Numbering.positions_in_column(self, points: [Point]) -> List<Whole> {
   claim every at, position in result { @numbers(points[at], position.value()) }
 
   proof some_stage_has_it(self, @grid.column(points[0]), @grid.row(points[0]))
-  column = @grid.x.index(points[0].x) else never
-  stage = @stage_at(column) else never
-  (to_the_left, alone) = stage.section.column_alone(column)
+  x = @grid.x.index(points[0].x) else never
+  stage = @stage_at(x) else never
+  before = stage.before.add(stage.section.count_before(x))
+  column = stage.section.column_at(x)
   var positions = List<Whole>()
   for at, point in points {
     invariant positions.size == at
       and every i, position in positions { @numbers(points[i], position.value()) }
 
     proof some_stage_has_it(self, @grid.column(point), @grid.row(point))
-    prove @grid.column(point) == column.value()
-      and stage.section.holds(column.value(), @grid.row(point))
-    rank = alone.rank_of(@cell_of(point) else never) else never
-    positions.push(stage.before.add(to_the_left).add(rank).next())
+    prove @grid.column(point) == x.value() and stage.section.holds(x.value(), @grid.row(point))
+    place = column.place_of(@grid.y.index(point.y) else never) else never
+    positions.push(before.add(place.rank).next())
   }
 
   positions

@@ -8,18 +8,6 @@ part proofs/column
 // Some rows, and the region that their points are assigned to.
 pub data Run { rows: Span, owner: Size }
 
-// Returns how many of the points are under a row.
-pub fn count_under(runs: [Run], row: Whole) -> Whole {
-  claim result.value() == points_under(runs, row.value())
-
-  var total = Whole(0)
-  for run in runs {
-    total = total.add(Span { from: run.rows.from, to: run.rows.to.min(row) }.size())
-  }
-
-  total
-}
-
 pub spec fn points_under(runs: [Run], row: Int) -> Int { runs.sum(run => run.rows.under(row)) }
 
 pub spec fn size_of(runs: [Run]) -> Int {
@@ -40,31 +28,32 @@ pub type Column {
   claim is_stack(@runs) and @before.size == @runs.size
   claim every at, count in @before { count.value() == size_of(@runs[..at]) }
 
-pub fn Column.new(runs: [Run]) -> Column {
+pub fn Column.new(take runs: List<Run>) -> Column {
   proved require every row: Index { times_in_runs(runs, row.value) <= 1 }
-  claim size_of(result.runs) == size_of(runs)
-  claim every run in result.runs { runs.has(run) }
-  claim every run in runs {
+  claim size_of(result.runs) == size_of(old runs)
+  claim every run in result.runs { (old runs).has(run) }
+  claim every run in old runs {
     if run.has_points() { result.runs.has(run) }
   }
 
   claim every row: Index {
-    points_under(result.runs, row.value) == points_under(runs, row.value)
+    points_under(result.runs, row.value) == points_under(old runs, row.value)
   }
 
-  var rising = runs.filter(run => not run.rows.is_empty())
-  sort_upward(edit rising)
-  proof sorted_runs_stack(runs, rising)
+  runs.retain(run => not run.rows.is_empty())
+  sort_upward(edit runs)
+  proof sorted_runs_stack(old runs, runs)
 
   var before = List<Whole>(), total = Whole(0)
-  for at, run in rising {
-    invariant total.value() == size_of(rising[..at]) and before.size == at
+  before.reserve(runs.size)
+  for at, run in runs {
+    invariant total.value() == size_of(runs[..at]) and before.size == at
 
     before.push(total)
     total = total.add(run.rows.size())
   }
 
-  Column { runs: rising, before }
+  Column { runs, before }
 }
 
 fn sort_upward(edit runs: List<Run>) {

@@ -1,7 +1,7 @@
 // Numbers the points in a range of columns. A point's rank is how many of them come before it.
 import ./band { Band }
 import ./choice { Choice }
-import ./column { Column, Run, count_under, points_under, size_of, times_in_runs }
+import ./column { Column, Run, points_under, size_of, times_in_runs }
 import ./column_guess { Mark, guess_column }
 import ./span { Span }
 import ./whole { Index, Whole }
@@ -39,12 +39,12 @@ pub type Section {
   pub readonly columns: Span,
   pub readonly count: Whole,
   pub readonly plots: List<Frozen<Plot>>,
-  only_column: Column?,  // kept if the section is one column wide, and has many plots
+  kept_column: Frozen<Column>?,  // if the section is one column wide, and has many plots
 }
   claim @count.value() == points_in(@plots, @columns.from.value(), @columns.to.value())
   claim @count.value() >= 0
   claim are_apart(@plots)
-  claim if @only_column is some(column) {
+  claim if @kept_column is some(column) {
     @columns.to.value() == @columns.from.value() + 1
       and are_runs_of(column.runs, @plots, @columns.from.value())
   }
@@ -83,12 +83,15 @@ pub fn Section.new(columns: Span, take plots: List<Frozen<Plot>>) -> Section {
   claim identical(result.columns, columns) and identical(result.plots, old plots)
 
   is_worth_keeping = columns.is_single() and plots.size > most_plots_to_read
-  only_column = if is_worth_keeping { some(Column(runs_at(plots, columns.from))) } else { none }
-  Section { columns, count: count_in(plots, columns), plots, only_column }
+  kept_column = if is_worth_keeping { some(column_of(plots, columns.from)) } else { none }
+  Section { columns, count: count_in(plots, columns), plots, kept_column }
 }
 
 fn count_in(plots: [Frozen<Plot>], columns: Span) -> Whole {
   claim result.value() == points_in(plots, columns.from.value(), columns.to.value())
+
+  // A lookup in a kept column asks for this, and mustn't read its plots.
+  if columns.is_empty() { return Whole(0) }
 
   var total = Whole(0)
   for plot in plots { total = total.add(plot.band.count_in(columns)) }
@@ -107,6 +110,13 @@ spec fn are_runs_of(runs: [Run], plots: [Frozen<Plot>], x: Int) -> Bool {
   }
 }
 
+fn column_of(plots: [Frozen<Plot>], x: Whole) -> Frozen<Column> {
+  proved require are_apart(plots)
+  claim are_runs_of(result.runs, plots, x.value())
+
+  Frozen.of(Column(runs_at(plots, x)))
+}
+
 fn runs_at(plots: [Frozen<Plot>], x: Whole) -> List<Run> {
   proved require are_apart(plots)
   claim are_runs_of(result, plots, x.value())
@@ -117,7 +127,8 @@ fn runs_at(plots: [Frozen<Plot>], x: Whole) -> List<Run> {
   runs
 }
 
-// Returns none if the cell isn't one of the section's. The plot at `guess` is tried first.
+// Returns none if the cell isn't one of the section's. The plot at `guess` is tried first. Making a
+// column would read every plot, where this can stop at the right one, so it only uses a kept one.
 pub fn Section.owner_of(self, cell: Cell, guess: Size? = none) -> Size? {
   claim (result is not none) == @holds(cell.column.value(), cell.row.value())
   claim if result is some(owner) {
@@ -126,9 +137,23 @@ pub fn Section.owner_of(self, cell: Cell, guess: Size? = none) -> Size? {
 
   if not @columns.has(cell.column) { return none }
   proof plots_are_counted(@plots, cell.column.value(), cell.row.value())
-  if @only_column is some(column) { return column.place_of(cell.row)?.owner }
+  if @kept_column is some(column) { return column.place_of(cell.row)?.owner }
   if guess is some(at) and @plots.get(at) is some(plot) and plot.has(cell) { return plot.owner }
   @plots.first_where(plot => plot.has(cell))?.owner
+}
+
+// Returns the points in one of the section's columns, which are what ranks are looked up in.
+pub fn Section.column_at(self, x: Whole) -> Frozen<Column> {
+  proved require @columns.holds(x.value())
+  claim are_runs_of(result.runs, @plots, x.value())
+
+  @kept_column else column_of(@plots, x)
+}
+
+pub fn Section.count_before(self, x: Whole) -> Whole {
+  claim result.value() == points_in(@plots, @columns.from.value(), x.value())
+
+  count_in(@plots, Span { from: @columns.from, to: x })
 }
 
 // Returns none if the cell isn't one of the section's.
@@ -137,26 +162,9 @@ pub fn Section.rank_of(self, cell: Cell) -> Whole? {
   claim if result is some(rank) { rank.value() == @rank(cell.column.value(), cell.row.value()) }
 
   if not @columns.has(cell.column) { return none }
-  if @only_column is some(column) { return column.place_of(cell.row)?.rank }
 
-  runs = runs_at(@plots, cell.column)
-  if not runs.any(run => run.rows.has(cell.row)) { return none }
-
-  to_the_left = count_in(@plots, Span { from: @columns.from, to: cell.column })
-  to_the_left.add(count_under(runs, cell.row))
-}
-
-// Returns how many points are to the left of a column, and a section of just that column.
-pub fn Section.column_alone(self, x: Whole) -> (Whole, Section) {
-  claim every y: Index {
-    if @holds(x.value(), y.value) {
-      result.1.holds(x.value(), y.value)
-        and result.0.value() + result.1.rank(x.value(), y.value) == @rank(x.value(), y.value)
-    }
-  }
-
-  proof counts_add_up(@plots, x.value(), x.value(), x.value())
-  (count_in(@plots, Span { from: @columns.from, to: x }), Section(Span.only(x), @plots))
+  place = try @column_at(cell.column).place_of(cell.row)
+  @count_before(cell.column).add(place.rank)
 }
 
 pub fn Section.cell_at(self, rank: Whole) -> Cell {
@@ -164,13 +172,9 @@ pub fn Section.cell_at(self, rank: Whole) -> Cell {
   claim @holds(result.column.value(), result.row.value())
   claim @rank(result.column.value(), result.row.value()) == rank.value()
 
-  if @only_column is some(column) {
-    return Cell { column: @columns.from, row: column.row_at(rank) }
-  }
-
   found = @find_column(rank)
   proof counts_add_up(@plots, @columns.from.value(), found.column.value(), found.column.value() + 1)
-  row = Column(runs_at(@plots, found.column)).row_at(rank.sub(found.before))
+  row = @column_at(found.column).row_at(rank.sub(found.before))
   Cell { column: found.column, row }
 }
 

@@ -14,6 +14,8 @@ check_both_ways() {
 
 street joined > joined
 check_both_ways joined sample 20000 -r road -s 1
+limit=$((4 * $(milliseconds "$PROGRAM" sample joined 20000 -r road -s 1)))
+check_within $limit position joined $(seq -f 0,%.0f 0 20 399980) > /dev/null
 street apart > apart
 check_both_ways apart stratify 20000 --min 0 -s 1
 
