@@ -4,7 +4,6 @@ import ./catalog { Catalog, Entry }
 import ./numbering { has_enough_points, has_one_position, has_room, owner_decides }
 import ./point { Point, same_spot }
 import ./refusal { Refusal }
-import ./skip_list { Skip }
 import ./urn { Urn }
 import ./whole { Count, Whole }
 
@@ -26,28 +25,14 @@ proof fn skips_by_value(pool: Pool, point: Point) {
   }
 }
 
-pub spec fn is_listed(point: Point, skips: [Skip]) -> Bool {
-  any skip in skips { skip.point.value() == point.value() }
-}
+pub fn Pool.new(take catalog: Catalog) -> Pool {
+  claim identical(result.catalog, old catalog) and every point: Point { not result.skips(point) }
 
-// Whether it skips just those of its own points that are listed.
-pub spec fn Pool.skips_just(self, skips: [Skip]) -> Bool {
-  every point: Point {
-    @skips(point) == (@catalog.has(point) and is_listed(point, skips))
-  }
-}
-
-pub fn Pool.new(take catalog: Catalog, skips: [Skip] = []) -> Pool {
-  proved require every skip in skips { catalog.plan.has_point(:assigned(skip.owner), skip.point) }
-  claim identical(result.catalog, old catalog) and result.skips_just(skips)
-
-  var pool = Pool { catalog }
-  for skip in skips { pool.skip(skip.point, skip.owner) }
-  pool
+  Pool { catalog }
 }
 
 // A point that isn't one of the catalog's, or that's already skipped, changes nothing.
-fn Pool.skip(edit self, point: Point, owner: Size) {
+pub fn Pool.skip(edit self, point: Point, owner: Size) {
   proved require @catalog.plan.has_point(:assigned(owner), point)
   claim identical(@catalog, old @catalog)
   claim every other: Point {
