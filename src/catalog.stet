@@ -1,7 +1,7 @@
 // Turns positions and points into lines of output.
 import ./choice { Choice }
 import ./chosen_plots { ChosenPlots, role_in }
-import ./numbering { Numbering }
+import ./numbering { Entry, Numbering }
 import ./plan { Plan }
 import ./point { Point }
 import ./refusal { Refusal }
@@ -17,9 +17,6 @@ pub type Catalog {
 }
   claim @numbering.is_of(@plan, @choice)
   claim if @choice is :one(at) { at < @names.size }
-
-// What one line of output says.
-pub data Entry { position: Whole, point: Point, owner: Size }
 
 pub spec fn Catalog.is_of(self, plan: Plan, names: [Text], choice: Choice) -> Bool {
   identical(@plan, plan) and @names == names and identical(@choice, choice)
@@ -77,8 +74,7 @@ pub fn Catalog.line_of(self, point: Point) -> Text {
     }
   }
 
-  position = @numbering.position_of(point) else fail Refusal.no_such_point(self, point)
-  @line(@entry(position, point))
+  @line(@numbering.entry_of(point) else fail Refusal.no_such_point(self, point))
 }
 
 pub fn Catalog.entry(self, position: Whole, point: Point) -> Entry {

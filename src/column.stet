@@ -74,7 +74,7 @@ pub fn Column.row_at(self, rank: Whole) -> Whole {
   row
 }
 
-// A point's rank in its column, and its region.
+// A point's rank in its column or section, and its region.
 pub data Place { rank: Whole, owner: Size }
 
 // Returns none if no run has the row.

@@ -144,21 +144,30 @@ pub fn Numbering.point_at(self, position: Whole) -> Point? {
   Point { x: @grid.x.coordinate(cell.column), y: @grid.y.coordinate(cell.row) }
 }
 
+// A point, its position and the region that it's assigned to.
+pub data Entry { position: Whole, point: Point, owner: Size }
+
 // Returns none unless the point is one of those that are numbered.
-pub fn Numbering.position_of(self, point: Point) -> Whole? {
+pub fn Numbering.entry_of(self, point: Point) -> Entry? {
   claim (result is not none) == @has(point)
   claim terminates
-  claim if result is some(position) { @numbers(point, position.value()) }
+  claim if result is some(entry) {
+    identical(entry.point, point)
+      and @numbers(point, entry.position.value())
+      and @assigns(point, entry.owner)
+  }
+
   claim every position: Whole {
     if @numbers(point, position.value()) {
-      result is some(found) and found.value() == position.value()
+      result is some(entry) and entry.position.value() == position.value()
     }
   }
 
   proof some_stage_has_it(self, @grid.column(point), @grid.row(point))
   cell = try @cell_of(point)
   stage = try @stage_at(cell.column)
-  stage.before.add(try stage.section.rank_of(cell)).next()
+  place = try stage.section.place_of(cell)
+  Entry { position: stage.before.add(place.rank).next(), point, owner: place.owner }
 }
 
 // Returns the region that a point is assigned to, or none unless it's one of those that are
@@ -191,8 +200,8 @@ fn Numbering.stage_at(self, column: Whole) -> read Stage? {
 // Turning a position into a point and back gives the same position.
 pub proof fn position_comes_back(numbering: Numbering, position: Whole, point: Point) {
   claim if numbering.point_at(position) returns found and found == some(point) {
-    if numbering.position_of(point) returns back {
-      back is some(same) and same.value() == position.value()
+    if numbering.entry_of(point) returns back {
+      back is some(entry) and entry.position.value() == position.value()
     }
   }
 }

@@ -41,9 +41,14 @@ fn expect_members(numbering: Numbering, members: [model.Member]) {
   for x in -14..=14 {
     for y in -14..=14 {
       found = members.find_where(member => member.spot == model.Spot { x, y })
-      expect numbering.position_of(Point(x, y)) == found.map(at => Whole(at + 1))
-      expect numbering.owner_of(Point(x, y)).map(owner => Int(owner))
-        == found.map(at => members[at].owner)
+      entry = found.map(at => Entry {
+        position: Whole(at + 1),
+        point: Point(x, y),
+        owner: Size(members[at].owner),
+      })
+
+      expect numbering.entry_of(Point(x, y)) == entry
+      expect numbering.owner_of(Point(x, y)) == entry?.owner
     }
   }
 }
@@ -69,7 +74,7 @@ test "a region that the grid misses has no positions" {
   numbering = number("spacing 10,10\nregion a\npolygon 1,1 9,1 1,9")
   expect numbering.total == Whole(0)
   expect numbering.point_at(Whole(1)) is none
-  expect numbering.position_of(Point(0, 0)) is none
+  expect numbering.entry_of(Point(0, 0)) is none
 }
 
 // Column x of this triangle has the rows 0 to x, so x * (x + 1) / 2 points come before it.
@@ -81,7 +86,7 @@ test "the positions in a huge triangle follow its formula" (seed: Int) {
   y = [Whole(0), x.floor_div(Whole(3)), x][rng.below(3)]
   position = x.mul(x.next()).floor_div(Whole(2)).add(y).next()
 
-  expect numbering.position_of(Point { x, y }) == position
+  expect numbering.entry_of(Point { x, y })?.position == position
   expect numbering.point_at(position) == Point { x, y }
 }
 
@@ -99,7 +104,7 @@ test "a huge scene agrees with the small one that it was enlarged from" (seed: I
     expect numbering.owner_of(point) == some(Size(member.owner))
     if at % 16 != 0 { continue }
 
-    position = numbering.position_of(point) else panic("{point} has no position")
+    position = numbering.entry_of(point)?.position else panic("{point} has no position")
     expect previous.is_below(position)
     expect numbering.point_at(position) == point
     previous = position

@@ -1,7 +1,7 @@
 // Draws samples from a catalog's points, less any that are skipped.
 import io
-import ./catalog { Catalog, Entry }
-import ./numbering { has_enough_points, has_one_position, has_room, owner_decides }
+import ./catalog { Catalog }
+import ./numbering { Entry, has_enough_points, has_one_position, has_room, owner_decides }
 import ./point { Point, same_spot }
 import ./refusal { Refusal }
 import ./urn { Urn }

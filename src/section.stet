@@ -1,7 +1,7 @@
 // Numbers the points in a range of columns. A point's rank is how many of them come before it.
 import ./band { Band }
 import ./choice { Choice }
-import ./column { Column, Run, points_under, size_of, times_in_runs }
+import ./column { Column, Place, Run, points_under, size_of, times_in_runs }
 import ./column_guess { Mark, guess_column }
 import ./span { Span }
 import ./whole { Index, Whole }
@@ -157,14 +157,17 @@ pub fn Section.count_before(self, x: Whole) -> Whole {
 }
 
 // Returns none if the cell isn't one of the section's.
-pub fn Section.rank_of(self, cell: Cell) -> Whole? {
+pub fn Section.place_of(self, cell: Cell) -> Place? {
   claim (result is not none) == @holds(cell.column.value(), cell.row.value())
-  claim if result is some(rank) { rank.value() == @rank(cell.column.value(), cell.row.value()) }
+  claim if result is some(place) {
+    place.rank.value() == @rank(cell.column.value(), cell.row.value())
+      and @times(:one(place.owner), cell.column.value(), cell.row.value()) > 0
+  }
 
   if not @columns.has(cell.column) { return none }
 
   place = try @column_at(cell.column).place_of(cell.row)
-  @count_before(cell.column).add(place.rank)
+  Place { rank: @count_before(cell.column).add(place.rank), owner: place.owner }
 }
 
 pub fn Section.cell_at(self, rank: Whole) -> Cell {
