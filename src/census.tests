@@ -30,7 +30,7 @@ test "a spike with no width holds no points" {
 }
 
 test "the counts are those of visiting every point" (seed: Int) {
-  scene = model.random_scene(seed, (_, _) => {})
+  scene = model.random_scene(seed)
   members = scene.members()
   expected = List.filled_by(
     scene.region_count(),
@@ -69,10 +69,7 @@ test "huge triangles obey Pick's theorem" (seed: Int) {
 // Ehrhart's theorem: if the corners are grid points, each count is a quadratic in the factor that
 // the shapes are enlarged by. So three small scenes give the counts of a huge one.
 test "a huge scene's counts follow from those of small ones" (seed: Int, digits: u8) {
-  scene = model.Scene {
-    ..model.random_scene(seed, (_, _) => {}),
-    spacing: model.Spot { x: 1, y: 1 },
-  }
+  scene = model.Scene { ..model.random_scene(seed), spacing: model.Spot { x: 1, y: 1 } }
 
   power = Size(Int(digits) % 50 + 3)
   found = [0, 1, 2, power].map(zeros => count_file(scene.file("0".repeat(zeros)))
@@ -94,7 +91,7 @@ test "a huge scene's counts follow from those of small ones" (seed: Int, digits:
 
 // Counting starts before the whole file has been checked.
 test "a flawed scene is refused, wherever its flaw is" (seed: Int) {
-  _ = model.random_scene(seed, (scene, is_valid) => {
+  _ = model.grow_scene(seed, (scene, is_valid) => {
     if not is_valid { expect count_file(scene.file()) fails Mistake { .. } }
   })
 }

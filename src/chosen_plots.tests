@@ -3,7 +3,7 @@ import ./numbering { Numbering }
 import ./shapes { parse }
 
 test "one survey gives each choice the numbering that its own survey would" (seed: Int) {
-  scene = model.random_scene(seed, (_, _) => {})
+  scene = model.random_scene(seed)
   plan = Plan(parse(scene.file()))
   file = ChosenPlots(plan, :whole_file)
   regions = List.filled_by(plan.region_count, at => Choice.one(at))

@@ -84,7 +84,7 @@ fn is_accepted(file: Str) -> Bool {
 }
 
 test "it refuses exactly what the model does" (seed: Int) {
-  _ = model.random_scene(seed, (scene, is_valid) => {
+  _ = model.grow_scene(seed, (scene, is_valid) => {
     expect (scene.file(), is_accepted(scene.file())) == (scene.file(), is_valid)
   })
 }
@@ -129,7 +129,7 @@ test "every two triangles on nine points get the model's verdict" {
 }
 
 test "enlarging a scene doesn't change its verdict" (seed: Int, digits: u8) {
-  _ = model.random_scene(seed, (scene, is_valid) => {
+  _ = model.grow_scene(seed, (scene, is_valid) => {
     file = scene.file("0".repeat(Int(digits) % 50))
     expect (file, is_accepted(file)) == (file, is_valid)
   })

@@ -122,7 +122,7 @@ fn expected_table(scene: model.Scene, members: [model.Member]) -> CommandResult 
 
 // The proofs start at a file's edges and stop at numbers. This goes from text to text.
 test "every command prints what the model says" (seed: Int, choice: u8?) with scenarios {
-  scene = model.random_scene(seed, (_, _) => {})
+  scene = model.random_scene(seed)
   region = choice.map(n => Int(n) % scene.region_count())
   option = if region is some(at) { "-r r{at}" } else { "" }
   all_members = scene.members()
@@ -519,7 +519,7 @@ fn shuffled(members: [model.Member], skipped: [model.Member], seed: u64) -> List
 
 test "with any skip list, every command prints what the model says" (seed: u64) with scenarios {
   var rng = random.new(seed)
-  scene = model.random_scene(Int.wrap(rng.next()), (_, _) => {})
+  scene = model.random_scene(Int.wrap(rng.next()))
   (members, chance) = (scene.members(), rng.float())
   var skipped = members.filter(_ => rng.chance(chance))
   rng.shuffle(edit skipped)
@@ -660,7 +660,7 @@ test "the help shows how to name several regions" with scenarios {
 test "with any regions and skip list, every command prints what the model says" (seed: u64)
     with scenarios {
   var rng = random.new(seed)
-  scene = model.random_scene(Int.wrap(rng.next()), (_, _) => {})
+  scene = model.random_scene(Int.wrap(rng.next()))
   named = List.filled_by(rng.between(2, 5), _ => rng.below(scene.region_count()))
   option = "-r " + named.map(at => "r{at}").join(",")
   (all_members, chance) = (scene.members(), rng.float())
@@ -696,7 +696,7 @@ test "with any regions and skip list, every command prints what the model says" 
 
 test "choosing every region is like leaving --region out" (seed: u64) with scenarios {
   var rng = random.new(seed)
-  scene = model.random_scene(Int.wrap(rng.next()), (_, _) => {})
+  scene = model.random_scene(Int.wrap(rng.next()))
   var names =
     List.filled_by(scene.region_count() + rng.below(3), at => "r{at % scene.region_count()}")
   rng.shuffle(edit names)

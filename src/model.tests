@@ -126,9 +126,13 @@ fn corner_words(ring: [Spot], zeros: Str) -> Text {
   ring.map(spot => "{spot.x}{zeros},{spot.y}{zeros}").join(" ")
 }
 
+pub fn random_scene(seed: Int) -> Scene {
+  grow_scene(seed, (_, _) => {})
+}
+
 // Builds a valid scene by trying to add one random ring after another, and shows `on_try` each
 // attempt. Corners come from few places, so rings often touch and share edges.
-pub fn random_scene(seed: Int, on_try: fn(Scene, Bool)) -> Scene {
+pub fn grow_scene(seed: Int, on_try: fn(Scene, Bool)) -> Scene {
   var rng = random.new(seed)
   step = rng.between(1, 4)
   var scene = Scene {

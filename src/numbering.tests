@@ -13,7 +13,7 @@ test "positions follow the model's list of points, and no other point has one" (
   picks: [u8; 3],
   pick_count: u8,
 ) {
-  scene = model.random_scene(seed, (_, _) => {})
+  scene = model.random_scene(seed)
   regions: List<Size> = picks[..Int(pick_count) % 4].map(n => Size(Int(n) % scene.region_count()))
   choice: Choice = match regions {
     [] => :whole_file
@@ -94,7 +94,7 @@ test "the positions in a huge triangle follow its formula" (seed: Int) {
 // order.
 test "a huge scene agrees with the small one that it was enlarged from" (seed: Int, digits: u8) {
   every_point = model.Spot { x: 1, y: 1 }
-  scene = model.Scene { ..model.random_scene(seed, (_, _) => {}), spacing: every_point }
+  scene = model.Scene { ..model.random_scene(seed), spacing: every_point }
   zeros = "0".repeat(Int(digits) % 50)
   numbering = number(scene.file(zeros))
 

@@ -19,7 +19,7 @@ fn plots_of(file: Str) -> List<Frozen<Plot>> {
 // A missing guess would give the right answer, but slowly.
 test "every cell that a plot holds is guessed right, whichever others are asked about" (seed: Int) {
   var rng = random.new(seed)
-  plots = plots_of(model.random_scene(seed, (_, _) => {}).file())
+  plots = plots_of(model.random_scene(seed).file())
   for _ in 0..10 {
     (left, width) = (rng.between(-20, 15), rng.between(1, 12))
     cells = List.filled_by(rng.between(1, 200), _ => Cell {
