@@ -40,7 +40,8 @@ const districts = """
   """
 
 const square = "polygon 0,0 4,0 4,4 0,4"
-const header = "region\tinterior\tboundary\tassigned"
+const count_header = "region\tinterior\tboundary\tassigned"
+const share_header = "region\tavailable\tshare"
 
 fn with_tool(scene: fn()) {
   scenarios.run(
@@ -58,12 +59,7 @@ fn refused(message: Str, exit_code: u8 = 1) -> CommandResult {
 }
 
 test "count" with scenarios {
-  expected = printed([
-    "region\tinterior\tboundary\tassigned",
-    "west\t5\t16\t21",
-    "east\t3\t12\t10",
-    "all regions\t-\t-\t31",
-  ])
+  expected = printed([count_header, "west\t5\t16\t21", "east\t3\t12\t10", "all regions\t-\t-\t31"])
   with_tool(() => {
     expect run_command("count farm") == expected
     expect run_command("count -", input: farm) == expected
@@ -107,8 +103,25 @@ test "a sample of every point is a shuffle of them all" (seed: u64, is_east: Boo
   })
 }
 
+fn point_of(member: model.Member) -> Text { "{member.spot.x},{member.spot.y}" }
+
+// Each member's line, if these are the ones that are numbered.
+fn lines_of(members: [model.Member]) -> List<Text> {
+  List.filled_by(members.size, at => "{at + 1}\t{point_of(members[at])}\tr{members[at].owner}")
+}
+
+// Asks the file `scene` for every member, by its position and by its point.
+fn expect_lookups(members: [model.Member], option: Str) {
+  if members.is_empty() { return }
+
+  positions = List.filled_by(members.size, at => "{at + 1}").join(" ")
+  points = members.map(member => point_of(member)).join(" ")
+  expect run_command("point scene {positions} {option}") == printed(lines_of(members))
+  expect run_command("position scene {points} {option}") == printed(lines_of(members))
+}
+
 fn expected_table(scene: model.Scene, members: [model.Member]) -> CommandResult {
-  var lines: List<Text> = ["region\tinterior\tboundary\tassigned"]
+  var lines: List<Text> = [count_header]
   for region in 0..scene.region_count() {
     interior = members.count(member => member.interior_of == some(region))
     touched = members.count(member => member.touches.has(region))
@@ -127,25 +140,21 @@ test "every command prints what the model says" (seed: Int, choice: u8?) with sc
   option = if region is some(at) { "-r r{at}" } else { "" }
   all_members = scene.members()
   members = all_members.filter(member => region is none or region == some(member.owner))
-  positions = List.filled_by(members.size, i => "{i + 1}")
-  points = members.map(member => "{member.spot.x},{member.spot.y}")
-  lines = List.filled_by(members.size, i => "{positions[i]}\t{points[i]}\tr{members[i].owner}")
 
-  scenarios.run(main, autostart: false, files: [("scene", scene.file())], () => {
+  with_tool(() => {
+    write_file("scene", scene.file())
     expect run_command("count scene") == expected_table(scene, all_members)
     expect run_command("sample scene {members.size} -s 1 {option}").stdout
         .lines()
         .sorted()
         .join("\n")
-      == lines.sorted().join("\n")
+      == lines_of(members).sorted().join("\n")
     for command in ["point", "sample -s 1"] {
       expect run_command("{command} scene {members.size + 1} {option}")
         is CommandResult { exit_code: 1, stdout: "", .. }
     }
 
-    if members.is_empty() { return }
-    expect run_command("point scene {positions.join(" ")} {option}") == printed(lines)
-    expect run_command("position scene {points.join(" ")} {option}") == printed(lines)
+    expect_lookups(members, option)
   })
 }
 
@@ -255,29 +264,22 @@ test "a wrong command line ends with 2" with scenarios {
   })
 }
 
-test "a second region or seed doesn't replace the first" with scenarios {
-  with_tool(() => {
-    expect run_command("sample farm 3 -r west -r east -s 1")
-      == refused("--region was given twice (see --help)", exit_code: 2)
-    expect run_command("sample farm 3 -s 1 --seed 1")
-      == refused("--seed was given twice (see --help)", exit_code: 2)
-  })
-}
-
 test "a repeated option is refused in any spelling, before the file is read" with scenarios {
-  (command, short, long) = each(
-    ("point missing 1", "-r", "--region"),
-    ("position missing 0,0", "-r", "--region"),
-    ("sample missing 3", "-r", "--region"),
-    ("sample missing 3", "-s", "--seed"),
-    ("stratify missing 3", "-s", "--seed"),
+  (command, short, long, earlier, other) = each(
+    ("point missing 1", "-r", "--region", "1", "2"),
+    ("position missing 0,0", "-r", "--region", "1", "2"),
+    ("sample missing 3", "-r", "--region", "1", "2"),
+    ("sample missing 3", "-s", "--seed", "1", "2"),
+    ("stratify missing 3", "-s", "--seed", "1", "2"),
+    ("sample farm 3 -s 1", "-r", "--region", "west", "east"),
+    ("sample farm 3", "-s", "--seed", "1", "2"),
   )
-  value = each(1, 2)
+  later = each(earlier, other)
   spellings: List<Text> = ["{short} ", "{short}", "{long} ", "{long}="]
   with_tool(() => {
     for first in spellings {
       for second in spellings {
-        expect run_command("{command} {first}1 {second}{value}")
+        expect run_command("{command} {first}{earlier} {second}{later}")
           == refused("{long} was given twice (see --help)", exit_code: 2)
       }
     }
@@ -297,7 +299,7 @@ test "a file that can't be used" with scenarios {
 test "a lone carriage return ends a line and its comment" with scenarios {
   with_tool(() => {
     expect run_command("count -", input: "region a\n{square} # field\rhole 1,1 3,1 3,3 1,3\n")
-      == printed([header, "a\t0\t24\t24", "all regions\t-\t-\t24"])
+      == printed([count_header, "a\t0\t24\t24", "all regions\t-\t-\t24"])
     expect run_command("count -", input: "region a\r\n{square}\r\r# note\ncircle\r")
       == refused("line 5: expected spacing, offset, region, polygon or hole, but found 'circle'")
   })
@@ -333,7 +335,7 @@ test "any area that holes leave is enough, even with no grid point in it" with s
     """
   with_tool(() => {
     expect run_command("count -", input: input)
-      == printed([header, "plot\t0\t1\t1", "tiny\t0\t0\t0", "all regions\t-\t-\t1"])
+      == printed([count_header, "plot\t0\t1\t1", "tiny\t0\t0\t0", "all regions\t-\t-\t1"])
   })
 }
 
@@ -355,7 +357,7 @@ test "a reader that goes away ends the tool with 141" with scenarios {
 test "allocate" with scenarios {
   with_tool(() => {
     expect run_command("allocate coast 5") == printed([
-      "region\tavailable\tshare",
+      share_header,
       "west\t25\t3",
       "east\t15\t1",
       "isle\t3\t1",
@@ -380,7 +382,7 @@ test "a huge size is shared out exactly" with scenarios {
     """
   with_tool(() => {
     expect run_command("allocate - 100{e27}2 --min 0", input: input) == printed([
-      "region\tavailable\tshare",
+      share_header,
       "a\t1{e39}0\t25{e27}1",
       "b\t3{e39}0\t75{e27}1",
       "c\t3\t0",
@@ -507,13 +509,10 @@ test "a larger stratified sample has every point of a smaller one" (seed: u64) w
 
 // The lines of a sample of every member that isn't skipped.
 fn shuffled(members: [model.Member], skipped: [model.Member], seed: u64) -> List<Text> {
+  lines = lines_of(members)
   recipe.positions(big.Nat.from_u64(u64(members.size)), seed, members.size).filter_map(position => {
-    member = members[Int(position.to_u64() else panic("a scene is small")) - 1]
-    if skipped.has(member) {
-      none
-    } else {
-      some("{position}\t{member.spot.x},{member.spot.y}\tr{member.owner}")
-    }
+    at = Int(position.to_u64() else panic("a scene is small")) - 1
+    if skipped.has(members[at]) { none } else { some(lines[at]) }
   })
 }
 
@@ -523,7 +522,7 @@ test "with any skip list, every command prints what the model says" (seed: u64) 
   (members, chance) = (scene.members(), rng.float())
   var skipped = members.filter(_ => rng.chance(chance))
   rng.shuffle(edit skipped)
-  list = (skipped + skipped.first_items(2)).map(member => "1 {member.spot.x},{member.spot.y} r0")
+  list = (skipped + skipped.first_items(2)).map(member => "1 {point_of(member)} r0")
 
   regions = List.filled_by(scene.region_count(), at => members.filter(member => member.owner == at))
   available = regions.map(own => own.count(member => not skipped.has(member)))
@@ -537,7 +536,7 @@ test "with any skip list, every command prints what the model says" (seed: u64) 
     expect run_command("sample scene {size} -s {seed} --skip seen").stdout.lines().join("\n")
       == shuffled(members, skipped, seed)[..size].join("\n")
 
-    var rows: List<Text> = ["region\tavailable\tshare"], drawn = ""
+    var rows: List<Text> = [share_header], drawn = ""
     for at, share in shares {
       own_seed = sha256.sha256("{seed} r{at}").load_be64(0)
       lines = shuffled(regions[at], skipped, own_seed)
@@ -668,29 +667,24 @@ test "with any regions and skip list, every command prints what the model says" 
   skipped = all_members.filter(_ => rng.chance(chance))
   drawn = shuffled(members, skipped, seed)
 
-  positions = List.filled_by(members.size, i => "{i + 1}")
-  points = members.map(member => "{member.spot.x},{member.spot.y}")
-  lines = List.filled_by(members.size, i => "{positions[i]}\t{points[i]}\tr{members[i].owner}")
   on_borders = all_members.filter(member => member.touches.any(region => named.has(region)))
   left_out = on_borders.filter(member => not named.has(member.owner))
 
   with_tool(() => {
     // The last region is never named, so that even a small scene isn't chosen whole.
     write_file("scene", "{scene.file()}region far\npolygon -9,20 9,20 0,30")
-    write_file("seen", skipped.map(member => "{member.spot.x},{member.spot.y}").join("\n"))
+    write_file("seen", skipped.map(member => point_of(member)).join("\n"))
     expect run_command("sample scene {drawn.size} {option} -s {seed} --skip seen")
       == CommandResult { stdout: drawn.map(line => "{line}\n").join("") }
     too_many = run_command("sample scene {drawn.size + 1} {option} -s {seed} --skip seen")
     expect too_many is CommandResult { exit_code: 1, stdout: "", .. }
     expect too_many.stderr.words().has("{drawn.size}")
     for member in left_out {
-      expect run_command("position scene {member.spot.x},{member.spot.y} {option}")
+      expect run_command("position scene {point_of(member)} {option}")
         is CommandResult { exit_code: 1, stdout: "", .. }
     }
 
-    if members.is_empty() { return }
-    expect run_command("point scene {positions.join(" ")} {option}") == printed(lines)
-    expect run_command("position scene {points.join(" ")} {option}") == printed(lines)
+    expect_lookups(members, option)
   })
 }
 
@@ -700,7 +694,7 @@ test "choosing every region is like leaving --region out" (seed: u64) with scena
   var names =
     List.filled_by(scene.region_count() + rng.below(3), at => "r{at % scene.region_count()}")
   rng.shuffle(edit names)
-  points = scene.members().map(member => "{member.spot.x},{member.spot.y}")
+  points = scene.members().map(member => point_of(member))
   var commands: List<Text> = ["sample scene {points.size} -s {seed}"]
   if rng.choice(points) is some(point) {
     commands.push("sample scene {points.size - 1} -s {seed} --skip seen")
@@ -750,7 +744,7 @@ test "other comments may stand among a ring's corners" with scenarios {
     """
   with_tool(() => {
     expect run_command("count -", input: input)
-      == printed([header, "field\t16\t32\t48", "all regions\t-\t-\t48"])
+      == printed([count_header, "field\t16\t32\t48", "all regions\t-\t-\t48"])
   })
 }
 
@@ -869,7 +863,7 @@ test "count, with an offset grid, a seam, a spike and an island" with scenarios 
     """
   with_tool(() => {
     expect run_command("count -", input: input)
-      == printed([header, "field\t8\t40\t48", "isle\t1\t9\t3", "all regions\t-\t-\t51"])
+      == printed([count_header, "field\t8\t40\t48", "isle\t1\t9\t3", "all regions\t-\t-\t51"])
   })
 }
 
@@ -950,7 +944,7 @@ test "a skip list's third field is a region's name, even if it looks like a poin
   with_tool(() => {
     write_file("seen", "\u{feff}1 2,2 4,0\n")
     expect run_command("allocate - 5 --skip seen", input: input)
-      == printed(["region\tavailable\tshare", "west\t8\t3", "4,0\t6\t2", "all regions\t14\t5"])
+      == printed([share_header, "west\t8\t3", "4,0\t6\t2", "all regions\t14\t5"])
   })
 }
 
