@@ -1,6 +1,7 @@
 #!/bin/sh
 # Tests the output and exit codes of the built program, $PROGRAM. It runs in an empty folder.
 set -eu
+. "$(dirname "$0")/maps.sh"
 
 # Runs a command, saves what it prints in the files out and err, and checks its exit code.
 expect_exit() {
@@ -18,9 +19,9 @@ expect_text() {
   grep -qF -- "$2" "$1" || { echo "expected '$2' in $1, but got: $(cat "$1")"; exit 1; }
 }
 
-# A right triangle with legs of 10^30.
+# The legs are 10^30 long.
 leg=1000000000000000000000000000000
-printf 'region wedge\npolygon 0,0 %s,0 0,%s\n' $leg $leg > wedge
+right_triangle $leg > wedge
 expect_exit 0 "$PROGRAM" count wedge
 expect_text out "$(printf 'wedge\t%s\t%s\t' \
   499999999999999999999999999998500000000000000000000000000001 3000000000000000000000000000000)"

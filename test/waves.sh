@@ -1,15 +1,12 @@
 #!/bin/sh
 # Runs the built program, $PROGRAM, on 400 districts with 200,000 corners in all.
 set -eu
-. "$(dirname "$0")/growth.sh"
+. "$(dirname "$0")/timing.sh"
 . "$(dirname "$0")/maps.sh"
 
 districts > districts
 
-plain=$(milliseconds "$PROGRAM" sample districts 10000 -s 1)
-stratified=$(milliseconds "$PROGRAM" stratify districts 10000 -s 1)
-echo "sample: $plain ms, and stratify: $stratified ms"
-[ "$stratified" -le $((3 * plain)) ]
+check_within 3 "$(milliseconds sample districts 10000 -s 1)" stratify districts 10000 -s 1
 
 # Even with the same seed, a second wave has none of the first one's points.
 "$PROGRAM" stratify districts 10000 -s 1 > first
