@@ -101,12 +101,14 @@ fn add_patch(edit counts: List<Counts>, patch: Patch, earlier: ProofOnly<List<Pa
 // The last position is the `assigned` count, of one region or of them all.
 pub proof fn last_position_is_the_count(plan: Plan, choice: Choice) {
   claim if count_regions(plan) returns counts {
-    if Numbering(ChosenPlots(plan, choice)) returns numbering {
-      match choice {
-        :whole_file => numbering.total.value() == assigned_in(counts)
-        :one(at) =>
-          at >= plan.region_count or numbering.total.value() == counts[at].assigned.value()
-        :several(_) => true
+    if ChosenPlots(plan, choice) returns plots {
+      if Numbering(plots) returns numbering {
+        last = numbering.total.value()
+        match choice {
+          :whole_file => last == assigned_in(counts)
+          :one(at) => at >= plan.region_count or last == counts[at].assigned.value()
+          :several(_) => true
+        }
       }
     }
   }
