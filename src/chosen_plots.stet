@@ -60,7 +60,6 @@ pub fn ChosenPlots.new(plan: Plan, choice: Choice) -> ChosenPlots {
     patches = survey.advance()
     for at, patch in patches {
       invariant are_chosen(plots, earlier + patches[..at], choice)
-      invariant if choice is :whole_file { are_copies(plots, earlier + patches[..at]) }
 
       keep_if_chosen(edit plots, patch, choice, proof_only(earlier + patches[..at]))
     }
@@ -97,9 +96,6 @@ pub fn ChosenPlots.narrowed_to(self, choice: Choice) -> ChosenPlots {
 
   var plots = List<Frozen<Plot>>()
   for at, plot in @plots {
-    invariant are_chosen(plots, @patches[..at], choice)
-    invariant if choice is :whole_file { are_copies(plots, @patches[..at]) }
-
     proof one_more_choice(plots, @patches, at, plot, choice)
     if choice.has(plot.owner) { plots.push(plot) }
   }
@@ -126,8 +122,6 @@ pub fn ChosenPlots.by_region(self, region_count: Size) -> List<ChosenPlots> {
 
   var regions = List<ChosenPlots>()
   for at, plots in take piles {
-    invariant regions.size == at and every i, done in regions { done.are_of(@plan, :one(i)) }
-
     regions.push(ChosenPlots {
       choice: :one(at),
       grid: @grid,

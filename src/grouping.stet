@@ -46,6 +46,7 @@ pub fn group_into_sections(take plots: List<Frozen<Plot>>) -> List<Section> {
   first = plots[0].band.columns.from
   var grouping = Grouping { columns: Span { from: first, to: first } }
   for at, plot in take plots {
+    // Each point so far is in a finished section, or in the one that's being gathered.
     invariant grouping.has_just(sorted[..at]) and grouping.is_in_order()
 
     proof prefix_is_apart(sorted, at)
