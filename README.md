@@ -1,17 +1,29 @@
 # gridpoints
 
-Counts, numbers and samples the grid points in polygons with holes. It cuts the polygons into
-vertical strips and counts under each edge with sums of rounded-down quotients, so it never visits
-the points one by one. Coordinates are whole numbers of any size.
+gridpoints is a command for teams that choose places to sample on a map. You give it regions, drawn
+as polygons with holes, and a grid. It draws grid points in those regions at random and without
+repeats, and it can also count and number them. It never visits the points one by one, so a region
+may hold trillions of them, and coordinates are whole numbers of any size.
 
-Build it with `stet release -o out/gridpoints`, and put out/ on your PATH.
+It's proved that the counts are exact, that each point has one region and one position, and that a
+sample has no repeats. Reading the files and the fairness of the draw are only tested. "What is
+proved and what is tested" has the details.
 
-## The shapes file
-Save this as farm.txt:
+## Drawing a sample
+Build the command in this folder, and put it on your PATH. The first build takes several minutes,
+since it checks the proofs.
 
 ```
-spacing 10,10     # the distance between grid points along x and y (default 1,1)
-offset 0,0        # any one point of the grid (default 0,0)
+stet release -o out/gridpoints
+export PATH="$PWD/out:$PATH"
+```
+
+Then, in any folder, describe your map in a shapes file. This one has two regions, and a grid point
+every 10 units:
+
+```
+cat > farm.txt <<'END'
+spacing 10,10
 
 region west
 polygon 0,0 40000000,0 40000000,40000000 0,40000000
@@ -20,28 +32,37 @@ hole 5,5 25,5 25,25 5,25
 region east
 polygon 40000000,0 80000000,0
   40000000,40000000
+END
 ```
 
-A region has a one-word name and one or more polygons, and each polygon may be followed by holes.
-Corners go either way around, and may run on over several lines. Shapes may touch and share borders,
-and a hole may hold an island. A file is refused if edges cross, polygons overlap, a hole is
-outside its polygon, or a polygon's holes leave none of its area.
+Now draw three of its 24 trillion points:
 
-A `#` starts a comment, except straight after a region's name: `region plot#1` is refused. A line,
-and any comment on it, ends at a line feed, a carriage return, or a carriage return and line feed
-together. They may be mixed.
+```
+$ gridpoints sample farm.txt 3 --seed 7
+21206756260247	56364220,2866590	east
+5413778227993	13534440,8745520	west
+20626948249685	54026710,11128020	east
+```
 
-To comment out a ring, comment out all of its lines. A line of corners is refused if a commented-out
-ring start stands between it and its own `polygon` or `hole` line. That's a line with only a comment,
-whose first word after any `#` signs and blanks is `polygon` or `hole`, alone or followed by a corner.
-A further `#` ends its words, so `#hole # pond` and `# hole #2` both count. Only that form is noticed:
-`# hole in the fence` and `# old hole 1,1` are plain comments.
+Each line has a position, its point and its region, between tabs. A position is the point's number,
+counting from 1 by x and then by y. To draw from just one region, name it:
 
-Nothing marks the end of a file, so one that's cut short may still be accepted. Only a line feed or
-a carriage return ends a comment. So a file that ends in a comment, with no line ending, hides the
-first line of one that's joined to it.
+```
+$ gridpoints sample farm.txt 3 --region east --seed 7
+3261205149275	49214310,13110090	east
+6143133363411	60728950,10945810	east
+3614570215831	50384370,3596600	east
+```
 
-## Commands
+Keep the seed. The same file, options and seed will give the same lines in every later version, with
+three exceptions (see "Redrawing an old sample"). If you leave `--seed` out, the command picks a
+fresh one and reports it on standard error. If standard error can't be written, that seed is lost,
+and the exit code is still 0.
+
+## Counting and numbering points
+`count` prints how many points each region has. `point` finds the point at each position that you
+give, and `position` does the reverse.
+
 ```
 $ gridpoints count farm.txt
 region	interior	boundary	assigned
@@ -55,38 +76,26 @@ $ gridpoints point farm.txt 1000 20000000000000
 
 $ gridpoints position farm.txt 40000000,50
 16000004000002	40000000,50	west
-
-$ gridpoints sample farm.txt 3 --region east --seed 7
-3261205149275	49214310,13110090	east
-6143133363411	60728950,10945810	east
-3614570215831	50384370,3596600	east
 ```
 
-- A point on a shared border is in the `boundary` count of each region that it touches, and is
-  `assigned` only to the one that's listed first.
-- Positions number the assigned points, boundary and all, from 1, by x and then by y. They cover the
-  whole file, or with `--region` just the regions that it names. Each line has a position, its point
-  and its region, between tabs.
-- A sample without `--seed` reports its seed on standard error. The same file, options and seed will
-  give the same lines in every later version, with three exceptions (see "Redrawing an old sample").
-- Each option may be given only once.
-- A file name of `-` reads standard input, for the shapes or a skip list but not both.
-- It exits with 1 if the shapes or a skip list are refused or a question has no answer, and with 2
-  for a wrong command line, a file that can't be read or output that can't be written.
-- A sample stops when it notices that its output can't be written, which may take a few hundred
-  points. What was already written stays.
+A point on a shared border is in the `boundary` count of each region that it touches, and is
+`assigned` only to the one that's listed first. The assigned points, boundary and all, are the ones
+that are numbered and sampled. Positions cover the whole file, or with `--region` just the regions
+that it names.
 
 ## Choosing several regions
 For `point`, `position` and `sample`, `--region` (`-r`) takes one name, or several with commas between
-them and no spaces. Save this as map.txt:
+them and no spaces. This example uses a smaller map:
 
 ```
+cat > map.txt <<'END'
 region west
 polygon 0,0 2,0 2,2 0,2
 region east
 polygon 2,0 4,0 4,2 2,2
 region north
 polygon 0,2 4,2 4,3 0,3
+END
 ```
 ```
 $ gridpoints sample map.txt 4 --region east,north --seed 3
@@ -106,6 +115,9 @@ $ gridpoints sample map.txt 4 --region east,north --seed 3
   `a,b,c` would. The file's first such region is reported, or else the first unknown or empty name.
 
 ## Sampling every region, in waves
+`allocate` shares a sample out among the regions by their sizes, and `stratify` draws those shares.
+A later wave can skip the points of earlier ones.
+
 ```
 $ gridpoints allocate farm.txt 3
 region	available	share
@@ -151,6 +163,39 @@ decimal, a space and the region's name (UTF-8, no line ending). `7 west` gives 1
 - A list that's cut short or emptied may still be accepted. One that ends in a comment, with no line
   ending, hides the first line of a list that's joined to it, just as a shapes file does.
 
+## The shapes file
+`spacing X,Y` gives the distance between grid points along x and y, and is 1,1 if it's left out.
+`offset X,Y` gives any one point of the grid, and is 0,0 if it's left out.
+
+A region has a one-word name and one or more polygons, and each polygon may be followed by holes.
+Corners go either way around, and may run on over several lines. Shapes may touch and share borders,
+and a hole may hold an island. A file is refused if edges cross, polygons overlap, a hole is
+outside its polygon, or a polygon's holes leave none of its area.
+
+A `#` starts a comment, except straight after a region's name: `region plot#1` is refused. A line,
+and any comment on it, ends at a line feed, a carriage return, or a carriage return and line feed
+together. They may be mixed.
+
+A ring is a polygon's outline or a hole. To comment one out, comment out all of its lines. A line of
+corners is refused if a commented-out ring start stands between it and its own `polygon` or `hole`
+line. That's a line with only a comment, whose first word after any `#` signs and blanks is
+`polygon` or `hole`, alone or followed by a corner. A further `#` ends its words, so `#hole # pond`
+and `# hole #2` both count. Only that form is noticed: `# hole in the fence` and `# old hole 1,1`
+are plain comments.
+
+Nothing marks the end of a file, so one that's cut short may still be accepted. Only a line feed or
+a carriage return ends a comment. So a file that ends in a comment, with no line ending, hides the
+first line of one that's joined to it.
+
+## Options, errors and exit codes
+- Each option may be given only once.
+- A file name of `-` reads standard input, for the shapes or a skip list but not both.
+- The command exits with 1 if the shapes or a skip list are refused or a question has no answer. It
+  exits with 2 for a wrong command line, a file that can't be read or output that can't be written.
+- A sample stops when it notices that its output can't be written, which may only be after a few
+  hundred points. What was already written stays.
+- `--help` exits with 101, and not 2, if its output can't be written.
+
 ## Redrawing an old sample
 Earlier versions misread three kinds of input, which are now refused. Those are the only exceptions
 to the rule that a seed keeps its sample. To draw such a sample again, as for an audit, use the same
@@ -168,7 +213,6 @@ The time depends on the number of corners and digits. Counting takes 5 to 20 s f
 corners, and 0.1 s for a triangle with 1,000-digit corners. Finding a point takes longer the more
 edges its column crosses: about 15 µs in a triangle, 2 ms among 40,000 holes, 50 ms among 10,000
 long strips, and up to 2 s in a comb of 100,000 teeth. A sample takes that long for each point.
-After `stet build`, slow/growth.sh checks that the time keeps in step with the number of corners.
 Naming hundreds of regions takes about as long as leaving `--region` out. Two unlikely inputs may
 take over 20 s to count: corners of 10,000 digits, and a ring that retraces one line 8,000 times.
 
@@ -178,15 +222,17 @@ regions with 200,000 corners, stratifying 10,000 points takes 2 to 4 s. Sharing 
 for a SIZE of 10^30.
 
 A skip list's points are looked up together, so 200,000 of them add about 1 s among 10,000 long strips.
-A sample also pays for the listed points that its draw meets, as if it had drawn them, but at most
-about once for each column that they're in.
+A sample also pays for the listed points that its draw meets, as if it had drawn them. With a new
+seed, that's at most about once for each column that they're in. A sample that reuses the seed of the
+wave that it skips may pay for every listed point. In a square of 1,000 columns with 500,000 points
+listed, ten points then take 2.6 s, against 0.2 s with another seed.
 
-## How sure it is
+## What is proved and what is tested
 The proofs start from a file's grid and its list of edges, and stop at the numbers that get printed.
 They compare the program with a slow definition that visits every point (src/area.stet and
 src/plan.stet).
 
-**Proved,** for numbers of any size, whenever the shapes are accepted:
+**These are proved** for numbers of any size, whenever the shapes are accepted:
 - Each region's interior, boundary and assigned counts are exact, and so is the total.
 - A point that's in or on any region is assigned to exactly one: the first-listed that it touches.
 - Each assigned point has exactly one position, and no other point has one. With `--region`, only
@@ -211,7 +257,7 @@ src/plan.stet).
 - No polygons overlap, and no hole is outside its polygon or overlaps another of its holes. This
   assumes that no outline or hole crosses itself or goes around twice. Refusing those is only tested.
 
-**Checked at run time.** If one of these were false, the program would stop with exit code 101, and
+**These are checked at run time.** If one of them were false, the program would stop with exit code 101, and
 not give a wrong answer. The proofs rely on the first four.
 - The edges that leave a corner were sorted by steepness.
 - The area over a corner belongs to the same polygon after the corner as before it.
@@ -223,7 +269,7 @@ It's proved that nothing else in this program's own code can crash it, short of 
 2^63. Stet's libraries are trusted to keep their own claims. It isn't proved that their big-number
 arithmetic never crashes, and any command can run out of memory.
 
-**Only tested,** mostly against a separate model that visits every point:
+**The rest is only tested,** mostly against a separate model that visits every point. The tests cover:
 - Reading the files and the command line, passing them to the proved code, and printing.
 - Turning rings of corners into edges, which includes each edge's region and which side is inside.
 - That valid shapes are always accepted, and that crossing edges, twisted rings, rings with no
@@ -238,3 +284,14 @@ arithmetic never crashes, and any command can run out of memory.
   sample has every point of a smaller one.
 - That `allocate` and `stratify` accept every SIZE that's in range, and the total in a refusal.
 - Speed and memory, and that a command always comes to an end.
+
+## Finding your way in the code
+A command reads its shapes into a `Territory`, which has the regions' edges and says which regions
+are chosen. A survey cuts the polygons into vertical strips, called plots, and counts the points under
+each edge with sums of rounded-down quotients. `ChosenPlots` collects the plots, and a `Numbering`
+groups them into sections and gives their points positions. A `Catalog` turns those into lines, and
+a `Pool` draws samples from a catalog. Each has a file of its name in src/.
+
+The tests of whole commands are in src/commands/, and the scripts in test/ run and time the built
+program. Check a change with `stet prove --thorough`, and then `stet test --thorough --scripts`.
+After `stet build`, slow/growth.sh checks that the time keeps in step with the number of corners.
