@@ -1,7 +1,6 @@
 // Chooses the columns at which one section ends and the next starts. A bad choice costs time or
 // memory, but can't change an answer.
 import ./section { Plot, most_plots_to_read }
-import ./span { Span }
 import ./whole { Whole }
 
 pub type Breaks { columns: List<Whole> }
@@ -66,15 +65,17 @@ fn Change.is_cut_up(self) -> Bool {
 type Changes { starts: Queue, ends: Queue, narrows: Queue }
 
 fn Changes.new(plots: [Frozen<Plot>]) -> Changes {
-  Changes {
-    starts: Queue(plots.map(plot => plot.band.columns.from)),
-    ends: Queue(plots.map(plot => plot.band.columns.to)),
-    narrows: Queue(plots.filter_map(plot => only_index(plot.band.columns))),
+  var starts = List<Whole>(), ends = List<Whole>(), narrows = List<Whole>()
+  starts.reserve(plots.size)
+  ends.reserve(plots.size)
+  for plot in plots {
+    columns = plot.band.columns
+    starts.push(columns.from)
+    ends.push(columns.to)
+    if columns.is_single() { narrows.push(columns.from) }
   }
-}
 
-fn only_index(span: Span) -> Whole? {
-  if span.is_single() { span.from } else { none }
+  Changes { starts: Queue(starts), ends: Queue(ends), narrows: Queue(narrows) }
 }
 
 Changes is Iterator {
